@@ -1,0 +1,61 @@
+// A patch of mud, which shows only the top print in each cell, and how two patches differ.
+import ./animals { Animal }
+import ./ground { Cell, Heading }
+
+pub type Stance = moving(Heading) | standing
+
+// All that can be seen of a print. It doesn't say when it was made, or at what speed.
+pub data Print { animal: Animal, stance: Stance }
+
+// One footfall.
+pub data Stamp { cell: Cell, print: Print }
+
+pub data Mud { prints: Map<Cell, Print> }
+
+// The print of the last of these stamps that falls in this cell.
+pub spec fn top_print(stamps: [Stamp], cell: Cell) -> Print? {
+  last = stamps.last() else return none
+  if last.cell == cell { last.print } else { top_print(stamps[..stamps.size - 1], cell) }
+}
+
+// Returns smooth mud after these stamps have been pressed into it, in order.
+pub fn Mud.stamped(stamps: [Stamp]) -> Mud {
+  // A later print covers an earlier one in the same cell, and disturbs no other cell.
+  claim every cell: Cell { result.at(cell) == top_print(stamps, cell) }
+
+  var prints = Map<Cell, Print>()
+  for at, stamp in stamps {
+    invariant every cell: Cell { prints.get(cell) == top_print(stamps[..at], cell) }
+
+    prints[stamp.cell] = stamp.print
+  }
+
+  Mud { prints }
+}
+
+pub fn Mud.at(self, cell: Cell) -> Print? { @prints.get(cell) }
+
+pub type Difference =
+  | missing   // Only the real mud has a print here.
+  | extra     // Only the account leaves a print here.
+  | mismatch  // Both have one, but not the same one.
+
+pub fn difference(real: Mud, told: Mud, cell: Cell) -> Difference? {
+  claim (result is none) == (real.at(cell) == told.at(cell))
+
+  match (real.at(cell), told.at(cell)) {
+    (none, none) => none
+    (some(_), none) => :missing
+    (none, some(_)) => :extra
+    (some(seen), some(made)) => if seen == made { none } else { :mismatch }
+  }
+}
+
+pub fn is_explained(real: Mud, told: Mud) -> Bool {
+  claim result == every cell: Cell { real.at(cell) == told.at(cell) }
+
+  // Nobody is turned down with no difference to look at, or accepted while there is one.
+  claim result == every cell: Cell { difference(real, told, cell) is none }
+
+  real.prints == told.prints
+}
