@@ -59,3 +59,36 @@ pub fn is_explained(real: Mud, told: Mud) -> Bool {
 
   real.prints == told.prints
 }
+
+// Whether this cell shows which of two trails came first: they leave different prints in it, and
+// nothing covers it afterward.
+pub spec fn settles_order(cell: Cell, one: [Stamp], other: [Stamp], later: [Stamp]) -> Bool {
+  top_print(one, cell) is some(a)
+    and top_print(other, cell) is some(b)
+    and a != b
+    and top_print(later, cell) is none
+}
+
+// Swapping two trails changes just the cells that settle their order.
+pub proof fn order_shows_only_where_settled(
+  earlier: [Stamp],
+  one: [Stamp],
+  other: [Stamp],
+  later: [Stamp],
+  cell: Cell,
+) {
+  claim (top_print(earlier + one + other + later, cell)
+      != top_print(earlier + other + one + later, cell))
+    == settles_order(cell, one, other, later)
+
+  later_stamps_cover(earlier + one + other, later, cell)
+  later_stamps_cover(earlier + one, other, cell)
+  later_stamps_cover(earlier, one, cell)
+  later_stamps_cover(earlier + other + one, later, cell)
+  later_stamps_cover(earlier + other, one, cell)
+  later_stamps_cover(earlier, other, cell)
+}
+
+proof fn later_stamps_cover(earlier: [Stamp], later: [Stamp], cell: Cell) {
+  claim top_print(earlier + later, cell) == (top_print(later, cell) else top_print(earlier, cell))
+}
