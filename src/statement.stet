@@ -1,0 +1,124 @@
+// Reads what the player types, such as "heron walked to pool before fox ran to reeds".
+import ./animals { Animal, Gait }
+import ./ground { Place }
+import ./story { Event }
+
+// `start` is where the player says that the animal was, as in "from den" or "paused at pool".
+pub data Clause { event: Event, start: Place? = none }
+
+pub data Statement {
+  // In the order in which they happened, which "after" makes different from the order of the words.
+  clauses: List<Clause>,
+  // Whether it has a "before" or an "after", and so may be about events that were already told.
+  is_ordering: Bool,
+}
+
+pub type Unclear = expected(what: Text, found: Text?) | before_and_after
+
+pub fn Unclear.message(self) -> Text {
+  match self {
+    :expected(what, some(found)) => "Expected {what}, not \"{found}\"."
+    :expected(what, none) => "Go on, with {what}."
+    :before_and_after => "Use \"before\" or \"after\" in one statement, but not both."
+  }
+}
+
+// These aren't abbreviations of the verbs, but mean the same.
+table standard_form(word: Str) -> Str {
+  "walks"                                      => "walked"
+  "trots"                                      => "trotted"
+  "run" or "runs"                              => "ran"
+  "pauses" or "stopped" or "stood" or "waited" => "paused"
+  else                                         => word
+}
+
+const separators = ascii_set(" \t,.;!")
+
+type Reader { words: List<Text>, at: Size = 0 }
+
+fn Reader.new(line: Str) -> Reader {
+  lowered = line.lower_ascii()
+  words = lowered.split_in(separators).filter(word => word != "" and word != "the")
+  Reader { words: words.map(word => "{standard_form(word)}") }
+}
+
+fn Reader.is_done(self) -> Bool { @at == @words.size }
+
+// Takes the next word if it's exactly this one.
+fn Reader.accept(edit self, word: Str) -> Bool {
+  if @is_done() or @words[@at] != word { return false }
+  @at += 1
+  true
+}
+
+// Takes the next word if it's this name, or its first few letters.
+fn Reader.accept_name(edit self, name: Str) -> Bool {
+  if @is_done() or not name.starts_with(@words[@at]) { return false }
+  @at += 1
+  true
+}
+
+fn Reader.expected(self, what: Str) -> Unclear { :expected(what, @words.get(@at)) }
+
+fn Reader.animal(edit self) -> Animal? {
+  for animal in Animal.all {
+    if @accept_name(animal.name) { return animal }
+  }
+
+  none
+}
+
+fn Reader.gait(edit self) -> Gait {
+  for gait in Gait.all {
+    if @accept_name(gait.name) { return gait }
+  }
+
+  fail @expected("walked, trotted, ran or paused")
+}
+
+fn Reader.place(edit self) -> Place {
+  for place in Place.all {
+    if @accept_name(place.name) { return place }
+  }
+
+  fail @expected("a place that's marked on the mud")
+}
+
+// A clause that names no animal is about `subject`, which is that of the clause typed before it.
+fn Reader.clause(edit self, edit subject: Animal?) -> Clause {
+  animal = @animal() else subject else fail @expected("an animal from the field guide")
+  subject = animal
+  if @accept_name("paused") {
+    start = if @accept("at") or @accept("by") { some(@place()) } else { none }
+    return Clause { event: Event { animal, action: :paused }, start }
+  }
+
+  gait = @gait()
+  start = if @accept("from") { some(@place()) } else { none }
+  _ = @accept("to")
+  Clause { event: Event { animal, action: :went(gait, @place()) }, start }
+}
+
+// Reads clauses that are joined by "then", "and" or "and then".
+fn Reader.sequence(edit self, edit subject: Animal?) -> List<Clause> {
+  var clauses = List<Clause>()
+  loop {
+    clauses.push(@clause(edit subject))
+    has_and = @accept("and")
+    has_then = @accept("then")
+    if not has_and and not has_then { return clauses }
+  }
+}
+
+pub fn parse(line: Str) -> Statement {
+  var reader = Reader(line), subject: Animal? = none
+  if reader.words.has("before") and reader.words.has("after") { fail Unclear.before_and_after }
+  link = if reader.words.has("after") { "after" } else { "before" }
+
+  var sequences: List<List<Clause>> = [reader.sequence(edit subject)]
+  while reader.accept(link) { sequences.push(reader.sequence(edit subject)) }
+  if not reader.is_done() { fail reader.expected("then, before or after") }
+
+  if link == "after" { sequences.reverse() }
+  Statement { clauses: sequences.flat_map(clauses => clauses), is_ordering: sequences.size > 1 }
+}

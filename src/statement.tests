@@ -1,0 +1,60 @@
+fn events_in(line: Str) -> Text {
+  parse(line).clauses.map(clause => clause.event.words()).join("; ")
+}
+
+fn complaint(line: Str) -> Text? {
+  _ = parse(line) catch e { return e.message() }
+  none
+}
+
+test "before and after give the order in which things happened" {
+  line = each(
+    "heron walked to pool before fox ran to reeds",
+    "fox ran to reeds after heron walked to pool",
+    "The Heron walks to the pool, before the fox runs to the reeds.",
+    "h w p before f r r",
+  )
+  expect events_in(line) == "heron walked to pool; fox ran to reeds"
+  expect parse(line).is_ordering
+}
+
+test "then goes on with the same animal unless another is named" {
+  line = "fox trotted to log and paused and then vole ran to oak then paused"
+  expect events_in(line) == "fox trotted to log; fox paused; vole ran to oak; vole paused"
+  expect not parse(line).is_ordering
+}
+
+test "after keeps the order of what then has joined" {
+  expect events_in("fox ran to log then paused after deer paused")
+    == "deer paused; fox ran to log; fox paused"
+}
+
+test "from and at say where the animal was" {
+  clauses = parse("fox ran from den to log then paused at log then paused").clauses
+  expect clauses.map(clause => clause.start) == [some(:den), some(:log), none]
+}
+
+test "any event reads back from its words, and from their initials" {
+  (animal, gait, place) = (each(Animal.all), each(Gait.all), each(Place.all))
+  for event in [Event { animal, action: :went(gait, place) }, Event { animal, action: :paused }] {
+    words = event.words()
+    initials = words.words().filter(word => word != "to").map(word => word.first_bytes(1)).join(" ")
+    expect parse(words).clauses == [Clause { event }]
+    expect parse(initials).clauses == [Clause { event }]
+  }
+}
+
+test "a statement that can't be read says what was expected" {
+  expect complaint("") == "Go on, with an animal from the field guide."
+  expect complaint("badger ran") == `Expected an animal from the field guide, not "badger".`
+  expect complaint("heron flew") == `Expected walked, trotted, ran or paused, not "flew".`
+  expect complaint("fox ran to") == "Go on, with a place that's marked on the mud."
+  expect complaint("fox ran to café") == `Expected a place that's marked on the mud, not "café".`
+  expect complaint("fox paused twice") == `Expected then, before or after, not "twice".`
+  expect complaint("fox paused before") == "Go on, with walked, trotted, ran or paused."
+  expect parse("f p before h p after v p") fails :before_and_after
+}
+
+test "any text is either read or refused" (line: Text) {
+  expect complaint(line) is not none or not parse(line).clauses.is_empty()
+}
