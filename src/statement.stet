@@ -6,6 +6,8 @@ import ./story { Event }
 // `start` is where the player says that the animal was, as in "from den" or "paused at pool".
 pub data Clause { event: Event, start: Place? = none }
 
+pub fn Clause.allows_start(self, place: Place) -> Bool { @start is none or @start == place }
+
 pub data Statement {
   // In the order in which they happened, which "after" makes different from the order of the words.
   clauses: List<Clause>,

@@ -58,3 +58,8 @@ pub fn trails(events: [Event]) -> List<Trail> {
 pub fn all_stamps(events: [Event]) -> List<Stamp> { trails(events).flat_map(trail => trail.stamps) }
 
 pub fn act_out(events: [Event]) -> Mud { Mud.stamped(all_stamps(events)) }
+
+// Where this animal stands once these trails have been made.
+pub fn whereabouts(acted: [Trail], animal: Animal) -> Place {
+  acted.last_where(trail => trail.event.animal == animal)?.end() else animal.home
+}
