@@ -1,6 +1,6 @@
 // The player's account: the events that they have told, in the order in which they're acted out.
 import ./animals { Animal }
-import ./ground { Place }
+import ./ground { Cell, Place }
 import ./statement { Clause, Statement }
 import ./story { Event, Trail }
 
@@ -48,13 +48,39 @@ fn Account.revise(edit self, take entries: List<Entry>, told: Statement) -> Size
   claim if fails { @events == old @events }
 
   for index, clause in told.clauses {
-    entries.insert(room_for(entries, index, clause), Entry { event: clause.event, clause: index })
+    if told.is_ordering and find_told(entries, index, clause) is some(at) {
+      entries[at].clause = index
+    } else {
+      entries.insert(room_for(entries, index, clause), Entry { event: clause.event, clause: index })
+    }
+
+    follow_earlier_clauses(edit entries, index)
   }
 
   check_starts(entries, told.clauses)
   check_journeys(story.trails(@events), trails_of(entries))
   @events = entries.map(entry => entry.event)
   position_of(entries, told.clauses.size - 1)
+}
+
+// Returns the position of the latest event that this clause could mean, if it was told already.
+fn find_told(entries: [Entry], index: Size, clause: Clause) -> Size? {
+  acted = trails_of(entries)
+  var meant = clause
+
+  // In "fox ran to log then paused", the pause is at the log, so one elsewhere isn't meant.
+  previous = last_named(entries, index, clause.event.animal)
+  if clause.event.action is :paused and clause.start is none and previous is some(at) {
+    meant.start = acted[at].end()
+  }
+
+  for at, entry in reverse entries {
+    if entry.clause is none and entry.event == meant.event and meant.allows_start(acted[at].start) {
+      return at
+    }
+  }
+
+  none
 }
 
 // Returns where a new event goes. It's its animal's next after any that the statement has already
@@ -80,6 +106,56 @@ fn room_for(entries: [Entry], index: Size, clause: Clause) -> Size {
 
 fn last_named(entries: [Entry], index: Size, animal: Animal) -> Size? {
   entries.find_last_where(entry => entry.event.animal == animal and entry.is_named_before(index))
+}
+
+// The earlier clauses are already in order among themselves, so each move passes over none of them.
+fn follow_earlier_clauses(edit entries: List<Entry>, index: Size) {
+  loop {
+    start = position_of(entries, index)
+    distance = entries[start..].find_where(entry => entry.is_named_before(index)) else return
+    end = start + distance + 1
+    entries = entries[..start] + last_before_first(entries, start, end) + entries[end..]
+  }
+}
+
+// Returns `entries[start..end]`, rearranged so that its last event comes before its first.
+fn last_before_first(entries: [Entry], start: Size, end: Size) -> List<Entry> {
+  stretch = entries[start..end]
+  last = entries[end - 1]
+  if last.event.animal == stretch[0].event.animal { return [last] + entries[start..end - 1] }
+
+  cells = trails_of(entries[..end])[start..].map(trail => trail.stamps.map(stamp => stamp.cell))
+  give_way(stretch, cells, last.event.animal)
+}
+
+spec fn done_by(entries: [Entry], animal: Animal) -> [Entry] {
+  entries.filter(entry => entry.event.animal == animal)
+}
+
+// Holds the first event back until `passer` has gone by. Whatever lies on top of a trail that's
+// held back waits too, so that overlaps which the player has already settled stay as they are.
+// `cells` has the cells of each event's trail.
+fn give_way(stretch: [Entry], cells: [List<Cell>], passer: Animal) -> List<Entry> {
+  // Every animal still does the same things in the same order.
+  claim every animal: Animal { done_by(result, animal) == done_by(stretch, animal) }
+
+  var ahead = List<Entry>(), held = List<Entry>(), held_cells = Set<Cell>()
+  for at, entry in stretch {
+    invariant every animal: Animal {
+      done_by(ahead, animal) + done_by(held, animal) == done_by(stretch[..at], animal)
+    }
+
+    mover = entry.event.animal
+    lies_on_held = mover != passer and cells[at].any(cell => held_cells.has(cell))
+    if at == 0 or lies_on_held or held.any(other => other.event.animal == mover) {
+      held.push(entry)
+      held_cells.extend(cells[at])
+    } else {
+      ahead.push(entry)
+    }
+  }
+
+  ahead + held
 }
 
 fn check_starts(entries: [Entry], clauses: [Clause]) {

@@ -38,3 +38,85 @@ test "a journey that a removal left going nowhere doesn't block other statements
   expect account.tell(statement.parse("vole paused")) == 1
   expect account.tell(statement.parse("fox walked to oak")) == 2
 }
+
+test "before and after reorder events that were already told, and don't repeat them" {
+  line = each("fox ran to reeds before heron walked to pool", "h w p after f r r")
+  expect after_telling(["heron walked to pool", "fox ran to reeds", line, line])
+    == "fox ran to reeds; heron walked to pool"
+}
+
+test "an event that moves earlier takes its animal's earlier events along" {
+  expect after_telling(["heron walked to pool", "fox ran to log", "fox ran to oak before h w p"])
+    == "fox ran to log; fox ran to oak; heron walked to pool"
+}
+
+test "settling one overlap leaves another as it was" {
+  // The fox's trail lies on the heron's, and the vole's pause touches neither.
+  expect after_telling(["h w p then f r r then v p then d w l", "d w l before h w p"])
+    == "vole paused; deer walked to log; heron walked to pool; fox ran to reeds"
+}
+
+test "before and after place an event within one animal's journey" {
+  expect after_telling(["f r l then r o", "fox ran to oak before fox ran to log"])
+    == "fox ran to oak; fox ran to log"
+  line = each("fox paused after fox ran to log", "fox paused before fox ran to oak")
+  expect after_telling(["f r l then r o", line]) == "fox ran to log; fox paused; fox ran to oak"
+}
+
+test "a pause at one place isn't taken for a pause at another" {
+  expect after_telling(["fox paused", "fox ran to log then paused before vole paused"])
+    == "fox paused; fox ran to log; fox paused; vole paused"
+}
+
+fn is_in_order(some_events: [Event], events: [Event]) -> Bool {
+  var found = 0
+  for event in events {
+    if some_events.get(found) == event { found += 1 }
+  }
+
+  found == some_events.size
+}
+
+type Mention = told(u8) | fresh(Event)
+
+test "a statement's events end up in its order, and no event is lost or made up" (
+  events: List<Event>,
+  mentions: List<Mention>,
+  is_ordering: Bool,
+) {
+  if events.is_empty() or mentions.is_empty() { return }
+  named = mentions.map(mention => match mention {
+    :told(at) => events[at % events.size]
+    :fresh(event) => event
+  })
+
+  var account = Account { events }
+  last = account.tell(Statement {
+    clauses: named.map(event => Clause { event }),
+    is_ordering,
+  }) catch e {
+    expect e is :already_there(_, _) and account.events == events
+    return
+  }
+
+  expect is_in_order(named, account.events) and named.last() == account.events[last]
+  for event in events + account.events {
+    (had, said) = (events.count(other => other == event), named.count(other => other == event))
+    expect had <= account.events.count(other => other == event) <= had + said
+  }
+}
+
+test "putting one animal before another is never refused, and changes no trail" (
+  events: List<Event>,
+  one: u8,
+  other: u8,
+) {
+  if events.is_empty() { return }
+  named = [events[one % events.size], events[other % events.size]]
+  if named[0].animal == named[1].animal { return }
+  var account = Account { events }
+  _ = account.tell(Statement { clauses: named.map(event => Clause { event }), is_ordering: true })
+  expect is_in_order(named, account.events)
+  expect story.trails(account.events).sorted_by(trail => Int(trail.event.animal))
+    == story.trails(events).sorted_by(trail => Int(trail.event.animal))
+}
