@@ -1,6 +1,6 @@
 // A story is a list of events, each of which ends before the next begins. This module acts one out.
 import ./animals { Animal, Gait }
-import ./ground { Place }
+import ./ground { Cell, Place }
 import ./mud { Mud, Print, Stamp }
 
 pub type Action = went(Gait, Place) | paused
@@ -62,4 +62,14 @@ pub fn act_out(events: [Event]) -> Mud { Mud.stamped(all_stamps(events)) }
 // Where this animal stands once these trails have been made.
 pub fn whereabouts(acted: [Trail], animal: Animal) -> Place {
   acted.last_where(trail => trail.event.animal == animal)?.end() else animal.home
+}
+
+// Returns the position of the trail that's on top in each cell that has a print.
+pub fn top_trails(acted: [Trail]) -> Map<Cell, Size> {
+  var on_top = Map<Cell, Size>()
+  for at, trail in acted {
+    for stamp in trail.stamps { on_top[stamp.cell] = at }
+  }
+
+  on_top
 }

@@ -1,5 +1,3 @@
-import ./ground { Cell }
-
 fn went(animal: Animal, gait: Gait, to: Place) -> Event {
   Event { animal, action: :went(gait, to) }
 }
