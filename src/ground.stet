@@ -9,6 +9,9 @@ pub type Row = Int where 0 <= it < rows
 // Row 0 is the north edge.
 pub data Cell { column: Column, row: Row }
 
+pub const all_cells: List<Cell> =
+  List.filled_by(columns * rows, at => Cell { column: at % columns, row: at / columns })
+
 pub type Heading = north | northeast | east | southeast | south | southwest | west | northwest
 
 // A place is three cells wide, and takes no prints. An animal that pauses there stands on `edge`,

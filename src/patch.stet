@@ -1,0 +1,91 @@
+// Draws a patch of mud. A cell is two characters wide: a foot, and the way that it points.
+import extra/tui { Color, Frame, Style }
+import ./animals { Animal }
+import ./ground { Cell, Heading, Place }
+import ./mud { Difference, Mud, Print }
+
+pub const width = 2 * ground.columns
+pub const height = ground.rows
+
+pub table foot(animal: Animal) -> Str {
+  :heron => "Ψ"
+  :fox   => "♣"
+  :otter => "¤"
+  :deer  => "∩"
+  :vole  => "∴"
+}
+
+pub table animal_color(animal: Animal) -> Color {
+  :heron => :rgb(175, 215, 255)
+  :fox   => :rgb(255, 165, 95)
+  :otter => :rgb(125, 235, 185)
+  :deer  => :rgb(255, 245, 175)
+  :vole  => :rgb(255, 180, 220)
+}
+
+table arrow(heading: Heading) -> Str {
+  :north     => "↑"
+  :northeast => "↗"
+  :east      => "→"
+  :southeast => "↘"
+  :south     => "↓"
+  :southwest => "↙"
+  :west      => "←"
+  :northwest => "↖"
+}
+
+table signpost(place: Place) -> (Str, Color) {
+  :nest  => ("(nest)", :rgb(135, 115, 70))
+  :oak   => (" oak  ", :rgb(40, 95, 45))
+  :den   => (" den  ", :rgb(20, 14, 10))
+  :pool  => ("≈pool≈", :rgb(30, 95, 150))
+  :log   => ("=log==", :rgb(115, 70, 40))
+  :reeds => ("reeds‖", :rgb(85, 115, 40))
+  :stone => ("stone ", :rgb(100, 105, 112))
+}
+
+const mud_color: Color = :rgb(48, 37, 28)
+const grain_color: Color = :rgb(104, 86, 68)
+const sign_color: Color = :rgb(245, 240, 230)
+
+pub table glow_color(difference: Difference) -> Color {
+  :missing  => :rgb(112, 84, 8)
+  :extra    => :rgb(150, 30, 30)
+  :mismatch => :rgb(115, 40, 160)
+}
+
+pub fn glyph(print: Print) -> Text {
+  match print.stance {
+    :moving(heading) => foot(print.animal) + arrow(heading)
+    :standing => foot(print.animal).repeat(2)
+  }
+}
+
+// `glow` gives the color of each cell that glows. Those cells are underlined too, for a terminal
+// that has no colors.
+pub fn draw(edit frame: Frame, shown: Mud, glow: fn(Cell) -> Color?) {
+  for cell in ground.all_cells {
+    light = glow(cell)
+    style = Style { background: light else mud_color, underline: light is not none }
+    if shown.at(cell) is some(print) {
+      put(edit frame, cell, glyph(print), Style {
+        ..style,
+        color: animal_color(print.animal),
+        bold: true,
+      })
+    } else {
+      // The dots make it easy to count the gap between two prints.
+      put(edit frame, cell, "· ", Style { ..style, color: grain_color })
+    }
+  }
+
+  for place in Place.all {
+    (name, background) = signpost(place)
+    west_end = Cell { ..place.center, column: place.center.column - 1 }
+    put(edit frame, west_end, name, Style { color: sign_color, background })
+  }
+}
+
+fn put(edit frame: Frame, cell: Cell, text: Str, style: Style) {
+  frame.put(2 * cell.column, cell.row, text, style)
+}
