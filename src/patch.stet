@@ -15,7 +15,7 @@ pub table foot(animal: Animal) -> Str {
   :vole  => "∴"
 }
 
-pub table animal_color(animal: Animal) -> Color {
+table animal_color(animal: Animal) -> Color {
   :heron => :rgb(175, 215, 255)
   :fox   => :rgb(255, 165, 95)
   :otter => :rgb(125, 235, 185)
@@ -54,7 +54,11 @@ pub table glow_color(difference: Difference) -> Color {
   :mismatch => :rgb(115, 40, 160)
 }
 
-pub fn glyph(print: Print) -> Text {
+pub fn print_style(animal: Animal) -> Style {
+  Style { color: animal_color(animal), background: mud_color, bold: true }
+}
+
+fn glyph(print: Print) -> Text {
   match print.stance {
     :moving(heading) => foot(print.animal) + arrow(heading)
     :standing => foot(print.animal).repeat(2)
@@ -65,18 +69,11 @@ pub fn glyph(print: Print) -> Text {
 // that has no colors.
 pub fn draw(edit frame: Frame, shown: Mud, glow: fn(Cell) -> Color?) {
   for cell in ground.all_cells {
-    light = glow(cell)
-    style = Style { background: light else mud_color, underline: light is not none }
-    if shown.at(cell) is some(print) {
-      put(edit frame, cell, glyph(print), Style {
-        ..style,
-        color: animal_color(print.animal),
-        bold: true,
-      })
-    } else {
-      // The dots make it easy to count the gap between two prints.
-      put(edit frame, cell, "· ", Style { ..style, color: grain_color })
-    }
+    // The dots make it easy to count the gap between two prints.
+    var text = "· ", style = Style { color: grain_color, background: mud_color }
+    if shown.at(cell) is some(print) { (text, style) = (glyph(print), print_style(print.animal)) }
+    if glow(cell) is some(background) { style = Style { ..style, background, underline: true } }
+    put(edit frame, cell, text, style)
   }
 
   for place in Place.all {
