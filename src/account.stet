@@ -26,6 +26,27 @@ pub fn Account.tell(edit self, told: Statement) -> Size {
   @revise(@events.map(event => Entry { event }), told)
 }
 
+// Like `tell`, but one of the statement's events takes the place of the event at this position.
+pub fn Account.reword(edit self, at: Size, told: Statement) -> Size {
+  require at < @events.size
+
+  claim if fails { @events == old @events }
+
+  replaced = @events[at]
+  index = told.clauses.find_where(clause => clause.event == replaced)
+    else told.clauses.find_where(clause => clause.event.animal == replaced.animal)
+    else 0
+  var entries = @events.map(event => Entry { event })
+  entries[at] = Entry { event: told.clauses[index].event, clause: index }
+  @revise(entries, told)
+}
+
+pub fn Account.swap(edit self, one: Size, other: Size) {
+  require one < @events.size and other < @events.size
+
+  @events.swap(one, other)
+}
+
 pub fn Account.remove(edit self, at: Size) {
   require at < @events.size
 
@@ -48,10 +69,8 @@ fn Account.revise(edit self, take entries: List<Entry>, told: Statement) -> Size
   claim if fails { @events == old @events }
 
   for index, clause in told.clauses {
-    if told.is_ordering and find_told(entries, index, clause) is some(at) {
-      entries[at].clause = index
-    } else {
-      entries.insert(room_for(entries, index, clause), Entry { event: clause.event, clause: index })
+    if not entries.any(entry => entry.clause == index) {
+      enter_clause(edit entries, index, clause, told.is_ordering)
     }
 
     follow_earlier_clauses(edit entries, index)
@@ -61,6 +80,14 @@ fn Account.revise(edit self, take entries: List<Entry>, told: Statement) -> Size
   check_journeys(story.trails(@events), trails_of(entries))
   @events = entries.map(entry => entry.event)
   position_of(entries, told.clauses.size - 1)
+}
+
+fn enter_clause(edit entries: List<Entry>, index: Size, clause: Clause, may_be_told: Bool) {
+  if may_be_told and find_told(entries, index, clause) is some(at) {
+    entries[at].clause = index
+  } else {
+    entries.insert(room_for(entries, index, clause), Entry { event: clause.event, clause: index })
+  }
 }
 
 // Returns the position of the latest event that this clause could mean, if it was told already.

@@ -39,13 +39,13 @@ fn game(edit app: App) {
   title_bar(app, told)
   patches(app, told)
   ui.row(height: :fill, () => {
-    account_panel(edit app)
+    account_panel(edit app, told)
     field_guide()
   })
 
   message_line(app)
   input_line(edit app)
-  ui.label(" ^N/^P tide  ^Q quit", style: muted)
+  ui.label(" ↑↓ select  Shift-↑↓ move  Tab reword  Del remove  ^N/^P tide  ^Q quit", style: muted)
 }
 
 // Returns false for a key that's left to the input or the list.
@@ -54,6 +54,10 @@ fn handle_key(edit app: App, event: tui.Event) -> Bool {
     :key(:char('n'), :ctrl) => app.turn_tide(1)
     :key(:char('p'), :ctrl) => app.turn_tide(-1)
     :key(:escape, :plain) => app.discard_draft()
+    :key(:tab, :plain) => app.start_rewording()
+    :key(:up, :shift) => app.move_selected(-1)
+    :key(:down, :shift) => app.move_selected(1)
+    :key(:delete, :plain) | :key(:char('d'), :ctrl) if app.draft.is_empty() => app.remove_selected()
     else => return false
   }
 
@@ -66,6 +70,10 @@ table difference_name(difference: Difference) -> Str {
   :mismatch => "wrong on top"
 }
 
+fn glow_style(difference: Difference) -> Style {
+  Style { color: :rgb(255, 255, 255), background: patch.glow_color(difference) }
+}
+
 // The counts are drawn in the colors that their cells glow, so they're also the legend.
 fn title_bar(app: App, told: Mud) {
   ui.row(gap: 1, () => {
@@ -76,8 +84,9 @@ fn title_bar(app: App, told: Mud) {
     )
     for kind in Difference.all {
       count = ground.all_cells.count(cell => mud.difference(app.tide.real, told, cell) == kind)
-      style = Style { color: :rgb(255, 255, 255), background: patch.glow_color(kind) }
-      if count > 0 { ui.label(" {count} {difference_name(kind)} ", style: style) }
+      if count > 0 {
+        ui.label(" {count} {difference_name(kind)} ", style: glow_style(kind))
+      }
     }
 
     if app.is_solved() { ui.label("✓ Solved ", style: success) }
@@ -101,15 +110,26 @@ fn patch_panel(app: App, title: Str, shown: Mud, told: Mud) {
   })
 }
 
-fn account_panel(edit app: App) {
+// An event is marked with the color of the first wrong print that it leaves showing.
+fn account_panel(edit app: App, told: Mud) {
   acted = story.trails(app.account.events)
+  on_top = story.top_trails(acted)
   ui.panel("Your account, earliest first", width: :fixed(panel_width), () => {
     if acted.is_empty() { return ui.label(" Nothing has happened yet.", style: muted) }
     selected = ui.list("account", acted.size, app.selected, takes_focus: false, at => {
-      ui.label(" {patch.foot(acted[at].event.animal)} {describe(acted[at])}")
+      showing = acted[at].stamps.filter(stamp => on_top[stamp.cell] == at)
+      faults = showing.filter_map(stamp => mud.difference(app.tide.real, told, stamp.cell))
+      account_row(acted[at], faults.first())
     })
 
     app.select(selected)
+  })
+}
+
+fn account_row(trail: Trail, fault: Difference?) {
+  ui.row(() => {
+    ui.label(" {patch.foot(trail.event.animal)} {describe(trail)}", width: :fill)
+    if fault is some(kind) { ui.label("✗ ", style: glow_style(kind)) }
   })
 }
 
@@ -150,6 +170,8 @@ fn field_guide() {
 fn message_line(app: App) {
   if app.refusal is some(reason) {
     ui.label(" {reason}", style: Style { color: :red, bold: true })
+  } else if app.is_rewording {
+    ui.label(" Enter replaces the selected event, and Esc keeps it.")
   } else if not app.is_solved() {
     ui.label(" {app.tide.tip}")
   } else if app.account.events == app.tide.events {

@@ -4,6 +4,12 @@ import ./tides { TideNumber }
 const escape = "\x1b"
 const next_tide = "\x0e"
 const previous_tide = "\x10"
+const up = "\x1b[A"
+const down = "\x1b[B"
+const shift_up = "\x1b[1;2A"
+const shift_down = "\x1b[1;2B"
+const delete = "\x1b[3~"
+const clear_line = "\x15"
 
 type Game { app: App, session: ui.Session }
 
@@ -52,6 +58,63 @@ test "a statement that's refused says why, and stays to be corrected" {
   expect screen.contains("> heron walked to nest") and screen.contains("Nothing has happened yet.")
   expect not game.press(escape).contains("already")
   expect game.press("heron flew\r").contains(`not "flew"`)
+}
+
+test "Shift and an arrow move the selected event, and stop at the ends" {
+  var game = Game(3)
+  expect not game.press("f r r\rh w p\r{shift_down}").contains("Solved")
+  expect game.press("{shift_up}{shift_up}").contains("Solved")
+  expect not game.press(shift_down).contains("Solved")
+}
+
+test "an event that leaves a wrong print is marked, and Delete removes it" {
+  var game = Game(1)
+  marked =
+    game.press("vole ran to log\rh w p\r").lines().filter(line => line.contains("✗")).join("")
+  expect marked.contains("vole ran") and not marked.contains("heron walked")
+  expect game.press("{up}x{delete}").contains("vole ran")
+  expect game.press("{clear_line}{each(delete, "\x04")}").contains("Solved")
+}
+
+test "Tab rewords an event where it stands, and Esc leaves it" {
+  var game = Game(3)
+  expect game.press("h t p\rf r r\r{up}\t").contains("> heron trotted to pool")
+  expect game.press("{clear_line}h w p{escape}").contains("heron trotted from nest to pool")
+  expect game.press("\t{down}{clear_line}h w p\r").contains("just how it happened")
+}
+
+test "rewording can add a before or an after" {
+  var game = Game(3)
+  expect game.press("f r r\rh w p\r\t before fox ran to reeds\r").contains("just how it happened")
+}
+
+const key_choices: List<Text> = [
+  "h w p",
+  "f r r",
+  "f p",
+  "f w d",
+  " before ",
+  " then ",
+  "\r",
+  "\t",
+  escape,
+  up,
+  down,
+  shift_up,
+  shift_down,
+  delete,
+  clear_line,
+  next_tide,
+  previous_tide,
+]
+
+test "whatever is pressed, an event of the account is selected" (choices: List<u8>) {
+  var game = Game(3)
+  _ = game.press("v w l then d p\r")
+  for choice in choices {
+    _ = game.press(key_choices[choice % key_choices.size])
+    expect game.app.selected < max(game.app.account.events.size, 1)
+  }
 }
 
 test "each tide keeps its account while the player looks at others" {
