@@ -1,9 +1,11 @@
 // The state of the game, and what the player can do to it. It knows nothing about the screen.
 import ./account { Account, Misfit }
-import ./mud { Mud }
+import ./mud { Mud, Stamp }
 import ./statement { Unclear }
 import ./story
 import ./tides { Tide, TideNumber }
+
+const unhurried_steps = 100
 
 pub type App {
   pub readonly tide: Tide,
@@ -15,23 +17,59 @@ pub type App {
   pub readonly refusal: Text? = none,
   // Whether the draft is to replace the selected event. The selection stays put meanwhile.
   pub readonly is_rewording: Bool = false,
+  // How many of the account's footfalls have yet to be acted out.
+  steps_to_go: Size = 0,
   // The accounts of other tides, as the player left them.
   shelved: Map<TideNumber, Account> = Map(),
 }
 
 pub fn App.new(number: TideNumber) -> App { App { tide: Tide(number) } }
 
-pub fn App.told_mud(self) -> Mud { story.act_out(@account.events) }
+fn App.stamps(self) -> List<Stamp> { story.all_stamps(@account.events) }
 
-pub fn App.is_solved(self) -> Bool { mud.is_explained(@tide.real, story.act_out(@account.events)) }
+fn App.stamps_so_far(self) -> List<Stamp> {
+  var stamps = @stamps()
+  stamps.truncate(stamps.size - @steps_to_go)
+  stamps
+}
 
-// Tells the draft. If it's refused, it stays in the input to be corrected.
+// The second patch of mud, as far as the account has been acted out.
+pub fn App.told_mud(self) -> Mud { Mud.stamped(@stamps_so_far()) }
+
+pub fn App.is_acting(self) -> Bool { @steps_to_go > 0 }
+
+// The footfall that has just landed, while the account is being acted out.
+pub fn App.actor(self) -> Stamp? {
+  if @is_acting() { @stamps_so_far().last() } else { none }
+}
+
+pub fn App.is_solved(self) -> Bool {
+  not @is_acting() and mud.is_explained(@tide.real, @told_mud())
+}
+
+// Acts out the next footfall, or several if there's a very long way to go.
+pub fn App.step(edit self) { @steps_to_go -= @steps_to_go.ceil_div(unhurried_steps) }
+
+pub fn App.replay(edit self) { @steps_to_go = @stamps().size }
+
+// After a change to the account, acts it out from where it departs from what had been shown.
+fn App.act_from_change(edit self, shown: [Stamp]) {
+  stamps = @stamps()
+  var kept = 0
+  while kept < shown.size and stamps.get(kept) == shown[kept] { kept += 1 }
+  @steps_to_go = stamps.size - kept
+}
+
+// Tells the draft. If it's refused, it stays in the input to be corrected. With no draft, this
+// skips to the end of the acting, or goes on from a tide that's solved.
 pub fn App.submit(edit self) {
   if @draft.is_blank() {
     if @is_solved() and not @is_rewording { @turn_tide(1) }
+    @steps_to_go = 0
     return @discard_draft()
   }
 
+  shown = @stamps_so_far()
   @selected = @tell_draft() catch e {
     @refusal = match e {
       Unclear(reason) => reason.message()
@@ -41,6 +79,7 @@ pub fn App.submit(edit self) {
     return
   }
 
+  @act_from_change(shown)
   @discard_draft()
 }
 
@@ -63,6 +102,7 @@ pub fn App.turn_tide(edit self, offset: Int) {
   @tide = Tide(number)
   @account = @shelved.swap_remove(number) else Account()
   @selected = 0
+  @steps_to_go = 0
   @discard_draft()
 }
 
@@ -81,7 +121,9 @@ pub fn App.start_rewording(edit self) {
 
 pub fn App.remove_selected(edit self) {
   if @account.events.is_empty() { return }
+  shown = @stamps_so_far()
   @account.remove(@selected)
+  @act_from_change(shown)
   if @selected == @account.events.size and @selected > 0 { @selected -= 1 }
   @discard_draft()
 }
@@ -90,7 +132,9 @@ pub fn App.remove_selected(edit self) {
 pub fn App.move_selected(edit self, offset: Int) {
   target = @selected + offset
   if target < 0 or target >= @account.events.size { return }
+  shown = @stamps_so_far()
   @account.swap(@selected, target)
+  @act_from_change(shown)
   @selected = target
   @refusal = none
 }

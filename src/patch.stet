@@ -2,7 +2,7 @@
 import extra/tui { Color, Frame, Style }
 import ./animals { Animal }
 import ./ground { Cell, Heading, Place }
-import ./mud { Difference, Mud, Print }
+import ./mud { Difference, Mud, Print, Stamp }
 
 pub const width = 2 * ground.columns
 pub const height = ground.rows
@@ -48,10 +48,17 @@ const mud_color: Color = :rgb(48, 37, 28)
 const grain_color: Color = :rgb(104, 86, 68)
 const sign_color: Color = :rgb(245, 240, 230)
 
-pub table glow_color(difference: Difference) -> Color {
-  :missing  => :rgb(112, 84, 8)
-  :extra    => :rgb(150, 30, 30)
-  :mismatch => :rgb(115, 40, 160)
+table full_glow(difference: Difference) -> (Int, Int, Int) {
+  :missing  => (116, 86, 8)
+  :extra    => (156, 30, 30)
+  :mismatch => (125, 40, 175)
+}
+
+pub type Percent = Int where 0 <= it <= 100
+
+pub fn glow_color(difference: Difference, brightness: Percent = 100) -> Color {
+  (red, green, blue) = full_glow(difference)
+  :rgb(u8(red * brightness / 100), u8(green * brightness / 100), u8(blue * brightness / 100))
 }
 
 pub fn print_style(animal: Animal) -> Style {
@@ -81,6 +88,12 @@ pub fn draw(edit frame: Frame, shown: Mud, glow: fn(Cell) -> Color?) {
     west_end = Cell { ..place.center, column: place.center.column - 1 }
     put(edit frame, west_end, name, Style { color: sign_color, background })
   }
+}
+
+// Lights up the footfall that has just landed, so that the eye can follow the animal.
+pub fn draw_actor(edit frame: Frame, stamp: Stamp) {
+  style = Style { ..print_style(stamp.print.animal), reverse: true }
+  put(edit frame, stamp.cell, glyph(stamp.print), style)
 }
 
 fn put(edit frame: Frame, cell: Cell, text: Str, style: Style) {

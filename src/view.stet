@@ -4,7 +4,7 @@ import extra/tui { Run, Style }
 import ./animals { Animal, Gait }
 import ./app { App }
 import ./ground
-import ./mud { Difference, Mud }
+import ./mud { Difference, Mud, Stamp }
 import ./patch
 import ./story { Trail }
 
@@ -12,6 +12,10 @@ import ./story { Trail }
 const panel_width = patch.width + 2
 const min_columns = 2 * panel_width
 const min_rows = 24
+
+const step_time = 70ms
+const pulse_beat = 200ms
+const pulse: List<patch.Percent> = [100, 96, 88, 80, 76, 80, 88, 96]
 
 const muted = Style { dim: true }
 const success = Style { color: :green, bold: true }
@@ -34,6 +38,10 @@ pub fn show(edit app: App) {
 
 fn game(edit app: App) {
   ui.intercept_keys(event => handle_key(edit app, event))
+  if app.is_acting() and ui.every("step", step_time) { app.step() }
+
+  // This timer only makes the view run again, so that the glow pulses.
+  if not app.is_solved() { _ = ui.every("pulse", pulse_beat) }
 
   told = app.told_mud()
   title_bar(app, told)
@@ -45,7 +53,10 @@ fn game(edit app: App) {
 
   message_line(app)
   input_line(edit app)
-  ui.label(" ↑↓ select  Shift-↑↓ move  Tab reword  Del remove  ^N/^P tide  ^Q quit", style: muted)
+  ui.label(
+    " ↑↓ select  ⇧↑↓ move  Tab reword  Del remove  ^R replay  ^N/^P tide  ^Q quit",
+    style: muted,
+  )
 }
 
 // Returns false for a key that's left to the input or the list.
@@ -53,6 +64,7 @@ fn handle_key(edit app: App, event: tui.Event) -> Bool {
   match event {
     :key(:char('n'), :ctrl) => app.turn_tide(1)
     :key(:char('p'), :ctrl) => app.turn_tide(-1)
+    :key(:char('r'), :ctrl) => app.replay()
     :key(:escape, :plain) => app.discard_draft()
     :key(:tab, :plain) => app.start_rewording()
     :key(:up, :shift) => app.move_selected(-1)
@@ -96,16 +108,19 @@ fn title_bar(app: App, told: Mud) {
 fn patches(app: App, told: Mud) {
   ui.row(() => {
     patch_panel(app, "The riverbed", app.tide.real, told)
-    patch_panel(app, "As you tell it", told, told)
+    patch_panel(app, "As you tell it", told, told, actor: app.actor())
   })
 }
 
-fn patch_panel(app: App, title: Str, shown: Mud, told: Mud) {
+fn patch_panel(app: App, title: Str, shown: Mud, told: Mud, actor: Stamp? = none) {
+  brightness = pulse[ui.elapsed().ms() / pulse_beat.ms() % pulse.size]
   ui.panel(title, border_style: if app.is_solved() { success } else { Style {} }, () => {
     ui.canvas(:fixed(patch.width), :fixed(patch.height), (edit frame) => {
       patch.draw(edit frame, shown, cell => {
-        patch.glow_color(try mud.difference(app.tide.real, told, cell))
+        patch.glow_color(try mud.difference(app.tide.real, told, cell), brightness)
       })
+
+      if actor is some(stamp) { patch.draw_actor(edit frame, stamp) }
     })
   })
 }
@@ -119,7 +134,7 @@ fn account_panel(edit app: App, told: Mud) {
     selected = ui.list("account", acted.size, app.selected, takes_focus: false, at => {
       showing = acted[at].stamps.filter(stamp => on_top[stamp.cell] == at)
       faults = showing.filter_map(stamp => mud.difference(app.tide.real, told, stamp.cell))
-      account_row(acted[at], faults.first())
+      account_row(acted[at], if app.is_acting() { none } else { faults.first() })
     })
 
     app.select(selected)

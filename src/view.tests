@@ -4,6 +4,7 @@ import ./tides { TideNumber }
 const escape = "\x1b"
 const next_tide = "\x0e"
 const previous_tide = "\x10"
+const replay = "\x12"
 const up = "\x1b[A"
 const down = "\x1b[B"
 const shift_up = "\x1b[1;2A"
@@ -21,10 +22,17 @@ fn Game.frame(edit self) -> tui.Frame {
   @session.render((edit provider) => with ui.View = edit provider { show(edit @app) })
 }
 
-// Types these keys, and returns the text of the screen.
+fn Game.tick(edit self) -> Text {
+  @session.advance(step_time)
+  @frame().text()
+}
+
+// Types these keys, waits for any acting to end, and returns the text of the screen.
 fn Game.press(edit self, keys: Str) -> Text {
   @session.send_keys(keys)
-  @frame().text()
+  var screen = @frame().text()
+  while @app.is_acting() { screen = @tick() }
+  screen
 }
 
 test "the example statement solves its tide, and Enter goes on to the next" {
@@ -104,17 +112,51 @@ const key_choices: List<Text> = [
   shift_down,
   delete,
   clear_line,
+  replay,
   next_tide,
   previous_tide,
 ]
 
-test "whatever is pressed, an event of the account is selected" (choices: List<u8>) {
+test "whatever is pressed, an event is selected, and the whole account gets acted out" (
+  choices: List<u8>,
+) {
   var game = Game(3)
   _ = game.press("v w l then d p\r")
   for choice in choices {
-    _ = game.press(key_choices[choice % key_choices.size])
+    // Keys also arrive in the middle of the acting.
+    game.session.send_keys(key_choices[choice % key_choices.size])
+    _ = game.tick()
     expect game.app.selected < max(game.app.account.events.size, 1)
   }
+
+  _ = game.press("")
+  expect game.app.told_mud() == story.act_out(game.app.account.events)
+}
+
+test "a statement is acted out a print at a time, from where the account changed" {
+  var game = Game(3)
+  _ = game.press("h w p\r")
+  game.session.send_keys("f r r\r")
+  expect game.frame().text().count("♣↙") == 4
+  for prints in 1..=4 {
+    screen = game.tick()
+    expect screen.count("♣↙") == 4 + prints and screen.contains("Solved") == (prints == 4)
+  }
+}
+
+test "Ctrl-R replays from smooth mud, and Enter skips to the end" {
+  var game = Game(3)
+  _ = game.press("h w p then f r r\r")
+  game.session.send_keys(replay)
+  expect game.frame().text().contains("16 unexplained")
+  game.session.send_keys("\r")
+  expect game.frame().text().contains("Solved") and game.app.tide.number == 3
+}
+
+test "an account that goes on too long isn't accepted as it passes through the truth" {
+  var game = Game(1)
+  game.session.send_keys("h w p then w l\r")
+  for _ in 0..30 { expect not game.tick().contains("Solved") }
 }
 
 test "each tide keeps its account while the player looks at others" {
