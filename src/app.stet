@@ -17,6 +17,7 @@ pub type App {
   pub readonly refusal: Text? = none,
   // Whether the draft is to replace the selected event. The selection stays put meanwhile.
   pub readonly is_rewording: Bool = false,
+  pub is_showing_help: Bool = false,
   // How many of the account's footfalls have yet to be acted out.
   steps_to_go: Size = 0,
   // The accounts of other tides, as the player left them.

@@ -54,14 +54,22 @@ fn game(edit app: App) {
   message_line(app)
   input_line(edit app)
   ui.label(
-    " ↑↓ select  ⇧↑↓ move  Tab reword  Del remove  ^R replay  ^N/^P tide  ^Q quit",
+    " ? help  ↑↓ select  ⇧↑↓ move  Tab reword  Del remove  ^N/^P tide  ^Q quit",
     style: muted,
   )
+  if app.is_showing_help { help_page() }
 }
 
 // Returns false for a key that's left to the input or the list.
 fn handle_key(edit app: App, event: tui.Event) -> Bool {
+  // Ctrl-Q, Ctrl-C and Ctrl-Z have to work here too.
+  if app.is_showing_help and event is not :key(_, :ctrl) {
+    app.is_showing_help = false
+    return true
+  }
+
   match event {
+    :key(:char('?'), :plain) => app.is_showing_help = true
     :key(:char('n'), :ctrl) => app.turn_tide(1)
     :key(:char('p'), :ctrl) => app.turn_tide(-1)
     :key(:char('r'), :ctrl) => app.replay()
@@ -203,5 +211,33 @@ fn input_line(edit app: App) {
   ui.row(() => {
     ui.label(" > ", style: Style { bold: true })
     if ui.text_input("statement", edit app.draft, placeholder: "What happened?") { app.submit() }
+  })
+}
+
+const help_text = """
+  Tell what happened, until the two patches match and nothing glows.
+  Each animal starts at its home, and goes straight from place to place.
+  A later print covers an earlier one. Any account that fits is right.
+
+    heron walked to pool               also trotted, or ran
+    fox ran to log then paused         one event after another
+    fox paused at den                  a pause that you missed earlier
+    fox ran from den to oak            a journey that you missed earlier
+    fox ran to log before vole paused  or after; reorders what you've told
+    h w p                              first letters are enough
+
+    Up, Down         select an event   Ctrl-R   replay your account
+    Shift-Up, -Down  move it           Enter    skip the acting
+    Tab              reword it         Ctrl-N   next tide
+    Delete, Ctrl-D   remove it         Ctrl-P   previous tide
+    Esc              clear the line    Ctrl-Q   quit
+  """
+
+fn help_page() {
+  ui.overlay(:center, width: :fixed(min_columns), () => {
+    ui.panel("Read the Riverbed", gap: 1, padding: (2, 1), () => {
+      ui.text(help_text)
+      ui.label("Press any key.", style: muted)
+    })
   })
 }

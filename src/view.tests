@@ -159,6 +159,21 @@ test "an account that goes on too long isn't accepted as it passes through the t
   for _ in 0..30 { expect not game.tick().contains("Solved") }
 }
 
+test "the help fits the screen, and the key that closes it isn't typed" {
+  var game = Game(1)
+  screen = game.press("her?")
+  for line in help_text.lines() { expect screen.contains(line) }
+  expect not game.press("x").contains("Press any key") and game.app.draft == "her"
+  _ = game.press("?\x11")
+  expect game.session.has_quit()
+}
+
+test "each tide's title and tip fit the screen" {
+  var game = Game(each(1..=7))
+  screen = game.press("")
+  expect screen.contains(game.app.tide.title) and screen.contains(game.app.tide.tip)
+}
+
 test "each tide keeps its account while the player looks at others" {
   var game = Game(1)
   expect game.press("heron ran to log\r{next_tide}").contains("Nothing has happened yet.")
