@@ -1,4 +1,5 @@
 // Draws a patch of mud. A cell is two characters wide: a foot, and the way that it points.
+import colors { ColorSupport }
 import extra/tui { Color, Frame, Style }
 import ./animals { Animal }
 import ./ground { Cell, Heading, Place }
@@ -74,12 +75,18 @@ fn glyph(print: Print) -> Text {
 
 // `glow` gives the color of each cell that glows. Those cells are underlined too, for a terminal
 // that has no colors.
-pub fn draw(edit frame: Frame, shown: Mud, glow: fn(Cell) -> Color?) {
+pub fn draw(edit frame: Frame, shown: Mud, palette: ColorSupport, glow: fn(Cell) -> Color?) {
   for cell in ground.all_cells {
     // The dots make it easy to count the gap between two prints.
     var text = "· ", style = Style { color: grain_color, background: mud_color }
     if shown.at(cell) is some(print) { (text, style) = (glyph(print), print_style(print.animal)) }
-    if glow(cell) is some(background) { style = Style { ..style, background, underline: true } }
+    if glow(cell) is some(background) {
+      style = Style { ..style, background, underline: true }
+
+      // With only 16 colors, the glow is too bright for the animals' own colors to show on it.
+      if palette is :ansi16 { style = Style { ..style, color: :black, bold: false } }
+    }
+
     put(edit frame, cell, text, style)
   }
 

@@ -14,7 +14,7 @@ test "two prints look alike only if they are alike, even without color" {
 
 test "the fox's print lies on the heron's trail" {
   var frame = Frame((width, height))
-  draw(edit frame, Tide(3).real, _ => none)
+  draw(edit frame, Tide(3).real, :true_color, _ => none)
   expect frame.text() == """
     (nest)· · · · · · · · · · ·  den  · ·
     · · · Ψ↘Ψ↘· ·  oak  · · · · ♣↙· · · ·
@@ -28,4 +28,12 @@ test "the fox's print lies on the heron's trail" {
     · · · · · ♣↙· · · · · · · · · · · · ·
     · · · reeds‖· · · · · =log==· · · · ·
     """
+}
+
+test "a glowing print is black on a terminal with 16 colors, and keeps its own color with more" {
+  (palette, expected) =
+    each((ColorSupport.ansi16, Color.black), (ColorSupport.ansi256, animal_color(:heron)))
+  var frame = Frame((width, height))
+  draw(edit frame, Tide(1).real, palette, _ => glow_color(:missing))
+  expect frame.runs()[1].any(run => run.text.contains("Ψ") and run.style.color == expected)
 }

@@ -1,4 +1,5 @@
 // What the screen shows, and what each key does.
+import colors { ColorSupport }
 import extra/term_ui as ui
 import extra/tui { Run, Style }
 import ./animals { Animal, Gait }
@@ -20,7 +21,7 @@ const pulse: List<patch.Percent> = [100, 96, 88, 80, 76, 80, 88, 96]
 const muted = Style { dim: true }
 const success = Style { color: :green, bold: true }
 
-pub fn show(edit app: App) {
+pub fn show(edit app: App, palette: ColorSupport) {
   if ui.is_pressed(:char('q'), mods: :ctrl) { ui.quit() }
 
   ui.with_size((columns, rows) => {
@@ -30,13 +31,13 @@ pub fn show(edit app: App) {
 
     ui.row(height: :fill, () => {
       ui.spacer()
-      ui.column(width: :fixed(min_columns), () => game(edit app))
+      ui.column(width: :fixed(min_columns), () => game(edit app, palette))
       ui.spacer()
     })
   })
 }
 
-fn game(edit app: App) {
+fn game(edit app: App, palette: ColorSupport) {
   ui.intercept_keys(event => handle_key(edit app, event))
   if app.is_acting() and ui.every("step", step_time) { app.step() }
 
@@ -45,7 +46,7 @@ fn game(edit app: App) {
 
   told = app.told_mud()
   title_bar(app, told)
-  patches(app, told)
+  patches(app, told, palette)
   ui.row(height: :fill, () => {
     account_panel(edit app, told)
     field_guide()
@@ -113,18 +114,25 @@ fn title_bar(app: App, told: Mud) {
   })
 }
 
-fn patches(app: App, told: Mud) {
+fn patches(app: App, told: Mud, palette: ColorSupport) {
   ui.row(() => {
-    patch_panel(app, "The riverbed", app.tide.real, told)
-    patch_panel(app, "As you tell it", told, told, actor: app.actor())
+    patch_panel(app, "The riverbed", app.tide.real, told, palette)
+    patch_panel(app, "As you tell it", told, told, palette, actor: app.actor())
   })
 }
 
-fn patch_panel(app: App, title: Str, shown: Mud, told: Mud, actor: Stamp? = none) {
+fn patch_panel(
+  app: App,
+  title: Str,
+  shown: Mud,
+  told: Mud,
+  palette: ColorSupport,
+  actor: Stamp? = none,
+) {
   brightness = pulse[ui.elapsed().ms() / pulse_beat.ms() % pulse.size]
   ui.panel(title, border_style: if app.is_solved() { success } else { Style {} }, () => {
     ui.canvas(:fixed(patch.width), :fixed(patch.height), (edit frame) => {
-      patch.draw(edit frame, shown, cell => {
+      patch.draw(edit frame, shown, palette, cell => {
         patch.glow_color(try mud.difference(app.tide.real, told, cell), brightness)
       })
 

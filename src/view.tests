@@ -19,7 +19,7 @@ fn Game.new(number: TideNumber) -> Game {
 }
 
 fn Game.frame(edit self) -> tui.Frame {
-  @session.render((edit provider) => with ui.View = edit provider { show(edit @app) })
+  @session.render((edit provider) => with ui.View = edit provider { show(edit @app, :true_color) })
 }
 
 fn Game.tick(edit self) -> Text {
