@@ -1,5 +1,6 @@
 // The state of the game, and what the player can do to it. It knows nothing about the screen.
 import ./account { Account, Misfit }
+import ./ground
 import ./mud { Mud, Stamp }
 import ./statement { Unclear }
 import ./story
@@ -46,6 +47,13 @@ pub fn App.actor(self) -> Stamp? {
 
 pub fn App.is_solved(self) -> Bool {
   not @is_acting() and mud.is_explained(@tide.real, @told_mud())
+}
+
+// Whether the account has prints in just the right cells, but some of them are the wrong prints.
+pub fn App.has_only_mismatches(self) -> Bool {
+  told = @told_mud()
+  differences = ground.all_cells.filter_map(cell => mud.difference(@tide.real, told, cell))
+  not @is_acting() and not differences.is_empty() and differences.all(kind => kind is :mismatch)
 }
 
 // Acts out the next footfall, or several if there's a very long way to go.

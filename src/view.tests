@@ -46,6 +46,7 @@ test "the wrong order glows at the crossing until it's put right" {
   var game = Game(3)
   screen = game.press("fox ran to reeds\rheron walked to pool\r")
   expect screen.contains("1 wrong on top") and not screen.contains("Solved")
+  expect screen.contains("Whose print lies on top?")
   expect game.press("fox ran to reeds after heron walked to pool\r")
     .contains("just how it happened")
 }
