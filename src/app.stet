@@ -1,6 +1,6 @@
 // The state of the game, and what the player can do to it. It knows nothing about the screen.
 import ./account { Account, Misfit }
-import ./ground
+import ./ground { Cell }
 import ./mud { Mud, Stamp }
 import ./statement { Unclear }
 import ./story
@@ -46,6 +46,12 @@ pub fn App.actor(self) -> Stamp? {
 }
 
 pub fn App.is_solved(self) -> Bool {
+  // Once it has been acted out, the whole account is judged, and by its visible prints alone.
+  claim result
+    == (not @is_acting() and every cell: Cell {
+      @tide.real.at(cell) == mud.top_print(story.all_stamps(@account.events), cell)
+    })
+
   not @is_acting() and mud.is_explained(@tide.real, @told_mud())
 }
 

@@ -29,6 +29,13 @@ fn main() {
   wait_for(terminal, edit screen, "Tide 3")
   terminal.add("heron walked to pool before fox ran to reeds\r".bytes)
   wait_for(terminal, edit screen, "Solved")
+
+  // An account has no limit on its length, so paste in 1,000 events, and then reorder across them.
+  journey = "fox walked to log then walked to oak then ".repeat(500)
+  terminal.add("\x1b[200~{journey}vole paused\x1b[201~\r".bytes)
+  wait_for(terminal, edit screen, "vole paused at reeds")
+  terminal.add("vole paused before heron walked to pool\r".bytes)
+  wait_for(terminal, edit screen, "heron walked from nest to pool")
   terminal.add("\x11".bytes)
 
   // Read to the end, since it can't end while the terminal's buffer is full.
