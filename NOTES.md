@@ -13,3 +13,16 @@
 5. Every puzzle can be solved by typing what the mud shows: no trail, speed or pause is hidden.
 6. When I say that one thing happened before another, that's how it's acted out, and nothing that I've told is lost.
 7. A statement that's refused tells me why, and leaves my account as it was.
+
+## Other rules
+- A tide's number alone decides its puzzle. Generated tides grow from 5 events to 11, and any tide can be visited without solving those before it.
+- Each tide keeps its account until the program ends.
+- A journey's first print is in its first cell of mud, and all of its prints point one way. Places take no prints.
+- All pauses at a place are in the same cell beside it.
+- A statement with no "before" or "after" always adds events. With one, a clause means the latest event like it that has been told, and adds an event only if there's none.
+- A new event goes at the end of the account, unless "from", "at", "before" or "after" puts it earlier.
+- Putting one animal before another changes no trail, and keeps the other overlaps where it can. Where it can't, the newest statement wins.
+- A statement is refused if it mixes "before" with "after", sends an animal to where it already is, or says that it's somewhere that it isn't.
+- "From" and "at" are checked only when they're typed. Removing or moving a journey changes where that animal's next event starts. If that leaves a journey going nowhere, it stays in the account and leaves no prints.
+- Tab and Delete act on the selected event only while nothing is typed.
+- The verdict waits until the acting has ended.
