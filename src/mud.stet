@@ -81,12 +81,15 @@ pub proof fn order_shows_only_where_settled(
       != top_print(earlier + other + one + later, cell))
     == settles_order(cell, one, other, later)
 
+  // Peel the layers off one order, from the top down.
   later_stamps_cover(earlier + one + other, later, cell)
   later_stamps_cover(earlier + one, other, cell)
   later_stamps_cover(earlier, one, cell)
+
+  // Then do the same for the other order.
   later_stamps_cover(earlier + other + one, later, cell)
   later_stamps_cover(earlier + other, one, cell)
-  later_stamps_cover(earlier, other, cell)
+  later_stamps_cover(earlier, other, cell)  // Both orders end at the same bottom layer.
 }
 
 proof fn later_stamps_cover(earlier: [Stamp], later: [Stamp], cell: Cell) {
