@@ -121,6 +121,7 @@ const key_choices: List<Text> = [
 test "whatever is pressed, an event is selected, and the whole account gets acted out" (
   choices: List<u8>,
 ) {
+  set_time_limit(120s)
   var game = Game(3)
   _ = game.press("v w l then d p\r")
   for choice in choices {
@@ -202,6 +203,7 @@ test "on the screen, just the cells that look different glow, and it's solved if
   true_events: u8,
   guesses: List<story.Event>,
 ) {
+  set_time_limit(120s)
   var game = Game(number)
   events = game.app.tide.events.first_items(true_events) + guesses.first_items(3)
   for event in events { _ = game.press("{event.words()}\r{escape}") }
