@@ -36,3 +36,24 @@ test "headings go round the compass" {
   expect heading(:log, :reeds) == :west
   expect heading(:pool, :oak) == :northwest
 }
+
+test "a route stays within half a cell of the straight line, and never steps back or sideways" {
+  (from, to) = (each(Place.all), each(Place.all))
+  (east, south) = (to.center.column - from.center.column, to.center.row - from.center.row)
+  var progress = 0
+  for cell in route(from, to) {
+    (x, y) = (cell.column - from.center.column, cell.row - from.center.row)
+    expect 2 * (x * south - y * east).abs() <= max(east.abs(), south.abs())
+    expect max(x.abs(), y.abs()) > progress
+    progress = max(x.abs(), y.abs())
+  }
+}
+
+test "every heading is within 30 degrees of the true bearing" {
+  (from, to) = (each(Place.all), each(Place.all))
+  if from == to { return }
+  (east, north) = (to.center.column - from.center.column, from.center.row - to.center.row)
+  bearing = F64(east).atan2(F64(north))
+  shown = F64(45 * Int(heading(from, to))).to_radians()
+  expect (bearing - shown).cos() > F64(30).to_radians().cos()
+}

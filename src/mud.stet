@@ -92,6 +92,6 @@ pub proof fn order_shows_only_where_settled(
   later_stamps_cover(earlier, other, cell)  // Both orders end at the same bottom layer.
 }
 
-proof fn later_stamps_cover(earlier: [Stamp], later: [Stamp], cell: Cell) {
+pub proof fn later_stamps_cover(earlier: [Stamp], later: [Stamp], cell: Cell) {
   claim top_print(earlier + later, cell) == (top_print(later, cell) else top_print(earlier, cell))
 }

@@ -26,7 +26,43 @@ pub fn Trail.end(self) -> Place {
   }
 }
 
+// Where an animal stands after these events: at the end of its last journey, or else at home.
+pub spec fn place_after(events: [Event], animal: Animal) -> Place {
+  last = events.last() else return animal.home
+  if last.animal == animal and last.action is :went(_, to) { return to }
+  place_after(events[..events.size - 1], animal)
+}
+
+// An animal treads on the first cell of its route, and then on one after each stride.
+pub spec fn treads_on(route: [Cell], gait: Gait, cell: Cell) -> Bool {
+  any at, crossed in route { crossed == cell and at % gait.stride == 0 }
+}
+
+// The print that an event leaves in a cell, if it starts at this place.
+pub spec fn print_left(event: Event, start: Place, cell: Cell) -> Print? {
+  :went(gait, to) = event.action else {
+    return if cell == start.edge { Print { animal: event.animal, stance: :standing } } else { none }
+  }
+
+  if treads_on(ground.route(start, to), gait, cell) {
+    Print { animal: event.animal, stance: :moving(ground.heading(start, to)) }
+  } else {
+    none
+  }
+}
+
+// What a story leaves showing in a cell: the print of the last event that trod there.
+pub spec fn visible(events: [Event], cell: Cell) -> Print? {
+  last = events.last() else return none
+  earlier = events[..events.size - 1]
+  print_left(last, place_after(earlier, last.animal), cell) else visible(earlier, cell)
+}
+
 fn footfalls(event: Event, start: Place) -> List<Stamp> {
+  claim every cell: Cell {
+    mud.top_print(result, cell) == print_left(event, start, cell)
+  }
+
   match event.action {
     :paused => [
       Stamp { cell: start.edge, print: Print { animal: event.animal, stance: :standing } },
@@ -35,16 +71,41 @@ fn footfalls(event: Event, start: Place) -> List<Stamp> {
       cells = ground.route(start, to)
       print = Print { animal: event.animal, stance: :moving(ground.heading(start, to)) }
       var stamps = List<Stamp>()
-      for at in 0..cells.size by gait.stride { stamps.push(Stamp { cell: cells[at], print }) }
+      for at, crossed in cells {
+        invariant every cell: Cell {
+          mud.top_print(stamps, cell)
+            == if treads_on(cells[..at], gait, cell) { some(print) } else { none }
+        }
+
+        if at % gait.stride == 0 { stamps.push(Stamp { cell: crossed, print }) }
+      }
+
       stamps
     }
   }
 }
 
+// Whether this is the trail of the event at this position.
+pub spec fn is_acted_out(trail: Trail, events: [Event], at: Int) -> Bool {
+  0 <= at < events.size
+    and trail.event == events[at]
+    and trail.start == place_after(events[..at], trail.event.animal)
+    and every cell: Cell {
+      mud.top_print(trail.stamps, cell) == print_left(trail.event, trail.start, cell)
+    }
+}
+
 // Returns a trail for each event.
 pub fn trails(events: [Event]) -> List<Trail> {
+  claim result.size == events.size
+  claim every at, trail in result { is_acted_out(trail, events, at) }
+
   var places = Animal.all.map(animal => animal.home), acted = List<Trail>()
-  for event in events {
+  for at, event in events {
+    invariant places.size == Animal.all.size and acted.size == at
+    invariant every animal: Animal { places[Int(animal)] == place_after(events[..at], animal) }
+    invariant every done, trail in acted { is_acted_out(trail, events, done) }
+
     start = places[Int(event.animal)]
     trail = Trail { event, start, stamps: footfalls(event, start) }
     places[Int(event.animal)] = trail.end()
@@ -55,9 +116,41 @@ pub fn trails(events: [Event]) -> List<Trail> {
 }
 
 // Returns every footfall of the story, in order.
-pub fn all_stamps(events: [Event]) -> List<Stamp> { trails(events).flat_map(trail => trail.stamps) }
+pub fn all_stamps(events: [Event]) -> List<Stamp> {
+  claim every cell: Cell { mud.top_print(result, cell) == visible(events, cell) }
 
-pub fn act_out(events: [Event]) -> Mud { Mud.stamped(all_stamps(events)) }
+  acted = trails(events)
+  prove every cell: Cell {
+    mud.top_print(acted.flat_map(trail => trail.stamps), cell) == visible(events, cell)
+  } by {
+    trails_pile_up(acted, events, events.size, cell)
+  }
+
+  acted.flat_map(trail => trail.stamps)
+}
+
+proof fn trails_pile_up(acted: [Trail], events: [Event], count: Int, cell: Cell) {
+  require 0 <= count <= acted.size and acted.size == events.size
+  require every at, trail in acted { is_acted_out(trail, events, at) }
+
+  claim mud.top_print(acted[..count].flat_map(trail => trail.stamps), cell)
+    == visible(events[..count], cell)
+
+  if count > 0 {
+    trails_pile_up(acted, events, count - 1, cell)
+    mud.later_stamps_cover(
+      acted[..count - 1].flat_map(trail => trail.stamps),
+      acted[count - 1].stamps,
+      cell,
+    )
+  }
+}
+
+pub fn act_out(events: [Event]) -> Mud {
+  claim every cell: Cell { result.at(cell) == visible(events, cell) }
+
+  Mud.stamped(all_stamps(events))
+}
 
 // Where this animal stands once these trails have been made.
 pub fn whereabouts(acted: [Trail], animal: Animal) -> Place {
