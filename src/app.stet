@@ -36,7 +36,13 @@ fn App.stamps_so_far(self) -> List<Stamp> {
 }
 
 // The second patch of mud, as far as the account has been acted out.
-pub fn App.told_mud(self) -> Mud { Mud.stamped(@stamps_so_far()) }
+pub fn App.told_mud(self) -> Mud {
+  claim if @steps_to_go == 0 {
+    every cell: Cell { result.at(cell) == story.visible(@account.events, cell) }
+  }
+
+  Mud.stamped(@stamps_so_far())
+}
 
 pub fn App.is_acting(self) -> Bool { @steps_to_go > 0 }
 
@@ -48,9 +54,12 @@ pub fn App.actor(self) -> Stamp? {
 pub fn App.is_solved(self) -> Bool {
   // Once it has been acted out, the whole account is judged, and by its visible prints alone.
   claim result
-    == (not @is_acting() and every cell: Cell {
-      @tide.real.at(cell) == mud.top_print(story.all_stamps(@account.events), cell)
+    == (@steps_to_go == 0 and every cell: Cell {
+      story.visible(@account.events, cell) == story.visible(@tide.events, cell)
     })
+
+  // A player who tells just what happened is never turned down.
+  claim if @account.events == @tide.events and @steps_to_go == 0 { result }
 
   not @is_acting() and mud.is_explained(@tide.real, @told_mud())
 }
@@ -63,7 +72,12 @@ pub fn App.has_only_mismatches(self) -> Bool {
 }
 
 // Acts out the next footfall, or several if there's a very long way to go.
-pub fn App.step(edit self) { @steps_to_go -= @steps_to_go.ceil_div(unhurried_steps) }
+pub fn App.step(edit self) {
+  // The acting comes to an end, so the verdict isn't put off for ever.
+  claim @steps_to_go == 0 or @steps_to_go < old @steps_to_go
+
+  @steps_to_go -= @steps_to_go.ceil_div(unhurried_steps)
+}
 
 pub fn App.replay(edit self) { @steps_to_go = @stamps().size }
 

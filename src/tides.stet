@@ -2,7 +2,7 @@
 // each of which is made from its number alone.
 import random { Rng }
 import ./animals { Animal, Gait }
-import ./ground { Place }
+import ./ground { Cell, Place }
 import ./mud { Mud }
 import ./statement
 import ./story { Event, Trail }
@@ -10,7 +10,14 @@ import ./story { Event, Trail }
 pub type TideNumber = Int where it >= 1
 
 // `events` is what really happened, and `real` is the mud that it left.
-pub data Tide { number: TideNumber, title: Text, tip: Text, events: List<Event>, real: Mud }
+pub type Tide {
+  pub readonly number: TideNumber,
+  pub readonly title: Text,
+  pub readonly tip: Text,
+  pub readonly events: List<Event>,
+  pub readonly real: Mud,
+}
+  claim every cell: Cell { @real.at(cell) == story.visible(@events, cell) }
 
 data Lesson { title: Text, tip: Text, truth: Text }
 
