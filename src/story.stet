@@ -1,4 +1,6 @@
 // A story is a list of events, each of which ends before the next begins. This module acts one out.
+part story_order
+
 import ./animals { Animal, Gait }
 import ./ground { Cell, Place }
 import ./mud { Mud, Print, Stamp }
