@@ -42,6 +42,8 @@ pub type Difference =
 
 pub fn difference(real: Mud, told: Mud, cell: Cell) -> Difference? {
   claim (result is none) == (real.at(cell) == told.at(cell))
+  claim (result == :missing) == (real.at(cell) is not none and told.at(cell) is none)
+  claim (result == :extra) == (real.at(cell) is none and told.at(cell) is not none)
 
   match (real.at(cell), told.at(cell)) {
     (none, none) => none

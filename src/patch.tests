@@ -37,3 +37,13 @@ test "a glowing print is black on a terminal with 16 colors, and keeps its own c
   draw(edit frame, Tide(1).real, palette, _ => glow_color(:missing))
   expect frame.runs()[1].any(run => run.text.contains("Ψ") and run.style.color == expected)
 }
+
+test "no two kinds of glow look alike, or like bare mud, on a terminal with fewer colors" {
+  palette = each(ColorSupport.ansi16, ColorSupport.ansi256)
+  brightness = each(76..=100)
+  backgrounds = Difference.all.map(kind => glow_color(kind, brightness)) + [mud_color]
+  sent = backgrounds.map(
+    background => tui.format_runs([tui.Run { text: " ", style: Style { background } }], palette)
+  )
+  expect Set.of(sent).size == 4
+}

@@ -192,10 +192,72 @@ test "a window that's too small says so, and the game is still there when it gro
   expect game.press("lked to pool\r").contains("Solved")
 }
 
-// Each character on the screen, by row and column, and whether it glows.
-fn characters(frame: tui.Frame) -> List<List<(Char, Bool)>> {
-  frame.runs()
-    .map(row => row.flat_map(run => run.text.char_list().map(char => (char, run.style.underline))))
+// Each character on the screen and its style, by row and column.
+fn characters(frame: tui.Frame) -> List<List<(Char, Style)>> {
+  frame.runs().map(row => row.flat_map(run => run.text.char_list().map(char => (char, run.style))))
+}
+
+// The colors that README.md promises, and what the title bar calls them.
+table Hue | meaning: Str {
+  amber   | "unexplained"
+  red     | "extra"
+  violet  | "wrong on top"
+}
+
+// Names a background as a player would, without the game's own table of colors. Dark mud has none.
+fn hue(style: Style) -> Hue? {
+  :rgb(red, green, blue) = style.background else return none
+  if red < 80 { return none }
+  if green < red / 3 and blue < red / 3 { return :red }
+  if red / 2 < green < red and blue < red / 3 { return :amber }
+  if green < red / 2 and blue > red { :violet } else { none }
+}
+
+// Checks that each cell of both patches glows as the two glyphs that are drawn there call for, and
+// that the title bar counts them in the same colors. Returns the hue of each cell that differs.
+fn check_glow(frame: tui.Frame) -> List<Hue> {
+  screen = characters(frame)
+  var hues = List<Hue>()
+  for cell in ground.all_cells {
+    line = screen[cell.row + 2]
+    (left, right) = (line[1 + 2 * cell.column..][..2], line[41 + 2 * cell.column..][..2])
+    differs = left[0].0 != right[0].0 or left[1].0 != right[1].0
+    due: Hue? = if not differs {
+      none
+    } else if right[0].0 == '·' {
+      :amber
+    } else if left[0].0 == '·' {
+      :red
+    } else {
+      :violet
+    }
+
+    expect (left + right).all(((_, style)) => style.underline == differs and hue(style) == due)
+    if due is some(glow) { hues.push(glow) }
+  }
+
+  legend = frame.runs()[0].filter_map(run => (try hue(run.style), "{run.text.trim()}"))
+  expect legend == Hue.all
+    .filter(kind => hues.has(kind))
+    .map(kind => (kind, "{hues.count(other => other == kind)} {kind.meaning}"))
+  hues
+}
+
+test "each kind of difference glows in its own color, all through the pulse" {
+  var game = Game(6)
+  _ = game.press("otter walked to stone\rvole walked to oak\rfox ran to pool\r")
+  for _ in pulse {
+    hues = check_glow(game.frame())
+    expect Hue.all.all(kind => hues.has(kind))
+    game.session.advance(pulse_beat)
+  }
+}
+
+test "an event is marked in the color of its wrong print" {
+  var game = Game(3)
+  _ = game.press("fox ran to reeds\rheron walked to pool\rvole ran to log\r")
+  marks = game.frame().runs().flat_map(row => row.filter(run => run.text.contains("✗")))
+  expect marks.map(run => hue(run.style)) == [some(:violet), some(:red)]
 }
 
 test "on the screen, just the cells that look different glow, and it's solved if none do" (
@@ -208,15 +270,6 @@ test "on the screen, just the cells that look different glow, and it's solved if
   events = game.app.tide.events.first_items(true_events) + guesses.first_items(3)
   for event in events { _ = game.press("{event.words()}\r{escape}") }
 
-  screen = characters(game.frame())
-  var has_glow = false
-  for cell in ground.all_cells {
-    line = screen[cell.row + 2]
-    (left, right) = (line[1 + 2 * cell.column..][..2], line[41 + 2 * cell.column..][..2])
-    differs = left[0].0 != right[0].0 or left[1].0 != right[1].0
-    expect (left + right).all(((_, glows)) => glows == differs)
-    if differs { has_glow = true }
-  }
-
-  expect game.press("").contains("Solved") == not has_glow
+  hues = check_glow(game.frame())
+  expect game.press("").contains("Solved") == hues.is_empty()
 }
