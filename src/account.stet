@@ -83,7 +83,7 @@ fn Account.revise(edit self, take entries: List<Entry>, told: Statement) -> Size
 }
 
 fn enter_clause(edit entries: List<Entry>, index: Size, clause: Clause, may_be_told: Bool) {
-  if may_be_told and find_told(entries, index, clause) is some(at) {
+  if may_be_told and find_told(entries, clause) is some(at) {
     entries[at].clause = index
   } else {
     entries.insert(room_for(entries, index, clause), Entry { event: clause.event, clause: index })
@@ -91,18 +91,12 @@ fn enter_clause(edit entries: List<Entry>, index: Size, clause: Clause, may_be_t
 }
 
 // Returns the position of the latest event that this clause could mean, if it was told already.
-fn find_told(entries: [Entry], index: Size, clause: Clause) -> Size? {
+fn find_told(entries: [Entry], clause: Clause) -> Size? {
   acted = trails_of(entries)
-  var meant = clause
-
-  // In "fox ran to log then paused", the pause is at the log, so one elsewhere isn't meant.
-  previous = last_named(entries, index, clause.event.animal)
-  if clause.event.action is :paused and clause.start is none and previous is some(at) {
-    meant.start = acted[at].end()
-  }
-
   for at, entry in reverse entries {
-    if entry.clause is none and entry.event == meant.event and meant.allows_start(acted[at].start) {
+    if entry.clause is none
+        and entry.event == clause.event
+        and clause.allows_start(acted[at].start) {
       return at
     }
   }

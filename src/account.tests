@@ -68,6 +68,12 @@ test "a pause at one place isn't taken for a pause at another" {
     == "fox paused; fox ran to log; fox paused; vole paused"
 }
 
+test "a pause can't be reworded to be at a place where its animal isn't" {
+  var account = account_of(["f r l then r o then p"])
+  line = each("fox paused at log", "fox paused after fox ran to log")
+  expect account.reword(2, statement.parse(line)) fails :elsewhere(:fox, :oak, :log)
+}
+
 fn is_in_order(some_events: [Event], events: [Event]) -> Bool {
   var found = 0
   for event in events {

@@ -3,7 +3,8 @@ import ./animals { Animal, Gait }
 import ./ground { Place }
 import ./story { Event }
 
-// `start` is where the player says that the animal was, as in "from den" or "paused at pool".
+// `start` is where the player says that the animal was, as in "from den", "paused at pool" or "ran
+// to pool then paused".
 pub data Clause { event: Event, start: Place? = none }
 
 pub fn Clause.allows_start(self, place: Place) -> Bool { @start is none or @start == place }
@@ -112,6 +113,21 @@ fn Reader.sequence(edit self, edit subject: Animal?) -> List<Clause> {
   }
 }
 
+// In "fox ran to log then paused", the pause is at the log, as if it had said so.
+fn place_pauses(edit clauses: List<Clause>) {
+  var known = Map<Animal, Place>()
+  for edit clause in clauses {
+    animal = clause.event.animal
+    if clause.event.action is :went(_, to) {
+      known[animal] = to
+    } else if clause.start is some(place) {
+      known[animal] = place
+    } else {
+      clause.start = known.get(animal)
+    }
+  }
+}
+
 pub fn parse(line: Str) -> Statement {
   var reader = Reader(line), subject: Animal? = none
   if reader.words.has("before") and reader.words.has("after") { fail Unclear.before_and_after }
@@ -122,5 +138,7 @@ pub fn parse(line: Str) -> Statement {
   if not reader.is_done() { fail reader.expected("then, before or after") }
 
   if link == "after" { sequences.reverse() }
-  Statement { clauses: sequences.flat_map(clauses => clauses), is_ordering: sequences.size > 1 }
+  var clauses = sequences.flat_map(sequence => sequence)
+  place_pauses(edit clauses)
+  Statement { clauses, is_ordering: sequences.size > 1 }
 }

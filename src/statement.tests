@@ -30,8 +30,19 @@ test "after keeps the order of what then has joined" {
 }
 
 test "from and at say where the animal was" {
-  clauses = parse("fox ran from den to log then paused at log then paused").clauses
+  clauses = parse("fox ran from den to log then paused at log then vole paused").clauses
   expect clauses.map(clause => clause.start) == [some(:den), some(:log), none]
+}
+
+fn starts_in(line: Str) -> List<Place?> { parse(line).clauses.map(clause => clause.start) }
+
+test "a pause is where the statement last left its animal" {
+  expect starts_in("fox ran from den to log then paused at log then paused")
+    == [some(:den), some(:log), some(:log)]
+  expect starts_in("fox paused at den then paused") == [some(:den), some(:den)]
+  expect starts_in("fox paused after vole ran to oak after fox ran to log")
+    == [none, none, some(:log)]
+  expect starts_in("fox ran to log after fox paused") == [none, none]
 }
 
 test "any event reads back from its words, and from their initials" {
