@@ -20,7 +20,7 @@
 - A journey's first print is in its first cell of mud, and all of its prints point one way. Places take no prints.
 - All pauses at a place are in the same cell beside it.
 - A pause with no "at" is wherever its statement last left the animal, so "fox paused after fox ran to log" means a pause at the log.
-- A statement with no "before" or "after" always adds events. With one, a clause means the latest event like it that has been told, and adds an event only if there's none.
+- A statement with no "before" or "after" always adds events. With one, it changes nothing if it's already true of the account. Otherwise a clause means the latest event like it that has been told, and adds an event only if there's none.
 - A new event goes at the end of the account, unless "from", "at", "before" or "after" puts it earlier.
 - Putting one animal before another changes no trail, and keeps the other overlaps where it can. Where it can't, the newest statement wins.
 - A statement is refused if it mixes "before" with "after", sends an animal to where it already is, or says that it's somewhere that it isn't.

@@ -23,6 +23,7 @@ pub fn Account.new() -> Account { Account {} }
 pub fn Account.tell(edit self, told: Statement) -> Size {
   claim if fails { @events == old @events }
 
+  if told.is_ordering and find_in_order(told.clauses, @events) is some(last) { return last }
   @revise(@events.map(event => Entry { event }), told)
 }
 
@@ -51,6 +52,19 @@ pub fn Account.remove(edit self, at: Size) {
   require at < @events.size
 
   _ = @events.remove(at)
+}
+
+// If these events already include the clauses in order, returns the position of the last clause's.
+fn find_in_order(clauses: [Clause], events: [Event]) -> Size? {
+  var left = clauses.size, last: Size? = none
+  for at, trail in reverse story.trails(events) {
+    if left > 0 and clauses[left - 1].describes(trail) {
+      left -= 1
+      last = last else at
+    }
+  }
+
+  if left == 0 { last } else { none }
 }
 
 // An event of an account that's being revised. `clause` is the position in the statement of the
@@ -94,11 +108,7 @@ fn enter_clause(edit entries: List<Entry>, index: Size, clause: Clause, may_be_t
 fn find_told(entries: [Entry], clause: Clause) -> Size? {
   acted = trails_of(entries)
   for at, entry in reverse entries {
-    if entry.clause is none
-        and entry.event == clause.event
-        and clause.allows_start(acted[at].start) {
-      return at
-    }
+    if entry.clause is none and clause.describes(acted[at]) { return at }
   }
 
   none

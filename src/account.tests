@@ -74,6 +74,26 @@ test "a pause can't be reworded to be at a place where its animal isn't" {
   expect account.reword(2, statement.parse(line)) fails :elsewhere(:fox, :oak, :log)
 }
 
+test "an order that's already true changes nothing" {
+  (told, line, last) = each(
+    ("f r l then p at log then r o then p at oak", "fox paused before fox ran to oak", 2),
+    ("f r l then r o then r l", "fox ran to log before fox ran to oak", 1),
+    ("f r l then r d then r o then r l", "fox ran to oak after fox ran to log", 2),
+    ("f p then h w p then f r r then p", "fox paused before heron walked to pool", 1),
+    ("v p then f p then r l then p", "vole paused before fox paused", 3),
+  )
+  var account = account_of([told])
+  expect account.tell(statement.parse(line)) == last
+  expect account == account_of([told])
+}
+
+test "from and at pick out one of two events that are alike" {
+  expect after_telling(["f p then v p then f r l then p", "fox paused at log before v p"])
+    == "fox paused; fox ran to log; fox paused; vole paused"
+  expect after_telling(["f r l then v p then f r o then r l", "f r from oak to log before v p"])
+    == "fox ran to log; fox ran to oak; fox ran to log; vole paused"
+}
+
 fn is_in_order(some_events: [Event], events: [Event]) -> Bool {
   var found = 0
   for event in events {

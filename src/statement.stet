@@ -1,13 +1,17 @@
 // Reads what the player types, such as "heron walked to pool before fox ran to reeds".
 import ./animals { Animal, Gait }
 import ./ground { Place }
-import ./story { Event }
+import ./story { Event, Trail }
 
 // `start` is where the player says that the animal was, as in "from den", "paused at pool" or "ran
 // to pool then paused".
 pub data Clause { event: Event, start: Place? = none }
 
 pub fn Clause.allows_start(self, place: Place) -> Bool { @start is none or @start == place }
+
+pub fn Clause.describes(self, trail: Trail) -> Bool {
+  @event == trail.event and @allows_start(trail.start)
+}
 
 pub data Statement {
   // In the order in which they happened, which "after" makes different from the order of the words.
