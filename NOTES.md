@@ -3,6 +3,7 @@
 ## Open questions
 - The spec's statements don't say where an animal sets off from. Here each animal has a home, and afterward sets off from wherever it last stood.
 - The spec doesn't say whether two animals can be moving at once. Here they can't: one event ends before the next begins.
+- The spec doesn't say what "fox paused before fox ran to oak" means if the fox's only pause is at the oak. Here it adds a second pause, since moving that one would lose something that was told.
 - The spec doesn't ask for progress to be saved, so nothing is.
 
 ## Rules that must always hold
@@ -21,9 +22,10 @@
 - All pauses at a place are in the same cell beside it.
 - A pause with no "at" is wherever its statement last left the animal, so "fox paused after fox ran to log" means a pause at the log.
 - A statement with no "before" or "after" always adds events. With one, it changes nothing if it's already true of the account. Otherwise a clause means the latest event like it that has been told, and adds an event only if there's none.
+- A pause that's been told stays at its place. A clause that could only mean it by moving it adds a new pause, a journey that's reordered takes its pauses along, and a new journey goes after them. To move a pause, use Shift and an arrow, or reword it or the journey before it.
 - A new event goes at the end of the account, unless "from", "at", "before" or "after" puts it earlier.
 - Putting one animal before another changes no trail, and keeps the other overlaps where it can. Where it can't, the newest statement wins.
-- A statement is refused if it mixes "before" with "after", sends an animal to where it already is, or says that it's somewhere that it isn't.
-- "From" and "at" are checked only when they're typed. Removing or moving a journey changes where that animal's next event starts. If that leaves a journey going nowhere, it stays in the account and leaves no prints.
+- A statement is refused if it mixes "before" with "after", sends an animal to where it already is, says that it's somewhere that it isn't, or would carry a pause off to another place.
+- "From" and "at" are checked only when they're typed. Removing, moving or rewording a journey changes where that animal's next event starts. If that leaves a journey going nowhere, it stays in the account and leaves no prints.
 - Tab and Delete act on the selected event only while nothing is typed.
 - The verdict waits until the acting has ended.

@@ -7,13 +7,18 @@ import ./story { Event, Trail }
 pub type Account { pub readonly events: List<Event> = [] }
 
 // Why a statement doesn't fit with the rest of the account.
-pub type Misfit = already_there(Animal, Place) | elsewhere(Animal, actual: Place, said: Place)
+pub type Misfit =
+  | already_there(Animal, Place)
+  | elsewhere(Animal, actual: Place, said: Place)
+  | moves_pause(Animal, Place)
 
 pub fn Misfit.message(self) -> Text {
   match self {
     :already_there(animal, place) => "The {animal.name} would already be at the {place.name}."
     :elsewhere(animal, actual, said) =>
       "By your account the {animal.name} is at the {actual.name} then, not the {said.name}."
+    :moves_pause(animal, place) =>
+      "That would move the {animal.name}'s pause away from the {place.name}."
   }
 }
 
@@ -24,7 +29,7 @@ pub fn Account.tell(edit self, told: Statement) -> Size {
   claim if fails { @events == old @events }
 
   if told.is_ordering and find_in_order(told.clauses, @events) is some(last) { return last }
-  @revise(@events.map(event => Entry { event }), told)
+  @revise(entries_of(@events), told)
 }
 
 // Like `tell`, but one of the statement's events takes the place of the event at this position.
@@ -37,8 +42,14 @@ pub fn Account.reword(edit self, at: Size, told: Statement) -> Size {
   index = told.clauses.find_where(clause => clause.event == replaced)
     else told.clauses.find_where(clause => clause.event.animal == replaced.animal)
     else 0
-  var entries = @events.map(event => Entry { event })
+  var entries = entries_of(@events)
   entries[at] = Entry { event: told.clauses[index].event, clause: index }
+
+  // A pause that follows a journey goes along with it, if the journey now ends somewhere else.
+  for other, trail in trails_of(entries) {
+    if entries[other].place != trail.end() { entries[other].place = none }
+  }
+
   @revise(entries, told)
 }
 
@@ -68,10 +79,21 @@ fn find_in_order(clauses: [Clause], events: [Event]) -> Size? {
 }
 
 // An event of an account that's being revised. `clause` is the position in the statement of the
-// clause that names it, if one does.
-type Entry { event: Event, clause: Size? = none }
+// clause that names it, if one does. `place` is where it left its animal before the revision, and
+// still has to. An event that's new has none.
+type Entry { event: Event, clause: Size? = none, place: Place? = none }
+
+fn entries_of(events: [Event]) -> List<Entry> {
+  story.trails(events).map(trail => Entry { event: trail.event, place: trail.end() })
+}
+
+fn Entry.is_journey_of(self, animal: Animal) -> Bool {
+  @event.animal == animal and @event.is_journey()
+}
 
 fn Entry.is_named_before(self, clause: Size) -> Bool { @clause is some(own) and own < clause }
+
+fn Entry.is_named_after(self, clause: Size) -> Bool { @clause is some(own) and own > clause }
 
 fn trails_of(entries: [Entry]) -> List<Trail> { story.trails(entries.map(entry => entry.event)) }
 
@@ -82,6 +104,7 @@ fn position_of(entries: [Entry], clause: Size) -> Size {
 fn Account.revise(edit self, take entries: List<Entry>, told: Statement) -> Size {
   claim if fails { @events == old @events }
 
+  if told.is_ordering { name_told_journeys(edit entries, told.clauses) }
   for index, clause in told.clauses {
     if not entries.any(entry => entry.clause == index) {
       enter_clause(edit entries, index, clause, told.is_ordering)
@@ -91,48 +114,83 @@ fn Account.revise(edit self, take entries: List<Entry>, told: Statement) -> Size
   }
 
   check_starts(entries, told.clauses)
+  check_pauses(entries)
   check_journeys(story.trails(@events), trails_of(entries))
   @events = entries.map(entry => entry.event)
   position_of(entries, told.clauses.size - 1)
 }
 
+// These are found first, since which pause a clause can mean depends on the journeys after it.
+fn name_told_journeys(edit entries: List<Entry>, clauses: [Clause]) {
+  acted = trails_of(entries)
+  for index, clause in clauses {
+    if not clause.event.is_journey() or entries.any(entry => entry.clause == index) { continue }
+    if find_told(entries, acted, index, clause) is some(at) { entries[at].clause = index }
+  }
+}
+
 fn enter_clause(edit entries: List<Entry>, index: Size, clause: Clause, may_be_told: Bool) {
-  if may_be_told and find_told(entries, clause) is some(at) {
+  acted = trails_of(entries)
+  if may_be_told and find_told(entries, acted, index, clause) is some(at) {
     entries[at].clause = index
   } else {
-    entries.insert(room_for(entries, index, clause), Entry { event: clause.event, clause: index })
+    entries.insert(room_for(entries, acted, index, clause), Entry {
+      event: clause.event,
+      clause: index,
+    })
   }
 }
 
 // Returns the position of the latest event that this clause could mean, if it was told already.
-fn find_told(entries: [Entry], clause: Clause) -> Size? {
-  acted = trails_of(entries)
-  for at, entry in reverse entries {
-    if entry.clause is none and clause.describes(acted[at]) { return at }
+fn find_told(entries: [Entry], acted: [Trail], index: Size, clause: Clause) -> Size? {
+  (start, end) = range_for(entries, index, clause.event)
+  for at in reverse start..end {
+    if entries[at].clause is none and clause.describes(acted[at]) { return at }
   }
 
   none
 }
 
+// Returns the positions that a clause's event may come from. A pause from outside them would have
+// to pass a journey of its animal's to be in order, and would then be at another place.
+fn range_for(entries: [Entry], index: Size, event: Event) -> (Size, Size) {
+  if event.is_journey() { return (0, entries.size) }
+
+  animal = event.animal
+  after_named = if last_named(entries, index, animal) is some(at) { at + 1 } else { 0 }
+  arrival = entries[..after_named].find_last_where(entry => entry.is_journey_of(animal))
+  start = if arrival is some(at) { at + 1 } else { 0 }
+
+  // If that journey has yet to overtake another, only the pauses at its own end can go with it.
+  will_move =
+    entries[..start].any(entry => entry.is_journey_of(animal) and entry.is_named_after(index))
+  departure = entries[start..].find_where(
+    entry => entry.is_journey_of(animal) and (will_move or entry.is_named_after(index))
+  )
+  (start, if departure is some(distance) { start + distance } else { entries.size })
+}
+
 // Returns where a new event goes. It's its animal's next after any that the statement has already
 // named. Otherwise it's as late as it can be, given where the clause says that it starts.
-fn room_for(entries: [Entry], index: Size, clause: Clause) -> Size {
+fn room_for(entries: [Entry], acted: [Trail], index: Size, clause: Clause) -> Size {
   animal = clause.event.animal
-  acted = trails_of(entries)
   var gaps = List<(Size, Place)>()
   for at, trail in acted {
-    if trail.event.animal == animal { gaps.push((at, trail.start)) }
+    would_move_pause =
+      clause.event.is_journey() and not trail.event.is_journey() and entries[at].place is not none
+    if trail.event.animal == animal and not would_move_pause { gaps.push((at, trail.start)) }
   }
 
   gaps.push((entries.size, story.whereabouts(acted, animal)))
-  gaps.retain(((_, place)) => clause.allows_start(place))
+  (_, end) = range_for(entries, index, clause.event)
+  gaps.retain(((at, place)) => at <= end and clause.allows_start(place))
   gap = match last_named(entries, index, animal) {
     some(previous) => gaps.first_where(((at, _)) => at > previous)
     none => gaps.last()
   }
 
   // If the animal is never where the clause says, `check_starts` refuses the statement.
-  if gap is some((at, _)) { at } else { entries.size }
+  if gap is some((at, _)) { at } else { end }
 }
 
 fn last_named(entries: [Entry], index: Size, animal: Animal) -> Size? {
@@ -144,19 +202,30 @@ fn follow_earlier_clauses(edit entries: List<Entry>, index: Size) {
   loop {
     start = position_of(entries, index)
     distance = entries[start..].find_where(entry => entry.is_named_before(index)) else return
-    end = start + distance + 1
-    entries = entries[..start] + last_before_first(entries, start, end) + entries[end..]
+    entries = entries[..start] + overtake(entries, start, start + distance)
   }
 }
 
-// Returns `entries[start..end]`, rearranged so that its last event comes before its first.
-fn last_before_first(entries: [Entry], start: Size, end: Size) -> List<Entry> {
-  stretch = entries[start..end]
-  last = entries[end - 1]
-  if last.event.animal == stretch[0].event.animal { return [last] + entries[start..end - 1] }
+// Returns `entries[start..]`, rearranged so that the event at `later` comes before its first.
+fn overtake(entries: [Entry], start: Size, later: Size) -> List<Entry> {
+  passer = entries[later].event.animal
+  if passer == entries[start].event.animal { return move_to_front(entries[start..], later - start) }
 
+  end = later + 1
   cells = trails_of(entries[..end])[start..].map(trail => trail.stamps.map(stamp => stamp.cell))
-  give_way(stretch, cells, last.event.animal)
+  give_way(entries[start..end], cells, passer) + entries[end..]
+}
+
+// A journey takes along the pauses at its end. Any that the statement names follow in their turn.
+fn move_to_front(entries: [Entry], at: Size) -> List<Entry> {
+  (mover, rest) = (entries[at], entries[at + 1..])
+  if not mover.event.is_journey() { return [mover] + entries[..at] + rest }
+
+  animal = mover.event.animal
+  stay = rest.find_where(entry => entry.is_journey_of(animal)) else rest.size
+  pauses = rest[..stay].filter(entry => entry.event.animal == animal and entry.clause is none)
+  others = rest[..stay].filter(entry => entry.event.animal != animal or entry.clause is not none)
+  [mover] + pauses + entries[..at] + others + rest[stay..]
 }
 
 spec fn done_by(entries: [Entry], animal: Animal) -> [Entry] {
@@ -194,6 +263,14 @@ fn check_starts(entries: [Entry], clauses: [Clause]) {
     index = entries[at].clause else continue
     if clauses[index].start is some(said) and said != trail.start {
       fail Misfit.elsewhere(trail.event.animal, trail.start, said)
+    }
+  }
+}
+
+fn check_pauses(entries: [Entry]) {
+  for at, trail in trails_of(entries) {
+    if entries[at].place is some(place) and place != trail.end() {
+      fail Misfit.moves_pause(trail.event.animal, place)
     }
   }
 }

@@ -1,3 +1,5 @@
+import random
+
 fn account_of(lines: [Str]) -> Account {
   var account = Account()
   for line in lines { _ = account.tell(statement.parse(line)) }
@@ -94,6 +96,67 @@ test "from and at pick out one of two events that are alike" {
     == "fox ran to log; fox ran to oak; fox ran to log; vole paused"
 }
 
+// Says where each pause is, as the screen does.
+fn Account.itinerary(self) -> Text {
+  story.trails(@events)
+    .map(trail => match trail.event.action {
+      :went(_, to) => "to {to.name}"
+      :paused => "paused at {trail.start.name}"
+    })
+    .join("; ")
+}
+
+fn itinerary(told: Str, line: Str) -> Text { account_of([told, line]).itinerary() }
+
+fn reworded(told: Str, at: Size, line: Str) -> Text {
+  var account = account_of([told])
+  _ = account.reword(at, statement.parse(line))
+  account.itinerary()
+}
+
+test "a clause never means a pause that would have to change its place" {
+  expect itinerary("f r l then p then r o then p", "f p before f r o before f r d")
+    == "to log; paused at log; to oak; paused at oak; to den"
+  expect itinerary("f r l then r o then p", "f p before f r o")
+    == "to log; paused at log; to oak; paused at oak"
+  expect itinerary("v w l then p", "v p then p before v w l")
+    == "paused at reeds; paused at reeds; to log; paused at log"
+  expect itinerary("f w o then p then r l then r o", "f p after f r o")
+    == "to oak; paused at oak; to log; to oak; paused at oak"
+}
+
+test "a journey that overtakes another doesn't drag along a pause from farther on" {
+  events = events_in("o w l then w l then t s then p then w l")
+  named = events_in("o w l then v p then o w l then p then w l")
+  check_telling(events, Statement {
+    clauses: named.map(event => Clause { event }),
+    is_ordering: true,
+  })
+}
+
+test "two pauses at one place can be put either side of another animal" {
+  expect after_telling(["h w p then f p then p", "f p before h w p before f p"])
+    == "fox paused; heron walked to pool; fox paused"
+}
+
+test "journeys that change order keep their pauses" {
+  line = each("f r o before f r l", "f r o then p before f r l then p")
+  expect itinerary("f r l then p then r o then p", line)
+    == "to oak; paused at oak; to log; paused at log"
+}
+
+test "rewording a journey takes its pause along only if it ends somewhere else" {
+  expect reworded("f r l then p", 0, "f r o") == "to oak; paused at oak"
+  expect reworded("f r l then p", 0, "f r l then r o") == "to log; paused at log; to oak"
+  expect reworded("f r l then p", 0, "f w o then w l") == "to oak; to log; paused at log"
+}
+
+test "rewording a pause can move it, but no other" {
+  expect reworded("f r l then r o then p", 2, "f p before f r o") == "to log; paused at log; to oak"
+  var account = account_of(["f p then p"])
+  expect account.reword(0, statement.parse("f r l then p")) fails :moves_pause(:fox, :den)
+}
+
 fn is_in_order(some_events: [Event], events: [Event]) -> Bool {
   var found = 0
   for event in events {
@@ -145,4 +208,135 @@ test "putting one animal before another is never refused, and changes no trail" 
   expect is_in_order(named, account.events)
   expect story.trails(account.events).sorted_by(trail => Int(trail.event.animal))
     == story.trails(events).sorted_by(trail => Int(trail.event.animal))
+}
+
+// The tests below hold every revision to the rules, with a plain model of where the animals are.
+data Step { event: Event, start: Place, end: Place }
+
+fn steps_of(events: [Event]) -> List<Step> {
+  var steps = List<Step>()
+  for event in events {
+    start = steps.last_where(step => step.event.animal == event.animal)?.end else event.animal.home
+    steps.push(Step { event, start, end: if event.action is :went(_, to) { to } else { start } })
+  }
+
+  steps
+}
+
+fn is_true_of(clauses: [Clause], events: [Event]) -> Bool {
+  var found = 0
+  for step in steps_of(events) {
+    clause = clauses.get(found) else break
+    if clause.event == step.event and (clause.start else step.start) == step.start { found += 1 }
+  }
+
+  found == clauses.size
+}
+
+// Checks that the statement is now true, that each step in `kept` still ends at its place, and that
+// nothing was made up.
+fn check_revision(before: [Event], kept: [Step], told: Statement, after: [Event], last: Size) {
+  expect is_true_of(told.clauses, after[..last + 1]) and told.clauses.last()?.event == after[last]
+  var left = steps_of(after).map(step => (step.event, step.end))
+  for step in kept {
+    _ = left.remove(left.find((step.event, step.end)) else panic("{step} was lost"))
+  }
+
+  for event in before + after {
+    had = before.count(other => other == event)
+    said = told.clauses.count(clause => clause.event == event)
+    now = after.count(other => other == event)
+    expect if told.is_ordering { had <= now <= had + said } else { now == had + said }
+  }
+}
+
+fn check_telling(events: [Event], told: Statement) {
+  var account = Account { events }
+  was_true = told.is_ordering and is_true_of(told.clauses, events)
+  last = account.tell(told) catch e {
+    expect account.events == events and not was_true
+    expect e is not :moves_pause(_, _)
+    if e is :elsewhere(animal, actual, said) {
+      expect actual != said
+        and told.clauses.any(clause => clause.event.animal == animal and clause.start == said)
+    }
+
+    return
+  }
+
+  check_revision(events, steps_of(events), told, account.events, last)
+  if was_true { expect account.events == events }
+}
+
+fn check_rewording(events: [Event], at: Size, told: Statement) {
+  var account = Account { events }
+  last = account.reword(at, told) catch _ {
+    expect account.events == events
+    return
+  }
+
+  // A pause may move only if putting one of the statement's events at `at` is enough to move it.
+  var kept = List<Step>()
+  outcomes = told.clauses.map(clause => steps_of(events[..at] + [clause.event] + events[at + 1..]))
+  for other, step in steps_of(events) {
+    if other != at and outcomes.all(steps => steps[other].end == step.end) { kept.push(step) }
+  }
+
+  check_revision(events[..at] + events[at + 1..], kept, told, account.events, last)
+}
+
+// With so few events, a drawn clause is often about one that was told, and its start is often
+// right.
+const few_events: List<Event> =
+  events_in("f r l then f r o then f r d then f p then h w o then h w l then h p")
+
+const few_starts: List<Place?> = [none, none, none, some(:den), some(:log), some(:oak)]
+
+fn events_in(line: Str) -> List<Event> {
+  told = statement.parse(line) catch _ { panic("the line can be read") }
+  told.clauses.map(clause => clause.event)
+}
+
+test "any statement, told or reworded, is acted out in order and loses nothing" (seed: Int) {
+  var rng = random.new(seed)
+  for _ in 0..30 {
+    events = List.filled_by(1 + rng.below(8), _ => few_events[rng.below(few_events.size)])
+    clauses = List.filled_by(1 + rng.below(4), _ => Clause {
+      event: few_events[rng.below(few_events.size)],
+      start: few_starts[rng.below(few_starts.size)],
+    })
+
+    told = Statement { clauses, is_ordering: rng.chance(0.7) }
+    check_telling(events, told)
+    check_rewording(events, rng.below(events.size), told)
+  }
+}
+
+// Every list of these events that's no longer than `size`.
+fn all_stories(choices: [Event], size: Size) -> List<List<Event>> {
+  var stories: List<List<Event>> = [[]]
+  if size == 0 { return stories }
+  for shorter in all_stories(choices, size - 1) {
+    for event in choices { stories.push(shorter + [event]) }
+  }
+
+  stories
+}
+
+test "so is every pair of typed clauses, on every short account" {
+  set_time_limit(120s)
+  phrases = [
+    "f r l",
+    "f r o",
+    "f r from den to oak",
+    "f r from oak to log",
+    "f p",
+    "f p at log",
+    "h w l",
+  ]
+  told = statement.parse("{each(phrases)} {each("then", "before")} {each(phrases)}")
+  for events in all_stories(events_in("f r l then f r o then f p then h w l"), 4) {
+    check_telling(events, told)
+    for at in 0..events.size { check_rewording(events, at, told) }
+  }
 }

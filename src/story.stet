@@ -10,6 +10,8 @@ pub type Action = went(Gait, Place) | paused
 // An event doesn't say where it starts, since that follows from the events before it.
 pub data Event { animal: Animal, action: Action }
 
+pub fn Event.is_journey(self) -> Bool { @action is :went(_, _) }
+
 // The event as a player would type it.
 pub fn Event.words(self) -> Text {
   match @action {
