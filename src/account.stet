@@ -87,13 +87,7 @@ fn entries_of(events: [Event]) -> List<Entry> {
   story.trails(events).map(trail => Entry { event: trail.event, place: trail.end() })
 }
 
-fn Entry.is_journey_of(self, animal: Animal) -> Bool {
-  @event.animal == animal and @event.is_journey()
-}
-
 fn Entry.is_named_before(self, clause: Size) -> Bool { @clause is some(own) and own < clause }
-
-fn Entry.is_named_after(self, clause: Size) -> Bool { @clause is some(own) and own > clause }
 
 fn trails_of(entries: [Entry]) -> List<Trail> { story.trails(entries.map(entry => entry.event)) }
 
@@ -104,12 +98,8 @@ fn position_of(entries: [Entry], clause: Size) -> Size {
 fn Account.revise(edit self, take entries: List<Entry>, told: Statement) -> Size {
   claim if fails { @events == old @events }
 
-  if told.is_ordering { name_told_journeys(edit entries, told.clauses) }
-  for index, clause in told.clauses {
-    if not entries.any(entry => entry.clause == index) {
-      enter_clause(edit entries, index, clause, told.is_ordering)
-    }
-
+  for index in 0..told.clauses.size {
+    if not entries.any(entry => entry.clause == index) { enter_clause(edit entries, told, index) }
     follow_earlier_clauses(edit entries, index)
   }
 
@@ -120,59 +110,77 @@ fn Account.revise(edit self, take entries: List<Entry>, told: Statement) -> Size
   position_of(entries, told.clauses.size - 1)
 }
 
-// These are found first, since which pause a clause can mean depends on the journeys after it.
-fn name_told_journeys(edit entries: List<Entry>, clauses: [Clause]) {
-  acted = trails_of(entries)
-  for index, clause in clauses {
-    if not clause.event.is_journey() or entries.any(entry => entry.clause == index) { continue }
-    if find_told(entries, acted, index, clause) is some(at) { entries[at].clause = index }
+fn enter_clause(edit entries: List<Entry>, told: Statement, index: Size) {
+  (clause, acted) = (told.clauses[index], trails_of(entries))
+  span = if told.is_ordering and not clause.event.is_journey() {
+    span_for_pause(entries, acted, told.clauses, index)
+  } else {
+    Span { start: 0, end: entries.size }
   }
-}
 
-fn enter_clause(edit entries: List<Entry>, index: Size, clause: Clause, may_be_told: Bool) {
-  acted = trails_of(entries)
-  if may_be_told and find_told(entries, acted, index, clause) is some(at) {
+  if told.is_ordering and find_told(entries, acted, span, clause) is some(at) {
     entries[at].clause = index
   } else {
-    entries.insert(room_for(entries, acted, index, clause), Entry {
-      event: clause.event,
-      clause: index,
-    })
+    at = room_for(entries, acted, span, index, clause)
+    entries.insert(at, Entry { event: clause.event, clause: index })
   }
 }
 
+// The positions from which a clause's event may be taken.
+data Span { start: Size, end: Size }
+
 // Returns the position of the latest event that this clause could mean, if it was told already.
-fn find_told(entries: [Entry], acted: [Trail], index: Size, clause: Clause) -> Size? {
-  (start, end) = range_for(entries, index, clause.event)
-  for at in reverse start..end {
+fn find_told(entries: [Entry], acted: [Trail], span: Span, clause: Clause) -> Size? {
+  for at in reverse span.start..span.end {
     if entries[at].clause is none and clause.describes(acted[at]) { return at }
   }
 
   none
 }
 
-// Returns the positions that a clause's event may come from. A pause from outside them would have
-// to pass a journey of its animal's to be in order, and would then be at another place.
-fn range_for(entries: [Entry], index: Size, event: Event) -> (Size, Size) {
-  if event.is_journey() { return (0, entries.size) }
-
-  animal = event.animal
+// A pause from outside this span would have to pass a journey of its animal's to be in the
+// statement's order, and would then be at another place.
+fn span_for_pause(entries: [Entry], acted: [Trail], clauses: [Clause], index: Size) -> Span {
+  animal = clauses[index].event.animal
   after_named = if last_named(entries, index, animal) is some(at) { at + 1 } else { 0 }
-  arrival = entries[..after_named].find_last_where(entry => entry.is_journey_of(animal))
+  arrival = entries[..after_named].find_last_where(entry => entry.event.is_journey_of(animal))
   start = if arrival is some(at) { at + 1 } else { 0 }
 
-  // If that journey has yet to overtake another, only the pauses at its own end can go with it.
-  will_move =
-    entries[..start].any(entry => entry.is_journey_of(animal) and entry.is_named_after(index))
-  departure = entries[start..].find_where(
-    entry => entry.is_journey_of(animal) and (will_move or entry.is_named_after(index))
-  )
-  (start, if departure is some(distance) { start + distance } else { entries.size })
+  later = journeys_meant(entries, acted, clauses[index + 1..], animal)
+  end = later.min() else entries.size
+
+  // If the arrival has yet to overtake one of those, only the pauses at its own end can go with it.
+  Span { start, end: if end < start { next_journey(entries, start, animal) } else { end } }
+}
+
+// Returns the positions of this animal's journeys that these clauses would mean, as things stand.
+fn journeys_meant(
+  entries: [Entry],
+  acted: [Trail],
+  clauses: [Clause],
+  animal: Animal,
+) -> List<Size> {
+  var unmatched = clauses.filter(clause => clause.event.is_journey_of(animal)), meant = List<Size>()
+  for at, trail in reverse acted {
+    if entries[at].clause is not none { continue }
+    index = unmatched.find_where(clause => clause.describes(trail)) else continue
+    _ = unmatched.remove(index)
+    meant.push(at)
+  }
+
+  meant
+}
+
+// Returns the position of this animal's first journey from `start` on, or else that of the end.
+fn next_journey(entries: [Entry], start: Size, animal: Animal) -> Size {
+  distance =
+    entries[start..].find_where(entry => entry.event.is_journey_of(animal)) else return entries.size
+  start + distance
 }
 
 // Returns where a new event goes. It's its animal's next after any that the statement has already
 // named. Otherwise it's as late as it can be, given where the clause says that it starts.
-fn room_for(entries: [Entry], acted: [Trail], index: Size, clause: Clause) -> Size {
+fn room_for(entries: [Entry], acted: [Trail], span: Span, index: Size, clause: Clause) -> Size {
   animal = clause.event.animal
   var gaps = List<(Size, Place)>()
   for at, trail in acted {
@@ -182,15 +190,15 @@ fn room_for(entries: [Entry], acted: [Trail], index: Size, clause: Clause) -> Si
   }
 
   gaps.push((entries.size, story.whereabouts(acted, animal)))
-  (_, end) = range_for(entries, index, clause.event)
-  gaps.retain(((at, place)) => at <= end and clause.allows_start(place))
+  gaps.retain(((_, place)) => clause.allows_start(place))
+  if gaps.any(((at, _)) => at <= span.end) { gaps.retain(((at, _)) => at <= span.end) }
   gap = match last_named(entries, index, animal) {
     some(previous) => gaps.first_where(((at, _)) => at > previous)
     none => gaps.last()
   }
 
   // If the animal is never where the clause says, `check_starts` refuses the statement.
-  if gap is some((at, _)) { at } else { end }
+  if gap is some((at, _)) { at } else { entries.size }
 }
 
 fn last_named(entries: [Entry], index: Size, animal: Animal) -> Size? {
@@ -218,14 +226,12 @@ fn overtake(entries: [Entry], start: Size, later: Size) -> List<Entry> {
 
 // A journey takes along the pauses at its end. Any that the statement names follow in their turn.
 fn move_to_front(entries: [Entry], at: Size) -> List<Entry> {
-  (mover, rest) = (entries[at], entries[at + 1..])
-  if not mover.event.is_journey() { return [mover] + entries[..at] + rest }
-
-  animal = mover.event.animal
-  stay = rest.find_where(entry => entry.is_journey_of(animal)) else rest.size
-  pauses = rest[..stay].filter(entry => entry.event.animal == animal and entry.clause is none)
-  others = rest[..stay].filter(entry => entry.event.animal != animal or entry.clause is not none)
-  [mover] + pauses + entries[..at] + others + rest[stay..]
+  (mover, animal) = (entries[at], entries[at].event.animal)
+  end = if mover.event.is_journey() { next_journey(entries, at + 1, animal) } else { at + 1 }
+  stay = entries[at + 1..end]
+  pauses = stay.filter(entry => entry.event.animal == animal and entry.clause is none)
+  others = stay.filter(entry => entry.event.animal != animal or entry.clause is not none)
+  [mover] + pauses + entries[..at] + others + entries[end..]
 }
 
 spec fn done_by(entries: [Entry], animal: Animal) -> [Entry] {

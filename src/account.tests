@@ -96,6 +96,17 @@ test "from and at pick out one of two events that are alike" {
     == "fox ran to log; fox ran to oak; fox ran to log; vole paused"
 }
 
+test "from is judged once the clauses before it are in place" {
+  expect itinerary("f r o then r l then r o", "f r l before f r d before f r from den to oak")
+    == "to oak; to log; to den; to oak"
+  expect itinerary("f r o then r l then r o", "f p at log before f r d before f r from den to oak")
+    == "to oak; to log; paused at log; to den; to oak"
+
+  var told = statement.parse("f r from den to oak before p before r from oak to log")
+  told.clauses[1].start = none
+  check_telling(events_in("f r l then p"), told)
+}
+
 // Says where each pause is, as the screen does.
 fn Account.itinerary(self) -> Text {
   story.trails(@events)

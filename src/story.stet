@@ -12,6 +12,8 @@ pub data Event { animal: Animal, action: Action }
 
 pub fn Event.is_journey(self) -> Bool { @action is :went(_, _) }
 
+pub fn Event.is_journey_of(self, animal: Animal) -> Bool { @animal == animal and @is_journey() }
+
 // The event as a player would type it.
 pub fn Event.words(self) -> Text {
   match @action {
