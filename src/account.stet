@@ -1,4 +1,6 @@
 // The player's account: the events that they have told, in the order in which they're acted out.
+part account_proofs
+
 import ./animals { Animal }
 import ./ground { Cell, Place }
 import ./statement { Clause, Statement }
@@ -24,9 +26,25 @@ pub fn Misfit.message(self) -> Text {
 
 pub fn Account.new() -> Account { Account {} }
 
+// An event and where it leaves its animal. A pause at the oak is no stand-in for one at the log.
+pub data Deed { event: Event, place: Place }
+
+pub spec fn is_told_at(events: [Event], at: Int, deed: Deed) -> Bool {
+  0 <= at < events.size
+    and events[at] == deed.event
+    and story.place_after(events[..at + 1], deed.event.animal) == deed.place
+}
+
+pub spec fn times_told(events: [Event], deed: Deed) -> Int {
+  range_list(0, events.size).count(at => is_told_at(events, at, deed))
+}
+
 // Works a statement into the account, and returns the position of its last event.
 pub fn Account.tell(edit self, told: Statement) -> Size {
   claim if fails { @events == old @events }
+
+  // Nothing that was told is lost.
+  claim every deed: Deed { times_told(@events, deed) >= times_told(old @events, deed) }
 
   if told.is_ordering and find_in_order(told.clauses, @events) is some(last) { return last }
   @revise(entries_of(@events), told)
@@ -34,23 +52,53 @@ pub fn Account.tell(edit self, told: Statement) -> Size {
 
 // Like `tell`, but one of the statement's events takes the place of the event at this position.
 pub fn Account.reword(edit self, at: Size, told: Statement) -> Size {
-  require at < @events.size
+  require at < @events.size and not told.clauses.is_empty()
 
   claim if fails { @events == old @events }
 
-  replaced = @events[at]
-  index = told.clauses.find_where(clause => clause.event == replaced)
-    else told.clauses.find_where(clause => clause.event.animal == replaced.animal)
-    else 0
+  // No other event is lost, and no pause changes its place unless the replacement alone moves it.
+  spec replaced =
+    (old @events).with_item_at(at, told.clauses[stand_in(told.clauses, (old @events)[at])].event)
+  claim if succeeds {
+    every deed: Deed {
+      times_told(@events, deed) >= range_list(0, replaced.size).count(
+        other => other != at
+          and is_told_at(old @events, other, deed)
+          and is_told_at(replaced, other, deed)
+      )
+    }
+  }
+
+  index = stand_in(told.clauses, @events[at])
   var entries = entries_of(@events)
   entries[at] = Entry { event: told.clauses[index].event, clause: index }
 
   // A pause that follows a journey goes along with it, if the journey now ends somewhere else.
+  spec before = entries
+  prove events_of(entries) == replaced
   for other, trail in trails_of(entries) {
+    invariant entries.size == before.size
+    invariant every i, entry in entries {
+      entry.event == before[i].event and entry.clause == before[i].clause
+    }
+
+    invariant every i, entry in entries {
+      if i >= other or before[i].place == story.place_after(replaced[..i + 1], entry.event.animal) {
+        entry.place == before[i].place
+      }
+    }
+
     if entries[other].place != trail.end() { entries[other].place = none }
   }
 
   @revise(entries, told)
+}
+
+// Returns the position of the clause that's most like the event that it's to replace.
+fn stand_in(clauses: [Clause], replaced: Event) -> Size {
+  clauses.find_where(clause => clause.event == replaced)
+    else clauses.find_where(clause => clause.event.animal == replaced.animal)
+    else 0
 }
 
 pub fn Account.swap(edit self, one: Size, other: Size) {
@@ -84,6 +132,12 @@ fn find_in_order(clauses: [Clause], events: [Event]) -> Size? {
 type Entry { event: Event, clause: Size? = none, place: Place? = none }
 
 fn entries_of(events: [Event]) -> List<Entry> {
+  claim result.size == events.size
+  claim every at, entry in result {
+    entry
+      == Entry { event: events[at], place: story.place_after(events[..at + 1], events[at].animal) }
+  }
+
   story.trails(events).map(trail => Entry { event: trail.event, place: trail.end() })
 }
 
@@ -98,7 +152,13 @@ fn position_of(entries: [Entry], clause: Size) -> Size {
 fn Account.revise(edit self, take entries: List<Entry>, told: Statement) -> Size {
   claim if fails { @events == old @events }
 
+  claim if succeeds {
+    every deed: Deed { times_told(@events, deed) >= owed(old entries, deed) }
+  }
+
   for index in 0..told.clauses.size {
+    invariant every deed: Deed { owed(entries, deed) == owed(old entries, deed) }
+
     if not entries.any(entry => entry.clause == index) { enter_clause(edit entries, told, index) }
     follow_earlier_clauses(edit entries, index)
   }
@@ -106,11 +166,17 @@ fn Account.revise(edit self, take entries: List<Entry>, told: Statement) -> Size
   check_starts(entries, told.clauses)
   check_pauses(entries)
   check_journeys(story.trails(@events), trails_of(entries))
+  prove every deed: Deed { times_told(events_of(entries), deed) >= owed(entries, deed) } by {
+    all_that_is_owed_is_told(entries, deed)
+  }
+
   @events = entries.map(entry => entry.event)
   position_of(entries, told.clauses.size - 1)
 }
 
 fn enter_clause(edit entries: List<Entry>, told: Statement, index: Size) {
+  claim every deed: Deed { owed(entries, deed) == owed(old entries, deed) }
+
   (clause, acted) = (told.clauses[index], trails_of(entries))
   span = if told.is_ordering and not clause.event.is_journey() {
     span_for_pause(entries, acted, told.clauses, index)
@@ -207,7 +273,11 @@ fn last_named(entries: [Entry], index: Size, animal: Animal) -> Size? {
 
 // The earlier clauses are already in order among themselves, so each move passes over none of them.
 fn follow_earlier_clauses(edit entries: List<Entry>, index: Size) {
+  claim is_permutation(entries, old entries)
+
   loop {
+    invariant is_permutation(entries, old entries)
+
     start = position_of(entries, index)
     distance = entries[start..].find_where(entry => entry.is_named_before(index)) else return
     entries = entries[..start] + overtake(entries, start, start + distance)
@@ -216,6 +286,10 @@ fn follow_earlier_clauses(edit entries: List<Entry>, index: Size) {
 
 // Returns `entries[start..]`, rearranged so that the event at `later` comes before its first.
 fn overtake(entries: [Entry], start: Size, later: Size) -> List<Entry> {
+  require start < later < entries.size
+
+  claim is_permutation(result, entries[start..])
+
   passer = entries[later].event.animal
   if passer == entries[start].event.animal { return move_to_front(entries[start..], later - start) }
 
@@ -226,6 +300,8 @@ fn overtake(entries: [Entry], start: Size, later: Size) -> List<Entry> {
 
 // A journey takes along the pauses at its end. Any that the statement names follow in their turn.
 fn move_to_front(entries: [Entry], at: Size) -> List<Entry> {
+  claim is_permutation(result, entries)
+
   (mover, animal) = (entries[at], entries[at].event.animal)
   end = if mover.event.is_journey() { next_journey(entries, at + 1, animal) } else { at + 1 }
   stay = entries[at + 1..end]
@@ -244,9 +320,11 @@ spec fn done_by(entries: [Entry], animal: Animal) -> [Entry] {
 fn give_way(stretch: [Entry], cells: [List<Cell>], passer: Animal) -> List<Entry> {
   // Every animal still does the same things in the same order.
   claim every animal: Animal { done_by(result, animal) == done_by(stretch, animal) }
+  claim is_permutation(result, stretch)
 
   var ahead = List<Entry>(), held = List<Entry>(), held_cells = Set<Cell>()
   for at, entry in stretch {
+    invariant is_permutation(ahead + held, stretch[..at])
     invariant every animal: Animal {
       done_by(ahead, animal) + done_by(held, animal) == done_by(stretch[..at], animal)
     }
@@ -274,6 +352,8 @@ fn check_starts(entries: [Entry], clauses: [Clause]) {
 }
 
 fn check_pauses(entries: [Entry]) {
+  claim succeeds == keeps_places(entries)
+
   for at, trail in trails_of(entries) {
     if entries[at].place is some(place) and place != trail.end() {
       fail Misfit.moves_pause(trail.event.animal, place)
