@@ -39,12 +39,38 @@ pub spec fn times_told(events: [Event], deed: Deed) -> Int {
   range_list(0, events.size).count(at => is_told_at(events, at, deed))
 }
 
+// Whether the clause's event is at this position, and starts where the clause says.
+pub spec fn is_meant_at(events: [Event], at: Int, clause: Clause) -> Bool {
+  0 <= at < events.size
+    and events[at] == clause.event
+    and (clause.start is none
+      or clause.start == story.place_after(events[..at], clause.event.animal))
+}
+
+// Whether each clause has an event of its own among these, and those are in the clauses' order.
+pub spec fn bears_out(events: [Event], clauses: [Clause]) -> Bool {
+  clause = clauses.last() else return true
+  if events.is_empty() { return false }
+  earlier = events[..events.size - 1]
+  bears_out(earlier, clauses)
+    or (is_meant_at(events, earlier.size, clause)
+      and bears_out(earlier, clauses[..clauses.size - 1]))
+}
+
 // Works a statement into the account, and returns the position of its last event.
 pub fn Account.tell(edit self, told: Statement) -> Size {
   claim if fails { @events == old @events }
 
-  // Nothing that was told is lost.
+  // It's acted out as it was said, and nothing that was told is lost.
+  claim if succeeds { bears_out(@events, told.clauses) }
   claim every deed: Deed { times_told(@events, deed) >= times_told(old @events, deed) }
+
+  // An order that's already true is accepted, and changes nothing.
+  claim if told.is_ordering
+      and bears_out(old @events, told.clauses)
+      and not told.clauses.is_empty() {
+    succeeds and @events == old @events
+  }
 
   if told.is_ordering and find_in_order(told.clauses, @events) is some(last) { return last }
   @revise(entries_of(@events), told)
@@ -55,6 +81,7 @@ pub fn Account.reword(edit self, at: Size, told: Statement) -> Size {
   require at < @events.size and not told.clauses.is_empty()
 
   claim if fails { @events == old @events }
+  claim if succeeds { bears_out(@events, told.clauses) }
 
   // No other event is lost, and no pause changes its place unless the replacement alone moves it.
   spec replaced =
@@ -115,8 +142,14 @@ pub fn Account.remove(edit self, at: Size) {
 
 // If these events already include the clauses in order, returns the position of the last clause's.
 fn find_in_order(clauses: [Clause], events: [Event]) -> Size? {
+  claim (result is not none) == (not clauses.is_empty() and bears_out(events, clauses))
+
   var left = clauses.size, last: Size? = none
   for at, trail in reverse story.trails(events) {
+    invariant 0 <= left <= clauses.size and (last is none) == (left == clauses.size)
+    invariant bears_out(events, clauses) == bears_out(events[..at], clauses[..left])
+
+    proof latest_match_will_do(events[..at + 1], clauses[..left])
     if left > 0 and clauses[left - 1].describes(trail) {
       left -= 1
       last = last else at
@@ -150,6 +183,9 @@ fn position_of(entries: [Entry], clause: Size) -> Size {
 }
 
 fn Account.revise(edit self, take entries: List<Entry>, told: Statement) -> Size {
+  proved require is_named_from(entries, told.clauses)
+
+  claim if succeeds { bears_out(@events, told.clauses) }
   claim if fails { @events == old @events }
 
   claim if succeeds {
@@ -157,6 +193,7 @@ fn Account.revise(edit self, take entries: List<Entry>, told: Statement) -> Size
   }
 
   for index in 0..told.clauses.size {
+    invariant is_named_from(entries, told.clauses) and has_in_order(entries, index)
     invariant every deed: Deed { owed(entries, deed) == owed(old entries, deed) }
 
     if not entries.any(entry => entry.clause == index) { enter_clause(edit entries, told, index) }
@@ -170,11 +207,19 @@ fn Account.revise(edit self, take entries: List<Entry>, told: Statement) -> Size
     all_that_is_owed_is_told(entries, deed)
   }
 
+  proof order_is_borne_out(entries, told.clauses, entries.size, told.clauses.size)
   @events = entries.map(entry => entry.event)
   position_of(entries, told.clauses.size - 1)
 }
 
 fn enter_clause(edit entries: List<Entry>, told: Statement, index: Size) {
+  claim if is_named_from(old entries, told.clauses) { is_named_from(entries, told.clauses) }
+  claim named_before(entries, index) == named_before(old entries, index)
+  claim has_in_order(entries, index) == has_in_order(old entries, index) by {
+    only_named_entries_count(entries, index, index)
+    only_named_entries_count(old entries, index, index)
+  }
+
   claim every deed: Deed { owed(entries, deed) == owed(old entries, deed) }
 
   (clause, acted) = (told.clauses[index], trails_of(entries))
@@ -274,13 +319,24 @@ fn last_named(entries: [Entry], index: Size, animal: Animal) -> Size? {
 // The earlier clauses are already in order among themselves, so each move passes over none of them.
 fn follow_earlier_clauses(edit entries: List<Entry>, index: Size) {
   claim is_permutation(entries, old entries)
+  claim if has_in_order(old entries, index) { has_in_order(entries, index + 1) }
 
   loop {
     invariant is_permutation(entries, old entries)
+    invariant named_before(entries, index) == named_before(old entries, index)
 
     start = position_of(entries, index)
-    distance = entries[start..].find_where(entry => entry.is_named_before(index)) else return
-    entries = entries[..start] + overtake(entries, start, start + distance)
+    distance = entries[start..].find_where(entry => entry.is_named_before(index)) else {
+      proof one_more_is_in_order(old entries, entries, start, index)
+      return
+    }
+
+    prove named_before(entries[start..start + distance], index).is_empty()
+    rest = overtake(entries, start, start + distance)
+    prove named_before(rest, index) == named_before(entries[start..], index)
+    prove named_before(entries, index)
+      == named_before(entries[..start], index) + named_before(entries[start..], index)
+    entries = entries[..start] + rest
   }
 }
 
@@ -289,24 +345,54 @@ fn overtake(entries: [Entry], start: Size, later: Size) -> List<Entry> {
   require start < later < entries.size
 
   claim is_permutation(result, entries[start..])
+  claim every index: Size {
+    if named_before(entries[start..later], index).is_empty() {
+      named_before(result, index) == named_before(entries[start..], index)
+    }
+  }
 
   passer = entries[later].event.animal
   if passer == entries[start].event.animal { return move_to_front(entries[start..], later - start) }
 
   end = later + 1
   cells = trails_of(entries[..end])[start..].map(trail => trail.stamps.map(stamp => stamp.cell))
-  give_way(entries[start..end], cells, passer) + entries[end..]
+  passed = give_way(entries[start..end], cells, passer)
+  prove every index: Size {
+    if named_before(entries[start..later], index).is_empty() {
+      named_before(passed, index) == named_before(entries[start..end], index)
+    }
+  } by {
+    one_entry_has_one_order(passed, entries[start..end], index)
+  }
+
+  passed + entries[end..]
 }
 
 // A journey takes along the pauses at its end. Any that the statement names follow in their turn.
 fn move_to_front(entries: [Entry], at: Size) -> List<Entry> {
   claim is_permutation(result, entries)
+  claim every index: Size {
+    if named_before(entries[..at], index).is_empty() {
+      named_before(result, index) == named_before(entries, index)
+    }
+  }
 
   (mover, animal) = (entries[at], entries[at].event.animal)
   end = if mover.event.is_journey() { next_journey(entries, at + 1, animal) } else { at + 1 }
   stay = entries[at + 1..end]
   pauses = stay.filter(entry => entry.event.animal == animal and entry.clause is none)
   others = stay.filter(entry => entry.event.animal != animal or entry.clause is not none)
+  prove every index: Size { named_before(pauses, index).is_empty() }
+  prove every index: Size { named_before(others, index) == named_before(stay, index) }
+  prove entries == entries[..at] + [mover] + stay + entries[end..]
+  prove every index: Size {
+    named_before(entries, index)
+      == named_before(entries[..at], index)
+        + named_before([mover], index)
+        + named_before(stay, index)
+        + named_before(entries[end..], index)
+  }
+
   [mover] + pauses + entries[..at] + others + entries[end..]
 }
 
@@ -343,6 +429,8 @@ fn give_way(stretch: [Entry], cells: [List<Cell>], passer: Animal) -> List<Entry
 }
 
 fn check_starts(entries: [Entry], clauses: [Clause]) {
+  claim if is_named_from(entries, clauses) { succeeds == starts_as_said(entries, clauses) }
+
   for at, trail in trails_of(entries) {
     index = entries[at].clause else continue
     if clauses[index].start is some(said) and said != trail.start {

@@ -21,3 +21,113 @@ proof fn all_that_is_owed_is_told(entries: [Entry], deed: Deed) {
 
   claim times_told(events_of(entries), deed) >= owed(entries, deed)
 }
+
+// Whether each entry that a clause names has that clause's event.
+spec fn is_named_from(entries: [Entry], clauses: [Clause]) -> Bool {
+  every entry in entries {
+    if entry.clause is some(index) { index < clauses.size and clauses[index].event == entry.event }
+  }
+}
+
+spec fn starts_as_said(entries: [Entry], clauses: [Clause]) -> Bool {
+  every at, entry in entries {
+    if entry.clause is some(index) {
+      index < clauses.size and is_meant_at(events_of(entries), at, clauses[index])
+    }
+  }
+}
+
+spec fn named_before(entries: [Entry], index: Int) -> [Entry] {
+  entries.filter(entry => entry.clause is some(own) and own < index)
+}
+
+// Whether the entries of the first `count` clauses are all there, in order.
+spec fn has_in_order(entries: [Entry], count: Int) -> Bool {
+  if count <= 0 { return true }
+  last = entries.last() else return false
+  earlier = entries[..entries.size - 1]
+  has_in_order(earlier, count)
+    or (last.clause is some(own) and own == count - 1 and has_in_order(earlier, count - 1))
+}
+
+proof fn only_named_entries_count(entries: [Entry], count: Int, index: Int) {
+  require count <= index
+
+  claim has_in_order(entries, count) == has_in_order(named_before(entries, index), count)
+
+  if not entries.is_empty() {
+    only_named_entries_count(entries[..entries.size - 1], count, index)
+    only_named_entries_count(entries[..entries.size - 1], count - 1, index)
+  }
+}
+
+proof fn one_entry_has_one_order(one: [Entry], other: [Entry], index: Int) {
+  require is_permutation(one, other) and named_before(other, index).size <= 1
+
+  claim named_before(one, index) == named_before(other, index)
+}
+
+// A clause is in order once no earlier clause's entry comes after its own.
+proof fn one_more_is_in_order(before: [Entry], entries: [Entry], at: Int, index: Size) {
+  require 0 <= at < entries.size and entries[at].clause == index
+  require named_before(entries, index) == named_before(before, index)
+  require named_before(entries[at..], index).is_empty()
+
+  claim if has_in_order(before, index) { has_in_order(entries, index + 1) }
+
+  only_named_entries_count(before, index, index)
+  only_named_entries_count(entries[..at], index, index)
+  prove named_before(entries[..at], index) == named_before(entries, index)
+  prove if has_in_order(before, index) { has_in_order(entries[..at + 1], index + 1) }
+  later_entries_keep_order(entries, at + 1, index + 1)
+}
+
+proof fn later_entries_keep_order(entries: [Entry], end: Int, count: Int) {
+  require 0 <= end <= entries.size
+
+  claim if has_in_order(entries[..end], count) { has_in_order(entries, count) }
+
+  if end < entries.size {
+    later_entries_keep_order(entries[..entries.size - 1], end, count)
+  }
+}
+
+proof fn order_is_borne_out(entries: [Entry], clauses: [Clause], end: Int, count: Int) {
+  require 0 <= end <= entries.size and 0 <= count <= clauses.size
+  require starts_as_said(entries, clauses)
+
+  claim if has_in_order(entries[..end], count) {
+    bears_out(events_of(entries)[..end], clauses[..count])
+  }
+
+  if end > 0 and count > 0 {
+    order_is_borne_out(entries, clauses, end - 1, count)
+    order_is_borne_out(entries, clauses, end - 1, count - 1)
+  }
+}
+
+// If the last event fits the last clause, nothing is gained by looking for an earlier one.
+proof fn latest_match_will_do(events: [Event], clauses: [Clause]) {
+  claim if not events.is_empty() {
+    bears_out(events, clauses)
+      == if clauses.last() is some(clause) and is_meant_at(events, events.size - 1, clause) {
+        bears_out(events[..events.size - 1], clauses[..clauses.size - 1])
+      } else {
+        bears_out(events[..events.size - 1], clauses)
+      }
+  }
+
+  if not events.is_empty() and not clauses.is_empty() {
+    fewer_clauses_are_borne_out(events[..events.size - 1], clauses)
+  }
+}
+
+proof fn fewer_clauses_are_borne_out(events: [Event], clauses: [Clause]) {
+  require not clauses.is_empty()
+
+  claim if bears_out(events, clauses) { bears_out(events, clauses[..clauses.size - 1]) }
+
+  if not events.is_empty() {
+    fewer_clauses_are_borne_out(events[..events.size - 1], clauses)
+  }
+}
