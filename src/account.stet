@@ -57,6 +57,22 @@ pub spec fn bears_out(events: [Event], clauses: [Clause]) -> Bool {
       and bears_out(earlier, clauses[..clauses.size - 1]))
 }
 
+// Whether the clauses could simply happen next: each starts where its animal then is, and none
+// sends it to that same place.
+pub spec fn can_follow(events: [Event], clauses: [Clause]) -> Bool {
+  longer = events + clauses.map(clause => clause.event)
+  every index, clause in clauses {
+    is_meant_at(longer, events.size + index, clause)
+      and not goes_nowhere(longer, events.size + index)
+  }
+}
+
+pub spec fn goes_nowhere(events: [Event], at: Int) -> Bool {
+  0 <= at < events.size
+    and events[at].action is :went(_, to)
+    and to == story.place_after(events[..at], events[at].animal)
+}
+
 // Works a statement into the account, and returns the position of its last event.
 pub fn Account.tell(edit self, told: Statement) -> Size {
   claim if fails { @events == old @events }
@@ -64,6 +80,11 @@ pub fn Account.tell(edit self, told: Statement) -> Size {
   // It's acted out as it was said, and nothing that was told is lost.
   claim if succeeds { bears_out(@events, told.clauses) }
   claim every deed: Deed { times_told(@events, deed) >= times_told(old @events, deed) }
+
+  // A statement of what happened next is accepted, and goes at the end.
+  claim if not told.is_ordering and can_follow(old @events, told.clauses) {
+    succeeds and @events == old @events + told.clauses.map(clause => clause.event)
+  }
 
   // An order that's already true is accepted, and changes nothing.
   claim if told.is_ordering
@@ -192,17 +213,43 @@ fn Account.revise(edit self, take entries: List<Entry>, told: Statement) -> Size
     every deed: Deed { times_told(@events, deed) >= owed(old entries, deed) }
   }
 
+  spec longer = old @events + told.clauses.map(clause => clause.event)
+  spec is_sequel = not told.is_ordering
+    and can_follow(old @events, told.clauses)
+    and has_appended(old entries, old @events, told.clauses, 0)
+  claim if is_sequel { succeeds and @events == longer }
+
   for index in 0..told.clauses.size {
+    invariant if is_sequel { has_appended(entries, @events, told.clauses, index) }
     invariant is_named_from(entries, told.clauses) and has_in_order(entries, index)
     invariant every deed: Deed { owed(entries, deed) == owed(old entries, deed) }
 
+    spec before = entries
+    prove if is_sequel { goes_last(entries, index, told.clauses[index]) } by {
+      sequel_goes_last(entries, @events, told.clauses, index)
+    }
+
     if not entries.any(entry => entry.clause == index) { enter_clause(edit entries, told, index) }
+    prove if is_sequel {
+      entries == before + [Entry { event: told.clauses[index].event, clause: index }]
+    }
+
+    prove if is_sequel { has_appended(entries, @events, told.clauses, index + 1) }
     follow_earlier_clauses(edit entries, index)
+  }
+
+  prove if is_sequel {
+    events_of(entries) == longer
+      and starts_as_said(entries, told.clauses)
+      and keeps_places(entries)
+      and every at in @events.size..longer.size { not goes_nowhere(longer, at) }
+  } by {
+    sequel_passes_checks(entries, @events, told.clauses)
   }
 
   check_starts(entries, told.clauses)
   check_pauses(entries)
-  check_journeys(story.trails(@events), trails_of(entries))
+  check_journeys(@events, entries.map(entry => entry.event))
   prove every deed: Deed { times_told(events_of(entries), deed) >= owed(entries, deed) } by {
     all_that_is_owed_is_told(entries, deed)
   }
@@ -213,6 +260,10 @@ fn Account.revise(edit self, take entries: List<Entry>, told: Statement) -> Size
 }
 
 fn enter_clause(edit entries: List<Entry>, told: Statement, index: Size) {
+  claim if not told.is_ordering and goes_last(old entries, index, told.clauses[index]) {
+    entries == old entries + [Entry { event: told.clauses[index].event, clause: index }]
+  }
+
   claim if is_named_from(old entries, told.clauses) { is_named_from(entries, told.clauses) }
   claim named_before(entries, index) == named_before(old entries, index)
   claim has_in_order(entries, index) == has_in_order(old entries, index) by {
@@ -292,17 +343,35 @@ fn next_journey(entries: [Entry], start: Size, animal: Animal) -> Size {
 // Returns where a new event goes. It's its animal's next after any that the statement has already
 // named. Otherwise it's as late as it can be, given where the clause says that it starts.
 fn room_for(entries: [Entry], acted: [Trail], span: Span, index: Size, clause: Clause) -> Size {
+  proved require acted.size == entries.size
+  proved require every at, trail in acted { story.is_acted_out(trail, events_of(entries), at) }
+
+  claim if span.end == entries.size and goes_last(entries, index, clause) { result == entries.size }
+
   animal = clause.event.animal
   var gaps = List<(Size, Place)>()
   for at, trail in acted {
+    invariant every gap in gaps { gap.0 < at and entries[gap.0].event.animal == animal }
+
     would_move_pause =
       clause.event.is_journey() and not trail.event.is_journey() and entries[at].place is not none
     if trail.event.animal == animal and not would_move_pause { gaps.push((at, trail.start)) }
   }
 
-  gaps.push((entries.size, story.whereabouts(acted, animal)))
+  gaps.push((entries.size, story.whereabouts(entries.map(entry => entry.event), animal)))
   gaps.retain(((_, place)) => clause.allows_start(place))
+  prove if goes_last(entries, index, clause) { gaps.last() is some((at, _)) and at == entries.size }
   if gaps.any(((at, _)) => at <= span.end) { gaps.retain(((at, _)) => at <= span.end) }
+  spec is_last = span.end == entries.size and goes_last(entries, index, clause)
+  prove if is_last { gaps.last() is some((at, _)) and at == entries.size }
+  prove every gap in gaps {
+    gap.0 == entries.size or (gap.0 < entries.size and entries[gap.0].event.animal == animal)
+  }
+
+  prove if is_last and last_named(entries, index, animal) is some(previous) {
+    every at in previous + 1..entries.size { entries[at].event.animal != animal }
+  }
+
   gap = match last_named(entries, index, animal) {
     some(previous) => gaps.first_where(((at, _)) => at > previous)
     none => gaps.last()
@@ -319,10 +388,16 @@ fn last_named(entries: [Entry], index: Size, animal: Animal) -> Size? {
 // The earlier clauses are already in order among themselves, so each move passes over none of them.
 fn follow_earlier_clauses(edit entries: List<Entry>, index: Size) {
   claim is_permutation(entries, old entries)
+  spec is_last = every at, entry in old entries {
+    entry.clause != index or at == old entries.size - 1
+  }
+
+  claim if is_last { entries == old entries }
   claim if has_in_order(old entries, index) { has_in_order(entries, index + 1) }
 
   loop {
     invariant is_permutation(entries, old entries)
+    invariant if is_last { entries == old entries }
     invariant named_before(entries, index) == named_before(old entries, index)
 
     start = position_of(entries, index)
@@ -451,11 +526,36 @@ fn check_pauses(entries: [Entry]) {
 
 // Refuses a new journey that ends where it starts. Removing an event can leave an old one like
 // that, which mustn't block the statements that would mend it.
-fn check_journeys(before: [Trail], after: [Trail]) {
-  for trail in after {
-    if trail.event.action is :went(_, to) and to == trail.start {
-      is_new = after.count(other => other == trail) > before.count(other => other == trail)
-      if is_new { fail Misfit.already_there(trail.event.animal, to) }
-    }
+fn check_journeys(before: [Event], after: [Event]) {
+  claim if before.is_prefix_of(after)
+      and every at in before.size..after.size { not goes_nowhere(after, at) } {
+    succeeds
   }
+
+  (had, has) = (idle_journeys(before), idle_journeys(after))
+  prove if before.is_prefix_of(after)
+      and every at in before.size..after.size { not goes_nowhere(after, at) } {
+    had == has
+  } by {
+    no_new_idle_journeys(before, after)
+  }
+
+  for event in has {
+    is_new = has.count(other => other == event) > had.count(other => other == event)
+    if is_new and event.action is :went(_, to) { fail Misfit.already_there(event.animal, to) }
+  }
+}
+
+// Returns the journeys that end where they start.
+fn idle_journeys(events: [Event]) -> List<Event> {
+  claim result == idle_in(events)
+
+  var idle = List<Event>()
+  for at, trail in story.trails(events) {
+    invariant idle == idle_in(events[..at])
+
+    if trail.event.action is :went(_, to) and to == trail.start { idle.push(trail.event) }
+  }
+
+  idle
 }

@@ -131,3 +131,67 @@ proof fn fewer_clauses_are_borne_out(events: [Event], clauses: [Clause]) {
     fewer_clauses_are_borne_out(events[..events.size - 1], clauses)
   }
 }
+
+// Whether the entries are just these events, and then those of the first `count` clauses.
+spec fn has_appended(entries: [Entry], events: [Event], clauses: [Clause], count: Int) -> Bool {
+  0 <= count <= clauses.size
+    and entries.size == events.size + count
+    and every at, entry in entries {
+      if at < events.size {
+        entry == Entry {
+          event: events[at],
+          place: story.place_after(events[..at + 1], events[at].animal),
+        }
+      } else {
+        entry.clause is some(own)
+          and own == at - events.size
+          and entry.event == clauses[own].event
+          and entry.place is none
+      }
+    }
+}
+
+// Whether a clause's event can start at the end, and has no named event to come right after.
+spec fn goes_last(entries: [Entry], index: Int, clause: Clause) -> Bool {
+  (clause.start is none
+      or clause.start == story.place_after(events_of(entries), clause.event.animal))
+    and every at, entry in entries {
+      (entry.clause is some(own) and own < index) == (at >= entries.size - index)
+    }
+}
+
+proof fn sequel_goes_last(entries: [Entry], events: [Event], clauses: [Clause], index: Int) {
+  require has_appended(entries, events, clauses, index) and index < clauses.size
+  require can_follow(events, clauses)
+
+  claim goes_last(entries, index, clauses[index])
+
+  prove events_of(entries) == (events + clauses.map(clause => clause.event))[..events.size + index]
+}
+
+proof fn sequel_passes_checks(entries: [Entry], events: [Event], clauses: [Clause]) {
+  require has_appended(entries, events, clauses, clauses.size) and can_follow(events, clauses)
+
+  spec longer = events + clauses.map(clause => clause.event)
+  claim events_of(entries) == longer
+  claim starts_as_said(entries, clauses) and keeps_places(entries)
+  claim every at in events.size..longer.size { not goes_nowhere(longer, at) }
+
+  prove events_of(entries) == longer
+  prove every at in 0..events.size { longer[..at + 1] == events[..at + 1] }
+}
+
+spec fn idle_in(events: [Event]) -> [Event] {
+  last = events.last() else return []
+  earlier = idle_in(events[..events.size - 1])
+  if goes_nowhere(events, events.size - 1) { earlier + [last] } else { earlier }
+}
+
+proof fn no_new_idle_journeys(before: [Event], after: [Event]) {
+  require before.is_prefix_of(after)
+  require every at in before.size..after.size { not goes_nowhere(after, at) }
+
+  claim idle_in(after) == idle_in(before)
+
+  if after.size > before.size { no_new_idle_journeys(before, after[..after.size - 1]) }
+}

@@ -158,9 +158,17 @@ pub fn act_out(events: [Event]) -> Mud {
   Mud.stamped(all_stamps(events))
 }
 
-// Where this animal stands once these trails have been made.
-pub fn whereabouts(acted: [Trail], animal: Animal) -> Place {
-  acted.last_where(trail => trail.event.animal == animal)?.end() else animal.home
+// Where this animal stands once these events have happened.
+pub fn whereabouts(events: [Event], animal: Animal) -> Place {
+  claim result == place_after(events, animal)
+
+  for at, event in reverse events {
+    invariant place_after(events, animal) == place_after(events[..at], animal)
+
+    if event.animal == animal and event.action is :went(_, to) { return to }
+  }
+
+  animal.home
 }
 
 // Returns the position of the trail that's on top in each cell that has a print.
