@@ -39,6 +39,23 @@ pub spec fn times_told(events: [Event], deed: Deed) -> Int {
   range_list(0, events.size).count(at => is_told_at(events, at, deed))
 }
 
+pub spec fn keeps_all(before: [Event], after: [Event]) -> Bool {
+  every deed: Deed { times_told(after, deed) >= times_told(before, deed) }
+}
+
+// Whether rewording the event at `at` has lost no other. A pause may change its place only if the
+// replacement alone moves it.
+pub spec fn keeps_others(before: [Event], at: Int, told: Statement, after: [Event]) -> Bool {
+  event = before.get(at) else return false
+  clause = told.clauses.get(stand_in(told.clauses, event)) else return false
+  replaced = before.with_item_at(at, clause.event)
+  every deed: Deed {
+    times_told(after, deed) >= range_list(0, before.size).count(
+      other => other != at and is_told_at(before, other, deed) and is_told_at(replaced, other, deed)
+    )
+  }
+}
+
 // Whether the clause's event is at this position, and starts where the clause says.
 pub spec fn is_meant_at(events: [Event], at: Int, clause: Clause) -> Bool {
   0 <= at < events.size
@@ -79,7 +96,7 @@ pub fn Account.tell(edit self, told: Statement) -> Size {
 
   // It's acted out as it was said, and nothing that was told is lost.
   claim if succeeds { bears_out(@events, told.clauses) }
-  claim every deed: Deed { times_told(@events, deed) >= times_told(old @events, deed) }
+  claim keeps_all(old @events, @events)
 
   // A statement of what happened next is accepted, and goes at the end.
   claim if not told.is_ordering and can_follow(old @events, told.clauses) {
@@ -103,19 +120,7 @@ pub fn Account.reword(edit self, at: Size, told: Statement) -> Size {
 
   claim if fails { @events == old @events }
   claim if succeeds { bears_out(@events, told.clauses) }
-
-  // No other event is lost, and no pause changes its place unless the replacement alone moves it.
-  spec replaced =
-    (old @events).with_item_at(at, told.clauses[stand_in(told.clauses, (old @events)[at])].event)
-  claim if succeeds {
-    every deed: Deed {
-      times_told(@events, deed) >= range_list(0, replaced.size).count(
-        other => other != at
-          and is_told_at(old @events, other, deed)
-          and is_told_at(replaced, other, deed)
-      )
-    }
-  }
+  claim if succeeds { keeps_others(old @events, at, told, @events) }
 
   index = stand_in(told.clauses, @events[at])
   var entries = entries_of(@events)
@@ -123,6 +128,7 @@ pub fn Account.reword(edit self, at: Size, told: Statement) -> Size {
 
   // A pause that follows a journey goes along with it, if the journey now ends somewhere else.
   spec before = entries
+  spec replaced = @events.with_item_at(at, told.clauses[index].event)
   prove events_of(entries) == replaced
   for other, trail in trails_of(entries) {
     invariant entries.size == before.size

@@ -92,6 +92,39 @@ fn App.act_from_change(edit self, shown: [Stamp]) {
 // Tells the draft. If it's refused, it stays in the input to be corrected. With no draft, this
 // skips to the end of the acting, or goes on from a tide that's solved.
 pub fn App.submit(edit self) {
+  // A refusal gives a reason, and changes nothing else.
+  claim if @refusal is some(reason) {
+    not reason.is_empty() and identical(self, App { ..old self, refusal: @refusal })
+  }
+
+  claim if not (old @draft).is_blank() and statement.parse(old @draft) fails unclear {
+    @refusal == unclear.message()
+  }
+
+  // A statement is either refused, or else acted out as it was said with nothing lost.
+  spec before = old @account.events
+  claim if not (old @draft).is_blank()
+      and statement.parse(old @draft) returns told
+      and @refusal is none {
+    account.bears_out(@account.events, told.clauses)
+      and if old @is_rewording {
+        account.keeps_others(before, old @selected, told, @account.events)
+      } else {
+        account.keeps_all(before, @account.events)
+      }
+  }
+
+  // It isn't refused if it's already true, or says what happened next.
+  claim if not (old @draft).is_blank()
+      and statement.parse(old @draft) returns told
+      and not old @is_rewording {
+    if told.is_ordering and account.bears_out(before, told.clauses) {
+      @refusal is none and @account.events == before
+    } else if not told.is_ordering and account.can_follow(before, told.clauses) {
+      @refusal is none and @account.events == before + told.clauses.map(clause => clause.event)
+    }
+  }
+
   if @draft.is_blank() {
     if @is_solved() and not @is_rewording { @turn_tide(1) }
     @steps_to_go = 0

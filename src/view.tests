@@ -69,6 +69,28 @@ test "a statement that's refused says why, and stays to be corrected" {
   expect game.press("heron flew\r").contains(`not "flew"`)
 }
 
+test "each kind of refusal fits the screen, and leaves the mud and the account as they were" {
+  (keys, reason) = each(
+    ("vole paused then otter swam", `Expected walked, trotted, ran or paused, not "swam".`),
+    ("v p before o p after h p", `Use "before" or "after" in one statement, but not both.`),
+    ("v p then o w s", "The otter would already be at the stone."),
+    ("v p then o p at reeds", "By your account the otter is at the stone then, not the reeds."),
+    ("{up}{up}\t after o r l", "That would move the otter's pause away from the pool."),
+  )
+  var game = Game(4)
+  before = game.press("o p then p then w s\r")
+  after = game.press("{keys}\r")
+  expect after.lines()[21].trim() == reason and after.lines()[..21] == before.lines()[..21]
+}
+
+test "Enter keeps both pauses, when it's given an order that's already true" {
+  var game = Game(1)
+  _ = game.press("fox ran to log then paused at log then ran to oak then paused at oak\r")
+  screen = game.press("fox paused before fox ran to oak\r")
+  expect screen.count("fox paused at log") == 1 and screen.count("fox paused at oak") == 1
+  expect screen.contains("> What happened?")
+}
+
 test "Shift and an arrow move the selected event, and stop at the ends" {
   var game = Game(3)
   expect not game.press("f r r\rh w p\r{shift_down}").contains("Solved")
@@ -102,7 +124,10 @@ const key_choices: List<Text> = [
   "f r r",
   "f p",
   "f w d",
+  "f r from den to log",
+  " at reeds",
   " before ",
+  " after ",
   " then ",
   "\r",
   "\t",
