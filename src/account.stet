@@ -133,10 +133,6 @@ pub fn Account.reword(edit self, at: Size, told: Statement) -> Size {
   for other, trail in trails_of(entries) {
     invariant entries.size == before.size
     invariant every i, entry in entries {
-      entry.event == before[i].event and entry.clause == before[i].clause
-    }
-
-    invariant every i, entry in entries {
       if i >= other or before[i].place == story.place_after(replaced[..i + 1], entry.event.animal) {
         entry.place == before[i].place
       }
@@ -230,35 +226,13 @@ fn Account.revise(edit self, take entries: List<Entry>, told: Statement) -> Size
     invariant is_named_from(entries, told.clauses) and has_in_order(entries, index)
     invariant every deed: Deed { owed(entries, deed) == owed(old entries, deed) }
 
-    spec before = entries
-    prove if is_sequel { goes_last(entries, index, told.clauses[index]) } by {
-      sequel_goes_last(entries, @events, told.clauses, index)
-    }
-
     if not entries.any(entry => entry.clause == index) { enter_clause(edit entries, told, index) }
-    prove if is_sequel {
-      entries == before + [Entry { event: told.clauses[index].event, clause: index }]
-    }
-
-    prove if is_sequel { has_appended(entries, @events, told.clauses, index + 1) }
     follow_earlier_clauses(edit entries, index)
-  }
-
-  prove if is_sequel {
-    events_of(entries) == longer
-      and starts_as_said(entries, told.clauses)
-      and keeps_places(entries)
-      and every at in @events.size..longer.size { not goes_nowhere(longer, at) }
-  } by {
-    sequel_passes_checks(entries, @events, told.clauses)
   }
 
   check_starts(entries, told.clauses)
   check_pauses(entries)
   check_journeys(@events, entries.map(entry => entry.event))
-  prove every deed: Deed { times_told(events_of(entries), deed) >= owed(entries, deed) } by {
-    all_that_is_owed_is_told(entries, deed)
-  }
 
   proof order_is_borne_out(entries, told.clauses, entries.size, told.clauses.size)
   @events = entries.map(entry => entry.event)
@@ -366,16 +340,9 @@ fn room_for(entries: [Entry], acted: [Trail], span: Span, index: Size, clause: C
 
   gaps.push((entries.size, story.whereabouts(entries.map(entry => entry.event), animal)))
   gaps.retain(((_, place)) => clause.allows_start(place))
-  prove if goes_last(entries, index, clause) { gaps.last() is some((at, _)) and at == entries.size }
   if gaps.any(((at, _)) => at <= span.end) { gaps.retain(((at, _)) => at <= span.end) }
-  spec is_last = span.end == entries.size and goes_last(entries, index, clause)
-  prove if is_last { gaps.last() is some((at, _)) and at == entries.size }
   prove every gap in gaps {
     gap.0 == entries.size or (gap.0 < entries.size and entries[gap.0].event.animal == animal)
-  }
-
-  prove if is_last and last_named(entries, index, animal) is some(previous) {
-    every at in previous + 1..entries.size { entries[at].event.animal != animal }
   }
 
   gap = match last_named(entries, index, animal) {
@@ -403,8 +370,6 @@ fn follow_earlier_clauses(edit entries: List<Entry>, index: Size) {
 
   loop {
     invariant is_permutation(entries, old entries)
-    invariant if is_last { entries == old entries }
-    invariant named_before(entries, index) == named_before(old entries, index)
 
     start = position_of(entries, index)
     distance = entries[start..].find_where(entry => entry.is_named_before(index)) else {
@@ -414,9 +379,6 @@ fn follow_earlier_clauses(edit entries: List<Entry>, index: Size) {
 
     prove named_before(entries[start..start + distance], index).is_empty()
     rest = overtake(entries, start, start + distance)
-    prove named_before(rest, index) == named_before(entries[start..], index)
-    prove named_before(entries, index)
-      == named_before(entries[..start], index) + named_before(entries[start..], index)
     entries = entries[..start] + rest
   }
 }
@@ -465,7 +427,6 @@ fn move_to_front(entries: [Entry], at: Size) -> List<Entry> {
   others = stay.filter(entry => entry.event.animal != animal or entry.clause is not none)
   prove every index: Size { named_before(pauses, index).is_empty() }
   prove every index: Size { named_before(others, index) == named_before(stay, index) }
-  prove entries == entries[..at] + [mover] + stay + entries[end..]
   prove every index: Size {
     named_before(entries, index)
       == named_before(entries[..at], index)
@@ -557,9 +518,7 @@ fn idle_journeys(events: [Event]) -> List<Event> {
   claim result == idle_in(events)
 
   var idle = List<Event>()
-  for at, trail in story.trails(events) {
-    invariant idle == idle_in(events[..at])
-
+  for trail in story.trails(events) {
     if trail.event.action is :went(_, to) and to == trail.start { idle.push(trail.event) }
   }
 

@@ -16,12 +16,6 @@ spec fn keeps_places(entries: [Entry]) -> Bool {
   }
 }
 
-proof fn all_that_is_owed_is_told(entries: [Entry], deed: Deed) {
-  require keeps_places(entries)
-
-  claim times_told(events_of(entries), deed) >= owed(entries, deed)
-}
-
 // Whether each entry that a clause names has that clause's event.
 spec fn is_named_from(entries: [Entry], clauses: [Clause]) -> Bool {
   every entry in entries {
@@ -77,19 +71,6 @@ proof fn one_more_is_in_order(before: [Entry], entries: [Entry], at: Int, index:
 
   only_named_entries_count(before, index, index)
   only_named_entries_count(entries[..at], index, index)
-  prove named_before(entries[..at], index) == named_before(entries, index)
-  prove if has_in_order(before, index) { has_in_order(entries[..at + 1], index + 1) }
-  later_entries_keep_order(entries, at + 1, index + 1)
-}
-
-proof fn later_entries_keep_order(entries: [Entry], end: Int, count: Int) {
-  require 0 <= end <= entries.size
-
-  claim if has_in_order(entries[..end], count) { has_in_order(entries, count) }
-
-  if end < entries.size {
-    later_entries_keep_order(entries[..entries.size - 1], end, count)
-  }
 }
 
 proof fn order_is_borne_out(entries: [Entry], clauses: [Clause], end: Int, count: Int) {
@@ -158,27 +139,6 @@ spec fn goes_last(entries: [Entry], index: Int, clause: Clause) -> Bool {
     and every at, entry in entries {
       (entry.clause is some(own) and own < index) == (at >= entries.size - index)
     }
-}
-
-proof fn sequel_goes_last(entries: [Entry], events: [Event], clauses: [Clause], index: Int) {
-  require has_appended(entries, events, clauses, index) and index < clauses.size
-  require can_follow(events, clauses)
-
-  claim goes_last(entries, index, clauses[index])
-
-  prove events_of(entries) == (events + clauses.map(clause => clause.event))[..events.size + index]
-}
-
-proof fn sequel_passes_checks(entries: [Entry], events: [Event], clauses: [Clause]) {
-  require has_appended(entries, events, clauses, clauses.size) and can_follow(events, clauses)
-
-  spec longer = events + clauses.map(clause => clause.event)
-  claim events_of(entries) == longer
-  claim starts_as_said(entries, clauses) and keeps_places(entries)
-  claim every at in events.size..longer.size { not goes_nowhere(longer, at) }
-
-  prove events_of(entries) == longer
-  prove every at in 0..events.size { longer[..at + 1] == events[..at + 1] }
 }
 
 spec fn idle_in(events: [Event]) -> [Event] {

@@ -85,7 +85,7 @@ pub proof fn order_shows_only_where_settled(
 
   // Peel the layers off one order, from the top down.
   later_stamps_cover(earlier + one + other, later, cell)
-  later_stamps_cover(earlier + one, other, cell)
+  later_stamps_cover(earlier + one, other, cell)  // In this order, `other` lies on `one`.
   later_stamps_cover(earlier, one, cell)
 
   // Then do the same for the other order.

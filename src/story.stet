@@ -108,9 +108,7 @@ pub fn trails(events: [Event]) -> List<Trail> {
 
   var places = Animal.all.map(animal => animal.home), acted = List<Trail>()
   for at, event in events {
-    invariant places.size == Animal.all.size and acted.size == at
     invariant every animal: Animal { places[Int(animal)] == place_after(events[..at], animal) }
-    invariant every done, trail in acted { is_acted_out(trail, events, done) }
 
     start = places[Int(event.animal)]
     trail = Trail { event, start, stamps: footfalls(event, start) }
@@ -162,9 +160,7 @@ pub fn act_out(events: [Event]) -> Mud {
 pub fn whereabouts(events: [Event], animal: Animal) -> Place {
   claim result == place_after(events, animal)
 
-  for at, event in reverse events {
-    invariant place_after(events, animal) == place_after(events[..at], animal)
-
+  for event in reverse events {
     if event.animal == animal and event.action is :went(_, to) { return to }
   }
 

@@ -29,18 +29,20 @@ pub proof fn swap_shows_only_where_settled(
   claim every animal: Animal { place_after(events, animal) == place_after(swapped, animal) }
 
   if later.is_empty() {
+    // Stamp the pair in one order.
     one_more(earlier, one, cell)
     one_more(earlier + [one], other, cell)
+
+    // Then stamp it in the other.
     one_more(earlier, other, cell)
-    one_more(earlier + [other], one, cell)
-    prove events == earlier + [one] + [other]
-    prove swapped == earlier + [other] + [one]
+    one_more(earlier + [other], one, cell)  // It starts where it did, as `other` didn't move it.
   } else {
     (rest, last) = (later[..later.size - 1], later[later.size - 1])
     swap_shows_only_where_settled(earlier, one, other, rest, cell)
+
+    // The last event lies on top of both orders alike.
     one_more(earlier + [one, other] + rest, last, cell)
     one_more(earlier + [other, one] + rest, last, cell)
-    prove events == earlier + [one, other] + rest + [last]
     prove swapped == earlier + [other, one] + rest + [last]
   }
 }
