@@ -351,3 +351,41 @@ test "so is every pair of typed clauses, on every short account" {
     for at in 0..events.size { check_rewording(events, at, told) }
   }
 }
+
+// Refusing a statement would satisfy the two tests above, so these say what has to be accepted.
+test "a missed pause or journey can be put in wherever the animal has been" (
+  events: List<Event>,
+  which: u8,
+) {
+  if events.is_empty() { return }
+  steps = steps_of(events)
+  (animal, start) = (steps[which % steps.size].event.animal, steps[which % steps.size].start)
+  unvisited = Place.all.filter(
+    place => place != start
+      and not steps.any(step => step.event.animal == animal and step.end == place)
+  )
+  for action in unvisited.map(place => story.Action.went(:ran, place)) + [story.Action.paused] {
+    told = Statement {
+      clauses: [Clause { event: Event { animal, action }, start }],
+      is_ordering: false,
+    }
+
+    var account = Account { events }
+    last = account.tell(told)
+    check_revision(events, steps, told, account.events, last)
+  }
+}
+
+test "any journey can be reworded to another gait, and nothing else changes" (
+  events: List<Event>,
+  gait: animals.Gait,
+) {
+  for at, step in steps_of(events) {
+    if step.start == step.end { continue }
+    event = Event { ..step.event, action: :went(gait, step.end) }
+    told = Statement { clauses: [Clause { event, start: step.start }], is_ordering: false }
+    var account = Account { events }
+    expect account.reword(at, told) == at
+    expect account.events == events[..at] + [event] + events[at + 1..]
+  }
+}
