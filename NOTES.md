@@ -12,7 +12,7 @@
 3. The order of two animals matters only when the evidence settles it.
 4. Every cell that differs glows, and no other does.
 5. Every puzzle can be solved by typing what the mud shows: no trail, speed or pause is hidden.
-6. When I say that one thing happened before another, that's how it's acted out, and nothing that I've told is lost.
+6. When I say that one thing happened before another, that's how it's acted out, and nothing that I've told is lost: each journey keeps its gait and destination, and each pause its place.
 7. A statement that's refused tells me why, and leaves my account as it was.
 
 ## Other rules
