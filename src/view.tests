@@ -195,6 +195,12 @@ test "the help fits the screen, and the key that closes it isn't typed" {
   expect game.session.has_quit()
 }
 
+test "trying Ctrl-D on the help page doesn't remove the event behind it" {
+  var game = Game(1)
+  _ = game.press("h w p\r?\x04")
+  expect game.app.account.events.size == 1
+}
+
 test "each tide's title and tip fit the screen" {
   var game = Game(each(1..=7))
   screen = game.press("")
