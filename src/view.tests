@@ -201,6 +201,21 @@ test "trying Ctrl-D on the help page doesn't remove the event behind it" {
   expect game.app.account.events.size == 1
 }
 
+test "any key closes the help page and does nothing else, unless it's the terminal's own" {
+  var game = Game(3)
+  _ = game.press("h w p then f r l\r{each("", "fox ran")}")
+  before = game.app
+  named: List<tui.Key> = [:enter, :tab, :backspace, :delete, :escape, :up, :down, :page_up]
+  for key in named + "abcdefghijklmnopqrstuvwxyz_?".char_list().map(char => tui.Key.char(char)) {
+    for mods in [tui.Mods.plain, :shift, :alt, :ctrl] {
+      if mods == :ctrl and key is :char('q' | 'c' | 'z' | 'l') { continue }
+      game.session.send_keys("?")
+      game.session.send_event(:key(key, mods))
+      expect not game.frame().text().contains("Press any key") and game.app == before
+    }
+  }
+}
+
 test "each tide's title and tip fit the screen" {
   var game = Game(each(1..=7))
   screen = game.press("")
