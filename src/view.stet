@@ -63,8 +63,8 @@ fn game(edit app: App, palette: ColorSupport) {
 
 // Returns false for a key that's left to the input or the list.
 fn handle_key(edit app: App, event: tui.Event) -> Bool {
-  // Ctrl-Q, Ctrl-C and Ctrl-Z have to work here too.
-  if app.is_showing_help and event is not :key(_, :ctrl) {
+  // The keys that quit, suspend and redraw have to work here too.
+  if app.is_showing_help and event is not :key(:char('q' | 'c' | 'z' | 'l'), :ctrl) {
     app.is_showing_help = false
     return true
   }
