@@ -299,6 +299,15 @@ test "each kind of difference glows in its own color, all through the pulse" {
   }
 }
 
+test "a wrong print glows as soon as it lands" {
+  var game = Game(1)
+  game.session.send_keys("v w l\r")
+  _ = game.frame()
+  _ = game.tick()
+  prints = game.frame().runs().flat_map(row => row.filter(run => run.text.contains("∴→")))
+  expect prints.map(run => hue(run.style)) == [some(:red)]
+}
+
 test "an event is marked in the color of its wrong print" {
   var game = Game(3)
   _ = game.press("fox ran to reeds\rheron walked to pool\rvole ran to log\r")
