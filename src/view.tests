@@ -308,6 +308,17 @@ test "a wrong print glows as soon as it lands" {
   expect prints.map(run => hue(run.style)) == [some(:red)]
 }
 
+test "just the cells that differ glow, in every frame of the acting" {
+  var game = Game(each(3, 6, 20))
+  truth = game.app.tide.events.map(event => event.words()).join(" then ")
+  game.session.send_keys("{each(truth, "o w s then v w o then f r p then p")}\r")
+  _ = game.frame()
+  while game.app.is_acting() {
+    _ = check_glow(game.frame())
+    _ = game.tick()
+  }
+}
+
 test "an event is marked in the color of its wrong print" {
   var game = Game(3)
   _ = game.press("fox ran to reeds\rheron walked to pool\rvole ran to log\r")
