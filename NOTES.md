@@ -28,5 +28,5 @@
 - A statement is refused if it mixes "before" with "after", sends an animal to where it already is, says that it's somewhere that it isn't, or would carry a pause off to another place.
 - "From" and "at" are checked only when they're typed. Removing, moving or rewording a journey changes where that animal's next event starts. If that leaves a journey going nowhere, it stays in the account and leaves no prints.
 - Tab and Delete act on the selected event only while nothing is typed.
-- While the account is acted out, the footfall that has just landed is highlighted in place of any glow.
+- While the account is acted out, the footfall that has just landed is highlighted, unless it glows.
 - The verdict waits until the acting has ended.

@@ -136,7 +136,10 @@ fn patch_panel(
         patch.glow_color(try mud.difference(app.tide.real, told, cell), brightness)
       })
 
-      if actor is some(stamp) { patch.draw_actor(edit frame, stamp) }
+      // A wrong print lights up by glowing, which the highlight would hide.
+      if actor is some(stamp) and mud.difference(app.tide.real, told, stamp.cell) is none {
+        patch.draw_actor(edit frame, stamp)
+      }
     })
   })
 }

@@ -308,6 +308,14 @@ test "a wrong print glows as soon as it lands" {
   expect prints.map(run => hue(run.style)) == [some(:red)]
 }
 
+test "a right print is highlighted as it lands" {
+  var game = Game(1)
+  game.session.send_keys("h w p\r")
+  _ = game.frame()
+  _ = game.tick()
+  expect game.frame().runs()[3].filter(run => run.style.reverse).map(run => run.text) == ["Ψ↘"]
+}
+
 test "just the cells that differ glow, in every frame of the acting" {
   var game = Game(each(3, 6, 20))
   truth = game.app.tide.events.map(event => event.words()).join(" then ")
