@@ -51,6 +51,11 @@ test "the wrong order glows at the crossing until it's put right" {
     .contains("just how it happened")
 }
 
+test "the wrong animal on the right path isn't blamed on the order" {
+  var game = Game(1)
+  expect not game.press("otter walked to nest\r").contains("Nearly")
+}
+
 test "an account that isn't what happened is accepted if it leaves the same prints" {
   var game = Game(5)
   expect game.press("f r l then v w d then h w p\r").contains("it could have happened so")
