@@ -56,6 +56,32 @@ test "the wrong animal on the right path isn't blamed on the order" {
   expect not game.press("otter walked to nest\r").contains("Nearly")
 }
 
+// Tries every order of the events in `rest` that keeps each animal's own as they are.
+fn is_solved_in_some_order(real: Mud, done: [story.Event], rest: [story.Event]) -> Bool {
+  if rest.is_empty() { return story.act_out(done) == real }
+  for at, event in rest {
+    if rest[..at].any(other => other.animal == event.animal) { continue }
+    if is_solved_in_some_order(real, done + [event], rest[..at] + rest[at + 1..]) { return true }
+  }
+
+  false
+}
+
+test "the hint about order is given exactly if the animals' order is all that's wrong" {
+  set_time_limit(120s)
+  lines = ["h w p", "h w n", "h t p", "o w n", "f r r", "f p", "v r d"]
+  var game = Game(each(1, 3))
+  for _ in 0..3 {
+    game.app.draft = each(lines)
+    game.app.submit()
+  }
+
+  game.app.discard_draft()
+  while game.app.is_acting() { game.app.step() }
+  can_be_solved = is_solved_in_some_order(game.app.tide.real, [], game.app.account.events)
+  expect game.press("").contains("Nearly") == (can_be_solved and not game.app.is_solved())
+}
+
 test "an account that isn't what happened is accepted if it leaves the same prints" {
   var game = Game(5)
   expect game.press("f r l then v w d then h w p\r").contains("it could have happened so")
