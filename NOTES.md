@@ -29,4 +29,5 @@
 - "From" and "at" are checked only when they're typed. Removing, moving or rewording a journey changes where that animal's next event starts. If that leaves a journey going nowhere, it stays in the account and leaves no prints.
 - Tab and Delete act on the selected event only while nothing is typed.
 - While the account is acted out, the footfall that has just landed is highlighted, unless it glows.
+- The hint that begins "Nearly" is given only when putting the animals in another order would solve the tide.
 - The verdict waits until the acting has ended.

@@ -64,11 +64,9 @@ pub fn App.is_solved(self) -> Bool {
   not @is_acting() and mud.is_explained(@tide.real, @told_mud())
 }
 
-// Whether the account has prints in just the right cells, but some of them are the wrong prints.
-pub fn App.has_only_mismatches(self) -> Bool {
-  told = @told_mud()
-  differences = ground.all_cells.filter_map(cell => mud.difference(@tide.real, told, cell))
-  not @is_acting() and not differences.is_empty() and differences.all(kind => kind is :mismatch)
+// Whether the account would be right, if only the animals came in another order.
+pub fn App.needs_only_reordering(self) -> Bool {
+  not @is_acting() and not @is_solved() and story.fits_in_some_order(@account.events, @tide.real)
 }
 
 // Acts out the next footfall, or several if there's a very long way to go.

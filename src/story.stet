@@ -176,3 +176,21 @@ pub fn top_trails(acted: [Trail]) -> Map<Cell, Size> {
 
   on_top
 }
+
+// Whether these events could leave this mud, in any order that keeps each animal's own as they are.
+// It lifts trails off from the top. Lifting one never hinders another, so it needn't backtrack.
+pub fn fits_in_some_order(events: [Event], real: Mud) -> Bool {
+  var piles = trails(events).group_by(trail => trail.event.animal).values(), covered = Set<Cell>()
+  loop {
+    at = piles.find_where(pile => pile.last()?.could_leave(real, covered) else false) else break
+    lifted = piles[at].pop() else panic("the pile has a last trail")
+    for stamp in lifted.stamps { covered.add(stamp.cell) }
+  }
+
+  piles.all(pile => pile.is_empty()) and covered.size == real.prints.size
+}
+
+// Whether the mud shows each of this trail's prints, except in the cells that later trails cover.
+fn Trail.could_leave(self, real: Mud, covered: Set<Cell>) -> Bool {
+  @stamps.all(stamp => covered.has(stamp.cell) or real.at(stamp.cell) == stamp.print)
+}

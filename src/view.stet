@@ -206,7 +206,7 @@ fn message_line(app: App) {
     ui.label(" {reason}", style: Style { color: :red, bold: true })
   } else if app.is_rewording {
     ui.label(" Enter replaces the selected event, and Esc keeps it.")
-  } else if app.has_only_mismatches() {
+  } else if app.needs_only_reordering() {
     ui.label(` Nearly. Whose print lies on top? Say what came "before" or "after" what.`)
   } else if not app.is_solved() {
     ui.label(" {app.tide.tip}")
