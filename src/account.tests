@@ -168,6 +168,12 @@ test "rewording a pause can move it, but no other" {
   expect account.reword(0, statement.parse("f r l then p")) fails :moves_pause(:fox, :den)
 }
 
+test "rewording with an after doesn't repeat the event that it comes after" {
+  expect reworded("f r l then r d then w o", 2, "fox ran to oak after fox ran to log")
+    == "to log; to den; to oak"
+  expect reworded("h w p then v w d", 1, "f r r after h w p") == "to pool; to reeds"
+}
+
 fn is_in_order(some_events: [Event], events: [Event]) -> Bool {
   var found = 0
   for event in events {
