@@ -395,3 +395,23 @@ test "any journey can be reworded to another gait, and nothing else changes" (
     expect account.events == events[..at] + [event] + events[at + 1..]
   }
 }
+
+test "adding a true before or after to a rewording makes no difference to it" {
+  events = events_in("f r l then h w p then f w o then v t d then f r s")
+  (at, other) = (each(0..events.size), each(0..events.size))
+  if at == other { return }
+  for event in events_in("f r o then f t r then h w o then h r p then v t n then d r l") {
+    var replaced = copy events
+    replaced[at] = event
+    (first, second) = (replaced[min(at, other)].words(), replaced[max(at, other)].words())
+    for line in ["{first} before {second}", "{second} after {first}"] {
+      var account = Account { events }
+      _ = account.reword(at, statement.parse(line)) catch _ {
+        expect steps_of(replaced).any(step => step.start == step.end)
+        continue
+      }
+
+      expect account.events == replaced
+    }
+  }
+}
