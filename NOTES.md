@@ -27,6 +27,7 @@
 - Putting one animal before another changes no trail, and keeps the other overlaps where it can. Where it can't, the newest statement wins.
 - A statement is refused if it mixes "before" with "after", sends an animal to where it already is, says that it's somewhere that it isn't, or would carry a pause off to another place.
 - "From" and "at" are checked only when they're typed. Removing, moving or rewording a journey changes where that animal's next event starts. If that leaves a journey going nowhere, it stays in the account and leaves no prints.
+- In a rewording with "before" or "after", a clause about another event that's been told doesn't replace the selected one, unless it only changes that one's gait, or every clause is like that.
 - Tab and Delete act on the selected event only while nothing is typed.
 - While the account is acted out, the footfall that has just landed is highlighted, unless it glows.
 - The hint that begins "Nearly" is given only when putting the animals in another order would solve the tide.

@@ -46,8 +46,8 @@ pub spec fn keeps_all(before: [Event], after: [Event]) -> Bool {
 // Whether rewording the event at `at` has lost no other. A pause may change its place only if the
 // replacement alone moves it.
 pub spec fn keeps_others(before: [Event], at: Int, told: Statement, after: [Event]) -> Bool {
-  event = before.get(at) else return false
-  clause = told.clauses.get(stand_in(told.clauses, event)) else return false
+  if at < 0 or at >= before.size { return false }
+  clause = told.clauses.get(stand_in(before, at, told)) else return false
   replaced = before.with_item_at(at, clause.event)
   every deed: Deed {
     times_told(after, deed) >= range_list(0, before.size).count(
@@ -122,7 +122,7 @@ pub fn Account.reword(edit self, at: Size, told: Statement) -> Size {
   claim if succeeds { bears_out(@events, told.clauses) }
   claim if succeeds { keeps_others(old @events, at, told, @events) }
 
-  index = stand_in(told.clauses, @events[at])
+  index = stand_in(@events, at, told)
   var entries = entries_of(@events)
   entries[at] = Entry { event: told.clauses[index].event, clause: index }
 
@@ -144,11 +144,35 @@ pub fn Account.reword(edit self, at: Size, told: Statement) -> Size {
   @revise(entries, told)
 }
 
-// Returns the position of the clause that's most like the event that it's to replace.
-fn stand_in(clauses: [Clause], replaced: Event) -> Size {
-  clauses.find_where(clause => clause.event == replaced)
-    else clauses.find_where(clause => clause.event.animal == replaced.animal)
+// Returns the position of the clause that replaces the event at `at`.
+fn stand_in(events: [Event], at: Size, told: Statement) -> Size {
+  replaced = events[at]
+  told.clauses.find_where(clause => clause.event == replaced)
+    else told.clauses.find_min_by(
+      clause => stand_in_rank(
+        told.is_ordering and could_mean_another(clause, events, at),
+        clause.event.animal == replaced.animal,
+        clause.event.destination() == replaced.destination(),
+      )
+    )
     else 0
+}
+
+// The lowest is the likeliest. In "... after fox ran to log", that run is usually another event.
+table stand_in_rank(is_told: Bool, same_animal: Bool, same_destination: Bool) -> Int {
+  false | true  | _     => 1
+  true  | true  | true  => 2
+  false | false | _     => 3
+  true  | true  | false => 4
+  true  | false | _     => 5
+}
+
+fn could_mean_another(clause: Clause, events: [Event], at: Size) -> Bool {
+  any other, event in events {
+    other != at
+      and event == clause.event
+      and clause.allows_start(story.whereabouts(events[..other], event.animal))
+  }
 }
 
 pub fn Account.swap(edit self, one: Size, other: Size) {

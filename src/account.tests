@@ -174,6 +174,11 @@ test "rewording with an after doesn't repeat the event that it comes after" {
   expect reworded("h w p then v w d", 1, "f r r after h w p") == "to pool; to reeds"
 }
 
+test "rewording can change a gait so that a journey is like an earlier one" {
+  expect reworded("f r l then r o then w l", 2, "f r l before h w p")
+    == "to log; to oak; to log; to pool"
+}
+
 fn is_in_order(some_events: [Event], events: [Event]) -> Bool {
   var found = 0
   for event in events {

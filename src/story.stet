@@ -14,6 +14,10 @@ pub fn Event.is_journey(self) -> Bool { @action is :went(_, _) }
 
 pub fn Event.is_journey_of(self, animal: Animal) -> Bool { @animal == animal and @is_journey() }
 
+pub fn Event.destination(self) -> Place? {
+  if @action is :went(_, to) { to } else { none }
+}
+
 // The event as a player would type it.
 pub fn Event.words(self) -> Text {
   match @action {
