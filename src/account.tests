@@ -96,6 +96,13 @@ test "from and at pick out one of two events that are alike" {
     == "fox ran to log; fox ran to oak; fox ran to log; vole paused"
 }
 
+test "a journey that was made twice isn't reordered, if one of the two is in order" {
+  expect after_telling(["h w p", "f r l then r d then r o then r l", "f r l then r o before h w p"])
+    == "fox ran to log; fox ran to den; fox ran to oak; heron walked to pool; fox ran to log"
+  expect after_telling(["f r l then r o then r l", "h w p", "f r l before h w p before f r l"])
+    == "fox ran to log; fox ran to oak; heron walked to pool; fox ran to log"
+}
+
 test "from is judged once the clauses before it are in place" {
   expect itinerary("f r o then r l then r o", "f r l before f r d before f r from den to oak")
     == "to oak; to log; to den; to oak"
