@@ -341,6 +341,30 @@ test "any statement, told or reworded, is acted out in order and loses nothing" 
   }
 }
 
+test "an order that agrees with each animal's own is accepted, and changes no trail" (seed: Int) {
+  var rng = random.new(seed)
+  for _ in 0..30 {
+    events = List.filled_by(2 + rng.below(7), _ => few_events[rng.below(few_events.size)])
+    var steps = steps_of(events), clauses = List<Clause>()
+    while not steps.is_empty() {
+      animal = steps[rng.below(steps.size)].event.animal
+      step =
+        steps.remove(steps.find_where(own => own.event.animal == animal) else panic("it has one"))
+      if clauses.is_empty() or rng.chance(0.6) {
+        clauses.push(Clause {
+          event: step.event,
+          start: if rng.chance(0.3) { step.start } else { none },
+        })
+      }
+    }
+
+    var account = Account { events }
+    _ = account.tell(Statement { clauses, is_ordering: true })
+    expect steps_of(account.events).sorted_by(step => Int(step.event.animal))
+      == steps_of(events).sorted_by(step => Int(step.event.animal))
+  }
+}
+
 // Every list of these events that's no longer than `size`.
 fn all_stories(choices: [Event], size: Size) -> List<List<Event>> {
   var stories: List<List<Event>> = [[]]
