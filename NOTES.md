@@ -21,7 +21,7 @@
 - A journey's first print is in its first cell of mud, and all of its prints point one way. Places take no prints.
 - All pauses at a place are in the same cell beside it.
 - A pause with no "at" is wherever its statement last left the animal, so "fox paused after fox ran to log" means a pause at the log.
-- A statement with no "before" or "after" always adds events. With one, it changes nothing if it's already true of the account. Otherwise a clause means the latest event like it that has been told, and adds an event only if there's none.
+- A statement with no "before" or "after" always adds events. With one, it changes nothing if it's already true of the account. Otherwise a clause means the latest event like it that leaves its animal's own order alone, or else the latest of all, and adds an event only if there's none.
 - A pause that's been told stays at its place. A clause that could only mean it by moving it adds a new pause, a journey that's reordered takes its pauses along, and a new journey goes after them. To move a pause, use Shift and an arrow, or reword it or the journey before it.
 - A new event goes at the end of the account, unless "from", "at", "before" or "after" puts it earlier.
 - Putting one animal before another changes no trail, and keeps the other overlaps where it can. Where it can't, the newest statement wins.

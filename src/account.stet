@@ -284,7 +284,7 @@ fn enter_clause(edit entries: List<Entry>, told: Statement, index: Size) {
     Span { start: 0, end: entries.size }
   }
 
-  if told.is_ordering and find_told(entries, acted, span, clause) is some(at) {
+  if told.is_ordering and find_meant(entries, acted, span, told.clauses, index) is some(at) {
     entries[at].clause = index
   } else {
     at = room_for(entries, acted, span, index, clause)
@@ -295,7 +295,40 @@ fn enter_clause(edit entries: List<Entry>, told: Statement, index: Size) {
 // The positions from which a clause's event may be taken.
 data Span { start: Size, end: Size }
 
-// Returns the position of the latest event that this clause could mean, if it was told already.
+// Returns the position of the event that a clause means, if it was told already. Of several that
+// are alike, it prefers one that leaves the animal's own events in the order that they're in.
+fn find_meant(
+  entries: [Entry],
+  acted: [Trail],
+  span: Span,
+  clauses: [Clause],
+  index: Size,
+) -> Size? {
+  (clause, animal) = (clauses[index], clauses[index].event.animal)
+  start = after_last_named(entries, index, animal)
+  end = min(span.end, start + room_before(clauses[index + 1..], acted[start..], animal))
+  find_told(entries, acted, Span { start, end }, clause)
+    else find_told(entries, acted, span, clause)
+}
+
+// Returns how many of these trails can go by, with the rest still having this animal's clauses in
+// order. Clauses that are about none of them don't count.
+fn room_before(clauses: [Clause], acted: [Trail], animal: Animal) -> Size {
+  var told = Set<Clause>()
+  for trail in acted {
+    told.extend([Clause { event: trail.event }, Clause { event: trail.event, start: trail.start }])
+  }
+
+  var left = clauses.filter(clause => clause.event.animal == animal and told.has(clause))
+  for at, trail in reverse acted {
+    last = left.last() else return at + 1
+    if last.describes(trail) { _ = left.pop() }
+  }
+
+  0
+}
+
+// Returns the position of the latest event in this span that the clause could mean.
 fn find_told(entries: [Entry], acted: [Trail], span: Span, clause: Clause) -> Size? {
   for at in reverse span.start..span.end {
     if entries[at].clause is none and clause.describes(acted[at]) { return at }
@@ -308,7 +341,7 @@ fn find_told(entries: [Entry], acted: [Trail], span: Span, clause: Clause) -> Si
 // statement's order, and would then be at another place.
 fn span_for_pause(entries: [Entry], acted: [Trail], clauses: [Clause], index: Size) -> Span {
   animal = clauses[index].event.animal
-  after_named = if last_named(entries, index, animal) is some(at) { at + 1 } else { 0 }
+  after_named = after_last_named(entries, index, animal)
   arrival = entries[..after_named].find_last_where(entry => entry.event.is_journey_of(animal))
   start = if arrival is some(at) { at + 1 } else { 0 }
 
@@ -380,6 +413,10 @@ fn room_for(entries: [Entry], acted: [Trail], span: Span, index: Size, clause: C
 
 fn last_named(entries: [Entry], index: Size, animal: Animal) -> Size? {
   entries.find_last_where(entry => entry.event.animal == animal and entry.is_named_before(index))
+}
+
+fn after_last_named(entries: [Entry], index: Size, animal: Animal) -> Size {
+  if last_named(entries, index, animal) is some(at) { at + 1 } else { 0 }
 }
 
 // The earlier clauses are already in order among themselves, so each move passes over none of them.
