@@ -24,6 +24,11 @@ test "an event that says where it starts goes back to when the animal was last t
     == "fox ran to log; fox ran to den; fox paused"
 }
 
+test "a pause just before a missed journey goes back with it" {
+  expect itinerary("f r l", "fox paused then ran from den to oak")
+    == "paused at den; to oak; to log"
+}
+
 test "a statement that doesn't fit is refused whole" {
   var account = account_of(["fox ran to log"])
   expect account.tell(statement.parse("vole paused then fox walked to log")) fails :already_there(
