@@ -423,6 +423,23 @@ test "a missed pause or journey can be put in wherever the animal has been" (
   }
 }
 
+test "a missed stretch can be put in, whichever of its events says where it starts" {
+  events = events_in("f w l then h w p then f w o then f w s")
+  at = each(0, 2, 3)
+  place = steps_of(events)[at].start.name
+  link = each(" then ", " before ")
+  lead = each("", "f p{link}", "f p{link}f p{link}", "f p{link}v p{link}")
+  anchor = each("f p at {place}", "f r from {place} to reeds")
+  told = statement.parse("{lead}{anchor}{each("", "{link}f p", "{link}f r n")}")
+
+  var account = Account { events }
+  last = account.tell(told)
+  check_revision(events, steps_of(events), told, account.events, last)
+  expected = events[..at] + told.clauses.map(clause => clause.event) + events[at..]
+  expect account.events.filter(event => event.animal == :fox)
+    == expected.filter(event => event.animal == :fox)
+}
+
 test "any journey can be reworded to another gait, and nothing else changes" (
   events: List<Event>,
   gait: animals.Gait,
