@@ -264,7 +264,10 @@ fn Account.revise(edit self, take entries: List<Entry>, told: Statement) -> Size
 }
 
 fn enter_clause(edit entries: List<Entry>, told: Statement, index: Size) {
-  claim if not told.is_ordering and goes_last(old entries, index, told.clauses[index]) {
+  claim if not told.is_ordering and goes_last(old entries, index, Clause {
+    ..told.clauses[index],
+    start: said_start(told.clauses[index..], told.clauses[index].event.animal),
+  }) {
     entries == old entries + [Entry { event: told.clauses[index].event, clause: index }]
   }
 
@@ -287,9 +290,20 @@ fn enter_clause(edit entries: List<Entry>, told: Statement, index: Size) {
   if told.is_ordering and find_meant(entries, acted, span, told.clauses, index) is some(at) {
     entries[at].clause = index
   } else {
-    at = room_for(entries, acted, span, index, clause)
+    placed = Clause { ..clause, start: said_start(told.clauses[index..], clause.event.animal) }
+    at = room_for(entries, acted, span, index, placed)
     entries.insert(at, Entry { event: clause.event, clause: index })
   }
+}
+
+// Returns where these clauses say that the animal is to begin with, if they do. In "paused then ran
+// from den to oak", that's the den.
+fn said_start(clauses: [Clause], animal: Animal) -> Place? {
+  first = try clauses.first_where(
+    clause => clause.event.animal == animal
+      and (clause.event.is_journey() or clause.start is not none)
+  )
+  first.start
 }
 
 // The positions from which a clause's event may be taken.
