@@ -36,6 +36,11 @@ fn main() {
   wait_for(terminal, edit screen, "vole paused at reeds")
   terminal.add("vole paused before heron walked to pool\r".bytes)
   wait_for(terminal, edit screen, "heron walked from nest to pool")
+
+  // Put 1,000 more before those. With one more lap than was told, each has to be put in order.
+  crossing = journey.replace("fox", "heron")
+  terminal.add("\x1b[200~{crossing}{journey}f w l then w o before deer paused\x1b[201~\r".bytes)
+  wait_for(terminal, edit screen, "deer paused at oak")
   terminal.add("\x11".bytes)
 
   // Read to the end, since it can't end while the terminal's buffer is full.
