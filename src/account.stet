@@ -443,6 +443,9 @@ fn follow_earlier_clauses(edit entries: List<Entry>, index: Size) {
   claim if is_last { entries == old entries }
   claim if has_in_order(old entries, index) { has_in_order(entries, index + 1) }
 
+  // Acting the account out is the slow part, so it isn't repeated for each event that moves.
+  claim story.trails.calls.size <= 1
+
   loop {
     invariant is_permutation(entries, old entries)
 
