@@ -433,7 +433,7 @@ fn after_last_named(entries: [Entry], index: Size, animal: Animal) -> Size {
   if last_named(entries, index, animal) is some(at) { at + 1 } else { 0 }
 }
 
-// The earlier clauses are already in order among themselves, so each move passes over none of them.
+// The earlier clauses are already in order among themselves, and stay so.
 fn follow_earlier_clauses(edit entries: List<Entry>, index: Size) {
   claim is_permutation(entries, old entries)
   spec is_last = every at, entry in old entries {
@@ -446,102 +446,65 @@ fn follow_earlier_clauses(edit entries: List<Entry>, index: Size) {
   // Acting the account out is the slow part, so it isn't repeated for each event that moves.
   claim story.trails.calls.size <= 1
 
-  loop {
-    invariant is_permutation(entries, old entries)
-
-    start = position_of(entries, index)
-    distance = entries[start..].find_where(entry => entry.is_named_before(index)) else {
-      proof one_more_is_in_order(old entries, entries, start, index)
-      return
-    }
-
-    prove named_before(entries[start..start + distance], index).is_empty()
-    rest = overtake(entries, start, start + distance)
-    entries = entries[..start] + rest
-  }
-}
-
-// Returns `entries[start..]`, rearranged so that the event at `later` comes before its first.
-fn overtake(entries: [Entry], start: Size, later: Size) -> List<Entry> {
-  require start < later < entries.size
-
-  claim is_permutation(result, entries[start..])
-  claim every index: Size {
-    if named_before(entries[start..later], index).is_empty() {
-      named_before(result, index) == named_before(entries[start..], index)
-    }
+  start = position_of(entries, index)
+  if entries[start..].any(entry => entry.is_named_before(index)) {
+    entries = entries[..start] + give_way(entries[start..], trails_of(entries)[start..], index)
   }
 
-  passer = entries[later].event.animal
-  if passer == entries[start].event.animal { return move_to_front(entries[start..], later - start) }
-
-  end = later + 1
-  cells = trails_of(entries[..end])[start..].map(trail => trail.stamps.map(stamp => stamp.cell))
-  passed = give_way(entries[start..end], cells, passer)
-  prove every index: Size {
-    if named_before(entries[start..later], index).is_empty() {
-      named_before(passed, index) == named_before(entries[start..end], index)
-    }
-  } by {
-    one_entry_has_one_order(passed, entries[start..end], index)
-  }
-
-  passed + entries[end..]
-}
-
-// A journey takes along the pauses at its end. Any that the statement names follow in their turn.
-fn move_to_front(entries: [Entry], at: Size) -> List<Entry> {
-  claim is_permutation(result, entries)
-  claim every index: Size {
-    if named_before(entries[..at], index).is_empty() {
-      named_before(result, index) == named_before(entries, index)
-    }
-  }
-
-  (mover, animal) = (entries[at], entries[at].event.animal)
-  end = if mover.event.is_journey() { next_journey(entries, at + 1, animal) } else { at + 1 }
-  stay = entries[at + 1..end]
-  pauses = stay.filter(entry => entry.event.animal == animal and entry.clause is none)
-  others = stay.filter(entry => entry.event.animal != animal or entry.clause is not none)
-  prove every index: Size { named_before(pauses, index).is_empty() }
-  prove every index: Size { named_before(others, index) == named_before(stay, index) }
-  prove every index: Size {
-    named_before(entries, index)
-      == named_before(entries[..at], index)
-        + named_before([mover], index)
-        + named_before(stay, index)
-        + named_before(entries[end..], index)
-  }
-
-  [mover] + pauses + entries[..at] + others + entries[end..]
+  spec at = entries.find_last_where(entry => entry.clause == index) else 0
+  proof one_more_is_in_order(old entries, entries, at, index)
 }
 
 spec fn done_by(entries: [Entry], animal: Animal) -> [Entry] {
   entries.filter(entry => entry.event.animal == animal)
 }
 
-// Holds the first event back until `passer` has gone by. Whatever lies on top of a trail that's
-// held back waits too, so that overlaps which the player has already settled stay as they are.
-// `cells` has the cells of each event's trail.
-fn give_way(stretch: [Entry], cells: [List<Cell>], passer: Animal) -> List<Entry> {
-  // Every animal still does the same things in the same order.
-  claim every animal: Animal { done_by(result, animal) == done_by(stretch, animal) }
+// Holds the first event back until those of the clauses before `index` have gone by. Whatever lies
+// on top of a trail that's held back waits too, so that overlaps which the player has already
+// settled stay as they are.
+fn give_way(stretch: [Entry], acted: [Trail], index: Size) -> List<Entry> {
+  require not stretch.is_empty() and stretch[0].clause == index
+
   claim is_permutation(result, stretch)
+  claim named_before(result, index) == named_before(stretch, index)
+
+  // An animal still does the same things in the same order, unless it has to pass itself.
+  claim every animal: Animal {
+    if animal != stretch[0].event.animal or last_named(stretch, index, animal) is none {
+      done_by(result, animal) == done_by(stretch, animal)
+    }
+  }
+
+  waiter = stretch[0].event.animal
+  passing_ends = Animal.all.map(animal => after_last_named(stretch, index, animal))
+  last_passer = stretch.find_last_where(
+    entry => entry.event.animal != waiter and entry.is_named_before(index)
+  ) else 0
 
   var ahead = List<Entry>(), held = List<Entry>(), held_cells = Set<Cell>()
+  var has_arrived = false
   for at, entry in stretch {
     invariant is_permutation(ahead + held, stretch[..at])
-    invariant every animal: Animal {
-      done_by(ahead, animal) + done_by(held, animal) == done_by(stretch[..at], animal)
-    }
 
     mover = entry.event.animal
-    lies_on_held = mover != passer and cells[at].any(cell => held_cells.has(cell))
-    if at == 0 or lies_on_held or held.any(other => other.event.animal == mover) {
-      held.push(entry)
-      held_cells.extend(cells[at])
+    passes = if entry.is_named_before(index) {
+      true
+    } else if mover == waiter {
+      // A journey takes along the pauses at its end. Any that a later clause names wait their turn.
+      has_arrived and not entry.event.is_journey() and entry.clause is none
     } else {
+      at < passing_ends[Int(mover)]
+        or (at < last_passer
+          and not held.any(other => other.event.animal == mover)
+          and not acted[at].stamps.any(stamp => held_cells.has(stamp.cell)))
+    }
+
+    if entry.event.is_journey_of(waiter) { has_arrived = passes }
+    if passes {
       ahead.push(entry)
+    } else {
+      held.push(entry)
+      for stamp in acted[at].stamps { held_cells.add(stamp.cell) }
     }
   }
 

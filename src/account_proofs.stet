@@ -55,12 +55,6 @@ proof fn only_named_entries_count(entries: [Entry], count: Int, index: Int) {
   }
 }
 
-proof fn one_entry_has_one_order(one: [Entry], other: [Entry], index: Int) {
-  require is_permutation(one, other) and named_before(other, index).size <= 1
-
-  claim named_before(one, index) == named_before(other, index)
-}
-
 // A clause is in order once no earlier clause's entry comes after its own.
 proof fn one_more_is_in_order(before: [Entry], entries: [Entry], at: Int, index: Size) {
   require 0 <= at < entries.size and entries[at].clause == index
