@@ -63,6 +63,12 @@ test "settling one overlap leaves another as it was" {
     == "vole paused; deer walked to log; heron walked to pool; fox ran to reeds"
 }
 
+test "an overlap that's been covered doesn't count for more than one that shows" {
+  // The heron's trail lies on the otter's. The otter crossed the deer's, but that's hidden.
+  account = account_of(["d w s", "o w n", "h w p", "o w d", "h w p before d w s"])
+  expect is_in_order(events_in("o w n then h w p then d w s"), account.events)
+}
+
 test "before and after place an event within one animal's journey" {
   expect after_telling(["f r l then r o", "fox ran to oak before fox ran to log"])
     == "fox ran to oak; fox ran to log"
