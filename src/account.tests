@@ -1,4 +1,5 @@
 import random
+import ./mud { Mud }
 
 fn account_of(lines: [Str]) -> Account {
   var account = Account()
@@ -374,6 +375,55 @@ test "an order that agrees with each animal's own is accepted, and changes no tr
     expect steps_of(account.events).sorted_by(step => Int(step.event.animal))
       == steps_of(events).sorted_by(step => Int(step.event.animal))
   }
+}
+
+// Every order of these events that keeps each animal's own as they are.
+fn interleavings(events: [Event]) -> List<List<Event>> {
+  if events.is_empty() { return [[]] }
+  var orders = List<List<Event>>()
+  for at, event in events {
+    if events[..at].any(other => other.animal == event.animal) { continue }
+    for rest in interleavings(events[..at] + events[at + 1..]) { orders.push([event] + rest) }
+  }
+
+  orders
+}
+
+// Walks to different places, which often cross.
+fn draw_walks(edit rng: random.Rng, count: Size) -> List<Event> {
+  rng.sample(Place.all, count).map(place => {
+    walkers = Animal.all.filter(animal => animal.home != place)
+    Event { animal: walkers[rng.below(walkers.size)], action: :went(:walked, place) }
+  })
+}
+
+fn Account.tell_order(edit self, events: [Event]) {
+  _ = @tell(Statement { clauses: events.map(event => Clause { event }), is_ordering: true })
+}
+
+test "putting one animal before another changes no other overlap, if any order can" (seed: Int) {
+  set_time_limit(120s)
+  var rng = random.new(seed)
+  events = draw_walks(edit rng, 5)
+  (acted, before) = (story.trails(events), story.act_out(events))
+  for (early, late) in [(0, 2), (0, 3), (0, 4), (1, 3), (1, 4)] {
+    if events[early].animal == events[late].animal { continue }
+    named = [events[late], events[early]]
+    others = before.prints.keys().filter(
+      cell => not [early, late].all(at => acted[at].stamps.any(stamp => stamp.cell == cell))
+    )
+
+    var account = Account { events }
+    account.tell_order(named)
+    if shows_the_same(account.events, before, others) { continue }
+    expect not interleavings(events)
+      .any(order => is_in_order(named, order) and shows_the_same(order, before, others))
+  }
+}
+
+fn shows_the_same(events: [Event], before: Mud, cells: [Cell]) -> Bool {
+  after = story.act_out(events)
+  cells.all(cell => after.at(cell) == before.at(cell))
 }
 
 // Every list of these events that's no longer than `size`.
