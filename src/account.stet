@@ -459,7 +459,7 @@ spec fn done_by(entries: [Entry], animal: Animal) -> [Entry] {
   entries.filter(entry => entry.event.animal == animal)
 }
 
-// Holds the first event back until those of the clauses before `index` have gone by. Whatever lies
+// Holds the first event back until those of the clauses before `index` have gone by. Whatever shows
 // on top of a trail that's held back waits too, so that overlaps which the player has already
 // settled stay as they are.
 fn give_way(stretch: [Entry], acted: [Trail], index: Size) -> List<Entry> {
@@ -475,7 +475,7 @@ fn give_way(stretch: [Entry], acted: [Trail], index: Size) -> List<Entry> {
     }
   }
 
-  waiter = stretch[0].event.animal
+  (waiter, showing) = (stretch[0].event.animal, cells_showing(stretch, acted))
   passing_ends = Animal.all.map(animal => after_last_named(stretch, index, animal))
   last_passer = stretch.find_last_where(
     entry => entry.event.animal != waiter and entry.is_named_before(index)
@@ -496,7 +496,7 @@ fn give_way(stretch: [Entry], acted: [Trail], index: Size) -> List<Entry> {
       at < passing_ends[Int(mover)]
         or (at < last_passer
           and not held.any(other => other.event.animal == mover)
-          and not acted[at].stamps.any(stamp => held_cells.has(stamp.cell)))
+          and not showing[at].any(cell => held_cells.has(cell)))
     }
 
     if entry.event.is_journey_of(waiter) { has_arrived = passes }
@@ -509,6 +509,18 @@ fn give_way(stretch: [Entry], acted: [Trail], index: Size) -> List<Entry> {
   }
 
   ahead + held
+}
+
+// Returns the cells in which each event is on top. One that the statement adds covers nothing yet.
+fn cells_showing(entries: [Entry], acted: [Trail]) -> List<List<Cell>> {
+  var showing = List.filled(entries.size, List<Cell>()), covered = Set<Cell>()
+  for at, entry in reverse entries {
+    if entry.clause is not none and entry.place is none { continue }
+    showing[at] = acted[at].stamps.map(stamp => stamp.cell).filter(cell => not covered.has(cell))
+    covered.extend(showing[at])
+  }
+
+  showing
 }
 
 fn check_starts(entries: [Entry], clauses: [Clause]) {

@@ -421,6 +421,19 @@ test "putting one animal before another changes no other overlap, if any order c
   }
 }
 
+test "a new animal that's put before another changes only the cells that it treads on" (seed: Int) {
+  var rng = random.new(seed)
+  walks = draw_walks(edit rng, 7)
+  events = walks.filter(event => event.animal != walks[0].animal)
+  own_prints = story.act_out([walks[0]])
+  others = ground.all_cells.filter(cell => own_prints.at(cell) is none)
+  for event in events {
+    var account = Account { events }
+    account.tell_order([walks[0], event])
+    expect shows_the_same(account.events, story.act_out(events), others)
+  }
+}
+
 fn shows_the_same(events: [Event], before: Mud, cells: [Cell]) -> Bool {
   after = story.act_out(events)
   cells.all(cell => after.at(cell) == before.at(cell))
