@@ -70,6 +70,11 @@ test "an overlap that's been covered doesn't count for more than one that shows"
   expect is_in_order(events_in("o w n then h w p then d w s"), account.events)
 }
 
+test "an order that's been told outlasts another that agrees with it" {
+  expect after_telling(["h w p before f r l", "v w d before h w p"])
+    == "vole walked to den; heron walked to pool; fox ran to log"
+}
+
 test "before and after place an event within one animal's journey" {
   expect after_telling(["f r l then r o", "fox ran to oak before fox ran to log"])
     == "fox ran to oak; fox ran to log"

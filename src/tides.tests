@@ -1,4 +1,5 @@
 import ./account { Account }
+import ./statement { Clause, Statement }
 
 fn explains(tide: Tide, events: [Event]) -> Bool {
   mud.is_explained(tide.real, story.act_out(events))
@@ -14,6 +15,28 @@ test "every tide can be solved by typing what happened" {
     for event in tide.events {
       expect not explains(tide, told.events)
       _ = told.tell(statement.parse(event.words()))
+    }
+
+    expect explains(tide, told.events)
+  }
+}
+
+test "every tide can be solved by telling each animal's events, and then each overlap once" {
+  for tide in sample_tides() {
+    var told = Account()
+    for event in tide.events.sorted_by(event => Int(event.animal)) {
+      _ = told.tell(statement.parse(event.words()))
+    }
+
+    acted = story.trails(tide.events)
+    on_top = story.top_trails(acted)
+    for under in reverse acted {
+      for top in Set.of(under.stamps.map(stamp => on_top[stamp.cell])) {
+        if acted[top].event.animal == under.event.animal { continue }
+        clauses =
+          [under, acted[top]].map(trail => Clause { event: trail.event, start: trail.start })
+        _ = told.tell(Statement { clauses, is_ordering: true })
+      }
     }
 
     expect explains(tide, told.events)
