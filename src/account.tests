@@ -444,6 +444,48 @@ fn shows_the_same(events: [Event], before: Mud, cells: [Cell]) -> Bool {
   cells.all(cell => after.at(cell) == before.at(cell))
 }
 
+test "an order between animals is given up only if no order could keep them all" (seed: Int) {
+  set_time_limit(120s)
+  var rng = random.new(seed)
+  walks = draw_walks(edit rng, 5)
+  var account = Account { events: walks[..rng.below(6)] }, standing = List<List<Event>>()
+  for _ in 0..8 {
+    named = rng.sample(walks, 2)
+    account.tell_order(named)
+    standing.push(named)
+    if standing.all(pair => is_in_order(pair, account.events)) { continue }
+    expect not interleavings(account.events)
+      .any(order => standing.all(pair => is_in_order(pair, order)))
+    standing.retain(pair => is_in_order(pair, account.events))
+  }
+}
+
+test "true statements about one animal all stay true, in whatever order they come" (seed: Int) {
+  var rng = random.new(seed)
+  truth = events_in("f r l then r o then r s then r n then r p then r r")
+  var account = Account { events: rng.sample(truth, rng.below(7)) }, said = List<List<Event>>()
+  for _ in 0..6 {
+    named = rng.sample(truth, 2 + rng.below(2)).sorted_by(event => truth.find(event) else 0)
+    account.tell_order(named)
+    said.push(named)
+    expect said.all(events => is_in_order(events, account.events))
+  }
+}
+
+test "an order outlasts the moving, removing and rewording of events" {
+  var account = account_of(["d p", "h w p {each("before", "then")} o p then f r l"])
+  match each(0..5) {
+    0 => account.swap(0, 1)
+    1 => account.remove(0)
+    2 => account.remove(2)
+    3 => _ = account.reword(3, statement.parse("f p"))
+    else => _ = account.tell(statement.parse("h p at nest"))
+  }
+
+  _ = account.tell(statement.parse("v w d before h w p"))
+  expect account.events.last()?.animal == :fox
+}
+
 // Every list of these events that's no longer than `size`.
 fn all_stories(choices: [Event], size: Size) -> List<List<Event>> {
   var stories: List<List<Event>> = [[]]
