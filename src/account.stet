@@ -1,12 +1,13 @@
 // The player's account: the events that they have told, in the order in which they're acted out.
-part account_proofs
+part account_orders, account_proofs
 
+import graph { Graph }
 import ./animals { Animal }
 import ./ground { Cell, Place }
 import ./statement { Clause, Statement }
 import ./story { Event, Trail }
 
-pub type Account { pub readonly events: List<Event> = [] }
+pub type Account { pub readonly events: List<Event> = [], orders: Set<Order> = Set() }
 
 // Why a statement doesn't fit with the rest of the account.
 pub type Misfit =
@@ -92,7 +93,7 @@ pub spec fn goes_nowhere(events: [Event], at: Int) -> Bool {
 
 // Works a statement into the account, and returns the position of its last event.
 pub fn Account.tell(edit self, told: Statement) -> Size {
-  claim if fails { @events == old @events }
+  claim if fails { identical(self, old self) }
 
   // It's acted out as it was said, and nothing that was told is lost.
   claim if succeeds { bears_out(@events, told.clauses) }
@@ -103,14 +104,18 @@ pub fn Account.tell(edit self, told: Statement) -> Size {
     succeeds and @events == old @events + told.clauses.map(clause => clause.event)
   }
 
-  // An order that's already true is accepted, and changes nothing.
+  // An order that's already true is accepted, and changes no event.
   claim if told.is_ordering
       and bears_out(old @events, told.clauses)
       and not told.clauses.is_empty() {
     succeeds and @events == old @events
   }
 
-  if told.is_ordering and find_in_order(told.clauses, @events) is some(last) { return last }
+  if told.is_ordering and find_in_order(told.clauses, @events) is some(positions) {
+    @remember(positions)
+    return positions[positions.size - 1]
+  }
+
   @revise(entries_of(@events), told)
 }
 
@@ -118,13 +123,13 @@ pub fn Account.tell(edit self, told: Statement) -> Size {
 pub fn Account.reword(edit self, at: Size, told: Statement) -> Size {
   require at < @events.size and not told.clauses.is_empty()
 
-  claim if fails { @events == old @events }
+  claim if fails { identical(self, old self) }
   claim if succeeds { bears_out(@events, told.clauses) }
   claim if succeeds { keeps_others(old @events, at, told, @events) }
 
   index = stand_in(@events, at, told)
   var entries = entries_of(@events)
-  entries[at] = Entry { event: told.clauses[index].event, clause: index }
+  entries[at] = Entry { event: told.clauses[index].event, clause: index, origin: at }
 
   // A pause that follows a journey goes along with it, if the journey now ends somewhere else.
   spec before = entries
@@ -179,46 +184,53 @@ pub fn Account.swap(edit self, one: Size, other: Size) {
   require one < @events.size and other < @events.size
 
   @events.swap(one, other)
+  @orders =
+    renumbered(@orders, at => if at == one { other } else if at == other { one } else { at })
 }
 
 pub fn Account.remove(edit self, at: Size) {
   require at < @events.size
 
   _ = @events.remove(at)
+  @orders = orders_without(@orders, at)
 }
 
-// If these events already include the clauses in order, returns the position of the last clause's.
-fn find_in_order(clauses: [Clause], events: [Event]) -> Size? {
+// If these events already include the clauses in order, returns the position of each clause's.
+fn find_in_order(clauses: [Clause], events: [Event]) -> List<Size>? {
   claim (result is not none) == (not clauses.is_empty() and bears_out(events, clauses))
 
-  var left = clauses.size, last: Size? = none
+  var left = clauses.size, found = List<Size>()
   for at, trail in reverse story.trails(events) {
-    invariant 0 <= left <= clauses.size and (last is none) == (left == clauses.size)
+    invariant 0 <= left <= clauses.size
     invariant bears_out(events, clauses) == bears_out(events[..at], clauses[..left])
 
     proof latest_match_will_do(events[..at + 1], clauses[..left])
     if left > 0 and clauses[left - 1].describes(trail) {
       left -= 1
-      last = last else at
+      found.push(at)
     }
   }
 
-  if left == 0 { last } else { none }
+  if left == 0 and not clauses.is_empty() { found.reversed() } else { none }
 }
 
 // An event of an account that's being revised. `clause` is the position in the statement of the
 // clause that names it, if one does. `place` is where it left its animal before the revision, and
-// still has to. An event that's new has none.
-type Entry { event: Event, clause: Size? = none, place: Place? = none }
+// still has to. `origin` is its position before the revision. An event that's new has neither.
+type Entry { event: Event, clause: Size? = none, place: Place? = none, origin: Size? = none }
 
 fn entries_of(events: [Event]) -> List<Entry> {
   claim result.size == events.size
   claim every at, entry in result {
-    entry
-      == Entry { event: events[at], place: story.place_after(events[..at + 1], events[at].animal) }
+    entry == Entry {
+      event: events[at],
+      place: story.place_after(events[..at + 1], events[at].animal),
+      origin: at,
+    }
   }
 
-  story.trails(events).map(trail => Entry { event: trail.event, place: trail.end() })
+  acted = story.trails(events)
+  List.filled_by(events.size, at => Entry { event: events[at], place: acted[at].end(), origin: at })
 }
 
 fn Entry.is_named_before(self, clause: Size) -> Bool { @clause is some(own) and own < clause }
@@ -233,7 +245,7 @@ fn Account.revise(edit self, take entries: List<Entry>, told: Statement) -> Size
   proved require is_named_from(entries, told.clauses)
 
   claim if succeeds { bears_out(@events, told.clauses) }
-  claim if fails { @events == old @events }
+  claim if fails { identical(self, old self) }
 
   claim if succeeds {
     every deed: Deed { times_told(@events, deed) >= owed(old entries, deed) }
@@ -251,7 +263,7 @@ fn Account.revise(edit self, take entries: List<Entry>, told: Statement) -> Size
     invariant every deed: Deed { owed(entries, deed) == owed(old entries, deed) }
 
     if not entries.any(entry => entry.clause == index) { enter_clause(edit entries, told, index) }
-    follow_earlier_clauses(edit entries, index)
+    follow_earlier_clauses(edit entries, @orders, index)
   }
 
   check_starts(entries, told.clauses)
@@ -260,6 +272,8 @@ fn Account.revise(edit self, take entries: List<Entry>, told: Statement) -> Size
 
   proof order_is_borne_out(entries, told.clauses, entries.size, told.clauses.size)
   @events = entries.map(entry => entry.event)
+  @orders = orders_among(entries, @orders)
+  @remember(List.filled_by(told.clauses.size, index => position_of(entries, index)))
   position_of(entries, told.clauses.size - 1)
 }
 
@@ -434,7 +448,7 @@ fn after_last_named(entries: [Entry], index: Size, animal: Animal) -> Size {
 }
 
 // The earlier clauses are already in order among themselves, and stay so.
-fn follow_earlier_clauses(edit entries: List<Entry>, index: Size) {
+fn follow_earlier_clauses(edit entries: List<Entry>, orders: Set<Order>, index: Size) {
   claim is_permutation(entries, old entries)
   spec is_last = every at, entry in old entries {
     entry.clause != index or at == old entries.size - 1
@@ -448,7 +462,9 @@ fn follow_earlier_clauses(edit entries: List<Entry>, index: Size) {
 
   start = position_of(entries, index)
   if entries[start..].any(entry => entry.is_named_before(index)) {
-    entries = entries[..start] + give_way(entries[start..], trails_of(entries)[start..], index)
+    ties = Ties(entries[start..], orders_among(entries[start..], orders), index)
+    entries =
+      entries[..start] + give_way(entries[start..], trails_of(entries)[start..], ties, index)
   }
 
   spec at = entries.find_last_where(entry => entry.clause == index) else 0
@@ -459,10 +475,10 @@ spec fn done_by(entries: [Entry], animal: Animal) -> [Entry] {
   entries.filter(entry => entry.event.animal == animal)
 }
 
-// Holds the first event back until those of the clauses before `index` have gone by. Whatever shows
-// on top of a trail that's held back waits too, so that overlaps which the player has already
-// settled stay as they are.
-fn give_way(stretch: [Entry], acted: [Trail], index: Size) -> List<Entry> {
+// Holds the first event back until those of the clauses before `index` have gone by. Where the ties
+// leave a choice, whatever shows on top of a trail that's held back waits too, so that overlaps
+// which the player has already settled stay as they are.
+fn give_way(stretch: [Entry], acted: [Trail], ties: Ties, index: Size) -> List<Entry> {
   require not stretch.is_empty() and stretch[0].clause == index
 
   claim is_permutation(result, stretch)
@@ -477,34 +493,38 @@ fn give_way(stretch: [Entry], acted: [Trail], index: Size) -> List<Entry> {
 
   (waiter, showing) = (stretch[0].event.animal, cells_showing(stretch, acted))
   passing_ends = Animal.all.map(animal => after_last_named(stretch, index, animal))
-  last_passer = stretch.find_last_where(
-    entry => entry.event.animal != waiter and entry.is_named_before(index)
-  ) else 0
+  last_passer = List
+      .filled_by(stretch.size, at => ties.must_pass[at] and stretch[at].event.animal != waiter)
+      .find_last_where(passes => passes)
+    else 0
 
   var ahead = List<Entry>(), held = List<Entry>(), held_cells = Set<Cell>()
-  var has_arrived = false
+  var is_tied_back = List.filled(stretch.size, false)
   for at, entry in stretch {
     invariant is_permutation(ahead + held, stretch[..at])
 
     mover = entry.event.animal
+    lies_on_held = showing[at].any(cell => held_cells.has(cell))
     passes = if entry.is_named_before(index) {
       true
     } else if mover == waiter {
-      // A journey takes along the pauses at its end. Any that a later clause names wait their turn.
-      has_arrived and not entry.event.is_journey() and entry.clause is none
+      at > 0 and passing_ends[Int(mover)] > 0 and ties.passers[at]
+    } else if at < passing_ends[Int(mover)] {
+      true
+    } else if held.any(other => other.event.animal == mover) {
+      false
+    } else if ties.must_pass[at] {
+      not (ties.must_wait[at] and lies_on_held)
     } else {
-      at < passing_ends[Int(mover)]
-        or (at < last_passer
-          and not held.any(other => other.event.animal == mover)
-          and not showing[at].any(cell => held_cells.has(cell)))
+      at < last_passer and not is_tied_back[at] and not lies_on_held
     }
 
-    if entry.event.is_journey_of(waiter) { has_arrived = passes }
     if passes {
       ahead.push(entry)
     } else {
       held.push(entry)
       for stamp in acted[at].stamps { held_cells.add(stamp.cell) }
+      for later in ties.graph.successors(at) { is_tied_back[later] = true }
     }
   }
 
@@ -515,7 +535,7 @@ fn give_way(stretch: [Entry], acted: [Trail], index: Size) -> List<Entry> {
 fn cells_showing(entries: [Entry], acted: [Trail]) -> List<List<Cell>> {
   var showing = List.filled(entries.size, List<Cell>()), covered = Set<Cell>()
   for at, entry in reverse entries {
-    if entry.clause is not none and entry.place is none { continue }
+    if entry.origin is none { continue }
     showing[at] = acted[at].stamps.map(stamp => stamp.cell).filter(cell => not covered.has(cell))
     covered.extend(showing[at])
   }

@@ -103,7 +103,7 @@ test "an order that's already true changes nothing" {
   )
   var account = account_of([told])
   expect account.tell(statement.parse(line)) == last
-  expect account == account_of([told])
+  expect account.events == account_of([told]).events
 }
 
 test "from and at pick out one of two events that are alike" {

@@ -116,6 +116,7 @@ spec fn has_appended(entries: [Entry], events: [Event], clauses: [Clause], count
         entry == Entry {
           event: events[at],
           place: story.place_after(events[..at + 1], events[at].animal),
+          origin: entry.origin,
         }
       } else {
         entry.clause is some(own)
