@@ -75,6 +75,13 @@ test "an order that's been told outlasts another that agrees with it" {
     == "vole walked to den; heron walked to pool; fox ran to log"
 }
 
+test "an order between two of an animal's journeys can run through another animal" {
+  expect after_telling(["f r l then h w p then f r d then r o", "f r o before f r l"])
+    == "heron walked to pool; fox ran to oak; fox ran to log; fox ran to den"
+  expect after_telling(["f r l", "f r s before h w p before f r o", "f r o before f r l"])
+    == "fox ran to stone; heron walked to pool; fox ran to oak; fox ran to log"
+}
+
 test "before and after place an event within one animal's journey" {
   expect after_telling(["f r l then r o", "fox ran to oak before fox ran to log"])
     == "fox ran to oak; fox ran to log"
