@@ -57,16 +57,25 @@ type Ties {
 
 fn Ties.new(stretch: [Entry], orders: Set<Order>, index: Size) -> Ties {
   waiter = stretch[0].event.animal
-  passers = passers_in(stretch, orders, index)
+  stays = stays_of(stretch, waiter)
+  edges = (orders.keys() + stays + others_own_orders(stretch, waiter)).map(
+    order => (Int(order.earlier), Int(order.later))
+  )
+  graph = Graph.from_edges(stretch.size, edges) else panic("each order is within the stretch")
 
-  var all = copy orders, latest = Map<Animal, Size>()
+  // If the animal has to pass itself, so do the journeys that were told to lead up to that, unless
+  // they were told to follow the first event. Each takes along the pauses at its end.
+  leads = graph.ancestors(
+    stretch.map(entry => entry.event.animal == waiter and entry.is_named_before(index))
+  )
+  follows = graph.reached([0])
+  var passers = stretch.map(entry => entry.is_named_before(index))
   for at, entry in stretch {
-    if entry.event.animal == waiter { continue }
-    if latest.get(entry.event.animal) is some(earlier) { all.add(Order { earlier, later: at }) }
-    latest[entry.event.animal] = at
+    if entry.event.is_journey_of(waiter) and leads[at] and not follows[at] { passers[at] = true }
   }
 
-  graph = graph_of(stretch.size, all)
+  for stay in stays { passers[stay.later] = passers[stay.earlier] }
+
   waiters =
     List.filled_by(stretch.size, at => stretch[at].event.animal == waiter and not passers[at])
   Ties {
@@ -77,37 +86,28 @@ fn Ties.new(stretch: [Entry], orders: Set<Order>, index: Size) -> Ties {
   }
 }
 
-// Flags the events that the earlier clauses name. If the waiting animal has to pass itself, so do
-// the journeys that were told to lead up to those, unless they were told to follow the first event.
-// A journey takes along the pauses at its end, except any that the statement names.
-fn passers_in(stretch: [Entry], orders: Set<Order>, index: Size) -> List<Bool> {
-  waiter = stretch[0].event.animal
+// Pairs each of this animal's journeys with the pauses at its end, except any that a clause names.
+fn stays_of(stretch: [Entry], animal: Animal) -> List<Order> {
   var stays = List<Order>(), arrival: Size? = none
   for at, entry in stretch {
-    if entry.event.is_journey_of(waiter) {
+    if entry.event.is_journey_of(animal) {
       arrival = at
-    } else if entry.event.animal == waiter and entry.clause is none and arrival is some(earlier) {
+    } else if entry.event.animal == animal and entry.clause is none and arrival is some(earlier) {
       stays.push(Order { earlier, later: at })
     }
   }
 
-  var own = Set.of(stays)
-  for order in orders {
-    if [order.earlier, order.later].all(at => stretch[at].event.animal == waiter) { own.add(order) }
-  }
-
-  graph = graph_of(stretch.size, own)
-  var passes = stretch.map(entry => entry.is_named_before(index))
-  (leads, follows) = (graph.ancestors(passes), graph.reached([0]))
-  for at, entry in stretch {
-    if entry.event.is_journey() and leads[at] and not follows[at] { passes[at] = true }
-  }
-
-  for stay in stays { passes[stay.later] = passes[stay.earlier] }
-  passes
+  stays
 }
 
-fn graph_of(size: Size, orders: Set<Order>) -> Graph {
-  edges = orders.map(order => (Int(order.earlier), Int(order.later)))
-  Graph.from_edges(size, edges) else panic("each order is between two of the events")
+// Pairs each event with its animal's next, for every animal but this one.
+fn others_own_orders(stretch: [Entry], waiter: Animal) -> List<Order> {
+  var orders = List<Order>(), latest = Map<Animal, Size>()
+  for at, entry in stretch {
+    if entry.event.animal == waiter { continue }
+    if latest.get(entry.event.animal) is some(earlier) { orders.push(Order { earlier, later: at }) }
+    latest[entry.event.animal] = at
+  }
+
+  orders
 }
