@@ -127,6 +127,11 @@ test "a journey that was made twice isn't reordered, if one of the two is in ord
     == "fox ran to log; fox ran to oak; heron walked to pool; fox ran to log"
 }
 
+test "a pause can go between two like journeys, though there's one after the second" {
+  expect itinerary("f r l then r o then r l then p", "f r l before f p before f r l")
+    == "to log; paused at log; to oak; to log; paused at log"
+}
+
 test "from is judged once the clauses before it are in place" {
   expect itinerary("f r o then r l then r o", "f r l before f r d before f r from den to oak")
     == "to oak; to log; to den; to oak"
