@@ -340,20 +340,15 @@ fn find_meant(
 }
 
 // Returns how many of these trails can go by, with the rest still having this animal's clauses in
-// order. Clauses that are about none of them don't count.
+// order. A clause that has no trail in that order doesn't count.
 fn room_before(clauses: [Clause], acted: [Trail], animal: Animal) -> Size {
-  var told = Set<Clause>()
-  for trail in acted {
-    told.extend([Clause { event: trail.event }, Clause { event: trail.event, start: trail.start }])
+  var room: Size = acted.size
+  for clause in reverse clauses {
+    if clause.event.animal != animal { continue }
+    room = acted[..room].find_last_where(trail => clause.describes(trail)) else room
   }
 
-  var left = clauses.filter(clause => clause.event.animal == animal and told.has(clause))
-  for at, trail in reverse acted {
-    last = left.last() else return at + 1
-    if last.describes(trail) { _ = left.pop() }
-  }
-
-  0
+  room
 }
 
 // Returns the position of the latest event in this span that the clause could mean.
