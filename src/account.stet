@@ -262,6 +262,9 @@ fn Account.revise(edit self, take entries: List<Entry>, told: Statement) -> Size
     invariant is_named_from(entries, told.clauses) and has_in_order(entries, index)
     invariant every deed: Deed { owed(entries, deed) == owed(old entries, deed) }
 
+    proof implied_start_is_true(@events, told.clauses, index)
+    prove if is_sequel { events_of(entries) == longer[..@events.size + index] }
+    prove if is_sequel { goes_last(entries, index, placed(told.clauses, index)) }
     if not entries.any(entry => entry.clause == index) { enter_clause(edit entries, told, index) }
     follow_earlier_clauses(edit entries, @orders, index)
   }
@@ -278,10 +281,7 @@ fn Account.revise(edit self, take entries: List<Entry>, told: Statement) -> Size
 }
 
 fn enter_clause(edit entries: List<Entry>, told: Statement, index: Size) {
-  claim if not told.is_ordering and goes_last(old entries, index, Clause {
-    ..told.clauses[index],
-    start: said_start(told.clauses[index..], told.clauses[index].event.animal),
-  }) {
+  claim if not told.is_ordering and goes_last(old entries, index, placed(told.clauses, index)) {
     entries == old entries + [Entry { event: told.clauses[index].event, clause: index }]
   }
 
@@ -304,20 +304,22 @@ fn enter_clause(edit entries: List<Entry>, told: Statement, index: Size) {
   if told.is_ordering and find_meant(entries, acted, span, told.clauses, index) is some(at) {
     entries[at].clause = index
   } else {
-    placed = Clause { ..clause, start: said_start(told.clauses[index..], clause.event.animal) }
-    at = room_for(entries, acted, span, index, placed)
+    at = room_for(entries, acted, span, index, placed(told.clauses, index))
     entries.insert(at, Entry { event: clause.event, clause: index })
   }
 }
 
-// Returns where these clauses say that the animal is to begin with, if they do. In "paused then ran
-// from den to oak", that's the den.
-fn said_start(clauses: [Clause], animal: Animal) -> Place? {
-  first = try clauses.first_where(
-    clause => clause.event.animal == animal
+// Returns a clause with any start that the later ones imply. In "paused then ran from den to oak",
+// the pause is at the den.
+fn placed(clauses: [Clause], index: Size) -> Clause {
+  require index < clauses.size
+
+  event = clauses[index].event
+  distance = clauses[index..].find_where(
+    clause => clause.event.animal == event.animal
       and (clause.event.is_journey() or clause.start is not none)
-  )
-  first.start
+  ) else 0
+  Clause { event, start: clauses[index + distance].start }
 }
 
 // The positions from which a clause's event may be taken.
@@ -478,6 +480,9 @@ fn give_way(stretch: [Entry], acted: [Trail], ties: Ties, index: Size) -> List<E
 
   claim is_permutation(result, stretch)
   claim named_before(result, index) == named_before(stretch, index)
+  claim any at, entry in result {
+    entry.clause == index and named_before(result[at..], index).is_empty()
+  }
 
   // An animal still does the same things in the same order, unless it has to pass itself.
   claim every animal: Animal {
@@ -497,6 +502,19 @@ fn give_way(stretch: [Entry], acted: [Trail], ties: Ties, index: Size) -> List<E
   var is_tied_back = List.filled(stretch.size, false)
   for at, entry in stretch {
     invariant is_permutation(ahead + held, stretch[..at])
+    invariant named_before(ahead, index) == named_before(stretch[..at], index)
+    invariant named_before(held, index).is_empty()
+    invariant if at > 0 { held.first() == stretch[0] } else { held.is_empty() }
+    invariant every other in held {
+      other.event.animal == waiter or passing_ends[Int(other.event.animal)] <= at
+    }
+
+    invariant passing_ends[Int(waiter)] > 0 or done_by(ahead, waiter).is_empty()
+    invariant every animal: Animal {
+      if animal != waiter or passing_ends[Int(waiter)] == 0 {
+        done_by(ahead, animal) + done_by(held, animal) == done_by(stretch[..at], animal)
+      }
+    }
 
     mover = entry.event.animal
     lies_on_held = showing[at].any(cell => held_cells.has(cell))
@@ -514,6 +532,15 @@ fn give_way(stretch: [Entry], acted: [Trail], ties: Ties, index: Size) -> List<E
       at < last_passer and not is_tied_back[at] and not lies_on_held
     }
 
+    prove if passes and (mover != waiter or passing_ends[Int(waiter)] == 0) {
+      done_by(held, mover).is_empty()
+    }
+
+    prove every animal: Animal {
+      done_by(stretch[..at + 1], animal)
+        == done_by(stretch[..at], animal) + done_by([entry], animal)
+    }
+
     if passes {
       ahead.push(entry)
     } else {
@@ -523,6 +550,7 @@ fn give_way(stretch: [Entry], acted: [Trail], ties: Ties, index: Size) -> List<E
     }
   }
 
+  prove (ahead + held)[ahead.size..] == held and (ahead + held)[ahead.size].clause == index
   ahead + held
 }
 

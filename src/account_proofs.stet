@@ -136,6 +136,33 @@ spec fn goes_last(entries: [Entry], index: Int, clause: Clause) -> Bool {
     }
 }
 
+// If the clauses can happen next, a pause is where the later ones imply.
+proof fn implied_start_is_true(events: [Event], clauses: [Clause], index: Size) {
+  require index < clauses.size
+
+  spec longer = events + clauses.map(clause => clause.event)
+  spec animal = clauses[index].event.animal
+  claim if can_follow(events, clauses) and placed(clauses, index).start is some(place) {
+    place == story.place_after(longer[..events.size + index], animal)
+  }
+
+  distance = clauses[index..].find_where(
+    clause => clause.event.animal == animal
+      and (clause.event.is_journey() or clause.start is not none)
+  ) else 0
+  only_journeys_move(longer, animal, events.size + index, events.size + index + distance)
+}
+
+proof fn only_journeys_move(events: [Event], animal: Animal, start: Int, end: Int) {
+  require 0 <= start <= end <= events.size
+
+  claim if every at in start..end { not events[at].is_journey_of(animal) } {
+    story.place_after(events[..end], animal) == story.place_after(events[..start], animal)
+  }
+
+  if start < end { only_journeys_move(events, animal, start, end - 1) }
+}
+
 spec fn idle_in(events: [Event]) -> [Event] {
   last = events.last() else return []
   earlier = idle_in(events[..events.size - 1])
