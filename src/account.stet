@@ -44,6 +44,17 @@ pub spec fn keeps_all(before: [Event], after: [Event]) -> Bool {
   every deed: Deed { times_told(after, deed) >= times_told(before, deed) }
 }
 
+pub spec fn times_in(events: [Event], event: Event) -> Int { events.count(other => other == event) }
+
+// Whether every event is still there, wherever that is, and none was added that no clause names.
+pub spec fn adds_only(before: [Event], clauses: [Clause], after: [Event]) -> Bool {
+  every event: Event {
+    0
+      <= times_in(after, event) - times_in(before, event)
+      <= clauses.count(clause => clause.event == event)
+  }
+}
+
 // Whether rewording the event at `at` has lost no other. A pause may change its place only if the
 // replacement alone moves it.
 pub spec fn keeps_others(before: [Event], at: Int, told: Statement, after: [Event]) -> Bool {
@@ -95,9 +106,10 @@ pub spec fn goes_nowhere(events: [Event], at: Int) -> Bool {
 pub fn Account.tell(edit self, told: Statement) -> Size {
   claim if fails { identical(self, old self) }
 
-  // It's acted out as it was said, and nothing that was told is lost.
+  // It's acted out as it was said, nothing that was told is lost, and nothing is made up.
   claim if succeeds { bears_out(@events, told.clauses) }
   claim keeps_all(old @events, @events)
+  claim adds_only(old @events, told.clauses, @events)
 
   // A statement of what happened next is accepted, and goes at the end.
   claim if not told.is_ordering and can_follow(old @events, told.clauses) {
@@ -126,6 +138,9 @@ pub fn Account.reword(edit self, at: Size, told: Statement) -> Size {
   claim if fails { identical(self, old self) }
   claim if succeeds { bears_out(@events, told.clauses) }
   claim if succeeds { keeps_others(old @events, at, told, @events) }
+  claim if succeeds {
+    adds_only((old @events)[..at] + (old @events)[at + 1..], told.clauses, @events)
+  }
 
   index = stand_in(@events, at, told)
   var entries = entries_of(@events)
@@ -144,6 +159,15 @@ pub fn Account.reword(edit self, at: Size, told: Statement) -> Size {
     }
 
     if entries[other].place != trail.end() { entries[other].place = none }
+  }
+
+  prove every event: Event {
+    times_entered(entries, event) + unentered(entries, told.clauses, event)
+      <= times_in(@events[..at] + @events[at + 1..], event)
+        + told.clauses.count(clause => clause.event == event)
+  } by {
+    prove entries[at].clause == index
+    stand_in_is_entered(entries, told.clauses, index, event)
   }
 
   @revise(entries, told)
@@ -251,6 +275,14 @@ fn Account.revise(edit self, take entries: List<Entry>, told: Statement) -> Size
     every deed: Deed { times_told(@events, deed) >= owed(old entries, deed) }
   }
 
+  claim if succeeds {
+    every event: Event {
+      times_in(@events, event) >= times_entered(old entries, event)
+        and times_in(@events, event)
+          <= times_entered(old entries, event) + unentered(old entries, told.clauses, event)
+    }
+  }
+
   spec longer = old @events + told.clauses.map(clause => clause.event)
   spec is_sequel = not told.is_ordering
     and can_follow(old @events, told.clauses)
@@ -261,6 +293,15 @@ fn Account.revise(edit self, take entries: List<Entry>, told: Statement) -> Size
     invariant if is_sequel { has_appended(entries, @events, told.clauses, index) }
     invariant is_named_from(entries, told.clauses) and has_in_order(entries, index)
     invariant every deed: Deed { owed(entries, deed) == owed(old entries, deed) }
+    invariant every clause: Size {
+      if has_entry(old entries, clause) { has_entry(entries, clause) }
+    }
+
+    invariant every event: Event {
+      0
+        <= times_entered(entries, event) - times_entered(old entries, event)
+        <= unentered(old entries, told.clauses[..index], event)
+    }
 
     proof implied_start_is_true(@events, told.clauses, index)
     prove if is_sequel { events_of(entries) == longer[..@events.size + index] }
@@ -293,6 +334,15 @@ fn enter_clause(edit entries: List<Entry>, told: Statement, index: Size) {
   }
 
   claim every deed: Deed { owed(entries, deed) == owed(old entries, deed) }
+  claim every clause: Size {
+    if has_entry(old entries, clause) { has_entry(entries, clause) }
+  }
+
+  claim every event: Event {
+    0
+      <= times_entered(entries, event) - times_entered(old entries, event)
+      <= if told.clauses[index].event == event { 1 } else { 0 }
+  }
 
   (clause, acted) = (told.clauses[index], trails_of(entries))
   span = if told.is_ordering and not clause.event.is_journey() {

@@ -8,6 +8,32 @@ spec fn owed(entries: [Entry], deed: Deed) -> Int {
   entries.count(entry => entry.event == deed.event and entry.place == deed.place)
 }
 
+spec fn times_entered(entries: [Entry], event: Event) -> Int {
+  entries.count(entry => entry.event == event)
+}
+
+spec fn has_entry(entries: [Entry], index: Int) -> Bool {
+  entries.any(entry => entry.clause is some(own) and own == index)
+}
+
+// How many of the clauses are this event, and have no entry yet.
+spec fn unentered(entries: [Entry], clauses: [Clause], event: Event) -> Int {
+  range_list(0, clauses.size)
+    .count(index => clauses[index].event == event and not has_entry(entries, index))
+}
+
+proof fn stand_in_is_entered(entries: [Entry], clauses: [Clause], index: Int, event: Event) {
+  require has_entry(entries, index)
+
+  spec entered = if 0 <= index < clauses.size and clauses[index].event == event { 1 } else { 0 }
+  claim unentered(entries, clauses, event) + entered
+    <= clauses.count(clause => clause.event == event)
+
+  if not clauses.is_empty() {
+    stand_in_is_entered(entries, clauses[..clauses.size - 1], index, event)
+  }
+}
+
 spec fn keeps_places(entries: [Entry]) -> Bool {
   every at, entry in entries {
     if entry.place is some(place) {

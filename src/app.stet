@@ -99,7 +99,7 @@ pub fn App.submit(edit self) {
     @refusal == unclear.message()
   }
 
-  // A statement is either refused, or else acted out as it was said with nothing lost.
+  // A statement is either refused, or else acted out as it was said with nothing lost or made up.
   spec before = old @account.events
   claim if not (old @draft).is_blank()
       and statement.parse(old @draft) returns told
@@ -107,8 +107,14 @@ pub fn App.submit(edit self) {
     account.bears_out(@account.events, told.clauses)
       and if old @is_rewording {
         account.keeps_others(before, old @selected, told, @account.events)
+          and account.adds_only(
+            before[..old @selected] + before[old @selected + 1..],
+            told.clauses,
+            @account.events,
+          )
       } else {
         account.keeps_all(before, @account.events)
+          and account.adds_only(before, told.clauses, @account.events)
       }
   }
 
