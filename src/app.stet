@@ -3,7 +3,7 @@ import ./account { Account, Misfit }
 import ./ground { Cell }
 import ./mud { Mud, Stamp }
 import ./statement { Unclear }
-import ./story
+import ./story { Event }
 import ./tides { Tide, TideNumber }
 
 const unhurried_steps = 100
@@ -26,6 +26,12 @@ pub type App {
 }
 
 pub fn App.new(number: TideNumber) -> App { App { tide: Tide(number) } }
+
+// What the player has told of a tide, whether or not it's the one on the screen.
+pub spec fn App.events_told(self, number: TideNumber) -> [Event] {
+  if number == @tide.number { return @account.events }
+  if @shelved.get(number) is some(kept) { kept.events } else { [] }
+}
 
 fn App.stamps(self) -> List<Stamp> { story.all_stamps(@account.events) }
 
@@ -129,6 +135,13 @@ pub fn App.submit(edit self) {
     }
   }
 
+  // A statement changes no other tide's account, and Enter alone changes none.
+  claim every number: TideNumber {
+    if (old @draft).is_blank() or number != old @tide.number {
+      @events_told(number) == (old self).events_told(number)
+    }
+  }
+
   if @draft.is_blank() {
     if @is_solved() and not @is_rewording { @turn_tide(1) }
     @steps_to_go = 0
@@ -162,6 +175,8 @@ pub fn App.discard_draft(edit self) {
 
 // Goes this many tides on or back, if there is such a tide.
 pub fn App.turn_tide(edit self, offset: Int) {
+  claim every other: TideNumber { @events_told(other) == (old self).events_told(other) }
+
   sum = @tide.number.checked_add(offset) else return
   number = TideNumber.of(sum) else return
   @shelved[@tide.number] = @account
