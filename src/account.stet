@@ -225,7 +225,6 @@ fn find_in_order(clauses: [Clause], events: [Event]) -> List<Size>? {
 
   var left = clauses.size, found = List<Size>()
   for at, trail in reverse story.trails(events) {
-    invariant 0 <= left <= clauses.size
     invariant bears_out(events, clauses) == bears_out(events[..at], clauses[..left])
 
     proof latest_match_will_do(events[..at + 1], clauses[..left])

@@ -31,7 +31,7 @@ pub proof fn swap_shows_only_where_settled(
   if later.is_empty() {
     // Stamp the pair in one order.
     one_more(earlier, one, cell)
-    one_more(earlier + [one], other, cell)
+    one_more(earlier + [one], other, cell)  // Here `other` lies on `one`.
 
     // Then stamp it in the other.
     one_more(earlier, other, cell)
