@@ -493,128 +493,6 @@ fn after_last_named(entries: [Entry], index: Size, animal: Animal) -> Size {
   if last_named(entries, index, animal) is some(at) { at + 1 } else { 0 }
 }
 
-// The earlier clauses are already in order among themselves, and stay so.
-fn follow_earlier_clauses(edit entries: List<Entry>, orders: Set<Order>, index: Size) {
-  claim is_permutation(entries, old entries)
-  spec is_last = every at, entry in old entries {
-    entry.clause != index or at == old entries.size - 1
-  }
-
-  claim if is_last { entries == old entries }
-  claim if has_in_order(old entries, index) { has_in_order(entries, index + 1) }
-
-  // Acting the account out is the slow part, so it isn't repeated for each event that moves.
-  claim story.trails.calls.size <= 1
-
-  start = position_of(entries, index)
-  if entries[start..].any(entry => entry.is_named_before(index)) {
-    ties = Ties(entries[start..], orders_among(entries[start..], orders), index)
-    entries =
-      entries[..start] + give_way(entries[start..], trails_of(entries)[start..], ties, index)
-  }
-
-  spec at = entries.find_last_where(entry => entry.clause == index) else 0
-  proof one_more_is_in_order(old entries, entries, at, index)
-}
-
-spec fn done_by(entries: [Entry], animal: Animal) -> [Entry] {
-  entries.filter(entry => entry.event.animal == animal)
-}
-
-// Holds the first event back until those of the clauses before `index` have gone by. Where the ties
-// leave a choice, whatever shows on top of a trail that's held back waits too, so that overlaps
-// which the player has already settled stay as they are.
-fn give_way(stretch: [Entry], acted: [Trail], ties: Ties, index: Size) -> List<Entry> {
-  require not stretch.is_empty() and stretch[0].clause == index
-
-  claim is_permutation(result, stretch)
-  claim named_before(result, index) == named_before(stretch, index)
-  claim any at, entry in result {
-    entry.clause == index and named_before(result[at..], index).is_empty()
-  }
-
-  // An animal still does the same things in the same order, unless it has to pass itself.
-  claim every animal: Animal {
-    if animal != stretch[0].event.animal or last_named(stretch, index, animal) is none {
-      done_by(result, animal) == done_by(stretch, animal)
-    }
-  }
-
-  (waiter, showing) = (stretch[0].event.animal, cells_showing(stretch, acted))
-  passing_ends = Animal.all.map(animal => after_last_named(stretch, index, animal))
-  last_passer = List
-      .filled_by(stretch.size, at => ties.must_pass[at] and stretch[at].event.animal != waiter)
-      .find_last_where(passes => passes)
-    else 0
-
-  var ahead = List<Entry>(), held = List<Entry>(), held_cells = Set<Cell>()
-  var is_tied_back = List.filled(stretch.size, false)
-  for at, entry in stretch {
-    invariant is_permutation(ahead + held, stretch[..at])
-    invariant named_before(ahead, index) == named_before(stretch[..at], index)
-    invariant named_before(held, index).is_empty()
-    invariant if at > 0 { held.first() == stretch[0] } else { held.is_empty() }
-    invariant every other in held {
-      other.event.animal == waiter or passing_ends[Int(other.event.animal)] <= at
-    }
-
-    invariant passing_ends[Int(waiter)] > 0 or done_by(ahead, waiter).is_empty()
-    invariant every animal: Animal {
-      if animal != waiter or passing_ends[Int(waiter)] == 0 {
-        done_by(ahead, animal) + done_by(held, animal) == done_by(stretch[..at], animal)
-      }
-    }
-
-    mover = entry.event.animal
-    lies_on_held = showing[at].any(cell => held_cells.has(cell))
-    passes = if entry.is_named_before(index) {
-      true
-    } else if mover == waiter {
-      at > 0 and passing_ends[Int(mover)] > 0 and ties.passers[at]
-    } else if at < passing_ends[Int(mover)] {
-      true
-    } else if held.any(other => other.event.animal == mover) {
-      false
-    } else if ties.must_pass[at] {
-      not (ties.must_wait[at] and lies_on_held)
-    } else {
-      at < last_passer and not is_tied_back[at] and not lies_on_held
-    }
-
-    prove if passes and (mover != waiter or passing_ends[Int(waiter)] == 0) {
-      done_by(held, mover).is_empty()
-    }
-
-    prove every animal: Animal {
-      done_by(stretch[..at + 1], animal)
-        == done_by(stretch[..at], animal) + done_by([entry], animal)
-    }
-
-    if passes {
-      ahead.push(entry)
-    } else {
-      held.push(entry)
-      for stamp in acted[at].stamps { held_cells.add(stamp.cell) }
-      for later in ties.graph.successors(at) { is_tied_back[later] = true }
-    }
-  }
-
-  prove (ahead + held)[ahead.size..] == held and (ahead + held)[ahead.size].clause == index
-  ahead + held
-}
-
-// Returns the cells in which each event is on top. One that the statement adds covers nothing yet.
-fn cells_showing(entries: [Entry], acted: [Trail]) -> List<List<Cell>> {
-  var showing = List.filled(entries.size, List<Cell>()), covered = Set<Cell>()
-  for at, entry in reverse entries {
-    if entry.origin is none { continue }
-    showing[at] = acted[at].stamps.map(stamp => stamp.cell).filter(cell => not covered.has(cell))
-    covered.extend(showing[at])
-  }
-
-  showing
-}
-
 fn check_starts(entries: [Entry], clauses: [Clause]) {
   claim if is_named_from(entries, clauses) { succeeds == starts_as_said(entries, clauses) }
 
