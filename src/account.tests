@@ -132,6 +132,16 @@ test "a pause can go between two like journeys, though there's one after the sec
     == "to log; paused at log; to oak; to log; paused at log"
 }
 
+test "a clause with no from doesn't take the journey that a later clause needs" {
+  (told, line) = each(
+    ("f r l then p then r o then r l then r d then r l", "f p then r l then r from den to log"),
+    ("f r d then p then r o then r d then r d", "f p then r o then r d then r from den to den"),
+  )
+  var account = Account { events: events_in(told) }
+  _ = account.tell(statement.parse("h w l before {line}"))
+  expect account.events.filter(event => event.animal == :fox) == events_in(told)
+}
+
 test "from is judged once the clauses before it are in place" {
   expect itinerary("f r o then r l then r o", "f r l before f r d before f r from den to oak")
     == "to oak; to log; to den; to oak"
