@@ -436,7 +436,7 @@ fn journeys_meant(
   var unmatched = clauses.filter(clause => clause.event.is_journey_of(animal)), meant = List<Size>()
   for at, trail in reverse acted {
     if entries[at].clause is not none { continue }
-    index = unmatched.find_where(clause => clause.describes(trail)) else continue
+    index = unmatched.find_last_where(clause => clause.describes(trail)) else continue
     _ = unmatched.remove(index)
     meant.push(at)
   }
