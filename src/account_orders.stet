@@ -94,10 +94,12 @@ fn give_way(stretch: [Entry], acted: [Trail], ties: Ties, index: Size) -> List<E
 
   (waiter, showing) = (stretch[0].event.animal, cells_showing(stretch, acted))
   passing_ends = Animal.all.map(animal => after_last_named(stretch, index, animal))
-  last_passer = List
-      .filled_by(stretch.size, at => ties.must_pass[at] and stretch[at].event.animal != waiter)
-      .find_last_where(passes => passes)
-    else 0
+
+  // An event that's free to pass or wait stays behind, unless another animal passes after it.
+  var last_passer = 0
+  for at, entry in stretch {
+    if ties.must_pass[at] and entry.event.animal != waiter { last_passer = at }
+  }
 
   var ahead = List<Entry>(), held = List<Entry>(), held_cells = Set<Cell>()
   var is_tied_back = List.filled(stretch.size, false)
@@ -124,7 +126,7 @@ fn give_way(stretch: [Entry], acted: [Trail], ties: Ties, index: Size) -> List<E
     } else if mover == waiter {
       at > 0 and passing_ends[Int(mover)] > 0 and ties.passers[at]
     } else if at < passing_ends[Int(mover)] {
-      true
+      true  // Its animal has a named event still to come.
     } else if held.any(other => other.event.animal == mover) {
       false
     } else if ties.must_pass[at] {
