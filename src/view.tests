@@ -9,6 +9,7 @@ const up = "\x1b[A"
 const down = "\x1b[B"
 const shift_up = "\x1b[1;2A"
 const shift_down = "\x1b[1;2B"
+const home = "\x1b[H"
 const delete = "\x1b[3~"
 const clear_line = "\x15"
 
@@ -34,6 +35,9 @@ fn Game.press(edit self, keys: Str) -> Text {
   while @app.is_acting() { screen = @tick() }
   screen
 }
+
+// The whole account, in the words of its panel.
+fn Game.told(self) -> Text { story.trails(@app.account.events).map(describe).join("; ") }
 
 test "the example statement solves its tide, and Enter goes on to the next" {
   var game = Game(3)
@@ -136,6 +140,15 @@ test "an event that leaves a wrong print is marked, and Delete removes it" {
   expect marked.contains("vole ran") and not marked.contains("heron walked")
   expect game.press("{up}x{delete}").contains("vole ran")
   expect game.press("{clear_line}{each(delete, "\x04")}").contains("Solved")
+}
+
+test "Delete that's held to clear the line removes no event, until another key is pressed" {
+  var game = Game(7)
+  _ = game.press("h w p\rf r l\rfox rna{home}{delete.repeat(12)}")
+  expect game.app.draft == ""
+  expect game.told() == "heron walked from nest to pool; fox ran from den to log"
+  _ = game.press("{up}{delete}")
+  expect game.told() == "fox ran from den to log"
 }
 
 test "Tab rewords an event where it stands, and Esc leaves it" {
