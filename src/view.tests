@@ -1,4 +1,5 @@
 // A Session runs the view with no terminal.
+import random
 import ./tides { TideNumber }
 
 const escape = "\x1b"
@@ -11,7 +12,11 @@ const shift_up = "\x1b[1;2A"
 const shift_down = "\x1b[1;2B"
 const home = "\x1b[H"
 const delete = "\x1b[3~"
+const shift_delete = "\x1b[3;2~"
+const ctrl_d = "\x04"
+const backspace = "\x7f"
 const clear_line = "\x15"
+const wheel_up = "\x1b[<64;5;16M"
 
 type Game { app: App, session: ui.Session }
 
@@ -149,6 +154,35 @@ test "Delete that's held to clear the line removes no event, until another key i
   expect game.told() == "heron walked from nest to pool; fox ran from den to log"
   _ = game.press("{up}{delete}")
   expect game.told() == "fox ran from den to log"
+}
+
+test "an event goes just when that's asked for, however the line was cleared" (seed: Int) {
+  set_time_limit(120s)
+  other_keys: List<Text> = [
+    "x{home}",
+    " {home}",
+    "\t{home}",
+    backspace,
+    clear_line,
+    escape,
+    up,
+    ctrl_d,
+  ]
+  inputs = other_keys + [shift_delete, wheel_up]
+  var rng = random.new(seed), game = Game(1), has_erased = false
+  _ = game.press("h p then f p then o p then d p then v p\r")
+  for _ in 0..8 {
+    keys = if rng.chance(0.5) { delete } else { inputs[rng.below(inputs.size)] }
+    if other_keys.has(keys) { has_erased = false }
+    for _ in 0..if keys == delete and rng.chance(0.3) { 14 } else { 1 } {
+      (typed, count) = (game.app.draft.size, game.app.account.events.size)
+      is_asked_for = typed == 0 and (keys == ctrl_d or (keys == delete and not has_erased))
+      _ = game.press(keys)
+      expect game.app.account.events.size
+        == if is_asked_for and count > 0 { count - 1 } else { count }
+      if keys == delete and game.app.draft.size < typed { has_erased = true }
+    }
+  }
 }
 
 test "Tab rewords an event where it stands, and Esc leaves it" {
