@@ -13,6 +13,7 @@
 7. A statement that's refused tells me why, and leaves my account as it was.
 8. Taking a change back leaves my account, with its told orders, exactly as it was before that change, and touches no other tide.
 9. A rewording replaces only the event that I began it on.
+10. Holding Delete to clear the line never removes an event.
 
 ## Other rules
 - A tide's number alone decides its puzzle. Generated tides grow from 5 events to 11, and any tide can be visited without solving those before it.
@@ -37,6 +38,7 @@
 - "From" and "at" are checked only when they're typed. Removing, moving or rewording a journey changes where that animal's next event starts. If that leaves a journey going nowhere, it stays in the account and leaves no prints.
 - In a rewording with "before" or "after", a clause about another event that's been told doesn't replace the selected one, unless it only changes that one's gait, or every clause is like that.
 - Tab and Delete act on the selected event only while nothing is typed.
+- After Delete has erased a character, Ctrl-D counts as another key. The mouse doesn't, and nor does Delete with Shift, Ctrl or Alt.
 - Going to another tide clears the line and ends a rewording. Removing an event ends its rewording, and moving it doesn't.
 - A change is an accepted statement, even one that was already true, a rewording, a removal or a move. A refused statement isn't one, and nor is a move or a removal that leaves the events and the told orders as they were.
 - Ctrl-T ends any rewording, as Esc does, and otherwise leaves what's typed alone. It clears the reason for a refusal, and selects the event that was selected just before the change.

@@ -19,6 +19,8 @@ pub type App {
   // Whether the draft is to replace the selected event. The selection stays put meanwhile.
   pub readonly is_rewording: Bool = false,
   pub is_showing_help: Bool = false,
+  // Whether Delete has been used on the draft, with no other key since. It may still be held down.
+  pub is_erasing: Bool = false,
   // How many of the account's footfalls have yet to be acted out.
   steps_to_go: Size = 0,
   // The accounts of other tides, as the player left them.

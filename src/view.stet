@@ -63,12 +63,24 @@ fn game(edit app: App, palette: ColorSupport) {
 
 // Returns false for a key that's left to the input or the list.
 fn handle_key(edit app: App, event: tui.Event) -> Bool {
+  // However often it repeats, Delete that began on a line of text leaves the account alone.
+  claim if event is :key(:delete, _)
+      and not old app.is_showing_help
+      and (old app.is_erasing or not (old app.draft).is_empty()) {
+    identical(app.account, old app.account) and app.is_erasing
+  }
+
   // The keys that quit, suspend and redraw have to work here too.
   if app.is_showing_help and event is not :key(:char('q' | 'c' | 'z' | 'l'), :ctrl) {
     app.is_showing_help = false
     return true
   }
 
+  if event is :key(key, _) {
+    app.is_erasing = key is :delete and (app.is_erasing or not app.draft.is_empty())
+  }
+
+  can_remove = app.draft.is_empty() and not app.is_erasing
   match event {
     :key(:char('?'), :plain) => app.is_showing_help = true
     :key(:char('n'), :ctrl) => app.turn_tide(1)
@@ -78,7 +90,7 @@ fn handle_key(edit app: App, event: tui.Event) -> Bool {
     :key(:tab, :plain) => app.start_rewording()
     :key(:up, :shift) => app.move_selected(-1)
     :key(:down, :shift) => app.move_selected(1)
-    :key(:delete, :plain) | :key(:char('d'), :ctrl) if app.draft.is_empty() => app.remove_selected()
+    :key(:delete, :plain) | :key(:char('d'), :ctrl) if can_remove => app.remove_selected()
     else => return false
   }
 
