@@ -123,6 +123,15 @@ test "each kind of refusal fits the screen, and leaves the mud and the account a
   expect after.lines()[21].trim() == reason and after.lines()[..21] == before.lines()[..21]
 }
 
+test "a misspelt word is offered an animal as well as the gaits, if either could come next" {
+  var game = Game(7)
+  expect game.press("heron walked to pool before oter ran to reeds\r")
+    .contains(`Expected an animal, walked, trotted, ran or paused, not "oter".`)
+  _ = game.press(escape)
+  expect game.press("fox ran to log then fox rna to oak\r")
+    .contains(`Expected walked, trotted, ran or paused, not "rna".`)
+}
+
 test "Enter keeps both pauses, when it's given an order that's already true" {
   var game = Game(1)
   _ = game.press("fox ran to log then paused at log then ran to oak then paused at oak\r")
