@@ -66,6 +66,27 @@ test "a statement that can't be read says what was expected" {
   expect parse("f p before h p after v p") fails :before_and_after
 }
 
+fn can_come_next(start: Str, word: Str) -> Bool {
+  not (complaint("{start} {word}") else "").starts_with("Expected")
+}
+
+test "after any word, a refusal offers an animal or a gait just if one could come next" {
+  clauses = ["fox ran from den to log", "v w l", "heron paused", "d p at oak"]
+  link = each("then", "and", "and then", "before", "after")
+  line = "{each(clauses)} {link} {each(clauses)} {link} trotted to pool {link} paused"
+  words = line.words().list()
+  for count in 0..=words.size {
+    start = words[..count].join(" ")
+    for ending in ["", "zzz"] {
+      reason = complaint("{start} {ending}") else continue
+      expect reason.contains("an animal") == can_come_next(start, "otter")
+      for verb in ["walked", "trotted", "ran", "paused"] {
+        expect reason.contains(verb) == can_come_next(start, verb)
+      }
+    }
+  }
+}
+
 test "any text is either read or refused" (line: Text) {
   expect complaint(line) is not none or not parse(line).clauses.is_empty()
 }

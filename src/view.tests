@@ -132,6 +132,16 @@ test "a misspelt word is offered an animal as well as the gaits, if either could
     .contains(`Expected walked, trotted, ran or paused, not "rna".`)
 }
 
+test "a refusal fits the screen, and quotes as much of a long word as there's room for" {
+  var game = Game(7)
+  start = each("", "fox", "fox ran to", "fox paused", "fox paused then")
+  word = each("x", "é", "狐").repeat(each(1, 19, 20, 21, 200))
+  screen = game.press("\x1b[200~{start} {word}\x1b[201~\r")
+  reason = screen.lines()[21]
+  expect reason.ends_with(", not \"{word}\".")
+    or (reason.ends_with(`…".`) and tui.display_width(reason) >= 79)
+}
+
 test "Enter keeps both pauses, when it's given an order that's already true" {
   var game = Game(1)
   _ = game.press("fox ran to log then paused at log then ran to oak then paused at oak\r")
