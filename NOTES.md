@@ -35,6 +35,7 @@
 - If a statement contradicts a chain of told orders, it wins, and any order in that chain may be dropped. An animal's own order counts as part of a chain, unless the statement changes it.
 - Putting one animal before another changes no trail. It keeps the other overlaps that show, as far as the told orders allow.
 - A statement is refused if it mixes "before" with "after", sends an animal to where it already is, says that it's somewhere that it isn't, or would carry a pause off to another place.
+- Wherever either an animal or a gait could come next, a refusal offers both. It shortens the word that it quotes, if that's needed to fit in 80 columns.
 - "From" and "at" are checked only when they're typed. Removing, moving or rewording a journey changes where that animal's next event starts. If that leaves a journey going nowhere, it stays in the account and leaves no prints.
 - In a rewording with "before" or "after", a clause about another event that's been told doesn't replace the selected one, unless it only changes that one's gait, or every clause is like that.
 - Tab and Delete act on the selected event only while nothing is typed.

@@ -1,4 +1,5 @@
 // Reads what the player types, such as "heron walked to pool before fox ran to reeds".
+import unicode
 import ./animals { Animal, Gait }
 import ./ground { Place }
 import ./story { Event, Trail }
@@ -22,9 +23,15 @@ pub data Statement {
 
 pub type Unclear = expected(what: Text, found: Text?) | before_and_after
 
+// A message is shown on one row of 80 columns, after a margin.
+const message_columns = 79
+
 pub fn Unclear.message(self) -> Text {
   match self {
-    :expected(what, some(found)) => "Expected {what}, not \"{found}\"."
+    :expected(what, some(found)) => {
+      (opening, closing) = ("Expected {what}, not \"", "\".")
+      opening + unicode.truncate(found, message_columns - opening.size - closing.size) + closing
+    }
     :expected(what, none) => "Go on, with {what}."
     :before_and_after => "Use \"before\" or \"after\" in one statement, but not both."
   }
@@ -40,6 +47,7 @@ table standard_form(word: Str) -> Str {
 }
 
 const separators = ascii_set(" \t,.;!")
+const verbs = "walked, trotted, ran or paused"
 
 type Reader { words: List<Text>, at: Size = 0 }
 
@@ -75,12 +83,12 @@ fn Reader.animal(edit self) -> Animal? {
   none
 }
 
-fn Reader.gait(edit self) -> Gait {
+fn Reader.gait(edit self) -> Gait? {
   for gait in Gait.all {
     if @accept_name(gait.name) { return gait }
   }
 
-  fail @expected("walked, trotted, ran or paused")
+  none
 }
 
 fn Reader.place(edit self) -> Place {
@@ -93,14 +101,15 @@ fn Reader.place(edit self) -> Place {
 
 // A clause that names no animal is about `subject`, which is that of the clause typed before it.
 fn Reader.clause(edit self, edit subject: Animal?) -> Clause {
-  animal = @animal() else subject else fail @expected("an animal from the field guide")
+  named = @animal()
+  animal = named else subject else fail @expected("an animal from the field guide")
   subject = animal
   if @accept_name("paused") {
     start = if @accept("at") or @accept("by") { some(@place()) } else { none }
     return Clause { event: Event { animal, action: :paused }, start }
   }
 
-  gait = @gait()
+  gait = @gait() else fail @expected(if named is none { "an animal, {verbs}" } else { verbs })
   start = if @accept("from") { some(@place()) } else { none }
   _ = @accept("to")
   Clause { event: Event { animal, action: :went(gait, @place()) }, start }

@@ -62,7 +62,7 @@ test "a statement that can't be read says what was expected" {
   expect complaint("fox ran to") == "Go on, with a place that's marked on the mud."
   expect complaint("fox ran to café") == `Expected a place that's marked on the mud, not "café".`
   expect complaint("fox paused twice") == `Expected then, before or after, not "twice".`
-  expect complaint("fox paused before") == "Go on, with walked, trotted, ran or paused."
+  expect complaint("fox paused before") == "Go on, with an animal, walked, trotted, ran or paused."
   expect parse("f p before h p after v p") fails :before_and_after
 }
 
