@@ -26,6 +26,14 @@ pub type App {
   // The accounts of other tides, as the player left them.
   shelved: Map<TideNumber, Account> = Map(),
 }
+  // For as long as a rewording lasts, it's of the same event. A move has its own claim.
+  claim every pub method except [move_selected] {
+    if old @is_rewording and @is_rewording {
+      @tide.number == old @tide.number
+        and @account.events == old @account.events
+        and @selected == old @selected
+    }
+  }
 
 pub fn App.new(number: TideNumber) -> App { App { tide: Tide(number) } }
 
@@ -178,6 +186,7 @@ pub fn App.discard_draft(edit self) {
 // Goes this many tides on or back, if there is such a tide.
 pub fn App.turn_tide(edit self, offset: Int) {
   claim every other: TideNumber { @events_told(other) == (old self).events_told(other) }
+  claim if @tide.number != old @tide.number { @draft.is_empty() and not @is_rewording }
 
   sum = @tide.number.checked_add(offset) else return
   number = TideNumber.of(sum) else return
@@ -213,6 +222,10 @@ pub fn App.remove_selected(edit self) {
 
 // Swaps the selected event with the one that's this far after it, if there is one.
 pub fn App.move_selected(edit self, offset: Int) {
+  // The selection goes along with its event, and so does any rewording.
+  claim @account.events.get(@selected) == (old @account.events).get(old @selected)
+  claim @tide.number == old @tide.number
+
   target = @selected + offset
   if target < 0 or target >= @account.events.size { return }
   shown = @stamps_so_far()

@@ -216,6 +216,28 @@ test "rewording can add a before or an after" {
   expect game.press("f r r\rh w p\r\t before fox ran to reeds\r").contains("just how it happened")
 }
 
+test "going to another tide clears the line and ends a rewording" {
+  var game = Game(7)
+  _ = game.press("f r l\r{next_tide}h w p\r\t{previous_tide}")
+  expect game.app.draft == ""
+  _ = game.press("v w d\r")
+  expect game.told() == "fox ran from den to log; vole walked from reeds to den"
+  _ = game.press(next_tide)
+  expect game.told() == "heron walked from nest to pool"
+}
+
+test "removing an event ends its rewording" {
+  var game = Game(7)
+  _ = game.press("f r l\rh w p\r\t{clear_line}{delete}v w d\r")
+  expect game.told() == "fox ran from den to log; vole walked from reeds to den"
+}
+
+test "a rewording goes along with its event when that's moved" {
+  var game = Game(7)
+  _ = game.press("f r l\rh w p\r\t{shift_up}{clear_line}v w d\r")
+  expect game.told() == "vole walked from reeds to den; fox ran from den to log"
+}
+
 const key_choices: List<Text> = [
   "h w p",
   "f r r",
