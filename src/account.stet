@@ -175,6 +175,15 @@ pub fn Account.reword(edit self, at: Size, told: Statement) -> Size {
 
 // Returns the position of the clause that replaces the event at `at`.
 fn stand_in(events: [Event], at: Size, told: Statement) -> Size {
+  // The event stays its animal's, if that animal has a clause which describes no other event.
+  claim every clause in told.clauses {
+    if clause.event.animal == events[at].animal and every other in 0..events.size {
+      other == at or not is_meant_at(events, other, clause)
+    } {
+      told.clauses[result].event.animal == events[at].animal
+    }
+  }
+
   replaced = events[at]
   told.clauses.find_where(clause => clause.event == replaced)
     else told.clauses.find_min_by(

@@ -238,6 +238,15 @@ test "a rewording goes along with its event when that's moved" {
   expect game.told() == "vole walked from reeds to den; fox ran from den to log"
 }
 
+test "in a rewording, a clause with from isn't about a journey that starts somewhere else" {
+  var game = Game(7)
+  _ = game.press("f r l then r o then w s\rh w p\r{up}\t{clear_line}")
+  _ = game.press("fox ran from oak to log before heron walked to den\r")
+  expect game.told()
+    == "fox ran from den to log; fox ran from log to oak; fox ran from oak to log; "
+      + "heron walked from nest to pool; heron walked from pool to den"
+}
+
 const key_choices: List<Text> = [
   "h w p",
   "f r r",
