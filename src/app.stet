@@ -8,12 +8,15 @@ import ./tides { Tide, TideNumber }
 
 const unhurried_steps = 100
 
+// How things stood just before a change to the account.
+data Snapshot { account: Account, selected: Size }
+
 pub type App {
   pub readonly tide: Tide,
   pub readonly account: Account = Account(),
   // The position of an event in the account, or 0 if it's empty.
   pub readonly selected: Size = 0,
-  // The statement that's being typed, and why the last one was refused.
+  // The statement that's being typed, and why the last one, or taking a change back, was refused.
   pub draft: Text = "",
   pub readonly refusal: Text? = none,
   // Whether the draft is to replace the selected event. The selection stays put meanwhile.
@@ -25,6 +28,9 @@ pub type App {
   steps_to_go: Size = 0,
   // The accounts of other tides, as the player left them.
   shelved: Map<TideNumber, Account> = Map(),
+  // Each tide has a snapshot for each of its changes, the latest last. They're frozen because the
+  // whole App is copied at every key and timer.
+  history: Map<TideNumber, List<Frozen<Snapshot>>> = Map(),
 }
   // For as long as a rewording lasts, it's of the same event. A move has its own claim.
   claim every pub method except [move_selected] {
@@ -103,6 +109,12 @@ fn App.act_from_change(edit self, shown: [Stamp]) {
   @steps_to_go = stamps.size - kept
 }
 
+fn App.snapshot(self) -> Snapshot { Snapshot { account: @account, selected: @selected } }
+
+fn App.record_change(edit self, take earlier: Snapshot) {
+  @history.get_or_insert(@tide.number, []).push(Frozen.of(earlier))
+}
+
 // Tells the draft. If it's refused, it stays in the input to be corrected. With no draft, this
 // skips to the end of the acting, or goes on from a tide that's solved.
 pub fn App.submit(edit self) {
@@ -158,7 +170,7 @@ pub fn App.submit(edit self) {
     return @discard_draft()
   }
 
-  shown = @stamps_so_far()
+  (earlier, shown) = (@snapshot(), @stamps_so_far())
   @selected = @tell_draft() catch e {
     @refusal = match e {
       Unclear(reason) => reason.message()
@@ -168,6 +180,7 @@ pub fn App.submit(edit self) {
     return
   }
 
+  @record_change(earlier)
   @act_from_change(shown)
   @discard_draft()
 }
@@ -213,8 +226,9 @@ pub fn App.start_rewording(edit self) {
 
 pub fn App.remove_selected(edit self) {
   if @account.events.is_empty() { return }
-  shown = @stamps_so_far()
+  (earlier, shown) = (@snapshot(), @stamps_so_far())
   @account.remove(@selected)
+  @record_change(earlier)
   @act_from_change(shown)
   if @selected == @account.events.size and @selected > 0 { @selected -= 1 }
   @discard_draft()
@@ -228,9 +242,27 @@ pub fn App.move_selected(edit self, offset: Int) {
 
   target = @selected + offset
   if target < 0 or target >= @account.events.size { return }
-  shown = @stamps_so_far()
+  (earlier, shown) = (@snapshot(), @stamps_so_far())
   @account.swap(@selected, target)
+
+  // Swapping two events that are alike may change nothing.
+  if @account != earlier.account { @record_change(earlier) }
   @act_from_change(shown)
   @selected = target
+  @refusal = none
+}
+
+// Ends any rewording, and takes back the latest change to this tide's account.
+pub fn App.take_back(edit self) {
+  if @is_rewording { @discard_draft() }
+  earlier = @history.get_or_insert(@tide.number, []).pop() else {
+    @refusal = "Nothing to take back."
+    return
+  }
+
+  shown = @stamps_so_far()
+  @account = earlier.account
+  @act_from_change(shown)
+  @selected = earlier.selected
   @refusal = none
 }

@@ -55,7 +55,7 @@ fn game(edit app: App, palette: ColorSupport) {
   message_line(app)
   input_line(edit app)
   ui.label(
-    " ? help  ↑↓ select  ⇧↑↓ move  Tab reword  Del remove  ^N/^P tide  ^Q quit",
+    " ? help  ↑↓ pick  ⇧↑↓ move  Tab reword  Del remove  ^T undo  ^N/^P tide  ^Q quit",
     style: muted,
   )
   if app.is_showing_help { help_page() }
@@ -86,6 +86,7 @@ fn handle_key(edit app: App, event: tui.Event) -> Bool {
     :key(:char('n'), :ctrl) => app.turn_tide(1)
     :key(:char('p'), :ctrl) => app.turn_tide(-1)
     :key(:char('r'), :ctrl) => app.replay()
+    :key(:char('t'), :ctrl) => app.take_back()
     :key(:escape, :plain) => app.discard_draft()
     :key(:tab, :plain) => app.start_rewording()
     :key(:up, :shift) => app.move_selected(-1)
@@ -256,6 +257,7 @@ const help_text = """
     Tab              reword it         Ctrl-N   next tide
     Delete, Ctrl-D   remove it         Ctrl-P   previous tide
     Esc              clear the line    Ctrl-Q   quit
+    Ctrl-T           take back the latest change to your account
   """
 
 fn help_page() {

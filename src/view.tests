@@ -6,6 +6,7 @@ const escape = "\x1b"
 const next_tide = "\x0e"
 const previous_tide = "\x10"
 const replay = "\x12"
+const take_back = "\x14"
 const up = "\x1b[A"
 const down = "\x1b[B"
 const shift_up = "\x1b[1;2A"
@@ -173,6 +174,8 @@ test "Delete that's held to clear the line removes no event, until another key i
   expect game.told() == "heron walked from nest to pool; fox ran from den to log"
   _ = game.press("{up}{delete}")
   expect game.told() == "fox ran from den to log"
+  _ = game.press(take_back)
+  expect game.told() == "heron walked from nest to pool; fox ran from den to log"
 }
 
 test "an event goes just when that's asked for, however the line was cleared" (seed: Int) {
@@ -247,6 +250,67 @@ test "in a rewording, a clause with from isn't about a journey that starts somew
       + "heron walked from nest to pool; heron walked from pool to den"
 }
 
+test "Ctrl-T goes back a change at a time, on this tide alone, and the verdict follows" {
+  var game = Game(3)
+  expect game.press("f r r\rh w p\rh w p before f r r\r").contains("Solved")
+  expect not game.press(take_back).contains("Solved") and check_glow(game.frame()) == [:violet]
+  expect game.told() == "fox ran from den to reeds; heron walked from nest to pool"
+  expect game.press("{next_tide}{take_back}").contains("Nothing to take back.")
+  _ = game.press("{previous_tide}{take_back}")
+  expect game.told() == "fox ran from den to reeds"
+  expect not game.press(take_back).contains("Nothing to take back.") and game.told() == ""
+  expect game.press(take_back).contains("Nothing to take back.")
+}
+
+test "a refused statement isn't a change, and Ctrl-T leaves it and the cursor alone" {
+  var game = Game(7)
+  expect game.press("h w p\rf r l\rf r l\r").contains("would already be")
+  expect not game.press("{home}{take_back}").contains("would already be")
+  expect game.told() == "heron walked from nest to pool" and game.app.draft == "f r l"
+  expect game.press("the ").contains("> the f r l")
+}
+
+test "an order that's taken back no longer holds, though telling it moved no event" {
+  (keys, order) = each(("", "heron fox vole"), (take_back, "vole heron fox"))
+  var game = Game(7)
+  _ = game.press("f r o\rv w l\rh w s\rf r o before v w l\r{keys}h w s before f r o\r")
+  expect game.app.account.events.map(event => event.animal.name).join(" ") == order
+}
+
+test "a statement or a rewording is a change, even if it tells nothing new" {
+  var game = Game(7)
+  _ = game.press("h w p before f r l\r{each("h w p before f r l", "\t")}\r{take_back}")
+  expect game.told() == "heron walked from nest to pool; fox ran from den to log"
+}
+
+test "a move or a removal that did nothing isn't a change" {
+  var game = Game(7)
+  _ = game.press("{delete}f p\rf p\r{shift_down}{shift_up}{shift_up}{take_back}")
+  expect game.told() == "fox paused at den"
+  expect game.press("{take_back}{take_back}").contains("Nothing to take back.")
+}
+
+test "Ctrl-T ends a rewording, and then takes a change back" {
+  var game = Game(7)
+  _ = game.press("h w p\rf r l\r{each("", up)}\t{take_back}")
+  expect game.app.draft == ""
+  _ = game.press("v w d\r")
+  expect game.told() == "heron walked from nest to pool; vole walked from reeds to den"
+}
+
+test "an event is selected again when its move or its removal is taken back" {
+  var game = Game(7)
+  expect game.press("h w p\rf r l\r{each(shift_up, delete)}{take_back}\t").contains("> fox ran")
+}
+
+test "the line of keys and the help page show Ctrl-T, and fit the screen" {
+  var game = Game(7)
+  keys = game.press("").lines()[23]
+  expect keys.contains("^T undo") and keys.ends_with("^Q quit")
+  screen = game.press("?")
+  expect screen.contains("Ctrl-T") and screen.contains("Press any key.")
+}
+
 const key_choices: List<Text> = [
   "h w p",
   "f r r",
@@ -267,6 +331,7 @@ const key_choices: List<Text> = [
   delete,
   clear_line,
   replay,
+  take_back,
   next_tide,
   previous_tide,
 ]
