@@ -1,5 +1,6 @@
 // A Session runs the view with no terminal.
 import random
+import ./account { Account }
 import ./tides { TideNumber }
 
 const escape = "\x1b"
@@ -347,6 +348,43 @@ test "whatever is pressed, an event is selected, and the whole account gets acte
     game.session.send_keys(key_choices[choice % key_choices.size])
     _ = game.tick()
     expect game.app.selected < max(game.app.account.events.size, 1)
+  }
+
+  _ = game.press("")
+  expect game.app.told_mud() == story.act_out(game.app.account.events)
+}
+
+test "whatever is pressed, Ctrl-T agrees with a plain stack of accounts for each tide" (seed: Int) {
+  set_time_limit(120s)
+  lines = ["f p", "f r l", "h w p then f p", "v w d before h w p", "f r l before v w d", "zzz"]
+  edits: List<Text> = [up, shift_up, shift_down, delete, "\t", "\r", escape, clear_line]
+  others = edits + [take_back, take_back, take_back, next_tide, previous_tide]
+  var rng = random.new(seed), presses = List<Text>()
+  for _ in 0..25 {
+    if rng.chance(0.4) {
+      presses.extend([clear_line, lines[rng.below(lines.size)], "\r"])
+    } else {
+      presses.push(others[rng.below(others.size)])
+    }
+  }
+
+  var game = Game(1), stacks = Map<TideNumber, List<Account>>()
+  for keys in presses + List.filled(12, "{take_back}") {
+    before = game.app
+    game.session.send_keys(keys)
+    screen = game.tick()
+
+    edit stack = stacks.get_or_insert(game.app.tide.number, [Account()])
+    is_accepted = keys == "\r" and not before.draft.is_blank() and game.app.draft.is_empty()
+    is_edited = [shift_up, shift_down, delete].has(keys) and game.app.account != before.account
+    if is_accepted or is_edited { stack.push(game.app.account) }
+    if keys == take_back {
+      expect screen.contains("Nothing to take back.") == (stack.size == 1)
+      expect game.app.draft == if before.is_rewording { "" } else { before.draft }
+      if stack.size > 1 { _ = stack.pop() }
+    }
+
+    expect stack.last() == game.app.account
   }
 
   _ = game.press("")

@@ -41,6 +41,12 @@ fn main() {
   crossing = journey.replace("fox", "heron")
   terminal.add("\x1b[200~{crossing}{journey}f w l then w o before deer paused\x1b[201~\r".bytes)
   wait_for(terminal, edit screen, "deer paused at oak")
+
+  // Take back all but the first statement, and then that and one more.
+  terminal.add("\x14\x14\x14".bytes)
+  wait_for(terminal, edit screen, "Solved")
+  terminal.add("\x14\x14".bytes)
+  wait_for(terminal, edit screen, "Nothing to take back.")
   terminal.add("\x11".bytes)
 
   // Read to the end, since it can't end while the terminal's buffer is full.
