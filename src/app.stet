@@ -11,6 +11,23 @@ const unhurried_steps = 100
 // How things stood just before a change to the account.
 data Snapshot { account: Account, selected: Size }
 
+// Each tide has a snapshot for each of its changes, the latest last. They're frozen because the
+// whole App is copied at every key and timer.
+type History = Map<TideNumber, List<Frozen<Snapshot>>>
+
+// A tide's account as it was before each change that can be taken back.
+spec fn past_of(history: History, number: TideNumber) -> [Account] {
+  if history.get(number) is some(snapshots) { snapshots.map(kept => kept.account) } else { [] }
+}
+
+// Whether just this tide has one more change to take back, which leads to this account.
+spec fn adds_change(before: History, after: History, number: TideNumber, earlier: Account) -> Bool {
+  identical(past_of(after, number), past_of(before, number) + [earlier])
+    and every other: TideNumber {
+      other == number or identical(past_of(after, other), past_of(before, other))
+    }
+}
+
 pub type App {
   pub readonly tide: Tide,
   pub readonly account: Account = Account(),
@@ -28,10 +45,15 @@ pub type App {
   steps_to_go: Size = 0,
   // The accounts of other tides, as the player left them.
   shelved: Map<TideNumber, Account> = Map(),
-  // Each tide has a snapshot for each of its changes, the latest last. They're frozen because the
-  // whole App is copied at every key and timer.
-  history: Map<TideNumber, List<Frozen<Snapshot>>> = Map(),
+  history: History = Map(),
 }
+  // Whatever changes the account can be taken back, and no earlier change is forgotten.
+  claim every pub method except [take_back] {
+    adds_change(old @history, @history, old @tide.number, old @account)
+      or (identical(@history, old @history)
+        and if @tide.number == old @tide.number { @account == old @account })
+  }
+
   // For as long as a rewording lasts, it's of the same event. A move has its own claim.
   claim every pub method except [move_selected] {
     if old @is_rewording and @is_rewording {
@@ -44,9 +66,8 @@ pub type App {
 pub fn App.new(number: TideNumber) -> App { App { tide: Tide(number) } }
 
 // What the player has told of a tide, whether or not it's the one on the screen.
-pub spec fn App.events_told(self, number: TideNumber) -> [Event] {
-  if number == @tide.number { return @account.events }
-  if @shelved.get(number) is some(kept) { kept.events } else { [] }
+pub spec fn App.account_of(self, number: TideNumber) -> Account {
+  if number == @tide.number { @account } else { @shelved.get(number) else Account() }
 }
 
 fn App.stamps(self) -> List<Stamp> { story.all_stamps(@account.events) }
@@ -157,10 +178,17 @@ pub fn App.submit(edit self) {
     }
   }
 
+  // A statement that's accepted is a change, even if it was already true.
+  claim if not (old @draft).is_blank() and @refusal is none {
+    adds_change(old @history, @history, @tide.number, old @account)
+  } else {
+    identical(@history, old @history)
+  }
+
   // A statement changes no other tide's account, and Enter alone changes none.
   claim every number: TideNumber {
     if (old @draft).is_blank() or number != old @tide.number {
-      @events_told(number) == (old self).events_told(number)
+      identical(@account_of(number), (old self).account_of(number))
     }
   }
 
@@ -198,7 +226,7 @@ pub fn App.discard_draft(edit self) {
 
 // Goes this many tides on or back, if there is such a tide.
 pub fn App.turn_tide(edit self, offset: Int) {
-  claim every other: TideNumber { @events_told(other) == (old self).events_told(other) }
+  claim every other: TideNumber { identical(@account_of(other), (old self).account_of(other)) }
   claim if @tide.number != old @tide.number { @draft.is_empty() and not @is_rewording }
 
   sum = @tide.number.checked_add(offset) else return
@@ -254,6 +282,28 @@ pub fn App.move_selected(edit self, offset: Int) {
 
 // Ends any rewording, and takes back the latest change to this tide's account.
 pub fn App.take_back(edit self) {
+  // The account is just as it was, with its told orders, and the earlier changes are still there.
+  spec past = past_of(old @history, old @tide.number)
+  claim if past.is_empty() {
+    identical(@account, old @account)
+      and past_of(@history, @tide.number).is_empty()
+      and @refusal is not none
+  } else {
+    identical(past_of(@history, @tide.number) + [@account], past)
+  }
+
+  // No other tide is touched.
+  claim @tide.number == old @tide.number
+  claim every other: TideNumber {
+    if other != @tide.number {
+      identical(@account_of(other), (old self).account_of(other))
+        and identical(past_of(@history, other), past_of(old @history, other))
+    }
+  }
+
+  claim not @is_rewording
+  claim if old @is_rewording { @draft.is_empty() } else { @draft == old @draft }
+
   if @is_rewording { @discard_draft() }
   earlier = @history.get_or_insert(@tide.number, []).pop() else {
     @refusal = "Nothing to take back."
