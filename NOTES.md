@@ -9,7 +9,7 @@
 3. The order of two animals matters only when the evidence settles it.
 4. Every cell that differs glows, and no other does.
 5. Every puzzle can be solved by typing what the mud shows: no trail, speed or pause is hidden.
-6. When I say that one thing happened before another, that's how it's acted out, and nothing that I've told is lost: each journey keeps its gait and destination, each pause its place, and each order holds until I contradict it.
+6. When I say that one thing happened before another, that's how it's acted out, and nothing that I've told is lost: each journey keeps its gait and destination, each pause its place, and each order holds until I contradict it or take it back.
 7. A statement that's refused tells me why, and leaves my account as it was.
 8. Taking a change back leaves my account, with its told orders, exactly as it was before that change, and touches no other tide.
 9. A rewording replaces only the event that I began it on.
