@@ -1,7 +1,7 @@
 # Notes
 
 ## Open questions
-- "Ctrl-T first ends any rewording" could mean that the press does nothing more. Here the same press goes on to take back a change.
+- The ticket lights "every cell" of a trail, but its second case counts a glowing cell apart from the lit ones. Here a glowing cell of the trail keeps its background and its underline, and only its print turns italic.
 
 ## Rules that must always hold
 1. A later print always covers an earlier one in the same cell, and disturbs no other cell.
@@ -14,10 +14,13 @@
 8. Taking a change back leaves my account, with its told orders, exactly as it was before that change, and touches no other tide.
 9. A rewording replaces only the event that I began it on.
 10. Holding Delete to clear the line never removes an event.
+11. Taking the offered steps, one after another, solves any tide, from whatever account I've got myself into.
+12. A hint never tells me an order that the mud doesn't settle: both events tread on the marked cell, and the later one leaves the print that the riverbed shows there.
+13. Asking for a hint changes no account, told order or change to take back, and never loses what I've typed.
 
 ## Other rules
 - A tide's number alone decides its puzzle. Generated tides grow from 5 events to 11, and any tide can be visited without solving those before it.
-- Each tide keeps its account and its changes until the program ends. Nothing is saved.
+- Each tide keeps its account, its changes and its count of hints until the program ends. Nothing is saved.
 - Each animal sets off from its home, and afterward from wherever it last stood.
 - One animal moves at a time: each event ends before the next begins.
 - A journey's first print is in its first cell of mud, and all of its prints point one way. Places take no prints.
@@ -42,7 +45,15 @@
 - After Delete has erased a character, Ctrl-D counts as another key. The mouse doesn't, and nor does Delete with Shift, Ctrl or Alt.
 - Going to another tide clears the line and ends a rewording. Removing an event ends its rewording, and moving it doesn't.
 - A change is an accepted statement, even one that was already true, a rewording, a removal or a move. A refused statement isn't one, and nor is a move or a removal that leaves the events and the told orders as they were.
-- Ctrl-T ends any rewording, as Esc does, and otherwise leaves what's typed alone. It clears the reason for a refusal, and selects the event that was selected just before the change.
+- One press of Ctrl-T both ends a rewording, as Esc does, and takes back a change. Otherwise it leaves what's typed alone. It clears the reason for a refusal, and selects the event that was selected just before the change.
 - While the account is acted out, the footfall that has just landed is highlighted, unless it glows.
-- The hint that begins "Nearly" is given only when putting the animals in another order would solve the tide.
+- The message that begins "Nearly" is given only when putting the animals in another order would solve the tide.
 - The verdict waits until the acting has ended.
+- No trail is lit during the acting, or once the tide is solved. Lighting never looks like a glow, and neither it nor a hint's mark hides a print or a glow, or needs color.
+- The same account on the same tide always gets the same hint. Its step is about an animal whose print is in the marked cell, on either patch.
+- An offered statement is accepted as it stands, and changes my events or their order. It says where each event starts, as the account's panel does.
+- If reordering the animals would be enough, every step only does that, even if my events aren't what really happened. Otherwise the steps mend one animal's events at a time, from the first that isn't what happened, and may remove one that's put back later.
+- If I've told the very same trail more than once, an offered order repeats it as often as it takes to name the last one. Such a statement can be longer than the line, which scrolls.
+- A hint ends at any change to the account, Ctrl-T, Esc or going to another tide. Typing, selecting, Tab, Ctrl-R, Enter alone, a refused statement and a move that did nothing keep it.
+- A hint's message says to press Enter or Delete only while that key would take its step, and otherwise describes the cell. A third press doesn't offer the step again, even if I've erased it or selected another event.
+- If I'm rewording, or the line holds anything but the statement just offered, even a space, Ctrl-G only says "Press Esc to clear the line first.", and doesn't skip the acting. Otherwise, on a solved tide, it says "Nothing glows." Neither counts as a hint.
