@@ -94,6 +94,13 @@ pub fn App.actor(self) -> Stamp? {
   if @is_acting() { @stamps_so_far().last() } else { none }
 }
 
+// The cells that the selected event treads on, even where a later print covers them.
+pub fn App.lit_cells(self) -> List<Cell> {
+  if @is_acting() or @is_solved() { return [] }
+  trail = story.trails(@account.events).get(@selected) else return []
+  trail.stamps.map(stamp => stamp.cell)
+}
+
 pub fn App.is_solved(self) -> Bool {
   // Once it has been acted out, the whole account is judged, and by its visible prints alone.
   claim result

@@ -49,6 +49,9 @@ const mud_color: Color = :rgb(48, 37, 28)
 const grain_color: Color = :rgb(104, 86, 68)
 const sign_color: Color = :rgb(245, 240, 230)
 
+// Reversed, so that it shows without color, and gray, so that it's like no glow.
+const lit_style = Style { color: :rgb(180, 180, 180), background: :rgb(0, 0, 0), reverse: true }
+
 table full_glow(difference: Difference) -> (Int, Int, Int) {
   :missing  => (116, 86, 8)
   :extra    => (156, 30, 30)
@@ -74,17 +77,25 @@ fn glyph(print: Print) -> Text {
 }
 
 // `glow` gives the color of each cell that glows. Those cells are underlined too, for a terminal
-// that has no colors.
-pub fn draw(edit frame: Frame, shown: Mud, palette: ColorSupport, glow: fn(Cell) -> Color?) {
+// that has no colors. A cell that's `lit` and also glows keeps its glow, and turns italic.
+pub fn draw(
+  edit frame: Frame,
+  shown: Mud,
+  palette: ColorSupport,
+  glow: fn(Cell) -> Color?,
+  lit: [Cell] = [],
+) {
   for cell in ground.all_cells {
     // The dots make it easy to count the gap between two prints.
     var text = "· ", style = Style { color: grain_color, background: mud_color }
     if shown.at(cell) is some(print) { (text, style) = (glyph(print), print_style(print.animal)) }
     if glow(cell) is some(background) {
-      style = Style { ..style, background, underline: true }
+      style = Style { ..style, background, underline: true, italic: lit.has(cell) }
 
       // With only 16 colors, the glow is too bright for the animals' own colors to show on it.
       if palette is :ansi16 { style = Style { ..style, color: :black, bold: false } }
+    } else if lit.has(cell) {
+      style = lit_style
     }
 
     put(edit frame, cell, text, style)

@@ -47,3 +47,16 @@ test "no two kinds of glow look alike, or like bare mud, on a terminal with fewe
   )
   expect Set.of(sent).size == 4
 }
+
+test "a lit cell looks like no glow, nor like bare mud, on any terminal that has styles" {
+  palette = each(ColorSupport.no_color, :ansi16, :ansi256, :true_color)
+  sent = tui.format_runs([tui.Run { text: " ", style: lit_style }], palette)
+  expect sent != " " and not lit_style.underline
+
+  // Its color is what shows behind the print.
+  brightness = each(76..=100)
+  for color in Difference.all.map(kind => glow_color(kind, brightness)) + [mud_color] {
+    other = tui.format_runs([tui.Run { text: " ", style: Style { ..lit_style, color } }], palette)
+    expect palette is :no_color or sent != other
+  }
+}

@@ -4,7 +4,7 @@ import extra/term_ui as ui
 import extra/tui { Run, Style }
 import ./animals { Animal, Gait }
 import ./app { App }
-import ./ground
+import ./ground { Cell }
 import ./mud { Difference, Mud, Stamp }
 import ./patch
 import ./story { Trail }
@@ -130,7 +130,15 @@ fn title_bar(app: App, told: Mud) {
 fn patches(app: App, told: Mud, palette: ColorSupport) {
   ui.row(() => {
     patch_panel(app, "The riverbed", app.tide.real, told, palette)
-    patch_panel(app, "As you tell it", told, told, palette, actor: app.actor())
+    patch_panel(
+      app,
+      "As you tell it",
+      told,
+      told,
+      palette,
+      actor: app.actor(),
+      lit: app.lit_cells(),
+    )
   })
 }
 
@@ -141,13 +149,14 @@ fn patch_panel(
   told: Mud,
   palette: ColorSupport,
   actor: Stamp? = none,
+  lit: [Cell] = [],
 ) {
   brightness = pulse[ui.elapsed().ms() / pulse_beat.ms() % pulse.size]
   ui.panel(title, border_style: if app.is_solved() { success } else { Style {} }, () => {
     ui.canvas(:fixed(patch.width), :fixed(patch.height), (edit frame) => {
       patch.draw(edit frame, shown, palette, cell => {
         patch.glow_color(try mud.difference(app.tide.real, told, cell), brightness)
-      })
+      }, lit)
 
       // A wrong print lights up by glowing, which the highlight would hide.
       if actor is some(stamp) and mud.difference(app.tide.real, told, stamp.cell) is none {

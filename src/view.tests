@@ -578,3 +578,71 @@ test "on the screen, just the cells that look different glow, and it's solved if
   hues = check_glow(game.frame())
   expect game.press("").contains("Solved") == hues.is_empty()
 }
+
+// The column of the screen at which each patch begins.
+const riverbed = 1
+const my_patch = 41
+
+fn cells_where(frame: tui.Frame, left: Int, looks: fn(Style) -> Bool) -> List<Cell> {
+  screen = characters(frame)
+  ground.all_cells.filter(
+    cell => screen[cell.row + 2][left + 2 * cell.column..][..2].all(((_, style)) => looks(style))
+  )
+}
+
+fn is_lit(style: Style) -> Bool { style.reverse and not style.underline }
+
+fn is_on_trail(style: Style) -> Bool { is_lit(style) or style.italic }
+
+test "the selected trail is lit on my patch, and its cell that glows still does" {
+  var game = Game(3)
+  before = game.press("f r r\rh w p\r")
+  expect game.press(up) == before
+  frame = game.frame()
+  expect cells_where(frame, my_patch, is_lit)
+    == [Cell { column: 14, row: 1 }, Cell { column: 8, row: 6 }, Cell { column: 5, row: 9 }]
+  expect cells_where(frame, my_patch, style => style.italic) == [Cell { column: 11, row: 4 }]
+  expect check_glow(frame) == [:violet] and cells_where(frame, riverbed, is_on_trail).is_empty()
+}
+
+test "a cell of the trail is lit where a later print rightly covers it, and shows that print" {
+  var game = Game(3)
+  screen = game.press("v p\rh w p\rf r r\r{up}")
+  expect cells_where(game.frame(), my_patch, is_lit).has(Cell { column: 11, row: 4 })
+  expect screen.lines()[6].count("♣↙Ψ↘") == 2
+}
+
+test "no trail is lit during the acting, or once the tide is solved" {
+  var game = Game(3)
+  _ = game.press("h w p\r")
+  game.session.send_keys("f r r\r")
+  _ = game.frame()
+  while game.app.is_acting() {
+    // The footfall that has just landed is highlighted.
+    expect cells_where(game.frame(), my_patch, is_on_trail)
+      .all(cell => game.app.actor()?.cell == cell)
+    _ = game.tick()
+  }
+
+  expect game.app.is_solved() and cells_where(game.frame(), my_patch, is_on_trail).is_empty()
+}
+
+test "just the cells that the selected event treads on are lit, and no glow is lost" (
+  number: TideNumber,
+  guesses: List<story.Event>,
+) {
+  set_time_limit(120s)
+  var game = Game(number)
+  for event in game.app.tide.events.first_items(3) + guesses.first_items(3) {
+    _ = game.press("{event.words()}\r{escape}")
+  }
+
+  for _ in game.app.account.events {
+    trail = story.trails(game.app.account.events)[game.app.selected]
+    is_solved = check_glow(game.frame()).is_empty()
+    expect cells_where(game.frame(), my_patch, is_on_trail) == ground.all_cells.filter(
+      cell => not is_solved and trail.stamps.any(stamp => stamp.cell == cell)
+    )
+    _ = game.press(up)
+  }
+}
