@@ -116,7 +116,9 @@ pub fn App.is_solved(self) -> Bool {
 
 // Whether the account would be right, if only the animals came in another order.
 pub fn App.needs_only_reordering(self) -> Bool {
-  not @is_acting() and not @is_solved() and story.fits_in_some_order(@account.events, @tide.real)
+  not @is_acting()
+    and not @is_solved()
+    and story.fitting_order(@account.events, @tide.real) is not none
 }
 
 // Acts out the next footfall, or several if there's a very long way to go.

@@ -36,6 +36,18 @@ pub fn Trail.end(self) -> Place {
   }
 }
 
+// The event as a player would type it, with where it starts.
+pub fn Trail.words(self) -> Text {
+  match @event.action {
+    :went(gait, to) => "{@event.animal.name} {gait.name} from {@start.name} to {to.name}"
+    :paused => "{@event.animal.name} paused at {@start.name}"
+  }
+}
+
+pub fn Trail.print_in(self, cell: Cell) -> Print? {
+  @stamps.last_where(stamp => stamp.cell == cell)?.print
+}
+
 // Where an animal stands after these events: at the end of its last journey, or else at home.
 pub spec fn place_after(events: [Event], animal: Animal) -> Place {
   last = events.last() else return animal.home
@@ -181,17 +193,26 @@ pub fn top_trails(acted: [Trail]) -> Map<Cell, Size> {
   on_top
 }
 
-// Whether these events could leave this mud, in any order that keeps each animal's own as they are.
-// It lifts trails off from the top. Lifting one never hinders another, so it needn't backtrack.
-pub fn fits_in_some_order(events: [Event], real: Mud) -> Bool {
-  var piles = trails(events).group_by(trail => trail.event.animal).values(), covered = Set<Cell>()
+// Returns these events in an order that leaves this mud and keeps each animal's own as they are, if
+// there is one. How the animals were interleaved makes no difference to it. It lifts trails off
+// from the top. Lifting one never hinders another, so it needn't backtrack.
+pub fn fitting_order(events: [Event], real: Mud) -> List<Event>? {
+  var piles = List.filled(Animal.all.size, List<Trail>())
+  for trail in take trails(events) { piles[Int(trail.event.animal)].push(trail) }
+
+  var covered = Set<Cell>(), lifted = List<Event>()
   loop {
     at = piles.find_where(pile => pile.last()?.could_leave(real, covered) else false) else break
-    lifted = piles[at].pop() else panic("the pile has a last trail")
-    for stamp in lifted.stamps { covered.add(stamp.cell) }
+    trail = piles[at].pop() else panic("the pile has a last trail")
+    for stamp in trail.stamps { covered.add(stamp.cell) }
+    lifted.push(trail.event)
   }
 
-  piles.all(pile => pile.is_empty()) and covered.size == real.prints.size
+  if lifted.size == events.size and covered.size == real.prints.size {
+    lifted.reversed()
+  } else {
+    none
+  }
 }
 
 // Whether the mud shows each of this trail's prints, except in the cells that later trails cover.

@@ -184,17 +184,9 @@ fn account_panel(edit app: App, told: Mud) {
 
 fn account_row(trail: Trail, fault: Difference?) {
   ui.row(() => {
-    ui.label(" {patch.foot(trail.event.animal)} {describe(trail)}", width: :fill)
+    ui.label(" {patch.foot(trail.event.animal)} {trail.words()}", width: :fill)
     if fault is some(kind) { ui.label("✗ ", style: glow_style(kind)) }
   })
-}
-
-fn describe(trail: Trail) -> Text {
-  animal = trail.event.animal
-  match trail.event.action {
-    :went(gait, to) => "{animal.name} {gait.name} from {trail.start.name} to {to.name}"
-    :paused => "{animal.name} paused at {trail.start.name}"
-  }
 }
 
 fn field_guide() {

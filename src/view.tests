@@ -44,7 +44,9 @@ fn Game.press(edit self, keys: Str) -> Text {
 }
 
 // The whole account, in the words of its panel.
-fn Game.told(self) -> Text { story.trails(@app.account.events).map(describe).join("; ") }
+fn Game.told(self) -> Text {
+  story.trails(@app.account.events).map(trail => trail.words()).join("; ")
+}
 
 test "the example statement solves its tide, and Enter goes on to the next" {
   var game = Game(3)
