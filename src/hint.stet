@@ -1,24 +1,102 @@
 // Finds a glowing cell to point out, and a step to offer about an animal whose print is in it.
+import diff
+import ./account { Account }
+import ./animals { Animal }
 import ./ground { Cell }
-import ./mud { Mud }
+import ./mud { Mud, Print }
+import ./statement { Clause, Statement }
 import ./story { Event, Trail }
+import ./tides { Tide }
 
 pub data Hint { cell: Cell, step: Step }
 
 // A statement means the last of several trails that are alike only if it can't mean the earlier
 // ones instead, so an order names its earlier trail this many `times`.
-pub type Step = reorder(earlier: Trail, times: Size, later: Trail)
+pub type Step = add(Trail) | remove(at: Size) | reorder(earlier: Trail, times: Size, later: Trail)
 
-// What to type, to take this step.
+// What to type to take this step, unless it's a removal.
 pub fn Step.statement(self) -> Text? {
   match self {
+    :add(trail) => trail.words()
+    :remove(_) => none
     :reorder(earlier, times, later) =>
       "{List.filled(times, earlier.words()).join(" then ")} before {later.words()}"
   }
 }
 
-fn glowing_cells(real: Mud, told: Mud) -> List<Cell> {
-  ground.all_cells.filter(cell => mud.difference(real, told, cell) is not none)
+// The account mustn't solve the tide already.
+pub fn Hint.new(tide: Tide, told: Account) -> Hint {
+  (acted, mine) = (story.trails(told.events), story.act_out(told.events))
+  glowing = ground.all_cells.filter(cell => mud.difference(tide.real, mine, cell) is not none)
+  if story.fitting_order(told.events, tide.real) is some(goal) {
+    return reordering_hint(tide.real, acted, goal, glowing)
+  }
+
+  // Where the right print is only buried, the order may be all that's wrong, so those cells come
+  // last.
+  astray =
+    Animal.all.filter(animal => events_of(told.events, animal) != events_of(tide.events, animal))
+  unburied = glowing.filter(cell => buried_trail(tide.real, acted, cell) is none)
+  for cells in [unburied, glowing] {
+    for animal in astray {
+      own_cells =
+        cells.filter(cell => prints_in(tide.real, mine, cell).any(print => print.animal == animal))
+      if own_cells.is_empty() { continue }
+
+      // If it can, it marks a print of the very trail that's to be added or removed.
+      (step, trail) = mending(tide, told, animal)
+      cell = own_cells.first_where(
+        cell => trail.print_in(cell) is some(print) and prints_in(tide.real, mine, cell).has(print)
+      ) else own_cells[0]
+      return Hint { cell, step }
+    }
+  }
+
+  // Whatever else is wrong is out of sight, until the animals that do show are in order.
+  reordering_hint(tide.real, acted, tide.events, glowing)
+}
+
+fn events_of(events: [Event], animal: Animal) -> List<Event> {
+  events.filter(event => event.animal == animal)
+}
+
+fn prints_in(real: Mud, mine: Mud, cell: Cell) -> List<Print> {
+  [real.at(cell), mine.at(cell)].filter_map(print => print)
+}
+
+// Returns the position of the last trail that leaves the print which the riverbed shows in this
+// cell.
+fn buried_trail(real: Mud, acted: [Trail], cell: Cell) -> Size? {
+  seen = try real.at(cell)
+  acted.find_last_where(trail => trail.print_in(cell) == seen)
+}
+
+// Returns a step toward what this animal really did, and the trail that it adds or removes. Either
+// one more of the animal's events is then right from its start, or one beyond those has gone. So
+// the steps come to an end.
+fn mending(tide: Tide, told: Account, animal: Animal) -> (Step, Trail) {
+  (own, truth) = (events_of(told.events, animal), events_of(tide.events, animal))
+  right = own.common_prefix(truth).size
+  if diff.items(own[right..], truth[right..]).first() is some(:added(_)) {
+    missed = story.trails(truth)[right]
+    if goes_in_after(told, own[..right], missed) { return (:add(missed), missed) }
+  }
+
+  at = position_of(told.events, animal, right)
+  (:remove(at), story.trails(told.events)[at])
+}
+
+// Whether telling this trail would put it straight after these events of its animal's. It may be
+// refused, or go to a later time when the animal is at the same place.
+fn goes_in_after(take told: Account, earlier: [Event], missed: Trail) -> Bool {
+  clause = Clause { event: missed.event, start: missed.start }
+  _ = told.tell(Statement { clauses: [clause], is_ordering: false }) catch _ { return false }
+  events_of(told.events, missed.event.animal).starts_with(earlier + [missed.event])
+}
+
+// Returns the position of the event that comes after this many of its animal's.
+fn position_of(events: [Event], animal: Animal, count: Size) -> Size {
+  List.filled_by(events.size, at => at).filter(at => events[at].animal == animal)[count]
 }
 
 // Brings up the print that belongs on top in one of the glowing cells. `goal` is a story that
@@ -37,9 +115,7 @@ fn reordering_hint(real: Mud, acted: [Trail], goal: [Event], glowing: [Cell]) ->
 
 // Puts the trail that's on top in this cell before the one whose print the riverbed shows there.
 fn uncovering(real: Mud, acted: [Trail], cell: Cell) -> Step {
-  seen = real.at(cell) else panic("the riverbed has a print here")
-  buried = acted.find_last_where(trail => trail.print_in(cell) == seen)
-    else panic("the account has that print too")
+  buried = buried_trail(real, acted, cell) else panic("the account has the riverbed's print")
   top = acted.last_where(trail => trail.print_in(cell) is not none) else panic("a trail is on top")
   :reorder(top, acted[..buried].count(trail => trail == top) + 1, acted[buried])
 }

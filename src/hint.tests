@@ -1,11 +1,11 @@
 import random { Rng }
-import ./account { Account }
+import ./animals { Gait }
+import ./ground { Place }
 import ./statement
-import ./tides { Tide }
 
 // Far more than any of these accounts needs, so reaching it means that the steps go round in
 // circles.
-const too_many_steps = 100
+const too_many_steps = 150
 
 fn account_of(lines: [Str]) -> Account {
   var told = Account()
@@ -34,16 +34,27 @@ fn follow_hints(tide: Tide, take told: Account) -> List<Text> {
   var taken = List<Text>()
   while story.act_out(told.events) != tide.real {
     expect taken.size < too_many_steps
-    (before, mine) = (told.events, story.act_out(told.events))
-    goal = story.fitting_order(before, tide.real) else panic("reordering is enough")
-    hint = reordering_hint(tide.real, story.trails(before), goal, glowing_cells(tide.real, mine))
+    (before, mine, hint) = (told.events, story.act_out(told.events), Hint(tide, told))
     expect mine.at(hint.cell) != tide.real.at(hint.cell)
+    animals = [mine.at(hint.cell)?.animal, tide.real.at(hint.cell)?.animal]
 
-    line = hint.step.statement() else panic("it's a statement")
-    check_order(tide.real, hint.cell, before, line)
-    _ = told.tell(statement.parse(line))
-    expect told.events != before and own_trails(told.events) == own_trails(before)
-    taken.push(line)
+    if hint.step is :remove(at) {
+      expect animals.has(before[at].animal)
+      taken.push("remove {story.trails(before)[at].words()}")
+      told.remove(at)
+    } else {
+      line = hint.step.statement() else panic("it's a statement")
+      said = statement.parse(line)
+      expect said.clauses.all(clause => animals.has(clause.event.animal))
+      if said.clauses.size > 1 { check_order(tide.real, hint.cell, before, line) }
+      taken.push(line)
+      _ = told.tell(said)
+    }
+
+    expect told.events != before
+    if story.fitting_order(before, tide.real) is not none {
+      expect own_trails(told.events) == own_trails(before)
+    }
   }
 
   taken
@@ -117,4 +128,84 @@ test "the steps put any shuffled account in order, whatever orders were told" (s
     expect story.fitting_order(told.events, tide.real) is not none
     _ = follow_hints(tide, told)
   }
+}
+
+test "a wrong gait is taken out and told again, and a missed pause is put in" {
+  expect follow_hints(Tide(4), account_of(["o r s", "o r d"])) == [
+    "remove otter ran from pool to stone",
+    "otter walked from pool to stone",
+    "otter paused at stone",
+  ]
+}
+
+test "an event that was missed or made up costs none of those after it" {
+  expect follow_hints(Tide(4), account_of(["o p then r d"]))
+    == ["remove otter paused at pool", "otter walked from pool to stone", "otter paused at stone"]
+  expect follow_hints(Tide(4), account_of(["o r d then w s then p then r d"]))
+    == ["remove otter ran from pool to den"]
+}
+
+test "an event that leaves no trace isn't blamed for another animal's mistake" {
+  expect follow_hints(Tide(3), account_of(["f p then r r", "h w p", "v r l"])) == [
+    "remove vole ran from reeds to log",
+    "heron walked from nest to pool before fox ran from den to reeds",
+  ]
+}
+
+test "from the empty account, each step adds an event or an order" {
+  tide = Tide(each(1..=40))
+  expect follow_hints(tide, Account()).all(step => not step.starts_with("remove"))
+}
+
+fn random_event(edit rng: Rng) -> Event {
+  (gait, to) = (Gait.all[rng.below(Gait.all.size)], Place.all[rng.below(Place.all.size)])
+  action: story.Action = if rng.chance(0.2) { :paused } else { :went(gait, to) }
+  Event { animal: Animal.all[rng.below(Animal.all.size)], action }
+}
+
+// Does any of the things that a player can do to an account, which may be refused.
+fn meddle(edit rng: Rng, edit told: Account) {
+  words = random_event(edit rng).words()
+  acted = story.trails(told.events)
+  if acted.is_empty() { return }
+  (at, other) = (rng.below(acted.size), rng.below(acted.size))
+  _ = match rng.below(6) {
+    0 => {
+      told.remove(at)
+      0
+    }
+    1 => {
+      told.swap(at, other)
+      0
+    }
+    2 => told.reword(at, statement.parse(words))
+    3 => told.tell(statement.parse("{words} before {acted[at].words()}"))
+    4 => told.tell(statement.parse("{acted[at].event.words()} before {acted[other].event.words()}"))
+    else => told.tell(statement.parse(acted[at].event.words()))
+  } catch _ {
+    0
+  }
+}
+
+test "the steps solve any tide, from whatever account" (seed: Int) {
+  set_time_limit(120s)
+  var rng = random.new(seed)
+  tide = Tide(1 + rng.below(300))
+  for slips in [1, 2, 5, 30] {
+    var told = shuffled_account(edit rng, tide)
+    for _ in 0..slips { meddle(edit rng, edit told) }
+    _ = follow_hints(tide, told)
+  }
+}
+
+test "a wrong event that's out of sight is removed once the order has brought it to light" {
+  told = account_of([
+    "o p then p then f w s then o r n then h r l then w r then r n",
+    "v r o then t s then d w n then w r then f r n then d t d",
+  ])
+  expect follow_hints(Tide(217), told) == [
+    "vole ran from reeds to oak before fox walked from den to stone",
+    "deer walked from nest to reeds before vole ran from reeds to oak",
+    "remove heron ran from reeds to nest",
+  ]
 }
