@@ -1,6 +1,7 @@
 // The state of the game, and what the player can do to it. It knows nothing about the screen.
 import ./account { Account, Misfit }
 import ./ground { Cell }
+import ./hint { Hint }
 import ./mud { Mud, Stamp }
 import ./statement { Unclear }
 import ./story { Event }
@@ -33,7 +34,7 @@ pub type App {
   pub readonly account: Account = Account(),
   // The position of an event in the account, or 0 if it's empty.
   pub readonly selected: Size = 0,
-  // The statement that's being typed, and why the last one, or taking a change back, was refused.
+  // The statement that's being typed, and why the last one, an undo or a hint was refused.
   pub draft: Text = "",
   pub readonly refusal: Text? = none,
   // Whether the draft is to replace the selected event. The selection stays put meanwhile.
@@ -41,6 +42,8 @@ pub type App {
   pub is_showing_help: Bool = false,
   // Whether Delete has been used on the draft, with no other key since. It may still be held down.
   pub is_erasing: Bool = false,
+  // The hint that's showing, which is about the account as it stands.
+  pub readonly hint: Hint? = none,
   // How many of the account's footfalls have yet to be acted out.
   steps_to_go: Size = 0,
   // The accounts of other tides, as the player left them.
@@ -143,6 +146,7 @@ fn App.snapshot(self) -> Snapshot { Snapshot { account: @account, selected: @sel
 
 fn App.record_change(edit self, take earlier: Snapshot) {
   @history.get_or_insert(@tide.number, []).push(Frozen.of(earlier))
+  @hint = none
 }
 
 // Tells the draft. If it's refused, it stays in the input to be corrected. With no draft, this
@@ -233,6 +237,30 @@ pub fn App.discard_draft(edit self) {
   @refusal = none
 }
 
+// Clears the line, and ends any rewording or hint.
+pub fn App.cancel(edit self) {
+  @discard_draft()
+  @hint = none
+}
+
+// Skips any acting, and marks a glowing cell.
+pub fn App.ask_for_hint(edit self) {
+  if @is_rewording or not @draft.is_empty() {
+    @refusal = "Press Esc to clear the line first."
+    return
+  }
+
+  @steps_to_go = 0
+  @refusal = none
+  if @is_solved() { @refusal = "Nothing glows." } else if @hint is none { @start_hint() }
+}
+
+fn App.start_hint(edit self) {
+  found = Hint(@tide, @account)
+  @selected = story.top_trails(story.trails(@account.events)).get(found.cell) else @selected
+  @hint = found
+}
+
 // Goes this many tides on or back, if there is such a tide.
 pub fn App.turn_tide(edit self, offset: Int) {
   claim every other: TideNumber { identical(@account_of(other), (old self).account_of(other)) }
@@ -245,7 +273,7 @@ pub fn App.turn_tide(edit self, offset: Int) {
   @account = @shelved.swap_remove(number) else Account()
   @selected = 0
   @steps_to_go = 0
-  @discard_draft()
+  @cancel()
 }
 
 pub fn App.select(edit self, at: Size) {
@@ -289,7 +317,7 @@ pub fn App.move_selected(edit self, offset: Int) {
   @refusal = none
 }
 
-// Ends any rewording, and takes back the latest change to this tide's account.
+// Ends any rewording or hint, and takes back the latest change to this tide's account.
 pub fn App.take_back(edit self) {
   // The account is just as it was, with its told orders, and the earlier changes are still there.
   spec past = past_of(old @history, old @tide.number)
@@ -314,6 +342,7 @@ pub fn App.take_back(edit self) {
   claim if old @is_rewording { @draft.is_empty() } else { @draft == old @draft }
 
   if @is_rewording { @discard_draft() }
+  @hint = none
   earlier = @history.get_or_insert(@tide.number, []).pop() else {
     @refusal = "Nothing to take back."
     return

@@ -45,6 +45,9 @@ table signpost(place: Place) -> (Str, Color) {
   :stone => ("stone ", :rgb(100, 105, 112))
 }
 
+// The dots make it easy to count the gap between two prints.
+const bare_mud: Text = "· "
+
 const mud_color: Color = :rgb(48, 37, 28)
 const grain_color: Color = :rgb(104, 86, 68)
 const sign_color: Color = :rgb(245, 240, 230)
@@ -56,6 +59,13 @@ table full_glow(difference: Difference) -> (Int, Int, Int) {
   :missing  => (116, 86, 8)
   :extra    => (156, 30, 30)
   :mismatch => (125, 40, 175)
+}
+
+// Each kind's own hue, and bright enough to stand out among the other glows.
+table mark_color(difference: Difference) -> Color {
+  :missing  => :rgb(255, 200, 30)
+  :extra    => :rgb(255, 60, 60)
+  :mismatch => :rgb(230, 90, 255)
 }
 
 pub type Percent = Int where 0 <= it <= 100
@@ -86,8 +96,7 @@ pub fn draw(
   lit: [Cell] = [],
 ) {
   for cell in ground.all_cells {
-    // The dots make it easy to count the gap between two prints.
-    var text = "· ", style = Style { color: grain_color, background: mud_color }
+    var text = bare_mud, style = Style { color: grain_color, background: mud_color }
     if shown.at(cell) is some(print) { (text, style) = (glyph(print), print_style(print.animal)) }
     if glow(cell) is some(background) {
       style = Style { ..style, background, underline: true, italic: lit.has(cell) }
@@ -112,6 +121,16 @@ pub fn draw(
 pub fn draw_actor(edit frame: Frame, stamp: Stamp) {
   style = Style { ..print_style(stamp.print.animal), reverse: true }
   put(edit frame, stamp.cell, glyph(stamp.print), style)
+}
+
+// Draws the cell that a hint is about. While the account is replayed, it may not be glowing.
+pub fn draw_mark(edit frame: Frame, shown: Mud, cell: Cell, difference: Difference?) {
+  style = match difference {
+    some(kind) => Style { ..lit_style, color: mark_color(kind), underline: true }
+    none => lit_style
+  }
+
+  put(edit frame, cell, shown.at(cell).map(glyph) else bare_mud, style)
 }
 
 fn put(edit frame: Frame, cell: Cell, text: Str, style: Style) {

@@ -60,3 +60,14 @@ test "a lit cell looks like no glow, nor like bare mud, on any terminal that has
     expect palette is :no_color or sent != other
   }
 }
+
+test "a marked cell stands out from its glow and the other marks, on a terminal with fewer colors" {
+  palette = each(ColorSupport.ansi16, ColorSupport.ansi256)
+  (kind, brightness) = (each(Difference.all), each(76..=100))
+  others = Difference.all.map(other => glow_color(other, brightness))
+    + Difference.all.filter(other => other != kind).map(mark_color)
+  sent = ([mark_color(kind), lit_style.color] + others).map(
+    background => tui.format_runs([tui.Run { text: " ", style: Style { background } }], palette)
+  )
+  expect not sent[1..].has(sent[0])
+}

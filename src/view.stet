@@ -5,7 +5,7 @@ import extra/tui { Run, Style }
 import ./animals { Animal, Gait }
 import ./app { App }
 import ./ground { Cell }
-import ./mud { Difference, Mud, Stamp }
+import ./mud { Difference, Mud, Print, Stamp }
 import ./patch
 import ./story { Trail }
 
@@ -87,7 +87,8 @@ fn handle_key(edit app: App, event: tui.Event) -> Bool {
     :key(:char('p'), :ctrl) => app.turn_tide(-1)
     :key(:char('r'), :ctrl) => app.replay()
     :key(:char('t'), :ctrl) => app.take_back()
-    :key(:escape, :plain) => app.discard_draft()
+    :key(:char('g'), :ctrl) => app.ask_for_hint()
+    :key(:escape, :plain) => app.cancel()
     :key(:tab, :plain) => app.start_rewording()
     :key(:up, :shift) => app.move_selected(-1)
     :key(:down, :shift) => app.move_selected(1)
@@ -162,6 +163,10 @@ fn patch_panel(
       if actor is some(stamp) and mud.difference(app.tide.real, told, stamp.cell) is none {
         patch.draw_actor(edit frame, stamp)
       }
+
+      if app.hint?.cell is some(cell) {
+        patch.draw_mark(edit frame, shown, cell, mud.difference(app.tide.real, told, cell))
+      }
     })
   })
 }
@@ -220,6 +225,10 @@ fn message_line(app: App) {
     ui.label(" {reason}", style: Style { color: :red, bold: true })
   } else if app.is_rewording {
     ui.label(" Enter replaces the selected event, and Esc keeps it.")
+  } else if app.hint?.cell is some(cell) {
+    ui.label(
+      " {compare_prints(app.tide.real.at(cell), story.act_out(app.account.events).at(cell))}"
+    )
   } else if app.needs_only_reordering() {
     ui.label(` Nearly. Whose print lies on top? Say what came "before" or "after" what.`)
   } else if not app.is_solved() {
@@ -231,6 +240,25 @@ fn message_line(app: App) {
       " The mud agrees: it could have happened so. Press Enter for the next tide.",
       style: success,
     )
+  }
+}
+
+fn compare_prints(real: Print?, told: Print?) -> Text {
+  if real is some(seen) and told is some(made) and seen.animal == made.animal {
+    return "The riverbed's {seen.animal.name} {pose(seen)} there, and yours {pose(made)}."
+  }
+
+  "The riverbed has {whose(real)} there, and you have {whose(told)}."
+}
+
+fn whose(print: Print?) -> Text {
+  if print?.animal is some(animal) { "the {animal.name}'s print" } else { "none" }
+}
+
+fn pose(print: Print) -> Text {
+  match print.stance {
+    :moving(heading) => "heads {heading.name}"
+    :standing => "pauses"
   }
 }
 

@@ -6,6 +6,7 @@ import ./tides { TideNumber }
 const escape = "\x1b"
 const next_tide = "\x0e"
 const previous_tide = "\x10"
+const ask = "\x07"
 const replay = "\x12"
 const take_back = "\x14"
 const up = "\x1b[A"
@@ -334,6 +335,7 @@ const key_choices: List<Text> = [
   delete,
   clear_line,
   replay,
+  ask,
   take_back,
   next_tide,
   previous_tide,
@@ -485,7 +487,9 @@ table Hue | meaning: Str {
 
 // Names a background as a player would, without the game's own table of colors. Dark mud has none.
 fn hue(style: Style) -> Hue? {
-  :rgb(red, green, blue) = style.background else return none
+  // A hint's mark is reversed, so its color is what shows behind the print.
+  background = if style.reverse and style.underline { style.color } else { style.background }
+  :rgb(red, green, blue) = background else return none
   if red < 80 { return none }
   if green < red / 3 and blue < red / 3 { return :red }
   if red / 2 < green < red and blue < red / 3 { return :amber }
@@ -647,4 +651,135 @@ test "just the cells that the selected event treads on are lit, and no glow is l
     )
     _ = game.press(up)
   }
+}
+
+fn Game.message(edit self) -> Text { "{@frame().text().lines()[21].trim()}" }
+
+// The cell that's marked, which has to be the same on both patches.
+fn Game.marked(edit self) -> Cell? {
+  frame = @frame()
+  cells = cells_where(frame, riverbed, style => style.reverse)
+  expect cells.size <= 1
+  expect cells_where(frame, my_patch, style => style.reverse and style.underline) == cells
+  cells.first()
+}
+
+fn Game.selection(self) -> Text { story.trails(@app.account.events)[@app.selected].words() }
+
+test "Ctrl-G marks a cell, says what each patch has there, and selects the event that left mine" {
+  (number, keys, message, selection) = each(
+    (
+      3,
+      "f r r\rh w p\r{up}",
+      "has the fox's print there, and you have the heron's print.",
+      "heron walked",
+    ),
+    (1, "h w p\rf r l\r{up}", "has none there, and you have the fox's print.", "fox ran"),
+    (1, "h t p\rv p\r", "has the heron's print there, and you have none.", "vole paused"),
+    (
+      1,
+      "h w p then w n\rh w p\rh w n\r{up}",
+      "heron heads southeast there, and yours heads northwest.",
+      "heron walked from pool",
+    ),
+    (1, "h w p then p\r{up}", "has none there, and you have the heron's print.", "heron paused"),
+  )
+  var game = Game(number)
+  before = game.press(keys)
+  hues = check_glow(game.frame())
+  expect game.marked() is none
+
+  // No print and no glow is hidden.
+  expect game.press(ask).lines()[..14] == before.lines()[..14] and check_glow(game.frame()) == hues
+  expect game.marked() is not none
+  expect game.message().ends_with(message) and game.selection().starts_with(selection)
+}
+
+test "any two prints are told apart in words that fit the screen" {
+  stances = ground.Heading.all.map(heading => mud.Stance.moving(heading)) + [mud.Stance.standing]
+  prints = Animal.all.flat_map(animal => stances.map(stance => some(Print { animal, stance })))
+  for real in prints + [none] {
+    for told in (prints + [none]).filter(print => print != real) {
+      expect compare_prints(real, told).size < 80
+      expect compare_prints(real, told) != compare_prints(told, real)
+    }
+  }
+}
+
+test "Ctrl-G skips the acting, and judges the whole account" {
+  (keys, message) = each(
+    ("h w p then f r r", "Nothing glows."),
+    ("f r r then h w p", "The riverbed has the fox's print there, and you have the heron's print."),
+  )
+  var game = Game(3)
+  game.session.send_keys("{keys}\r{ask}")
+  expect game.message() == message and not game.app.is_acting()
+}
+
+test "a hint ends at a change, Ctrl-T, Esc or another tide" {
+  var game = Game(3)
+  _ = game.press("f r r\rh w p\rv p\r{ask}")
+  _ = game.press(
+    each(
+      "d p\r",
+      "f r r before h w p\r",
+      "\t\r",
+      delete,
+      shift_up,
+      take_back,
+      escape,
+      next_tide,
+      "{next_tide}{previous_tide}",
+    )
+  )
+  expect game.marked() is none and not game.message().contains("The riverbed")
+}
+
+test "Ctrl-T ends a hint, even with nothing to take back" {
+  var game = Game(1)
+  expect game.press("{ask}{take_back}").contains("Nothing to take back.") and game.marked() is none
+}
+
+test "the mark outlasts whatever else is pressed" {
+  var game = Game(1)
+  _ = game.press("h w p\rf r l\r{ask}")
+  cell = game.marked()
+  _ = game.press(
+    each(
+      "fox",
+      up,
+      wheel_up,
+      "\t",
+      "\r",
+      "zzz\r",
+      shift_down,
+      replay,
+      previous_tide,
+      "?{escape}",
+      "x{ask}",
+    )
+  )
+  expect cell is not none and game.marked() == cell
+}
+
+test "Ctrl-G only asks for Esc, during a rewording or with something typed" {
+  var game = Game(3)
+  _ = game.press("f r r\rh w p\r{up}\t{ask}")
+  expect game.message() == "Press Esc to clear the line first." and game.marked() is none
+  expect game.app.is_rewording and game.app.draft == "fox ran to reeds" and game.app.selected == 0
+  _ = game.press("{clear_line}{ask}")
+  expect game.app.is_rewording and game.marked() is none
+
+  typed = each("fox w", " ")
+  _ = game.press("{escape}")
+  _ = game.press("{typed}{ask}")
+  expect game.message() == "Press Esc to clear the line first." and game.app.draft == typed
+  _ = game.press(escape)
+  expect game.press("h w p before f r r\r").lines()[0].ends_with("✓ Solved")
+}
+
+test "Ctrl-G doesn't skip the acting when it asks for Esc" {
+  var game = Game(1)
+  game.session.send_keys("h w p\rx{ask}")
+  expect game.message() == "Press Esc to clear the line first." and game.app.is_acting()
 }
