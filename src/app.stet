@@ -1,7 +1,7 @@
 // The state of the game, and what the player can do to it. It knows nothing about the screen.
 import ./account { Account, Misfit }
 import ./ground { Cell }
-import ./hint { Hint }
+import ./hint { Hint, Step }
 import ./mud { Mud, Stamp }
 import ./statement { Unclear }
 import ./story { Event }
@@ -44,6 +44,8 @@ pub type App {
   pub is_erasing: Bool = false,
   // The hint that's showing, which is about the account as it stands.
   pub readonly hint: Hint? = none,
+  // Whether that hint has got as far as its second part.
+  is_step_offered: Bool = false,
   // How many of the account's footfalls have yet to be acted out.
   steps_to_go: Size = 0,
   // The accounts of other tides, as the player left them.
@@ -243,22 +245,43 @@ pub fn App.cancel(edit self) {
   @hint = none
 }
 
-// Skips any acting, and marks a glowing cell.
+pub fn App.offered_step(self) -> Step? {
+  if @is_step_offered { @hint?.step } else { none }
+}
+
+pub fn App.is_draft_offered(self) -> Bool {
+  @offered_step() is some(step) and step.statement() == @draft
+}
+
+// Skips any acting, and gives the next part of a hint: first a glowing cell, and then a step.
 pub fn App.ask_for_hint(edit self) {
-  if @is_rewording or not @draft.is_empty() {
+  if @is_rewording or not (@draft.is_empty() or @is_draft_offered()) {
     @refusal = "Press Esc to clear the line first."
     return
   }
 
   @steps_to_go = 0
   @refusal = none
-  if @is_solved() { @refusal = "Nothing glows." } else if @hint is none { @start_hint() }
+  if @is_solved() {
+    @refusal = "Nothing glows."
+  } else if @hint is none {
+    @start_hint()
+  } else if not @is_step_offered and @hint?.step is some(step) {
+    @offer(step)
+  }
 }
 
 fn App.start_hint(edit self) {
   found = Hint(@tide, @account)
   @selected = story.top_trails(story.trails(@account.events)).get(found.cell) else @selected
   @hint = found
+  @is_step_offered = false
+}
+
+fn App.offer(edit self, step: Step) {
+  if step is :remove(at) { @selected = at }
+  if step.statement() is some(words) { @draft = words }
+  @is_step_offered = true
 }
 
 // Goes this many tides on or back, if there is such a tide.
@@ -288,6 +311,9 @@ pub fn App.start_rewording(edit self) {
   @is_rewording = true
   @refusal = none
 }
+
+// Whether Delete is for the selected event, and not for the line.
+pub fn App.can_remove(self) -> Bool { @draft.is_empty() and not @is_erasing }
 
 pub fn App.remove_selected(edit self) {
   if @account.events.is_empty() { return }

@@ -80,7 +80,6 @@ fn handle_key(edit app: App, event: tui.Event) -> Bool {
     app.is_erasing = key is :delete and (app.is_erasing or not app.draft.is_empty())
   }
 
-  can_remove = app.draft.is_empty() and not app.is_erasing
   match event {
     :key(:char('?'), :plain) => app.is_showing_help = true
     :key(:char('n'), :ctrl) => app.turn_tide(1)
@@ -92,7 +91,7 @@ fn handle_key(edit app: App, event: tui.Event) -> Bool {
     :key(:tab, :plain) => app.start_rewording()
     :key(:up, :shift) => app.move_selected(-1)
     :key(:down, :shift) => app.move_selected(1)
-    :key(:delete, :plain) | :key(:char('d'), :ctrl) if can_remove => app.remove_selected()
+    :key(:delete, :plain) | :key(:char('d'), :ctrl) if app.can_remove() => app.remove_selected()
     else => return false
   }
 
@@ -225,6 +224,12 @@ fn message_line(app: App) {
     ui.label(" {reason}", style: Style { color: :red, bold: true })
   } else if app.is_rewording {
     ui.label(" Enter replaces the selected event, and Esc keeps it.")
+  } else if app.is_draft_offered() {
+    ui.label(" Here's a step. Press Enter to take it, or edit it first.")
+  } else if app.offered_step() is some(:remove(at)) and at == app.selected and app.can_remove() {
+    ui.label(
+      " Try it without \"{story.trails(app.account.events)[at].words()}\". Delete removes it."
+    )
   } else if app.hint?.cell is some(cell) {
     ui.label(
       " {compare_prints(app.tide.real.at(cell), story.act_out(app.account.events).at(cell))}"

@@ -783,3 +783,142 @@ test "Ctrl-G doesn't skip the acting when it asks for Esc" {
   game.session.send_keys("h w p\rx{ask}")
   expect game.message() == "Press Esc to clear the line first." and game.app.is_acting()
 }
+
+// Asks for a hint and takes its step, as its message says, until the tide is solved. Returns each
+// statement, or "Delete".
+fn Game.follow_hints(edit self) -> List<Text> {
+  var taken = List<Text>()
+  while not @press("").contains("✓ Solved") {
+    expect taken.size < 100
+    before = @app.account.events
+    _ = @press("{ask}{ask}")
+    is_removal = @message().ends_with("Delete removes it.")
+    expect @app.draft.is_empty() == is_removal and @app.account.events == before
+    taken.push(if is_removal { "Delete" } else { @app.draft })
+    _ = @press(if is_removal { delete } else { "\r" })
+    expect @app.refusal is none and @app.account.events != before
+  }
+
+  taken
+}
+
+test "the second Ctrl-G puts a missed event in the line, and the third changes nothing" {
+  var game = Game(1)
+  _ = game.press(ask)
+  expect game.message() == "The riverbed has the heron's print there, and you have none."
+  amber = cells_where(game.frame(), riverbed, style => hue(style) == :amber)
+  expect amber.any(cell => game.marked() == cell)
+  screen = game.press(ask)
+  expect screen.contains("> heron walked from nest to pool") and game.told() == ""
+  before = game.app
+  expect game.press(ask) == screen and game.app == before
+  expect game.press("\r").contains("✓ Solved")
+  expect game.press(ask).contains("Nothing glows.") and game.marked() is none
+}
+
+test "the second Ctrl-G offers an order, which is an ordinary change" {
+  var game = Game(3)
+  _ = game.press("f r r\rh w p\r{up}{ask}")
+  expect game.marked() == Cell { column: 11, row: 4 }
+  expect game.press(ask)
+    .contains("> heron walked from nest to pool before fox ran from den to reeds")
+  expect game.press("\r").contains("✓ Solved")
+  _ = game.press(take_back)
+  expect game.told() == "fox ran from den to reeds; heron walked from nest to pool"
+  expect game.marked() is none
+}
+
+test "the second Ctrl-G selects an event to remove, and leaves that to Delete" {
+  var game = Game(1)
+  _ = game.press("h w p\rf r l\r{up}{ask}")
+  red = cells_where(game.frame(), my_patch, style => hue(style) == :red)
+  expect red.size == 3 and red.any(cell => game.marked() == cell)
+  _ = game.press("{each("", up)}{ask}")
+  expect game.message() == `Try it without "fox ran from den to log". Delete removes it.`
+  expect game.app.account.events.size == 2
+  expect game.press(delete).contains("✓ Solved")
+}
+
+test "a hint doesn't say to press a key that would no longer take its step" {
+  (keys, others) = each(
+    ("f r l\r", up),
+    ("f r l\r", "x"),
+    ("f r l\r", "x{home}{delete}"),
+    ("{delete}", clear_line),
+    ("{delete}", " then p"),
+  )
+  var game = Game(1)
+  _ = game.press("h w p\r{keys}{ask}{ask}")
+  _ = game.press(others)
+  expect game.message().starts_with("The riverbed has")
+
+  // Nor does another Ctrl-G undo what was pressed.
+  (draft, selected) = (game.app.draft, game.app.selected)
+  _ = game.press(ask)
+  expect game.app.draft == draft and game.app.selected == selected
+}
+
+test "an offered statement that outlasts its hint is like anything else that's typed" {
+  var game = Game(1)
+  _ = game.press("{ask}{ask}{take_back}{ask}")
+  expect game.message() == "Press Esc to clear the line first."
+  expect game.app.draft == "heron walked from nest to pool"
+}
+
+test "a step leaves out an animal whose order the mud doesn't settle" {
+  var game = Game(5)
+  _ = game.press("f r l\rh w p\rv w d\r")
+  expect game.follow_hints()
+    == ["vole walked from reeds to den before heron walked from nest to pool"]
+  expect game.app.account.events[0].animal == :fox
+}
+
+test "a hint brings its event into sight" {
+  var game = Game(20)
+  screen = game.press(
+    "h w l then t o then w d then p then r s\rf w r\rd t r then w p then t n\rv t s then t p\r"
+  )
+  expect check_glow(game.frame()) == [:violet, :violet] and not screen.contains("fox walked")
+  expect game.press(ask).contains("fox walked")
+    and game.selection() == "fox walked from den to reeds"
+  _ = game.press(escape)
+  steps = game.follow_hints()
+  expect steps.size <= 2 and game.app.account.events.size == 11
+  expect steps.all(step => step.starts_with("fox walked from den to reeds before heron"))
+}
+
+test "the steps tell two pauses apart" {
+  var game = Game(60)
+  _ = game.press(
+    "h t l then p\rf w r then t n\ro p then w o then p then r p\rd w l\rv w p then w s\r"
+  )
+  expect check_glow(game.frame()) == List.filled(6, Hue.violet)
+  expect game.follow_hints().all(step => step.contains(" before "))
+  expect game.app.account.events.size == 11
+}
+
+test "the steps mend a wrong gait and a missing pause" {
+  var game = Game(4)
+  _ = game.press("o r s\ro r d\r")
+  expect game.follow_hints()
+    == ["Delete", "otter walked from pool to stone", "otter paused at stone"]
+}
+
+test "whatever was pressed, Ctrl-G loses nothing, and its steps solve the tide" (
+  choices: List<u8>,
+) {
+  set_time_limit(120s)
+  var game = Game(3)
+  _ = game.press("v w l then d p\r")
+  for choice in choices {
+    game.session.send_keys(key_choices[choice % key_choices.size])
+    _ = game.tick()
+    var asked = copy game.app
+    for _ in 0..3 { asked.ask_for_hint() }
+    expect asked.account == game.app.account and asked.is_rewording == game.app.is_rewording
+    expect game.app.draft.is_empty() or asked.draft == game.app.draft
+  }
+
+  _ = game.press(escape)
+  _ = game.follow_hints()
+}
