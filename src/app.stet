@@ -51,6 +51,7 @@ pub type App {
   // The accounts of other tides, as the player left them.
   shelved: Map<TideNumber, Account> = Map(),
   history: History = Map(),
+  hint_counts: Map<TideNumber, Int> = Map(),
 }
   // Whatever changes the account can be taken back, and no earlier change is forgotten.
   claim every pub method except [take_back] {
@@ -245,6 +246,8 @@ pub fn App.cancel(edit self) {
   @hint = none
 }
 
+pub fn App.hints_given(self, number: TideNumber) -> Int { @hint_counts.get(number) else 0 }
+
 pub fn App.offered_step(self) -> Step? {
   if @is_step_offered { @hint?.step } else { none }
 }
@@ -276,6 +279,7 @@ fn App.start_hint(edit self) {
   @selected = story.top_trails(story.trails(@account.events)).get(found.cell) else @selected
   @hint = found
   @is_step_offered = false
+  @hint_counts.increment(@tide.number)
 }
 
 fn App.offer(edit self, step: Step) {

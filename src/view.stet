@@ -123,8 +123,14 @@ fn title_bar(app: App, told: Mud) {
       }
     }
 
-    if app.is_solved() { ui.label("✓ Solved ", style: success) }
+    if app.is_solved() {
+      ui.label("{verdict(app.hints_given(app.tide.number))} ", style: success)
+    }
   })
+}
+
+fn verdict(hints: Int) -> Text {
+  if hints == 0 { "✓ Solved" } else { "✓ Solved with {hints.with_noun("hint")}" }
 }
 
 fn patches(app: App, told: Mud, palette: ColorSupport) {

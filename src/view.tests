@@ -812,8 +812,11 @@ test "the second Ctrl-G puts a missed event in the line, and the third changes n
   expect screen.contains("> heron walked from nest to pool") and game.told() == ""
   before = game.app
   expect game.press(ask) == screen and game.app == before
-  expect game.press("\r").contains("✓ Solved")
+  expect game.press("\r").lines()[0].ends_with("✓ Solved with 1 hint")
   expect game.press(ask).contains("Nothing glows.") and game.marked() is none
+  expect game.press("{take_back}{next_tide}{previous_tide}h w p\r")
+    .lines()[0]
+    .ends_with("✓ Solved with 1 hint")
 }
 
 test "the second Ctrl-G offers an order, which is an ordinary change" {
@@ -921,4 +924,18 @@ test "whatever was pressed, Ctrl-G loses nothing, and its steps solve the tide" 
 
   _ = game.press(escape)
   _ = game.follow_hints()
+}
+
+test "each first press counts as a hint, on its own tide" {
+  var game = Game(1)
+  for _ in 0..3 { _ = game.press("{ask}{ask}{escape}") }
+  expect game.press("h w p\r").lines()[0].ends_with("✓ Solved with 3 hints")
+  expect game.press("{next_tide}d t l\ro r r\r").lines()[0].ends_with("✓ Solved")
+}
+
+test "the verdict fits beside the longest title" {
+  var game = Game(Int.max_value())
+  hints = game.follow_hints().size
+  title = game.press("").lines()[0]
+  expect title.contains(game.app.tide.title) and title.ends_with("✓ Solved with {hints} hints")
 }
