@@ -54,10 +54,7 @@ fn game(edit app: App, palette: ColorSupport) {
 
   message_line(app)
   input_line(edit app)
-  ui.label(
-    " ? help  ↑↓ pick  ⇧↑↓ move  Tab reword  Del remove  ^T undo  ^N/^P tide  ^Q quit",
-    style: muted,
-  )
+  key_line()
   if app.is_showing_help { help_page() }
 }
 
@@ -280,6 +277,28 @@ fn input_line(edit app: App) {
   })
 }
 
+const main_keys: List<(Text, Text)> = [
+  ("?", "help"),
+  ("^G", "hint"),
+  ("↑↓", "pick"),
+  ("⇧↑↓", "move"),
+  ("Tab", "reword"),
+  ("Del", "remove"),
+  ("^T", "undo"),
+  ("^N/^P", "tide"),
+  ("^Q", "quit"),
+]
+
+// There's no room for wider gaps, so it's the styles that set the keys apart.
+fn key_line() {
+  ui.row(
+    gap: 1,
+    () => for (key, action) in main_keys {
+      ui.styled_text([Run { text: key }, Run { text: " {action}", style: muted }], wraps: false)
+    },
+  )
+}
+
 const help_text = """
   Tell what happened, until the two patches match and nothing glows.
   Each animal starts at its home, and goes straight from place to place.
@@ -298,6 +317,7 @@ const help_text = """
     Delete, Ctrl-D   remove it         Ctrl-P   previous tide
     Esc              clear the line    Ctrl-Q   quit
     Ctrl-T           take back the latest change to your account
+    Ctrl-G           mark a glowing cell; press it again for a step to take
   """
 
 fn help_page() {

@@ -939,3 +939,11 @@ test "the verdict fits beside the longest title" {
   title = game.press("").lines()[0]
   expect title.contains(game.app.tide.title) and title.ends_with("✓ Solved with {hints} hints")
 }
+
+test "the line of keys and the help page show Ctrl-G, and fit the screen" {
+  var game = Game(7)
+  expect game.press("").lines()[23]
+    == "? help ^G hint ↑↓ pick ⇧↑↓ move Tab reword Del remove ^T undo ^N/^P tide ^Q quit"
+  screen = game.press("?")
+  expect screen.contains("Ctrl-G") and screen.contains("Press any key.")
+}
