@@ -42,10 +42,25 @@ fn main() {
   terminal.add("\x1b[200~{crossing}{journey}f w l then w o before deer paused\x1b[201~\r".bytes)
   wait_for(terminal, edit screen, "deer paused at oak")
 
-  // Take back all but the first statement, and then that and one more.
+  // Ask for a hint on all of that, and take its step.
+  terminal.add("\x07\x07".bytes)
+  wait_for(terminal, edit screen, "Delete removes it.")
+  terminal.add("\x1b[3~".bytes)
+
+  // Take back all but the first statement.
+  terminal.add("\x14\x14\x14\x14".bytes)
+  wait_for(terminal, edit screen, "Solved with 1 hint")
+
+  // With 500 laps on either side of the fox, the order that's offered has to name 502 of them.
+  laps = "heron walked to nest then walked to pool then ".repeat(500)
+  terminal.add("\x14\x1b[200~h w p then {laps}f r r then {laps}h w n then w p\x1b[201~\r".bytes)
+  terminal.add("\x07\x07".bytes)
+  wait_for(terminal, edit screen, "Here's a step.")
+  terminal.add("\r\r".bytes)  // The second skips the acting.
+  wait_for(terminal, edit screen, "Solved with 2 hints")
+
+  // Take back those two, and then one more.
   terminal.add("\x14\x14\x14".bytes)
-  wait_for(terminal, edit screen, "Solved")
-  terminal.add("\x14\x14".bytes)
   wait_for(terminal, edit screen, "Nothing to take back.")
   terminal.add("\x11".bytes)
 
