@@ -69,6 +69,18 @@ pub type App {
     }
   }
 
+  // No hint outlasts a change to the account, or going to another tide.
+  claim every pub method {
+    if @hint is not none {
+      @tide.number == old @tide.number
+        and @account == old @account
+        and identical(@history, old @history)
+    }
+  }
+
+  // Only asking for a hint alters a count of them.
+  claim every pub method except [ask_for_hint] { identical(@hint_counts, old @hint_counts) }
+
 pub fn App.new(number: TideNumber) -> App { App { tide: Tide(number) } }
 
 // What the player has told of a tide, whether or not it's the one on the screen.
@@ -102,9 +114,17 @@ pub fn App.actor(self) -> Stamp? {
 
 // The cells that the selected event treads on, even where a later print covers them.
 pub fn App.lit_cells(self) -> List<Cell> {
+  claim every cell: Cell {
+    result.has(cell)
+      == (not @is_acting()
+        and not @is_solved()
+        and @selected < @account.events.size
+        and story.print_left_by(@account.events, @selected, cell) is not none)
+  }
+
   if @is_acting() or @is_solved() { return [] }
   trail = story.trails(@account.events).get(@selected) else return []
-  trail.stamps.map(stamp => stamp.cell)
+  trail.cells()
 }
 
 pub fn App.is_solved(self) -> Bool {
@@ -242,6 +262,8 @@ pub fn App.discard_draft(edit self) {
 
 // Clears the line, and ends any rewording or hint.
 pub fn App.cancel(edit self) {
+  claim @hint is none
+
   @discard_draft()
   @hint = none
 }
@@ -258,6 +280,27 @@ pub fn App.is_draft_offered(self) -> Bool {
 
 // Skips any acting, and gives the next part of a hint: first a glowing cell, and then a step.
 pub fn App.ask_for_hint(edit self) {
+  // It changes no account, told order or change to take back, and loses nothing that's typed.
+  claim @tide.number == old @tide.number and identical(@history, old @history)
+  claim every number: TideNumber {
+    identical(@account_of(number), (old self).account_of(number))
+  }
+
+  claim @is_rewording == old @is_rewording
+  claim if @is_rewording or not (old @draft).is_empty() { @draft == old @draft }
+
+  // With a clear line, there's a hint unless the tide is solved, and just a new one is counted.
+  claim if (old @draft).is_empty() and not @is_rewording { @is_solved() or @hint is not none }
+  spec had_none = (old @hint) is none
+  claim every number: TideNumber {
+    @hints_given(number)
+      == (old self).hints_given(number)
+        + if had_none and @hint is not none and number == @tide.number { 1 } else { 0 }
+  }
+
+  claim if not had_none { @hint == old @hint }
+  claim if had_none and @hint is some(given) { hint.is_fair(given, @tide.events, @account.events) }
+
   if @is_rewording or not (@draft.is_empty() or @is_draft_offered()) {
     @refusal = "Press Esc to clear the line first."
     return
@@ -279,7 +322,7 @@ fn App.start_hint(edit self) {
   @selected = story.top_trails(story.trails(@account.events)).get(found.cell) else @selected
   @hint = found
   @is_step_offered = false
-  @hint_counts.increment(@tide.number)
+  @hint_counts[@tide.number] = @hints_given(@tide.number) + 1
 }
 
 fn App.offer(edit self, step: Step) {
@@ -368,7 +411,7 @@ pub fn App.take_back(edit self) {
     }
   }
 
-  claim not @is_rewording
+  claim not @is_rewording and @hint is none
   claim if old @is_rewording { @draft.is_empty() } else { @draft == old @draft }
 
   if @is_rewording { @discard_draft() }

@@ -3,7 +3,7 @@ import diff
 import ./account { Account }
 import ./animals { Animal }
 import ./ground { Cell }
-import ./mud { Mud, Print }
+import ./mud { Mud }
 import ./statement { Clause, Statement }
 import ./story { Event, Trail }
 import ./tides { Tide }
@@ -24,8 +24,36 @@ pub fn Step.statement(self) -> Text? {
   }
 }
 
+// Whether the cell glows, and the step is about an animal whose print is there. An order has to be
+// one that the mud settles: both events tread on the cell, and the later leaves the print that
+// shows.
+pub spec fn is_fair(hint: Hint, truth: [Event], told: [Event]) -> Bool {
+  (seen, made) = (story.visible(truth, hint.cell), story.visible(told, hint.cell))
+  seen != made and match hint.step {
+    :add(trail) => seen?.animal == trail.event.animal or made?.animal == trail.event.animal
+    :remove(at) =>
+      at < told.size and (seen?.animal == told[at].animal or made?.animal == told[at].animal)
+    :reorder(earlier, _, later) => is_told(earlier, told)
+      and is_told(later, told)
+      and story.print_left(earlier.event, earlier.start, hint.cell) is not none
+      and seen is not none
+      and story.print_left(later.event, later.start, hint.cell) == seen
+  }
+}
+
+pub spec fn is_told(trail: Trail, told: [Event]) -> Bool {
+  any at in 0..told.size { story.is_acted_out(trail, told, at) }
+}
+
 // The account mustn't solve the tide already.
 pub fn Hint.new(tide: Tide, told: Account) -> Hint {
+  claim is_fair(result, tide.events, told.events)
+
+  // If reordering the animals would be enough, nothing is added or removed.
+  claim if story.fitting_order(told.events, tide.real) is not none {
+    result.step is :reorder(_, _, _)
+  }
+
   (acted, mine) = (story.trails(told.events), story.act_out(told.events))
   glowing = ground.all_cells.filter(cell => mud.difference(tide.real, mine, cell) is not none)
   if story.fitting_order(told.events, tide.real) is some(goal) {
@@ -38,17 +66,12 @@ pub fn Hint.new(tide: Tide, told: Account) -> Hint {
     Animal.all.filter(animal => events_of(told.events, animal) != events_of(tide.events, animal))
   unburied = glowing.filter(cell => buried_trail(tide.real, acted, cell) is none)
   for cells in [unburied, glowing] {
+    prove every cell in cells { tide.real.at(cell) != mine.at(cell) }
     for animal in astray {
-      own_cells =
-        cells.filter(cell => prints_in(tide.real, mine, cell).any(print => print.animal == animal))
+      own_cells = cells.filter(cell => shows(tide.real, cell, animal) or shows(mine, cell, animal))
       if own_cells.is_empty() { continue }
-
-      // If it can, it marks a print of the very trail that's to be added or removed.
       (step, trail) = mending(tide, told, animal)
-      cell = own_cells.first_where(
-        cell => trail.print_in(cell) is some(print) and prints_in(tide.real, mine, cell).has(print)
-      ) else own_cells[0]
-      return Hint { cell, step }
+      return Hint { cell: telling_cell(own_cells, trail, tide.real, mine), step }
     }
   }
 
@@ -60,8 +83,16 @@ fn events_of(events: [Event], animal: Animal) -> List<Event> {
   events.filter(event => event.animal == animal)
 }
 
-fn prints_in(real: Mud, mine: Mud, cell: Cell) -> List<Print> {
-  [real.at(cell), mine.at(cell)].filter_map(print => print)
+fn shows(patch: Mud, cell: Cell, animal: Animal) -> Bool { patch.at(cell)?.animal == animal }
+
+// Of these cells, prefers one in which either patch shows a print of this very trail.
+fn telling_cell(cells: [Cell], trail: Trail, real: Mud, mine: Mud) -> Cell {
+  claim cells.has(result)
+
+  cells.first_where(
+    cell => trail.print_in(cell) is some(print)
+      and (real.at(cell) == print or mine.at(cell) == print)
+  ) else cells[0]
 }
 
 // Returns the position of the last trail that leaves the print which the riverbed shows in this
@@ -75,6 +106,12 @@ fn buried_trail(real: Mud, acted: [Trail], cell: Cell) -> Size? {
 // one more of the animal's events is then right from its start, or one beyond those has gone. So
 // the steps come to an end.
 fn mending(tide: Tide, told: Account, animal: Animal) -> (Step, Trail) {
+  claim match result.0 {
+    :add(trail) => trail.event.animal == animal
+    :remove(at) => at < told.events.size and told.events[at].animal == animal
+    :reorder(_, _, _) => false
+  }
+
   (own, truth) = (events_of(told.events, animal), events_of(tide.events, animal))
   right = own.common_prefix(truth).size
   if diff.items(own[right..], truth[right..]).first() is some(:added(_)) {

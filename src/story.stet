@@ -44,7 +44,17 @@ pub fn Trail.words(self) -> Text {
   }
 }
 
+pub fn Trail.cells(self) -> List<Cell> {
+  claim every cell: Cell {
+    result.has(cell) == (mud.top_print(@stamps, cell) is not none)
+  }
+
+  @stamps.map(stamp => stamp.cell)
+}
+
 pub fn Trail.print_in(self, cell: Cell) -> Print? {
+  claim result == mud.top_print(@stamps, cell)
+
   @stamps.last_where(stamp => stamp.cell == cell)?.print
 }
 
@@ -71,6 +81,12 @@ pub spec fn print_left(event: Event, start: Place, cell: Cell) -> Print? {
   } else {
     none
   }
+}
+
+// The print that the event at this position leaves in a cell, even if it's covered later.
+pub spec fn print_left_by(events: [Event], at: Int, cell: Cell) -> Print? {
+  event = events.get(at) else return none
+  print_left(event, place_after(events[..at], event.animal), cell)
 }
 
 // What a story leaves showing in a cell: the print of the last event that trod there.
