@@ -125,7 +125,8 @@ test "the steps put any shuffled account in order, whatever orders were told" (s
   tide = Tide(1 + rng.below(300))
   for _ in 0..5 {
     told = shuffled_account(edit rng, tide)
-    expect story.fitting_order(told.events, tide.real) is not none
+    expect story.fitting_order(told.events, tide.real).map(order => story.act_out(order))
+      == tide.real
     _ = follow_hints(tide, told)
   }
 }
@@ -208,4 +209,16 @@ test "a wrong event that's out of sight is removed once the order has brought it
     "deer walked from nest to reeds before vole ran from reeds to oak",
     "remove heron ran from reeds to nest",
   ]
+}
+
+test "a player who has the right events is never told an order that didn't happen" {
+  (tide, direction) = (Tide(each(1..=60)), each(1, -1))
+  by_animal = tide.events.sorted_by(event => direction * Int(event.animal))
+  var told = Account(), truth = Account()
+  for event in by_animal { _ = told.tell(statement.parse(event.words())) }
+  for event in tide.events { _ = truth.tell(statement.parse(event.words())) }
+  for line in follow_hints(tide, told) {
+    _ = truth.tell(statement.parse(line))
+    expect truth.events == tide.events
+  }
 }
