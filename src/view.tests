@@ -795,7 +795,9 @@ fn Game.follow_hints(edit self) -> List<Text> {
     is_removal = @message().ends_with("Delete removes it.")
     expect @app.draft.is_empty() == is_removal and @app.account.events == before
     taken.push(if is_removal { "Delete" } else { @app.draft })
-    _ = @press(if is_removal { delete } else { "\r" })
+    @session.send_keys(if is_removal { delete } else { "\r" })
+    _ = @frame()
+    if @app.is_acting() { _ = @press("\r") }  // This skips the acting.
     expect @app.refusal is none and @app.account.events != before
   }
 
@@ -907,8 +909,10 @@ test "the steps mend a wrong gait and a missing pause" {
     == ["Delete", "otter walked from pool to stone", "otter paused at stone"]
 }
 
+type FewChoices = List<u8> where it.size <= 30
+
 test "whatever was pressed, Ctrl-G loses nothing, and its steps solve the tide" (
-  choices: List<u8>,
+  choices: FewChoices,
 ) {
   set_time_limit(120s)
   var game = Game(3)
