@@ -1,7 +1,7 @@
 # Notes
 
 ## Open questions
-- The ticket lights "every cell" of a trail, but its second case counts a glowing cell apart from the lit ones. Here a glowing cell of the trail keeps its background and its underline, and only its print turns italic.
+- Should Ctrl-O pass an order that I've told, when no print would change? The ticket stops an event only for a print, but rule 6 says that an order holds until I contradict it or take it back. Here an event stops short of a told order too. So after "h w p then v w s then h w l" as one statement, Ctrl-O moves nothing.
 
 ## Rules that must always hold
 1. A later print always covers an earlier one in the same cell, and disturbs no other cell.
@@ -17,6 +17,8 @@
 11. Taking the offered steps, one after another, solves any tide, from whatever account I've got myself into.
 12. A hint never tells me an order that the mud doesn't settle: both events tread on the marked cell, and the later one leaves the print that the riverbed shows there.
 13. Asking for a hint changes no account, told order or change to take back, and never loses what I've typed.
+14. Gathering never changes a print on my patch, so a solved tide stays solved.
+15. One Ctrl-T after a gathering that moved something puts my account back exactly as it was.
 
 ## Other rules
 - A tide's number alone decides its puzzle. Generated tides grow from 5 events to 11, and any tide can be visited without solving those before it.
@@ -43,17 +45,20 @@
 - In a rewording with "before" or "after", a clause about another event that's been told doesn't replace the selected one, unless it only changes that one's gait, or every clause is like that.
 - Tab and Delete act on the selected event only while nothing is typed.
 - After Delete has erased a character, Ctrl-D counts as another key. The mouse doesn't, and nor does Delete with Shift, Ctrl or Alt.
-- Going to another tide clears the line and ends a rewording. Removing an event ends its rewording, and moving it doesn't.
-- A change is an accepted statement, even one that was already true, a rewording, a removal or a move. A refused statement isn't one, and nor is a move or a removal that leaves the events and the told orders as they were.
+- Going to another tide clears the line and ends a rewording. Removing an event ends its rewording, and moving it or gathering doesn't.
+- A change is an accepted statement, even one that was already true, a rewording, a removal, a move or a gathering. A refused statement isn't one, and nor is a move, a removal or a gathering that leaves the events and the told orders as they were.
 - One press of Ctrl-T both ends a rewording, as Esc does, and takes back a change. Otherwise it leaves what's typed alone. It clears the reason for a refusal, and selects the event that was selected just before the change.
+- Ctrl-O gathers the selected event's animal's events around it. The selected event keeps its row. Each of the others comes as close as it can without passing one of its own, changing a print or reversing a told order. The other animals' events keep their order, and no order is told or dropped.
+- Ctrl-O skips any acting, starts none, and leaves the line alone. Even if nothing moved, it says "The heron's events are together." if they're in neighboring rows, and otherwise "The heron's events are as close as they can get." On an empty account it says "Nothing to gather." Each looks like a refusal's reason, and goes when that would.
 - While the account is acted out, the footfall that has just landed is highlighted, unless it glows.
 - The message that begins "Nearly" is given only when putting the animals in another order would solve the tide.
 - The verdict waits until the acting has ended.
 - No trail is lit during the acting, or once the tide is solved. Lighting never looks like a glow, and neither it nor a hint's mark hides a print or a glow, or needs color.
+- A glowing cell of the selected trail keeps its glow, and its print turns italic.
 - The same account on the same tide always gets the same hint. Its step is about an animal whose print is in the marked cell, on either patch.
 - An offered statement is accepted as it stands, and changes my events or their order. It says where each event starts, as the account's panel does.
 - If reordering the animals would be enough, every step only does that, even if my events aren't what really happened. Otherwise the steps mend one animal's events at a time, from the first that isn't what happened, and may remove one that's put back later.
 - If I've told the very same trail more than once, an offered order repeats it as often as it takes to name the last one. Such a statement can be longer than the line, which scrolls.
-- A hint ends at any change to the account, Ctrl-T, Esc or going to another tide. Typing, selecting, Tab, Ctrl-R, Enter alone, a refused statement and a move that did nothing keep it.
+- A hint ends at any change to the account, Ctrl-T, Esc or going to another tide. Typing, selecting, Tab, Ctrl-R, Enter alone, a refused statement, and a move or a gathering that did nothing keep it.
 - A hint's message says to press Enter or Delete only while that key would take its step, and otherwise describes the cell. A third press doesn't offer the step again, even if I've erased it or selected another event.
 - If I'm rewording, or the line holds anything but the statement just offered, even a space, Ctrl-G only says "Press Esc to clear the line first.", and doesn't skip the acting. Otherwise, on a solved tide, it says "Nothing glows." Neither counts as a hint.
