@@ -1,5 +1,5 @@
 // The player's account: the events that they have told, in the order in which they're acted out.
-part account_orders, account_proofs
+part account_gathering, account_orders, account_proofs
 
 import graph { Graph }
 import ./animals { Animal }

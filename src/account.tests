@@ -611,3 +611,87 @@ test "adding a true before or after to a rewording makes no difference to it" {
     }
   }
 }
+
+fn gathered(lines: [Str], selected: Size) -> List<Event> {
+  var account = account_of(lines)
+  account.gather(selected)
+  account.events
+}
+
+test "gathering brings an animal's events toward the selected one, from both sides" {
+  expect gathered(["h w o", "v w s", "h p", "o w l", "f w p", "h w d"], 2)
+    == events_in("v w s then h w o then h p then h w d then o w l then f w p")
+}
+
+test "a gathered event stops short of changing a print, and the rest close up behind it" {
+  lines = ["v p", "h p", "v w o", "f p", "o w s", "h p", "v w l", "f p", "v p"]
+  expect gathered(lines, 6) == events_in(
+    "h p then f p then v p then v w o then o w s then h p then v w l then v p then f p"
+  )
+  expect gathered(lines, 0) == events_in(
+    "v p then v w o then h p then f p then o w s then v w l then v p then h p then f p"
+  )
+}
+
+test "a gathered event stops short of a told order, though no print would change" {
+  lines = ["h p", "d p", "v p", "f p", "h w p"]
+  expect gathered(lines + ["h p before v p"], 4)
+    == events_in("d p then h p then v p then f p then h w p")
+  expect gathered(lines + ["h w p after v p"], 0)
+    == events_in("h p then d p then v p then h w p then f p")
+  expect gathered(["h p then v p then h w p"], each(0, 2)) == events_in("h p then v p then h w p")
+}
+
+test "a told order still holds after its events have been moved by gathering" {
+  var account = account_of(["h p", "v p before f p", "h w p"])
+  account.gather(0)
+  _ = account.tell(statement.parse("d p before v p"))
+  expect account.events == events_in("h p then h w p then d p then v p then f p")
+}
+
+// Swaps the event at this position with the next, if they're different animals' and that changes no
+// print and reverses no told order.
+fn Account.swap_if_harmless(edit self, at: Size) -> Bool {
+  var swapped = self
+  swapped.swap(at, at + 1)
+  is_harmless = @events[at].animal != @events[at + 1].animal
+    and story.act_out(swapped.events) == story.act_out(@events)
+    and swapped.orders.size == @orders.size
+  if is_harmless { self = swapped }
+  is_harmless
+}
+
+// Moves the animal's events a row at a time, until none can get any closer.
+fn Account.gather_slowly(edit self, selected: Size) {
+  animal = @events[selected].animal
+  var has_moved = true
+  while has_moved {
+    has_moved = false
+    for at in 0..@events.size - 1 {
+      mover = if at < selected { at } else { at + 1 }
+      if @events[mover].animal == animal and @swap_if_harmless(at) { has_moved = true }
+    }
+  }
+}
+
+test "gathering agrees with moving the events a row at a time" (seed: Int) {
+  set_time_limit(120s)
+  var rng = random.new(seed), events = List<Event>(), orders = Set<Order>()
+  (cast, places) = (rng.sample(Animal.all, 2 + rng.below(3)), rng.sample(Place.all, 4))
+  for later in 0..1 + rng.below(12) {
+    journey = story.Action.went(animals.Gait.all[rng.below(3)], places[rng.below(4)])
+    action: story.Action = if rng.chance(0.3) { :paused } else { journey }
+    events.push(Event { animal: cast[rng.below(cast.size)], action })
+    if later > 0 and rng.chance(0.2) { orders.add(Order { earlier: rng.below(later), later }) }
+  }
+
+  for selected, event in events {
+    var fast = Account { events, orders }, slow = Account { events, orders }
+    fast.gather(selected)
+    slow.gather_slowly(selected)
+    expect fast == slow
+
+    runs = slow.events.chunks_by(other => other.animal).count(run => run[0].animal == event.animal)
+    expect fast.is_together(event.animal) == (runs == 1)
+  }
+}
