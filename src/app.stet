@@ -34,8 +34,9 @@ pub type App {
   pub readonly account: Account = Account(),
   // The position of an event in the account, or 0 if it's empty.
   pub readonly selected: Size = 0,
-  // The statement that's being typed, and why the last one, an undo or a hint was refused.
+  // The statement that's being typed.
   pub draft: Text = "",
+  // Why the last statement, undo or hint was refused, or else what a gathering came to.
   pub readonly refusal: Text? = none,
   // Whether the draft is to replace the selected event. The selection stays put meanwhile.
   pub readonly is_rewording: Bool = false,
@@ -388,6 +389,21 @@ pub fn App.move_selected(edit self, offset: Int) {
   @act_from_change(shown)
   @selected = target
   @refusal = none
+}
+
+// Skips any acting, and brings the other events of the selected one's animal up to it.
+pub fn App.gather(edit self) {
+  @steps_to_go = 0
+  animal = @account.events.get(@selected)?.animal else {
+    @refusal = "Nothing to gather."
+    return
+  }
+
+  earlier = @snapshot()
+  @account.gather(@selected)
+  if @account != earlier.account { @record_change(earlier) }
+  outcome = if @account.is_together(animal) { "together" } else { "as close as they can get" }
+  @refusal = "The {animal.name}'s events are {outcome}."
 }
 
 // Ends any rewording or hint, and takes back the latest change to this tide's account.

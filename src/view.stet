@@ -84,6 +84,7 @@ fn handle_key(edit app: App, event: tui.Event) -> Bool {
     :key(:char('r'), :ctrl) => app.replay()
     :key(:char('t'), :ctrl) => app.take_back()
     :key(:char('g'), :ctrl) => app.ask_for_hint()
+    :key(:char('o'), :ctrl) => app.gather()
     :key(:escape, :plain) => app.cancel()
     :key(:tab, :plain) => app.start_rewording()
     :key(:up, :shift) => app.move_selected(-1)
