@@ -317,13 +317,14 @@ const help_text = """
     Tab              reword it         Ctrl-N   next tide
     Delete, Ctrl-D   remove it         Ctrl-P   previous tide
     Esc              clear the line    Ctrl-Q   quit
+    Ctrl-O           gather one animal's events around the selected one
     Ctrl-T           take back the latest change to your account
     Ctrl-G           mark a glowing cell; press it again for a step to take
   """
 
 fn help_page() {
   ui.overlay(:center, width: :fixed(min_columns), () => {
-    ui.panel("Read the Riverbed", gap: 1, padding: (2, 1), () => {
+    ui.panel("Read the Riverbed", padding: (2, 1), () => {
       ui.text(help_text)
       ui.label("Press any key.", style: muted)
     })

@@ -1087,3 +1087,10 @@ test "a gathering's message goes just when a refusal's reason would" {
   _ = refused.press("h w p\rv p\rzzz\r{clear_line}")
   expect gathered.press(keys).contains("together") == refused.press(keys).contains("zzz")
 }
+
+test "the help page shows Ctrl-O, and fits the screen down to its border" {
+  var game = Game(7)
+  screen = game.press("?")
+  expect screen.contains("Ctrl-O") and screen.contains("Press any key.")
+  expect screen.lines()[0].starts_with("╭") and screen.lines()[23].starts_with("╰")
+}
