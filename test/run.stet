@@ -62,6 +62,12 @@ fn main() {
   // Take back those two, and then one more.
   terminal.add("\x14\x14\x14".bytes)
   wait_for(terminal, edit screen, "Nothing to take back.")
+
+  // Gather 5,000 of the vole's events past 5,000 of the fox's, whose trails never meet them.
+  patrol = "vole walked to stone then walked to reeds then ".repeat(2500)
+  prowl = "fox walked to pool then walked to den then ".repeat(2500)
+  terminal.add("\x1b[200~{patrol}v p\x1b[201~\r\x1b[200~{prowl}f p\x1b[201~\rv p\r\x0f".bytes)
+  wait_for(terminal, edit screen, "The vole's events are together.")
   terminal.add("\x11".bytes)
 
   // Read to the end, since it can't end while the terminal's buffer is full.
