@@ -14,6 +14,14 @@ fn Account.remember(edit self, positions: [Size]) {
 
 // Returns the orders that still hold once the events have moved, by their new positions.
 fn renumbered(orders: Set<Order>, moved_to: fn(Size) -> Size?) -> Set<Order> {
+  claim every order in orders {
+    if moved_to(order.earlier) is some(earlier)
+        and moved_to(order.later) is some(later)
+        and earlier < later {
+      result.has(Order { earlier, later })
+    }
+  }
+
   var kept = Set<Order>()
   for order in orders {
     earlier = moved_to(order.earlier) else continue

@@ -61,8 +61,9 @@ pub type App {
         and if @tide.number == old @tide.number { @account == old @account })
   }
 
-  // For as long as a rewording lasts, it's of the same event. A move has its own claim.
-  claim every pub method except [move_selected] {
+  // For as long as a rewording lasts, it's of the same event. A move and a gathering have
+  // their own claims.
+  claim every pub method except [move_selected, gather] {
     if old @is_rewording and @is_rewording {
       @tide.number == old @tide.number
         and @account.events == old @account.events
@@ -393,6 +394,32 @@ pub fn App.move_selected(edit self, offset: Int) {
 
 // Skips any acting, and brings the other events of the selected one's animal up to it.
 pub fn App.gather(edit self) {
+  // No print changes, so a solved tide stays solved.
+  spec before = old @account.events
+  claim every cell: Cell {
+    story.visible(@account.events, cell) == story.visible(before, cell)
+  }
+
+  claim not @is_acting() and if (old self).is_solved() { @is_solved() }
+
+  // The same event is selected, from the same place, and any rewording or typing carries on.
+  claim @selected == old @selected and @account.events.get(@selected) == before.get(@selected)
+  claim if before.get(@selected) is some(event) {
+    story.place_after(@account.events[..@selected], event.animal)
+      == story.place_after(before[..@selected], event.animal)
+  }
+
+  claim @is_rewording == old @is_rewording and @draft == old @draft
+
+  // It's a change just if the account is different, and it touches no other tide.
+  claim if @account == old @account {
+    identical(@history, old @history) and @hint == old @hint
+  } else {
+    adds_change(old @history, @history, @tide.number, old @account) and @hint is none
+  }
+
+  claim @tide.number == old @tide.number and identical(@shelved, old @shelved)
+
   @steps_to_go = 0
   animal = @account.events.get(@selected)?.animal else {
     @refusal = "Nothing to gather."

@@ -201,6 +201,11 @@ pub fn whereabouts(events: [Event], animal: Animal) -> Place {
 
 // Returns the position of the trail that's on top in each cell that has a print.
 pub fn top_trails(acted: [Trail]) -> Map<Cell, Size> {
+  claim every cell: Cell {
+    result.get(cell)
+      == acted.find_last_where(trail => mud.top_print(trail.stamps, cell) is not none)
+  }
+
   var on_top = Map<Cell, Size>()
   for at, trail in acted {
     for stamp in trail.stamps { on_top[stamp.cell] = at }
