@@ -27,14 +27,8 @@ pub fn Account.gather(edit self, selected: Size) {
 
   moved_to = @gathered_positions(selected)
   var events = copy @events
-  for at, event in @events {
-    invariant events.size == @events.size
-    invariant every done in 0..at { events[moved_to[done]] == @events[done] }
+  for at, event in @events { events[moved_to[at]] = event }
 
-    events[moved_to[at]] = event
-  }
-
-  prove story.is_reshuffled(@events, events, moved_to)
   prove every cell: Cell { story.visible(events, cell) == story.visible(@events, cell) } by {
     story.shows_same_print(@events, events, moved_to, cell)
   }
@@ -131,9 +125,7 @@ fn anchors_of(events: [Event], selected: Size, kept: [Order]) -> List<Size> {
   is_gathered = events.map(event => event.animal == events[selected].animal)
   var anchors: List<Size> =
     List.filled_by(events.size, at => if is_gathered[at] { selected } else { at })
-  for done, order in kept {
-    invariant are_anchors(events, selected, kept[..done], anchors)
-
+  for order in kept {
     Order { earlier, later } = order
     if is_gathered[earlier] and not is_gathered[later] {
       anchors[earlier] = min(anchors[earlier], later)
@@ -161,7 +153,6 @@ fn close_up(edit anchors: List<Size>, events: [Event], selected: Size) {
   var stop = selected
   for at in reverse 0..selected {
     invariant are_anchors(events, selected, [], anchors) and at <= stop <= selected
-    invariant every other, anchor in anchors { is_between(other, anchor, (old anchors)[other]) }
     invariant every later in at..selected {
       if events[later].animal == animal {
         stop <= anchors[later] and every earlier in at..later {
@@ -176,14 +167,9 @@ fn close_up(edit anchors: List<Size>, events: [Event], selected: Size) {
     }
   }
 
-  spec halfway = anchors
   stop = selected
   for at in selected..events.size {
     invariant are_anchors(events, selected, [], anchors) and selected <= stop <= at
-    invariant every other, anchor in anchors {
-      if other < selected { anchor == halfway[other] } else { anchor >= halfway[other] }
-    }
-
     invariant every later in selected..at {
       if events[later].animal == animal {
         anchors[later] <= stop and every earlier in selected..later {

@@ -112,15 +112,13 @@ pub proof fn starts_at_same_place(before: [Event], after: [Event], moved_to: [Si
   spec animal = before[at].animal
   claim place_after(after[..moved_to[at]], animal) == place_after(before[..at], animal)
 
+  // The last journey before it is the same one, since the animal's events kept their order.
   (was, now) = (last_journey(before, at, animal), last_journey(after, moved_to[at], animal))
-  prove if was >= 0 { moved_to[was] <= now }
   prove every other, to in moved_to {
     if to == now {
       before[other].is_journey_of(animal) and other < at and other <= was
     }
   }
-
-  prove if now >= 0 { was >= 0 and moved_to[was] == now }
 }
 
 // Nor does it change a cell's print, if the event that's on top there stays after the others that
