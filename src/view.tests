@@ -1094,3 +1094,15 @@ test "the help page shows Ctrl-O, and fits the screen down to its border" {
   expect screen.contains("Ctrl-O") and screen.contains("Press any key.")
   expect screen.lines()[0].starts_with("╭") and screen.lines()[23].starts_with("╰")
 }
+
+test "reversing one order of a statement leaves its other pairs in order" {
+  var game = Game(1)
+  _ = game.press("h w p before v p before f r l\r{each("{up}{shift_up}", "v p before h w p\r")}")
+  expect game.initials() == "v p, h w p, f r l"
+  _ = game.press("d p before h w p\r")
+  expect game.initials() == "v p, d p, h w p, f r l"
+
+  _ = game.press("{take_back}h p\r{gather}")
+  expect game.initials() == "v p, h w p, f r l, h p"
+  expect game.message() == "The heron's events are as close as they can get."
+}
