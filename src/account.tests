@@ -508,6 +508,67 @@ test "an order outlasts the moving, removing and rewording of events" {
   expect account.events.last()?.animal == :fox
 }
 
+// An account whose events are all different, with a plain list of the pairs that were told.
+type Player { account: Account, told: List<(Event, Event)> = [] }
+
+fn pairs_in(events: [Event]) -> List<(Event, Event)> {
+  var pairs = List<(Event, Event)>()
+  for at, later in events { pairs.extend(events[..at].map(earlier => (earlier, later))) }
+  pairs
+}
+
+fn own_pairs(events: [Event]) -> List<(Event, Event)> {
+  pairs_in(events).filter(((earlier, later)) => earlier.animal == later.animal)
+}
+
+fn is_contradicted(pair: (Event, Event), pairs: [(Event, Event)]) -> Bool {
+  graph
+    .reachable([pair.1], event => pairs.filter(next => next.0 == event).map(next => next.1))
+    .has(pair.0)
+}
+
+// Strikes off the told pairs that the account now has the wrong way round, and returns them.
+fn Player.take_reversed(edit self) -> List<(Event, Event)> {
+  reversed = @told.filter(((earlier, later)) => is_in_order([later, earlier], @account.events))
+  @told.retain(pair => not reversed.has(pair))
+  reversed
+}
+
+// Draws some of these events, in any order that keeps each animal's own.
+fn draw_agreeing(edit rng: random.Rng, events: [Event], count: Size) -> List<Event> {
+  turns = rng.sample(events, count)
+  var left = events.filter(event => turns.has(event))
+  turns.map(turn => {
+    left.remove(left.find_where(event => event.animal == turn.animal) else panic("it has a turn"))
+  })
+}
+
+test "every pair of a statement's events stays in order until it's contradicted" (seed: Int) {
+  set_time_limit(120s)
+  var rng = random.new(seed)
+  var player = Player { account: Account { events: draw_walks(edit rng, 7) } }
+  for _ in 0..30 {
+    (events, at) = (player.account.events, rng.below(player.account.events.size - 1))
+    match rng.below(12) {
+      0..=2 => {
+        named = draw_agreeing(edit rng, events, 2 + rng.below(3))
+        player.account.tell_order(named)
+        player.told.extend(pairs_in(named))
+        chains = player.told + own_pairs(events)
+        expect player.take_reversed().all(pair => is_contradicted(pair, chains))
+      }
+      3..=7 => {
+        player.account.swap(at, at + 1)
+        expect player.take_reversed().all(pair => pair == (events[at], events[at + 1]))
+      }
+      8 if events.size > 4 => player.account.remove(at)
+      else => player.account.gather(at)
+    }
+
+    expect player.take_reversed() == []
+  }
+}
+
 // Every list of these events that's no longer than `size`.
 fn all_stories(choices: [Event], size: Size) -> List<List<Event>> {
   var stories: List<List<Event>> = [[]]
