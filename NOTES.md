@@ -36,7 +36,7 @@
 - "And" means "then".
 - A clause with "from" isn't about a journey that starts somewhere else.
 - A new event goes at the end of the account, unless "from", "at", "before" or "after" puts it earlier.
-- The order of the events within a statement is remembered, even if it was already true. The order of separate statements isn't. Rewording an event keeps its orders, and Shift with an arrow drops just the one that it reverses.
+- A statement tells the order of every pair of its events, which is remembered even if it was already true. The order of separate statements isn't. Rewording an event keeps its orders, and Shift with an arrow drops just the pair that it reverses.
 - If a statement contradicts a chain of told orders, it wins, and any order in that chain may be dropped. An animal's own order counts as part of a chain, unless the statement changes it.
 - Putting one animal before another changes no trail. It keeps the other overlaps that show, as far as the told orders allow.
 - A statement is refused if it mixes "before" with "after", sends an animal to where it already is, says that it's somewhere that it isn't, or would carry a pause off to another place.

@@ -6,8 +6,9 @@ import ./animals { Animal }
 import ./ground { Cell, Place }
 import ./statement { Clause, Statement }
 import ./story { Event, Trail }
+import ./told_orders { Order, Orders }
 
-pub type Account { pub readonly events: List<Event> = [], orders: Set<Order> = Set() }
+pub type Account { pub readonly events: List<Event> = [], orders: Orders = Orders() }
 
 // Why a statement doesn't fit with the rest of the account.
 pub type Misfit =
@@ -124,7 +125,7 @@ pub fn Account.tell(edit self, told: Statement) -> Size {
   }
 
   if told.is_ordering and find_in_order(told.clauses, @events) is some(positions) {
-    @remember(positions)
+    @orders.add(positions)
     return positions[positions.size - 1]
   }
 
@@ -217,15 +218,14 @@ pub fn Account.swap(edit self, one: Size, other: Size) {
   require one < @events.size and other < @events.size
 
   @events.swap(one, other)
-  @orders =
-    renumbered(@orders, at => if at == one { other } else if at == other { one } else { at })
+  @orders = @orders.renumbered(at => if at == one { other } else if at == other { one } else { at })
 }
 
 pub fn Account.remove(edit self, at: Size) {
   require at < @events.size
 
   _ = @events.remove(at)
-  @orders = orders_without(@orders, at)
+  @orders = @orders.without(at)
 }
 
 // If these events already include the clauses in order, returns the position of each clause's.
@@ -325,7 +325,7 @@ fn Account.revise(edit self, take entries: List<Entry>, told: Statement) -> Size
   proof order_is_borne_out(entries, told.clauses, entries.size, told.clauses.size)
   @events = entries.map(entry => entry.event)
   @orders = orders_among(entries, @orders)
-  @remember(List.filled_by(told.clauses.size, index => position_of(entries, index)))
+  @orders.add(List.filled_by(told.clauses.size, index => position_of(entries, index)))
   position_of(entries, told.clauses.size - 1)
 }
 

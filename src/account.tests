@@ -717,7 +717,7 @@ fn Account.swap_if_harmless(edit self, at: Size) -> Bool {
   swapped.swap(at, at + 1)
   is_harmless = @events[at].animal != @events[at + 1].animal
     and story.act_out(swapped.events) == story.act_out(@events)
-    and swapped.orders.size == @orders.size
+    and not @orders.links().has(Order { earlier: at, later: at + 1 })
   if is_harmless { self = swapped }
   is_harmless
 }
@@ -737,13 +737,13 @@ fn Account.gather_slowly(edit self, selected: Size) {
 
 test "gathering agrees with moving the events a row at a time" (seed: Int) {
   set_time_limit(120s)
-  var rng = random.new(seed), events = List<Event>(), orders = Set<Order>()
+  var rng = random.new(seed), events = List<Event>(), orders = Orders()
   (cast, places) = (rng.sample(Animal.all, 2 + rng.below(3)), rng.sample(Place.all, 4))
   for later in 0..1 + rng.below(12) {
     journey = story.Action.went(animals.Gait.all[rng.below(3)], places[rng.below(4)])
     action: story.Action = if rng.chance(0.3) { :paused } else { journey }
     events.push(Event { animal: cast[rng.below(cast.size)], action })
-    if later > 0 and rng.chance(0.2) { orders.add(Order { earlier: rng.below(later), later }) }
+    if later > 0 and rng.chance(0.2) { orders.add([rng.below(later), later]) }
   }
 
   for selected, event in events {

@@ -18,10 +18,10 @@ pub fn Account.gather(edit self, selected: Size) {
     == story.place_after(before[..selected], before[selected].animal)
 
   // Every told order is still there, between the same two events.
-  claim every order in old @orders {
+  claim every order in (old @orders).links() {
     if order.earlier < order.later {
       goal[order.earlier] < goal[order.later]
-        and @orders.has(Order { earlier: goal[order.earlier], later: goal[order.later] })
+        and @orders.links().has(Order { earlier: goal[order.earlier], later: goal[order.later] })
     }
   }
 
@@ -35,7 +35,7 @@ pub fn Account.gather(edit self, selected: Size) {
 
   proof story.starts_at_same_place(@events, events, moved_to, selected)
   @events = events
-  @orders = renumbered(@orders, at => moved_to[at])
+  @orders = @orders.renumbered(at => moved_to[at])
 }
 
 // Whether this animal's events are all in neighboring positions.
@@ -52,7 +52,7 @@ fn Account.gathered_positions(self, selected: Size) -> List<Size> {
   claim is_ranking(result)
     and keeps_sides(@events, selected, result)
     and result[selected] == selected
-  claim every order in @orders {
+  claim every order in @orders.links() {
     if order.earlier < order.later {
       order.later < result.size and result[order.earlier] < result[order.later]
     }
@@ -64,7 +64,7 @@ fn Account.gathered_positions(self, selected: Size) -> List<Size> {
     }
   }
 
-  kept = @orders.keys() + showing_orders(@events)
+  kept = @orders.links() + showing_orders(@events)
   var anchors = anchors_of(@events, selected, kept)
   close_up(edit anchors, @events, selected)
   moved_to = ranks(anchors)

@@ -2,59 +2,17 @@
 // contradicts them.
 part of account
 
-// The event at one position was told to come before the event at another.
-data Order { earlier: Size, later: Size }
-
-// Remembers that the events at these positions were told in this order.
-fn Account.remember(edit self, positions: [Size]) {
-  for at in 1..positions.size {
-    @orders.add(Order { earlier: positions[at - 1], later: positions[at] })
-  }
-}
-
-// Returns the orders that still hold once the events have moved, by their new positions.
-fn renumbered(orders: Set<Order>, moved_to: fn(Size) -> Size?) -> Set<Order> {
-  claim every order in orders {
-    if moved_to(order.earlier) is some(earlier)
-        and moved_to(order.later) is some(later)
-        and earlier < later {
-      result.has(Order { earlier, later })
-    }
-  }
-
-  var kept = Set<Order>()
-  for order in orders {
-    earlier = moved_to(order.earlier) else continue
-    later = moved_to(order.later) else continue
-    if earlier < later { kept.add(Order { earlier, later }) }
-  }
-
-  kept
-}
-
-fn orders_among(entries: [Entry], orders: Set<Order>) -> Set<Order> {
+fn orders_among(entries: [Entry], orders: Orders) -> Orders {
   var positions = Map<Size, Size>()
   for at, entry in entries {
     if entry.origin is some(origin) { positions[origin] = at }
   }
 
-  renumbered(orders, origin => positions.get(origin))
-}
-
-// What came before the removed event still comes before what came after it.
-fn orders_without(orders: Set<Order>, removed: Size) -> Set<Order> {
-  var joined = copy orders
-  for into in orders.filter(order => order.later == removed) {
-    for out in orders.filter(order => order.earlier == removed) {
-      joined.add(Order { earlier: into.earlier, later: out.later })
-    }
-  }
-
-  renumbered(joined, at => if at < removed { at } else if at > removed { at - 1 } else { none })
+  orders.renumbered(origin => positions.get(origin))
 }
 
 // The earlier clauses are already in order among themselves, and stay so.
-fn follow_earlier_clauses(edit entries: List<Entry>, orders: Set<Order>, index: Size) {
+fn follow_earlier_clauses(edit entries: List<Entry>, orders: Orders, index: Size) {
   claim is_permutation(entries, old entries)
   spec is_last = every at, entry in old entries {
     entry.clause != index or at == old entries.size - 1
@@ -110,7 +68,9 @@ fn give_way(stretch: [Entry], acted: [Trail], ties: Ties, index: Size) -> List<E
   }
 
   var ahead = List<Entry>(), held = List<Entry>(), held_cells = Set<Cell>()
-  var is_tied_back = List.filled(stretch.size, false)
+
+  // Lists for each event the statements that put it after one that's held.
+  var tied_back_by = List.filled(stretch.size, List<Size>())
   for at, entry in stretch {
     invariant is_permutation(ahead + held, stretch[..at])
     invariant named_before(ahead, index) == named_before(stretch[..at], index)
@@ -140,7 +100,7 @@ fn give_way(stretch: [Entry], acted: [Trail], ties: Ties, index: Size) -> List<E
     } else if ties.must_pass[at] {
       not (ties.must_wait[at] and lies_on_held)
     } else {
-      at < last_passer and not is_tied_back[at] and not lies_on_held
+      at < last_passer and tied_back_by[at].is_empty() and not lies_on_held
     }
 
     prove if passes and (mover != waiter or passing_ends[Int(waiter)] == 0) {
@@ -157,7 +117,10 @@ fn give_way(stretch: [Entry], acted: [Trail], ties: Ties, index: Size) -> List<E
     } else {
       held.push(entry)
       for stamp in acted[at].stamps { held_cells.add(stamp.cell) }
-      for later in ties.graph.successors(at) { is_tied_back[later] = true }
+    }
+
+    for (number, later) in ties.links_from[at] {
+      if not passes or tied_back_by[at].has(number) { tied_back_by[later].push(number) }
     }
   }
 
@@ -180,18 +143,18 @@ fn cells_showing(entries: [Entry], acted: [Trail]) -> List<List<Cell>> {
 // How the events of a stretch are bound, when its first has to wait for those of earlier clauses.
 // An event both must pass and must wait only if the statement contradicts what was told.
 type Ties {
-  // Has an edge to each event from those that have to come before it.
-  graph: Graph,
+  // Each event's links to later ones, with the number of the statement that each belongs to.
+  links_from: List<List<(Size, Size)>>,
   must_pass: List<Bool>,
   must_wait: List<Bool>,
   // These pass even if there's a contradiction, and no other event of the waiting animal's does.
   passers: List<Bool>,
 }
 
-fn Ties.new(stretch: [Entry], orders: Set<Order>, index: Size) -> Ties {
+fn Ties.new(stretch: [Entry], orders: Orders, index: Size) -> Ties {
   waiter = stretch[0].event.animal
   stays = stays_of(stretch, waiter)
-  edges = (orders.keys() + stays + others_own_orders(stretch, waiter)).map(
+  edges = (orders.links() + stays + others_own_orders(stretch, waiter)).map(
     order => (Int(order.earlier), Int(order.later))
   )
   graph = Graph.from_edges(stretch.size, edges) else panic("each order is within the stretch")
@@ -209,12 +172,17 @@ fn Ties.new(stretch: [Entry], orders: Set<Order>, index: Size) -> Ties {
 
   for stay in stays { passers[stay.later] = passers[stay.earlier] }
 
+  var links_from = List.filled(stretch.size, List<(Size, Size)>())
+  for number, links in orders.statements.keys() {
+    for link in links { links_from[link.earlier].push((number, link.later)) }
+  }
+
   waiters =
     List.filled_by(stretch.size, at => stretch[at].event.animal == waiter and not passers[at])
   Ties {
     must_pass: graph.ancestors(passers),
     must_wait: graph.descendants(waiters),
-    graph,
+    links_from,
     passers,
   }
 }
