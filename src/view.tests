@@ -1106,3 +1106,20 @@ test "reversing one order of a statement leaves its other pairs in order" {
   expect game.initials() == "v p, h w p, f r l, h p"
   expect game.message() == "The heron's events are as close as they can get."
 }
+
+test "adding a true order to a rewording moves nothing, and is one change" {
+  var game = Game(232)
+  solution = "d p, d w s, v t n, h r p, d w p, d p, f p, o t d, f r l, h w r, f r o"
+  game.tell_each(solution)
+  solved = game.app.account
+  expect game.press("{up.repeat(8)}\t after deer paused\r").contains("✓ Solved")
+  expect game.initials() == solution and game.app.account != solved
+  _ = game.press(take_back)
+  expect game.app.account == solved
+}
+
+test "adding a true order to a rewording makes up no pause" {
+  var game = Game(1)
+  _ = game.press("f r o then r d then p then r o\r\t after fox paused at den\r")
+  expect game.initials() == "f r o, f r d, f p, f r o" and game.app.refusal is none
+}
