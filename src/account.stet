@@ -79,12 +79,25 @@ pub spec fn is_meant_at(events: [Event], at: Int, clause: Clause) -> Bool {
 
 // Whether each clause has an event of its own among these, and those are in the clauses' order.
 pub spec fn bears_out(events: [Event], clauses: [Clause]) -> Bool {
+  bears_out_from(events, 0, clauses)
+}
+
+// Whether the events bear the clauses out, with the one at `at` as the clause at `index`.
+pub spec fn bears_out_at(events: [Event], at: Int, clauses: [Clause], index: Int) -> Bool {
+  0 <= index < clauses.size
+    and is_meant_at(events, at, clauses[index])
+    and bears_out(events[..at], clauses[..index])
+    and bears_out_from(events, at + 1, clauses[index + 1..])
+}
+
+// Like `bears_out`, but only the events from `start` on count.
+pub spec fn bears_out_from(events: [Event], start: Int, clauses: [Clause]) -> Bool {
   clause = clauses.last() else return true
-  if events.is_empty() { return false }
+  if events.is_empty() or events.size <= start { return false }
   earlier = events[..events.size - 1]
-  bears_out(earlier, clauses)
+  bears_out_from(earlier, start, clauses)
     or (is_meant_at(events, earlier.size, clause)
-      and bears_out(earlier, clauses[..clauses.size - 1]))
+      and bears_out_from(earlier, start, clauses[..clauses.size - 1]))
 }
 
 // Whether the clauses could simply happen next: each starts where its animal then is, and none
@@ -141,6 +154,13 @@ pub fn Account.reword(edit self, at: Size, told: Statement) -> Size {
   claim if succeeds { keeps_others(old @events, at, told, @events) }
   claim if succeeds {
     adds_only((old @events)[..at] + (old @events)[at + 1..], told.clauses, @events)
+  }
+
+  // An order that's already true, of the event as it stands, is accepted and changes no event.
+  claim every index in 0..told.clauses.size {
+    if told.is_ordering and bears_out_at(old @events, at, told.clauses, index) {
+      succeeds and @events == old @events
+    }
   }
 
   index = stand_in(@events, at, told)

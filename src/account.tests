@@ -673,6 +673,37 @@ test "adding a true before or after to a rewording makes no difference to it" {
   }
 }
 
+fn draw_events(edit rng: random.Rng, count: Size) -> List<Event> {
+  List.filled_by(count, _ => few_events[rng.below(few_events.size)])
+}
+
+test "a true order moves nothing in a rewording, however many events are alike" (seed: Int) {
+  var rng = random.new(seed)
+  for _ in 0..30 {
+    events = draw_events(edit rng, 4 + rng.below(6))
+    named: List<Size> = rng.sample(List.filled_by(events.size, at => at), 2 + rng.below(3))
+    (at, steps) = (named[0], steps_of(events))
+    var expected = copy events
+    if steps[at].start != steps[at].end
+        and rng.chance(0.3)
+        and named[1..].all(other => events[other] != events[at]) {
+      expected[at].action = :went(:trotted, steps[at].end)
+    }
+
+    clauses = named.sorted().map(other => Clause {
+      event: expected[other],
+      start: if rng.chance(0.3) { steps[other].start } else { none },
+    })
+
+    var account = Account { events }
+    _ = account.reword(at, Statement { clauses, is_ordering: true })
+    expect account.events == expected
+    links = account.orders.links()
+    expect links.map(link => expected[link.later]) == clauses[1..].map(clause => clause.event)
+    expect links.any(link => link.earlier == at or link.later == at)
+  }
+}
+
 fn gathered(lines: [Str], selected: Size) -> List<Event> {
   var account = account_of(lines)
   account.gather(selected)
