@@ -19,6 +19,7 @@
 13. Asking for a hint changes no account, told order or change to take back, and never loses what I've typed.
 14. Gathering never changes a print on my patch, so a solved tide stays solved.
 15. One Ctrl-T after a gathering that moved something puts my account back exactly as it was.
+16. Saying an order that's already true changes no event, whether I type it afresh or add it to a rewording.
 
 ## Other rules
 - A tide's number alone decides its puzzle. Generated tides grow from 5 events to 11, and any tide can be visited without solving those before it.
@@ -42,6 +43,7 @@
 - A statement is refused if it mixes "before" with "after", sends an animal to where it already is, says that it's somewhere that it isn't, or would carry a pause off to another place.
 - Wherever either an animal or a gait could come next, a refusal offers both. It shortens the word that it quotes, if that's needed to fit in 80 columns.
 - "From" and "at" are checked only when they're typed. Removing, moving or rewording a journey changes where that animal's next event starts. If that leaves a journey going nowhere, it stays in the account and leaves no prints.
+- A rewording with "before" or "after" moves and adds nothing if it's true with the selected event where it stands. Its order is remembered.
 - In a rewording with "before" or "after", a clause about another event that's been told doesn't replace the selected one, unless it only changes that one's gait, or every clause is like that.
 - Tab and Delete act on the selected event only while nothing is typed.
 - After Delete has erased a character, Ctrl-D counts as another key. The mouse doesn't, and nor does Delete with Shift, Ctrl or Alt.

@@ -137,7 +137,7 @@ pub fn Account.tell(edit self, told: Statement) -> Size {
     succeeds and @events == old @events
   }
 
-  if told.is_ordering and find_in_order(told.clauses, @events) is some(positions) {
+  if told.is_ordering and find_in_order(told.clauses, @events, 0) is some(positions) {
     @orders.add(positions)
     return positions[positions.size - 1]
   }
@@ -164,12 +164,20 @@ pub fn Account.reword(edit self, at: Size, told: Statement) -> Size {
   }
 
   index = stand_in(@events, at, told)
+  var replaced = copy @events
+  replaced[at] = told.clauses[index].event
+  if told.is_ordering and find_around(told.clauses, index, replaced, at) is some(positions) {
+    check_journeys(@events, replaced)
+    @events = replaced
+    @orders.add(positions)
+    return positions[positions.size - 1]
+  }
+
   var entries = entries_of(@events)
   entries[at] = Entry { event: told.clauses[index].event, clause: index, origin: at }
 
   // A pause that follows a journey goes along with it, if the journey now ends somewhere else.
   spec before = entries
-  spec replaced = @events.with_item_at(at, told.clauses[index].event)
   prove events_of(entries) == replaced
   for other, trail in trails_of(entries) {
     invariant entries.size == before.size
@@ -205,6 +213,12 @@ fn stand_in(events: [Event], at: Size, told: Statement) -> Size {
     }
   }
 
+  for index in 0..told.clauses.size {
+    if told.is_ordering and find_around(told.clauses, index, events, at) is not none {
+      return index
+    }
+  }
+
   replaced = events[at]
   told.clauses.find_where(clause => clause.event == replaced)
     else told.clauses.find_min_by(
@@ -226,12 +240,13 @@ table stand_in_rank(is_told: Bool, same_animal: Bool, same_destination: Bool) ->
   true  | false | _     => 5
 }
 
+fn could_mean(clause: Clause, events: [Event], at: Size) -> Bool {
+  events[at] == clause.event
+    and clause.allows_start(story.whereabouts(events[..at], clause.event.animal))
+}
+
 fn could_mean_another(clause: Clause, events: [Event], at: Size) -> Bool {
-  any other, event in events {
-    other != at
-      and event == clause.event
-      and clause.allows_start(story.whereabouts(events[..other], event.animal))
-  }
+  any other in 0..events.size { other != at and could_mean(clause, events, other) }
 }
 
 pub fn Account.swap(edit self, one: Size, other: Size) {
@@ -248,22 +263,36 @@ pub fn Account.remove(edit self, at: Size) {
   @orders = @orders.without(at)
 }
 
-// If these events already include the clauses in order, returns the position of each clause's.
-fn find_in_order(clauses: [Clause], events: [Event]) -> List<Size>? {
-  claim (result is not none) == (not clauses.is_empty() and bears_out(events, clauses))
+// If the events from `start` on already include the clauses in order, returns the position of each
+// clause's.
+fn find_in_order(clauses: [Clause], events: [Event], start: Size) -> List<Size>? {
+  claim (result is not none) == bears_out_from(events, start, clauses)
 
   var left = clauses.size, found = List<Size>()
   for at, trail in reverse story.trails(events) {
-    invariant bears_out(events, clauses) == bears_out(events[..at], clauses[..left])
+    invariant bears_out_from(events, start, clauses)
+      == bears_out_from(events[..at], start, clauses[..left])
 
-    proof latest_match_will_do(events[..at + 1], clauses[..left])
-    if left > 0 and clauses[left - 1].describes(trail) {
+    proof latest_match_will_do(events[..at + 1], start, clauses[..left])
+    if left > 0 and at >= start and clauses[left - 1].describes(trail) {
       left -= 1
       found.push(at)
     }
   }
 
-  if left == 0 and not clauses.is_empty() { found.reversed() } else { none }
+  if left == 0 { found.reversed() } else { none }
+}
+
+// Like `find_in_order`, but the clause at `index` has to be the event at `at`.
+fn find_around(clauses: [Clause], index: Size, events: [Event], at: Size) -> List<Size>? {
+  require index < clauses.size and at < events.size
+
+  claim (result is not none) == bears_out_at(events, at, clauses, index)
+
+  if not could_mean(clauses[index], events, at) { return none }
+  earlier = try find_in_order(clauses[..index], events[..at], 0)
+  later = try find_in_order(clauses[index + 1..], events, at + 1)
+  earlier + [at] + later
 }
 
 // An event of an account that's being revised. `clause` is the position in the statement of the

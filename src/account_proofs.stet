@@ -108,28 +108,32 @@ proof fn order_is_borne_out(entries: [Entry], clauses: [Clause], end: Int, count
 }
 
 // If the last event fits the last clause, nothing is gained by looking for an earlier one.
-proof fn latest_match_will_do(events: [Event], clauses: [Clause]) {
+proof fn latest_match_will_do(events: [Event], start: Int, clauses: [Clause]) {
   claim if not events.is_empty() {
-    bears_out(events, clauses)
-      == if clauses.last() is some(clause) and is_meant_at(events, events.size - 1, clause) {
-        bears_out(events[..events.size - 1], clauses[..clauses.size - 1])
-      } else {
-        bears_out(events[..events.size - 1], clauses)
-      }
+    bears_out_from(events, start, clauses)
+      == if events.size > start
+          and clauses.last() is some(clause)
+          and is_meant_at(events, events.size - 1, clause) {
+            bears_out_from(events[..events.size - 1], start, clauses[..clauses.size - 1])
+          } else {
+            bears_out_from(events[..events.size - 1], start, clauses)
+          }
   }
 
   if not events.is_empty() and not clauses.is_empty() {
-    fewer_clauses_are_borne_out(events[..events.size - 1], clauses)
+    fewer_clauses_are_borne_out(events[..events.size - 1], start, clauses)
   }
 }
 
-proof fn fewer_clauses_are_borne_out(events: [Event], clauses: [Clause]) {
+proof fn fewer_clauses_are_borne_out(events: [Event], start: Int, clauses: [Clause]) {
   require not clauses.is_empty()
 
-  claim if bears_out(events, clauses) { bears_out(events, clauses[..clauses.size - 1]) }
+  claim if bears_out_from(events, start, clauses) {
+    bears_out_from(events, start, clauses[..clauses.size - 1])
+  }
 
   if not events.is_empty() {
-    fewer_clauses_are_borne_out(events[..events.size - 1], clauses)
+    fewer_clauses_are_borne_out(events[..events.size - 1], start, clauses)
   }
 }
 
