@@ -1123,3 +1123,18 @@ test "adding a true order to a rewording makes up no pause" {
   _ = game.press("f r o then r d then p then r o\r\t after fox paused at den\r")
   expect game.initials() == "f r o, f r d, f p, f r o" and game.app.refusal is none
 }
+
+test "missed pauses are accepted though the animal comes back" {
+  var game = Game(1)
+  second = each("then paused at log", "before vole paused at log")
+  game.tell_each("v r l then t r, vole paused at reeds {second}")
+  expect game.told()
+    == "vole paused at reeds; vole ran from reeds to log; vole paused at log; "
+      + "vole trotted from log to reeds"
+}
+
+test "a rewording can add a missed pause though the animal comes back" {
+  var game = Game(1)
+  _ = game.press("f r r then r d\r\t after fox paused at den\r")
+  expect game.initials() == "f p, f r r, f r d"
+}
