@@ -622,6 +622,46 @@ test "a missed pause or journey can be put in wherever the animal has been" (
   }
 }
 
+test "missed pauses are accepted wherever the animals are, in the statement's order" (seed: Int) {
+  var rng = random.new(seed)
+  for _ in 0..30 {
+    // The statement is true of a story, and the account is that story with some pauses left out.
+    var events = List<Event>(), clauses = List<Clause>(), named = List<Size>()
+    is_ordering = rng.chance(0.5)
+    for step in steps_of(draw_events(edit rng, 3 + rng.below(8))) {
+      if rng.chance(0.3) {
+        clauses.push(Clause { event: Event { ..step.event, action: :paused }, start: step.start })
+      }
+
+      if rng.chance(0.2) and (is_ordering or named.is_empty()) {
+        named.push(events.size)
+        clauses.push(Clause {
+          event: step.event,
+          start: if rng.chance(0.5) { step.start } else { none },
+        })
+      }
+
+      events.push(step.event)
+    }
+
+    if clauses.is_empty() { continue }
+    told = Statement { clauses, is_ordering }
+    var account = Account { events }
+    if not named.is_empty() and (not is_ordering or rng.chance(0.5)) {
+      _ = account.reword(named[rng.below(named.size)], told)
+    } else {
+      _ = account.tell(told)
+    }
+
+    expect is_true_of(clauses, account.events)
+    expect journeys_in(account.events) == journeys_in(events)
+  }
+}
+
+fn journeys_in(events: [Event]) -> List<Step> {
+  steps_of(events).filter(step => step.event.is_journey()).sorted_by(step => Int(step.event.animal))
+}
+
 test "a missed stretch can be put in, whichever of its events says where it starts" {
   events = events_in("f w l then h w p then f w o then f w s")
   at = each(0, 2, 3)
