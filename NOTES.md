@@ -20,6 +20,7 @@
 14. Gathering never changes a print on my patch, so a solved tide stays solved.
 15. One Ctrl-T after a gathering that moved something puts my account back exactly as it was.
 16. Saying an order that's already true changes no event, whether I type it afresh or add it to a rewording.
+17. A missed pause is accepted wherever my account has the animal at that place, in the order that I give.
 
 ## Other rules
 - A tide's number alone decides its puzzle. Generated tides grow from 5 events to 11, and any tide can be visited without solving those before it.

@@ -219,6 +219,15 @@ fn stand_in(events: [Event], at: Size, told: Statement) -> Size {
     }
   }
 
+  // Of several clauses that could be this event, it's the first that leaves room for the rest.
+  var entries = entries_of(events)
+  acted = story.trails(events)
+  for index, clause in told.clauses {
+    // A clause that has another event to mean leaves this one free for a later clause.
+    entries[at].clause = if could_mean_another(clause, events, at) { none } else { index }
+    if clause.describes(acted[at]) and at < deadline(entries, acted, told, index) { return index }
+  }
+
   replaced = events[at]
   told.clauses.find_where(clause => clause.event == replaced)
     else told.clauses.find_min_by(
@@ -316,6 +325,8 @@ fn entries_of(events: [Event]) -> List<Entry> {
 
 fn Entry.is_named_before(self, clause: Size) -> Bool { @clause is some(own) and own < clause }
 
+fn Entry.is_fixed_pause(self) -> Bool { not @event.is_journey() and @place is not none }
+
 fn trails_of(entries: [Entry]) -> List<Trail> { story.trails(entries.map(entry => entry.event)) }
 
 fn position_of(entries: [Entry], clause: Size) -> Size {
@@ -408,10 +419,11 @@ fn enter_clause(edit entries: List<Entry>, told: Statement, index: Size) {
     Span { start: 0, end: entries.size }
   }
 
-  if told.is_ordering and find_meant(entries, acted, span, told.clauses, index) is some(at) {
+  due = deadline(entries, acted, told, index)
+  if told.is_ordering and find_meant(entries, acted, span, due, told.clauses, index) is some(at) {
     entries[at].clause = index
   } else {
-    at = room_for(entries, acted, span, index, placed(told.clauses, index))
+    at = room_for(entries, acted, span, due, index, placed(told.clauses, index))
     entries.insert(at, Entry { event: clause.event, clause: index })
   }
 }
@@ -432,20 +444,72 @@ fn placed(clauses: [Clause], index: Size) -> Clause {
 // The positions from which a clause's event may be taken.
 data Span { start: Size, end: Size }
 
+// Returns how many entries can go by before a clause's event, with its animal still to come to each
+// event and place that its later clauses need.
+fn deadline(entries: [Entry], acted: [Trail], told: Statement, index: Size) -> Size {
+  (clauses, animal) = (told.clauses, told.clauses[index].event.animal)
+  own = List
+    .filled_by(clauses.size, at => at)
+    .filter(at => at >= index and clauses[at].event.animal == animal)
+  start = after_last_named(entries, index, animal)
+  reworded = entries.find_where(entry => entry.clause is some(later) and later > index)
+
+  var end: Size = entries.size
+  for turn in reverse 1..own.size {
+    (previous, clause) = (clauses[own[turn - 1]], clauses[own[turn]])
+    span = Span { start, end }
+    if reworded is some(at) and entries[at].clause == own[turn] {
+      if at >= start and clause.describes(acted[at]) { end = at }
+    } else if told.is_ordering
+        and clause.event.is_journey()
+        and find_told(entries, acted, span, clause) is some(at) {
+      end = at
+    } else if clause.start is some(place) and place != previous.end() {
+      end = last_departure(acted, span, animal, place) else end
+    }
+  }
+
+  end
+}
+
+// Returns the position of the journey in this span by which the animal last leaves a place, unless
+// it's there when the span ends.
+fn last_departure(acted: [Trail], span: Span, animal: Animal, place: Place) -> Size? {
+  for at in reverse span.start..span.end {
+    if acted[at].event.animal != animal { continue }
+    if acted[at].end() == place { break }
+    if acted[at].start == place { return at }
+  }
+
+  none
+}
+
 // Returns the position of the event that a clause means, if it was told already. Of several that
 // are alike, it prefers one that leaves the animal's own events in the order that they're in.
 fn find_meant(
   entries: [Entry],
   acted: [Trail],
   span: Span,
+  due: Size,
   clauses: [Clause],
   index: Size,
 ) -> Size? {
   (clause, animal) = (clauses[index], clauses[index].event.animal)
   start = after_last_named(entries, index, animal)
-  end = min(span.end, start + room_before(clauses[index + 1..], acted[start..], animal))
-  find_told(entries, acted, Span { start, end }, clause)
-    else find_told(entries, acted, span, clause)
+  in_time = min(span.end, due)
+  room = start + room_before(clauses[index + 1..], acted[start..], animal)
+  for end in [min(in_time, room), in_time] {
+    if find_told(entries, acted, Span { start, end }, clause) is some(at) { return at }
+  }
+
+  // One that's past its deadline has to be brought forward, which would take a pause from its
+  // place.
+  latest = try find_told(entries, acted, span, clause)
+  if entries[latest].is_fixed_pause() {
+    find_told(entries, acted, Span { ..span, end: in_time }, clause)
+  } else {
+    latest
+  }
 }
 
 // Returns how many of these trails can go by, with the rest still having this animal's clauses in
@@ -477,7 +541,14 @@ fn span_for_pause(entries: [Entry], acted: [Trail], clauses: [Clause], index: Si
   arrival = entries[..after_named].find_last_where(entry => entry.event.is_journey_of(animal))
   start = if arrival is some(at) { at + 1 } else { 0 }
 
-  later = journeys_meant(entries, acted, clauses[index + 1..], animal)
+  var unentered_clauses = copy clauses[index + 1..]
+  for entry in entries {
+    if entry.clause is some(reworded) and reworded > index {
+      _ = unentered_clauses.remove(reworded - index - 1)
+    }
+  }
+
+  later = journeys_meant(entries, acted, unentered_clauses, animal)
   end = later.min() else entries.size
 
   // If the arrival has yet to overtake one of those, only the pauses at its own end can go with it.
@@ -511,25 +582,37 @@ fn next_journey(entries: [Entry], start: Size, animal: Animal) -> Size {
 
 // Returns where a new event goes. It's its animal's next after any that the statement has already
 // named. Otherwise it's as late as it can be, given where the clause says that it starts.
-fn room_for(entries: [Entry], acted: [Trail], span: Span, index: Size, clause: Clause) -> Size {
+fn room_for(
+  entries: [Entry],
+  acted: [Trail],
+  span: Span,
+  due: Size,
+  index: Size,
+  clause: Clause,
+) -> Size {
   proved require acted.size == entries.size
   proved require every at, trail in acted { story.is_acted_out(trail, events_of(entries), at) }
 
-  claim if span.end == entries.size and goes_last(entries, index, clause) { result == entries.size }
+  claim if span.end == entries.size and due == entries.size and goes_last(entries, index, clause) {
+    result == entries.size
+  }
 
   animal = clause.event.animal
   var gaps = List<(Size, Place)>()
   for at, trail in acted {
     invariant every gap in gaps { gap.0 < at and entries[gap.0].event.animal == animal }
 
-    would_move_pause =
-      clause.event.is_journey() and not trail.event.is_journey() and entries[at].place is not none
+    would_move_pause = clause.event.is_journey() and entries[at].is_fixed_pause()
     if trail.event.animal == animal and not would_move_pause { gaps.push((at, trail.start)) }
   }
 
   gaps.push((entries.size, story.whereabouts(entries.map(entry => entry.event), animal)))
   gaps.retain(((_, place)) => clause.allows_start(place))
   if gaps.any(((at, _)) => at <= span.end) { gaps.retain(((at, _)) => at <= span.end) }
+  if clause.start is not none and gaps.any(((at, _)) => at <= due) {
+    gaps.retain(((at, _)) => at <= due)
+  }
+
   prove every gap in gaps {
     gap.0 == entries.size or (gap.0 < entries.size and entries[gap.0].event.animal == animal)
   }

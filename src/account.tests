@@ -658,6 +658,36 @@ test "missed pauses are accepted wherever the animals are, in the statement's or
   }
 }
 
+test "of two like clauses in a rewording, the one that can mean no other event replaces it" {
+  expect reworded("f r o then r l then r o", 2, "f p at den before r o before r from log to oak")
+    == "paused at den; to oak; to log; to oak"
+}
+
+test "a missed pause isn't held to a journey that's only like the reworded one" {
+  var account = Account { events: events_in("f r l then r l then r d then p then r o then r l") }
+  line = "f p at den then r from den to log then p at den then p before r l"
+  _ = account.reword(5, statement.parse(line))
+  expect account.itinerary()
+    == "paused at den; to log; to log; to den; paused at den; paused at den; to oak; to log"
+}
+
+test "a rewording can add a missed pause on either side of the selected one" {
+  line = "f p at den {each("then", "before")} p at log {each("then", "before")} p at den"
+  expect reworded("f r l then p then r d", 1, line)
+    == "paused at den; to log; paused at log; to den; paused at den"
+}
+
+test "a missed journey can follow a missed pause, though the animal comes back" {
+  expect itinerary("f r l then r d", "f p at den then r from log to oak")
+    == "paused at den; to log; to oak; to den"
+}
+
+test "missed pauses are refused if the animal never visits their places in that order" {
+  var account = account_of(["v r l"])
+  line = "v p at log {each("then", "before")} v p at reeds"
+  expect account.tell(statement.parse(line)) fails :elsewhere(:vole, :log, :reeds)
+}
+
 fn journeys_in(events: [Event]) -> List<Step> {
   steps_of(events).filter(step => step.event.is_journey()).sorted_by(step => Int(step.event.animal))
 }

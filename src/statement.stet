@@ -10,6 +10,9 @@ pub data Clause { event: Event, start: Place? = none }
 
 pub fn Clause.allows_start(self, place: Place) -> Bool { @start is none or @start == place }
 
+// Where the clause leaves its animal, if it says.
+pub fn Clause.end(self) -> Place? { @event.destination() else @start }
+
 pub fn Clause.describes(self, trail: Trail) -> Bool {
   @event == trail.event and @allows_start(trail.start)
 }
