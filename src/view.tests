@@ -1138,3 +1138,37 @@ test "a rewording can add a missed pause though the animal comes back" {
   _ = game.press("f r r then r d\r\t after fox paused at den\r")
   expect game.initials() == "f p, f r r, f r d"
 }
+
+test "a new event goes early enough to keep a told order" {
+  var game = Game(6)
+  _ = game.press("otter walked to stone before vole walked to log\r")
+  expect game.press("vole walked to oak before otter walked to stone\r").contains("✓ Solved")
+  expect game.initials() == "v w o, o w s, v w l"
+  _ = game.press(take_back)
+  expect game.initials() == "o w s, v w l"
+
+  game = Game(6)
+  expect game.press("o w s then v w l\r{up}\t after v w o\r").contains("✓ Solved")
+  expect game.initials() == "v w o, o w s, v w l"
+}
+
+test "a new journey or pause goes as late as the told orders allow" {
+  var game = Game(1)
+  game.tell_each("v w s, o w n before v w l, v w o before o w n")
+  expect game.initials() == "v w s, v w o, o w n, v w l"
+
+  game = Game(1)
+  game.tell_each("o w s before v w l, v p before o w s")
+  expect game.initials() == "v p, o w s, v w l" and game.told().starts_with("vole paused at reeds")
+}
+
+test "a new event goes last if no told order is in the way, or its from contradicts one" {
+  var game = Game(1)
+  game.tell_each(
+    each(
+      "o w s, v w l, v w o before o w s",
+      "o w s before v w l, vole walked from log to oak before o w s",
+    )
+  )
+  expect game.initials() == "v w l, v w o, o w s"
+}
