@@ -569,6 +569,137 @@ test "every pair of a statement's events stays in order until it's contradicted"
   }
 }
 
+// Every way to go on from `done` with the events in `rest` that keeps these pairs in order, starts
+// each of these clauses where it says, and has no journey going nowhere.
+fn arrangements(
+  done: [Event],
+  rest: [Event],
+  pairs: [(Event, Event)],
+  clauses: [Clause],
+) -> List<List<Event>> {
+  if rest.is_empty() { return [copy done] }
+  var found = List<List<Event>>()
+  for at, event in rest {
+    if pairs.any(((earlier, later)) => later == event and rest.has(earlier)) { continue }
+    start = steps_of(done + [event])[done.size].start
+    if event.destination() == start { continue }
+    if clauses.any(clause => clause.event == event and (clause.start else start) != start) {
+      continue
+    }
+
+    found.extend(arrangements(done + [event], rest[..at] + rest[at + 1..], pairs, clauses))
+  }
+
+  found
+}
+
+// Every account that would bear this statement out, and keep the told orders, each animal's own
+// order and each pause's place.
+fn Player.ways_to_fit(self, clauses: [Clause]) -> List<List<Event>> {
+  (events, named) = (@account.events, clauses.map(clause => clause.event))
+  pauses = steps_of(events).filter(step => not step.event.is_journey())
+  arrangements(
+    [],
+    events + named.filter(event => not events.has(event)),
+    @told + pairs_in(named) + own_pairs(events),
+    clauses + pauses.map(step => Clause { event: step.event, start: step.start }),
+  )
+}
+
+// These are all different, but an animal can come back to a place, or be sent where it already is.
+const mixed_events: List<Event> = events_in(
+  "f w l then r l then w o then w d then p then h w l then w o then r o then p then v w l then w d then p"
+)
+
+// Draws an account of up to six of those events, with some orders that are true of it.
+fn draw_player(edit rng: random.Rng) -> Player {
+  var player = Player { account: Account() }
+  for event in rng.sample(mixed_events, 6) {
+    _ = player.account.tell(statement.parse(event.words())) catch _ { continue }
+  }
+
+  for _ in 0..1 + rng.below(3) {
+    chosen = rng.sample(player.account.events, 2 + rng.below(2))
+    named = player.account.events.filter(event => chosen.has(event))
+    player.account.tell_order(named)
+    player.told.extend(pairs_in(named))
+  }
+
+  player
+}
+
+// Tells these events in order, or rewords one of them to that, and checks that every told order is
+// kept if there's any way to keep them.
+fn Player.check_keeping(take self, edit rng: random.Rng, named: [Event]) {
+  steps = steps_of(@account.events)
+  clauses = named.map(event => {
+    start = steps.first_where(step => step.event == event)?.start
+      else few_starts[rng.below(few_starts.size)]
+    Clause { event, start: if rng.chance(0.3) { start } else { none } }
+  })
+
+  (ways, told) = (@ways_to_fit(clauses), Statement { clauses, is_ordering: true })
+  selected = if rng.chance(0.3) {
+    @account.events.find_where(event => named.has(event))
+  } else {
+    none
+  }
+
+  _ = (if selected is some(at) { @account.reword(at, told) } else { @account.tell(told) }) catch _ {
+    return
+  }
+
+  // A clause may add a second pause, and then the pairs can't tell the two apart.
+  twins = @account.events.filter(event => @account.events.count(other => other == event) > 1)
+  lost = @take_reversed().filter(pair => not twins.has(pair.0) and not twins.has(pair.1))
+  expect ways.is_empty() or lost == []
+}
+
+test "new events reverse no told order, if they can go anywhere that keeps them all" (seed: Int) {
+  set_time_limit(120s)
+  var rng = random.new(seed)
+  for _ in 0..10 {
+    player = draw_player(edit rng)
+    var named = draw_agreeing(edit rng, player.account.events, rng.below(3))
+    for event in rng.sample(
+      mixed_events.filter(event => not player.account.events.has(event)),
+      1 + rng.below(3),
+    ) {
+      named.insert(rng.below(named.size + 1), event)
+    }
+
+    player.check_keeping(edit rng, named)
+  }
+}
+
+fn turn_of(event: Event, events: [Event]) -> Size {
+  events.filter(other => other.animal == event.animal).find(event) else panic("it's there")
+}
+
+test "a new event that's told before another animal's goes as late as it can" (seed: Int) {
+  set_time_limit(120s)
+  var rng = random.new(seed)
+  player = draw_player(edit rng)
+  for event in events_in("f t s then h t l then f p") {
+    for other in player.account.events {
+      if other.animal == event.animal or player.account.events.has(event) { continue }
+      clauses: List<Clause> = [Clause { event }, Clause { event: other }]
+      latest = player.ways_to_fit(clauses).map(way => turn_of(event, way)).max() else continue
+      var account = copy player.account
+      _ = account.tell(Statement { clauses, is_ordering: true }) catch e {
+        // With no told order in the way it goes last, where it may go nowhere.
+        last = player.account.events.last_where(own => own.animal == event.animal)
+          else panic("it has moved")
+        expect e is :already_there(_, _)
+          and not is_contradicted((last, other), player.told + own_pairs(player.account.events))
+        continue
+      }
+
+      expect turn_of(event, account.events) == latest
+    }
+  }
+}
+
 // Every list of these events that's no longer than `size`.
 fn all_stories(choices: [Event], size: Size) -> List<List<Event>> {
   var stories: List<List<Event>> = [[]]
