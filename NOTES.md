@@ -9,7 +9,7 @@
 3. The order of two animals matters only when the evidence settles it.
 4. Every cell that differs glows, and no other does.
 5. Every puzzle can be solved by typing what the mud shows: no trail, speed or pause is hidden.
-6. When I say that one thing happened before another, that's how it's acted out, and nothing that I've told is lost: each journey keeps its gait and destination, each pause its place, and each order holds until I contradict it or take it back.
+6. When I say that one thing happened before another, that's how it's acted out, and nothing that I've told is lost: each journey keeps its gait and destination, each pause its place, and each order holds until I contradict it or take it back, whatever I add, reword, move or gather afterward.
 7. A statement that's refused tells me why, and leaves my account as it was.
 8. Taking a change back leaves my account, with its told orders, exactly as it was before that change, and touches no other tide.
 9. A rewording replaces only the event that I began it on.
@@ -37,7 +37,8 @@
 - A statement doesn't rearrange journeys that it doesn't name in order to fit. After log, oak, den, "fox ran to den before fox ran to log" is refused, as the fox starts at the den, though oak, den, log would fit.
 - "And" means "then".
 - A clause with "from" isn't about a journey that starts somewhere else.
-- A new event goes at the end of the account, unless "from", "at", "before" or "after" puts it earlier.
+- A new event goes at the end of the account, unless "from", "at", "before" or "after" puts it earlier. It's its animal's next event after any that the statement has already named.
+- If that would reverse a told order, a new event goes as late among its animal's events as the told orders allow. If every such place would break a "from" or "at", move a pause or leave a journey going nowhere, the statement is a contradiction.
 - A statement tells the order of every pair of its events, which is remembered even if it was already true. The order of separate statements isn't. Rewording an event keeps its orders, and Shift with an arrow drops just the pair that it reverses.
 - If a statement contradicts a chain of told orders, it wins, and any order in that chain may be dropped. An animal's own order counts as part of a chain, unless the statement changes it.
 - Putting one animal before another changes no trail. It keeps the other overlaps that show, as far as the told orders allow.

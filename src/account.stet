@@ -1,9 +1,9 @@
 // The player's account: the events that they have told, in the order in which they're acted out.
-part account_gathering, account_orders, account_proofs
+part account_gathering, account_orders, account_proofs, account_refitting
 
-import graph { Graph }
 import ./animals { Animal }
 import ./ground { Cell, Place }
+import ./itinerary { Itinerary, Leg, LooseLeg, Places }
 import ./statement { Clause, Statement }
 import ./story { Event, Trail }
 import ./told_orders { Order, Orders }
@@ -378,6 +378,7 @@ fn Account.revise(edit self, take entries: List<Entry>, told: Statement) -> Size
     follow_earlier_clauses(edit entries, @orders, index)
   }
 
+  @refit(edit entries, told)
   check_starts(entries, told.clauses)
   check_pauses(entries)
   check_journeys(@events, entries.map(entry => entry.event))

@@ -1,3 +1,4 @@
+import graph
 import random
 import ./mud { Mud }
 
@@ -670,6 +671,38 @@ test "new events reverse no told order, if they can go anywhere that keeps them 
 
     player.check_keeping(edit rng, named)
   }
+}
+
+test "a new event that goes before one of its animal's drags none of the later ones along" {
+  lines = ["f w o", "h w l", "f w l before h w s", "h r o before f w o before h w l"]
+  expect account_of(lines).events == events_in("h r o then f w o then h w l then f w l then h w s")
+}
+
+test "a new event goes late enough to keep a told order" {
+  lines = ["v w l", "v w o before o w s", "v w d", "v w l before o w s before v w n"]
+  expect account_of(lines).events == events_in("v w l then w o then o w s then v w d then w n")
+}
+
+test "a new journey passes over a place where it would move a pause or go nowhere" {
+  expect account_of(["v w s", "o w n before v p", "v w o before o w n"]).events
+    == events_in("v w o then w s then o w n then v p")
+  expect account_of(["v w s", "o w n before v r o", "v w o before o w n"]).events
+    == events_in("v w o then w s then o w n then v r o")
+  expect account_of(["o w n before v p", "v w o before o w n"]).events
+    == events_in("v p then w o then o w n")
+}
+
+test "one animal's new event leaves room for another's that can go only one place" {
+  (one, other) = each(("h", "v"), ("v", "h"))
+  lines = ["{other} w l", "{other} w s before {one} w l", "{one} w o then {other} p at log"]
+  expect account_of(lines).events
+    == events_in("{other} w l then {one} w o then {other} p then w s then {one} w l")
+}
+
+test "a statement that contradicts one told order still keeps another" {
+  account =
+    account_of(["o w s before v w l", "h p before d p", "v w o before o w s before d p before h p"])
+  expect is_in_order(events_in("v w o then o w s then v w l"), account.events)
 }
 
 fn turn_of(event: Event, events: [Event]) -> Size {

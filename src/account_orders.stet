@@ -2,12 +2,17 @@
 // contradicts them.
 part of account
 
-fn orders_among(entries: [Entry], orders: Orders) -> Orders {
+fn positions_by_origin(entries: [Entry]) -> Map<Size, Size> {
   var positions = Map<Size, Size>()
   for at, entry in entries {
     if entry.origin is some(origin) { positions[origin] = at }
   }
 
+  positions
+}
+
+fn orders_among(entries: [Entry], orders: Orders) -> Orders {
+  positions = positions_by_origin(entries)
   orders.renumbered(origin => positions.get(origin))
 }
 
@@ -154,10 +159,8 @@ type Ties {
 fn Ties.new(stretch: [Entry], orders: Orders, index: Size) -> Ties {
   waiter = stretch[0].event.animal
   stays = stays_of(stretch, waiter)
-  edges = (orders.links() + stays + others_own_orders(stretch, waiter)).map(
-    order => (Int(order.earlier), Int(order.later))
-  )
-  graph = Graph.from_edges(stretch.size, edges) else panic("each order is within the stretch")
+  graph =
+    told_orders.graph_of(stretch.size, orders.links() + stays + others_own_orders(stretch, waiter))
 
   // If the animal has to pass itself, so do the journeys that were told to lead up to that, unless
   // they were told to follow the first event. Each takes along the pauses at its end.

@@ -1,8 +1,25 @@
 // The orders that the player has told, between the events at positions in an account.
 import bitset { BitSet }
+import graph { Graph }
 
 // The event at one position comes before the event at another.
 pub data Order { earlier: Size, later: Size }
+
+// Pairs each of these positions with the next.
+pub fn chain(positions: [Size]) -> List<Order> {
+  var orders = List<Order>()
+  for at in 1..positions.size {
+    orders.push(Order { earlier: positions[at - 1], later: positions[at] })
+  }
+
+  orders
+}
+
+// Returns a graph of this many events, with an edge from the earlier of each order to the later.
+pub fn graph_of(count: Size, orders: [Order]) -> Graph {
+  edges = orders.map(order => (Int(order.earlier), Int(order.later)))
+  Graph.from_edges(count, edges) else panic("each order is between two of the events")
+}
 
 // A statement tells the order of every pair of its events, which is too many to list for a long
 // one. So each has a sorted list of links, and a pair still holds if that statement's links lead
@@ -15,12 +32,10 @@ pub fn Orders.new() -> Orders { Orders {} }
 pub fn Orders.links(self) -> List<Order> { @statements.keys().flat_map(links => links) }
 
 // Remembers that the events at these positions were told in this order.
-pub fn Orders.add(edit self, positions: [Size]) {
-  if positions.size < 2 { return }
-  @statements.add(List.filled_by(positions.size - 1, at => Order {
-    earlier: positions[at],
-    later: positions[at + 1],
-  }))
+pub fn Orders.add(edit self, positions: [Size]) { @add_links(chain(positions)) }
+
+pub fn Orders.is_any_reversed(self, moved_to: fn(Size) -> Size) -> Bool {
+  @statements.any(links => links.any(link => moved_to(link.earlier) > moved_to(link.later)))
 }
 
 // Returns the orders that still hold once the events have moved, by their new positions.

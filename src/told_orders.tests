@@ -1,4 +1,3 @@
-import graph
 import random
 
 fn Orders.pairs(self) -> Set<Order> {

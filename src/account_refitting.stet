@@ -1,0 +1,93 @@
+// A statement is worked in a clause at a time, which can reverse a told order that the statement as
+// a whole doesn't contradict. This looks for other places for its events, once they're all known.
+part of account
+
+// `draft` is a revision of this account, with the statement's events in order.
+fn Account.refit(self, edit draft: List<Entry>, told: Statement) {
+  moved_to = positions_by_origin(draft)
+  if not @orders.is_any_reversed(origin => moved_to[origin]) { return }
+
+  ranks = @refitted_positions(draft, told.clauses) else return
+  var refitted = draft.sorted_by(entry => ranks[entry])
+  for index in 0..told.clauses.size { follow_earlier_clauses(edit refitted, @orders, index) }
+
+  // If that saves no order, the statement is a contradiction.
+  drafted_at = positions_in(draft)
+  if orders_among(refitted, @orders).is_any_reversed(at => drafted_at[refitted[at]]) {
+    draft = refitted
+  }
+}
+
+fn positions_in(entries: [Entry]) -> Map<Entry, Size> {
+  Map.of_pairs(List.filled_by(entries.size, at => (entries[at], at)))
+}
+
+// Returns a position for each entry, by which each animal's own events are in their final order,
+// though the animals are still as they were before the statement. It's none if no event is loose.
+fn Account.refitted_positions(self, draft: [Entry], clauses: [Clause]) -> Map<Entry, Size>? {
+  itineraries = @itineraries(draft, clauses)
+  if itineraries.all(own => own.loose.is_empty()) { return none }
+
+  everyone: List<Size> = List.filled_by(draft.size, at => at)
+  drafted_at = positions_by_origin(draft)
+  told_before = @orders.links()
+    .map(link => Order { earlier: drafted_at[link.earlier], later: drafted_at[link.later] })
+  told_now = told_orders.chain(everyone.filter(at => draft[at].clause is not none))
+  fitted = itinerary.fit_all(itineraries, told_before + told_now)
+  own_orders = Animal.all.map(
+    animal => fitted[Int(animal)] else everyone.filter(at => draft[at].event.animal == animal)
+  )
+  positions_in(interleaved(draft, own_orders, told_before))
+}
+
+// Returns each animal's events, of which those that the statement adds are loose.
+fn Account.itineraries(self, draft: [Entry], clauses: [Clause]) -> List<Itinerary> {
+  acted_before = story.trails(@events)
+  var itineraries = Animal.all.map(animal => Itinerary { home: animal.home })
+  for at, trail in trails_of(draft) {
+    entry = draft[at]
+    starts = Place.all.filter(place => entry.may_start(place, trail, clauses, acted_before))
+    leg = Leg { at, starts: Places.of(starts), destination: entry.event.destination() }
+    edit own = itineraries[Int(entry.event.animal)]
+    if entry.origin is none {
+      own.loose.push(LooseLeg { leg, gap: own.fixed.size })
+    } else {
+      own.fixed.push(leg)
+    }
+  }
+
+  itineraries
+}
+
+// Whether starting here would break no "from" or "at", move no pause and leave no more journeys
+// going nowhere.
+fn Entry.may_start(
+  self,
+  place: Place,
+  drafted: Trail,
+  clauses: [Clause],
+  acted_before: [Trail],
+) -> Bool {
+  said = if @clause is some(index) { clauses[index].start } else { none }
+  if (said else place) != place { return false }
+  origin = @origin else return @event.destination() != place
+  to = @event.destination() else return place == (@place else said else drafted.start)
+  to != place or (acted_before[origin].event == @event and acted_before[origin].start == to)
+}
+
+// Returns the entries in these orders of each animal's own. Each stays where it was before the
+// statement, or at the end if it's new, unless it has to come before one that was earlier.
+fn interleaved(draft: [Entry], own_orders: [List<Size>], told_before: [Order]) -> List<Entry> {
+  bounds = told_orders.graph_of(
+    draft.size,
+    told_before + own_orders.flat_map(own => told_orders.chain(own)),
+  )
+  var turns: List<Int> = List.filled_by(draft.size, at => at)
+  turns.sort_by(at => draft[at].origin else draft.size)
+  (due, knots) = (bounds.first_goal(turns), bounds.strongly_connected_components())
+
+  // Where the orders go round in a circle, the animals take their turns as they do in the draft.
+  turns.sort_by(at => (due[at] else panic("it reaches itself"), -Int(knots.labels[at]), at))
+  var piles = own_orders.map(own => own.reversed())
+  turns.map(at => draft[piles[Int(draft[at].event.animal)].pop() else panic("it has a turn")])
+}
