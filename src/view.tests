@@ -1172,3 +1172,9 @@ test "a new event goes last if no told order is in the way, or its from contradi
   )
   expect game.initials() == "v w l, v w o, o w s"
 }
+
+test "changing an animal's own order keeps a told order" {
+  var game = Game(1)
+  game.tell_each("v t l, o r o, v t d, o r r, o r r before v t l, v t d before o r o before v t l")
+  expect game.initials() == "v t d, o r o, o r r, v t l"
+}
