@@ -594,15 +594,32 @@ fn arrangements(
   found
 }
 
-// Every account that would bear this statement out, and keep the told orders, each animal's own
-// order and each pause's place.
+// If a statement changes an animal's own order, that no longer binds the events that it names. A
+// journey takes its pauses along.
+fn own_pairs_left(events: [Event], named: [Event]) -> List<(Event, Event)> {
+  reordered = own_pairs(named)
+    .filter(pair => is_in_order([pair.1, pair.0], events))
+    .map(pair => pair.0.animal)
+  var freed = List<Event>(), stays = List<(Event, Event)>()
+  for at, event in events {
+    if not reordered.has(event.animal) { continue }
+    arrival = events[..at + 1].last_where(other => other.is_journey_of(event.animal)) else event
+    if named.has(event) or named.has(arrival) { freed.push(event) }
+    if named.has(arrival) and not named.has(event) { stays.push((arrival, event)) }
+  }
+
+  own_pairs(events.filter(event => not freed.has(event))) + stays
+}
+
+// Every account that would bear this statement out, and keep the told orders, what's left of each
+// animal's own order, and each pause's place.
 fn Player.ways_to_fit(self, clauses: [Clause]) -> List<List<Event>> {
   (events, named) = (@account.events, clauses.map(clause => clause.event))
   pauses = steps_of(events).filter(step => not step.event.is_journey())
   arrangements(
     [],
     events + named.filter(event => not events.has(event)),
-    @told + pairs_in(named) + own_pairs(events),
+    @told + pairs_in(named) + own_pairs_left(events, named),
     clauses + pauses.map(step => Clause { event: step.event, start: step.start }),
   )
 }
@@ -670,6 +687,27 @@ test "new events reverse no told order, if they can go anywhere that keeps them 
     }
 
     player.check_keeping(edit rng, named)
+  }
+}
+
+test "a change to an animal's own order reverses no told order that could be kept" (seed: Int) {
+  set_time_limit(120s)
+  var rng = random.new(seed)
+  for _ in 0..3 {
+    player = draw_player(edit rng)
+    fresh = rng.sample(mixed_events.filter(event => not player.account.events.has(event)), 1)
+    for (earlier, later) in own_pairs(player.account.events) {
+      others = (player.account.events + fresh).filter(event => event != earlier and event != later)
+      player.check_keeping(edit rng, [later, earlier])
+      for between in others { player.check_keeping(edit rng, [later, between, earlier]) }
+
+      var named: List<Event> = [later, earlier]
+      for event in rng.sample(others, 1 + rng.below(3)) {
+        named.insert(rng.below(named.size + 1), event)
+      }
+
+      player.check_keeping(edit rng, named)
+    }
   }
 }
 
