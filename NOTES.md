@@ -40,7 +40,7 @@
 - A new event goes at the end of the account, unless "from", "at", "before" or "after" puts it earlier. It's its animal's next event after any that the statement has already named.
 - If that would reverse a told order, a new event goes as late among its animal's events as the told orders allow. If every such place would break a "from" or "at", move a pause or leave a journey going nowhere, the statement is a contradiction.
 - A statement tells the order of every pair of its events, which is remembered even if it was already true. The order of separate statements isn't. Rewording an event keeps its orders, and Shift with an arrow drops just the pair that it reverses.
-- If a statement contradicts a chain of told orders, it wins, and any order in that chain may be dropped. An animal's own order counts as part of a chain, unless the statement changes it.
+- If a statement contradicts a chain of told orders, it wins, and any order in that chain may be dropped. An animal's own order counts as part of a chain. If the statement changes it, only the order of the events that it doesn't name or take along still counts.
 - Putting one animal before another changes no trail. It keeps the other overlaps that show, as far as the told orders allow.
 - A statement is refused if it mixes "before" with "after", sends an animal to where it already is, says that it's somewhere that it isn't, or would carry a pause off to another place.
 - Wherever either an animal or a gait could come next, a refusal offers both. It shortens the word that it quotes, if that's needed to fit in 80 columns.

@@ -605,7 +605,10 @@ fn own_pairs_left(events: [Event], named: [Event]) -> List<(Event, Event)> {
     if not reordered.has(event.animal) { continue }
     arrival = events[..at + 1].last_where(other => other.is_journey_of(event.animal)) else event
     if named.has(event) or named.has(arrival) { freed.push(event) }
-    if named.has(arrival) and not named.has(event) { stays.push((arrival, event)) }
+    if named.find(arrival) is some(index) and not named.has(event) {
+      onward = named[index + 1..].filter(other => other.is_journey_of(event.animal))
+      stays.extend(pairs_in([arrival, event] + onward))
+    }
   }
 
   own_pairs(events.filter(event => not freed.has(event))) + stays
@@ -655,6 +658,15 @@ fn Player.check_keeping(take self, edit rng: random.Rng, named: [Event]) {
       else few_starts[rng.below(few_starts.size)]
     Clause { event, start: if rng.chance(0.3) { start } else { none } }
   })
+
+  // A clause that could only mean a pause by moving it past a journey adds a second one instead, so
+  // it isn't the statement that `ways_to_fit` would judge.
+  for (earlier, later) in own_pairs(named) {
+    if earlier.is_journey() != later.is_journey()
+        and is_in_order([later, earlier], @account.events) {
+      return
+    }
+  }
 
   (ways, told) = (@ways_to_fit(clauses), Statement { clauses, is_ordering: true })
   selected = if rng.chance(0.3) {
@@ -709,6 +721,22 @@ test "a change to an animal's own order reverses no told order that could be kep
       player.check_keeping(edit rng, named)
     }
   }
+}
+
+test "a reordered journey stops short of a told order, and leaves its animal's later events last" {
+  (told, expected) = each(
+    ("v t s before o r o", "v t d then t s then o r o then v t l then t n"),
+    ("o r o before v t s", "v t d then o r o then v t l then t s then t n"),
+  )
+  lines = ["v t l", "v t s", "v t d", "v t n", "o r o", told, "v t d before o r o before v t l"]
+  expect account_of(lines).events == events_in(expected)
+}
+
+test "a pause that's taken along keeps its told order" {
+  lines = [
+    "f r l", "f r s", "f r o", "f p", "f r s before h p", "h p before f p", "f r o before f r l",
+  ]
+  expect is_in_order(events_in("f r s then h p then f p then f r l"), account_of(lines).events)
 }
 
 test "a new event that goes before one of its animal's drags none of the later ones along" {

@@ -28,35 +28,43 @@ fn Account.refitted_positions(self, draft: [Entry], clauses: [Clause]) -> Map<En
   itineraries = @itineraries(draft, clauses)
   if itineraries.all(own => own.loose.is_empty()) { return none }
 
-  everyone: List<Size> = List.filled_by(draft.size, at => at)
   drafted_at = positions_by_origin(draft)
   told_before = @orders.links()
     .map(link => Order { earlier: drafted_at[link.earlier], later: drafted_at[link.later] })
-  told_now = told_orders.chain(everyone.filter(at => draft[at].clause is not none))
+  told_now = told_orders.chain(List.filled_by(clauses.size, index => position_of(draft, index)))
   fitted = itinerary.fit_all(itineraries, told_before + told_now)
-  own_orders = Animal.all.map(
-    animal => fitted[Int(animal)] else everyone.filter(at => draft[at].event.animal == animal)
-  )
+  own_orders = Animal.all.map(animal => fitted[Int(animal)] else positions_of_animal(draft, animal))
   positions_in(interleaved(draft, own_orders, told_before))
 }
 
-// Returns each animal's events, of which those that the statement adds are loose.
+// Returns each animal's events. Those that the statement adds are loose. If it changes the animal's
+// own order, so are those that it names, and the pauses that its journeys take along.
 fn Account.itineraries(self, draft: [Entry], clauses: [Clause]) -> List<Itinerary> {
-  acted_before = story.trails(@events)
-  var itineraries = Animal.all.map(animal => Itinerary { home: animal.home })
-  for at, trail in trails_of(draft) {
-    entry = draft[at]
-    starts = Place.all.filter(place => entry.may_start(place, trail, clauses, acted_before))
-    leg = Leg { at, starts: Places.of(starts), destination: entry.event.destination() }
-    edit own = itineraries[Int(entry.event.animal)]
-    if entry.origin is none {
-      own.loose.push(LooseLeg { leg, gap: own.fixed.size })
-    } else {
-      own.fixed.push(leg)
+  (acted_before, acted) = (story.trails(@events), trails_of(draft))
+  Animal.all.map(animal => {
+    positions = positions_of_animal(draft, animal)
+    is_reordered = not positions.filter_map(at => draft[at].origin).is_sorted()
+    var own = Itinerary { home: animal.home }, is_arrival_named = false
+    for at in positions {
+      entry = draft[at]
+      starts = Place.all.filter(place => entry.may_start(place, acted[at], clauses, acted_before))
+      leg = Leg { at, starts: Places.of(starts), destination: entry.event.destination() }
+      (is_new, is_named) = (entry.origin is none, entry.clause is not none)
+      if entry.event.is_journey() { is_arrival_named = is_named }
+      if is_new or (is_reordered and (is_named or is_arrival_named)) {
+        own.loose.push(LooseLeg { leg, gap: own.fixed.size, is_new })
+      } else {
+        own.fixed.push(leg)
+      }
     }
-  }
 
-  itineraries
+    own.fixed.sort_by(leg => draft[leg.at].origin else panic("it isn't new"))
+    own
+  })
+}
+
+fn positions_of_animal(entries: [Entry], animal: Animal) -> List<Size> {
+  List.filled_by(entries.size, at => Size(at)).filter(at => entries[at].event.animal == animal)
 }
 
 // Whether starting here would break no "from" or "at", move no pause and leave no more journeys

@@ -8,8 +8,8 @@ import ./told_orders { Order }
 pub data Leg { at: Size, starts: Places, destination: Place? }
 
 // A leg that could go elsewhere. `gap` is how many fixed legs it had best come after. Failing that
-// it goes as late as it can.
-pub data LooseLeg { leg: Leg, gap: Size }
+// it goes as near there as it can, or as late as it can if it's new.
+pub data LooseLeg { leg: Leg, gap: Size, is_new: Bool }
 
 // One animal's events. Each of the two lists keeps its order.
 pub data Itinerary { home: Place, fixed: List<Leg> = [], loose: List<LooseLeg> = [] }
@@ -120,7 +120,9 @@ fn Choices.merged(self, should_go: fn(LooseLeg, Size) -> Bool) -> List<Size> {
   positions
 }
 
-fn Choices.best(self) -> List<Size> { @merged((loose, gap) => gap == loose.gap) }
+fn Choices.best(self) -> List<Size> {
+  @merged((loose, gap) => gap == loose.gap or (gap > loose.gap and not loose.is_new))
+}
 
 // Returns orders that hold whichever way is chosen.
 fn Choices.forced_orders(self) -> List<Order> {
