@@ -32,6 +32,7 @@
 - A pause with no "at" is wherever its statement last left the animal. Failing that, a new one is where the statement next says that the animal is, as in "fox paused then ran from den to oak".
 - A statement with no "before" or "after" always adds events. With one, it changes no event if it's already true of the account. Otherwise a clause means the latest event like it that leaves its animal's own order alone, or else the latest of all, and adds an event only if there's none.
 - A pause that's been told stays at its place. A clause that could only mean it by moving it adds a new pause, a journey that's reordered takes its pauses along, and a new journey goes after them. To move a pause, use Shift and an arrow, or reword it or the journey before it.
+- To make way for a missed pause, a reworded pause may go to another visit to its place, and a new journey may go earlier. But a journey with no "from", "before" or "after" is what happened next, so "fox ran to oak then paused at log" is refused.
 - "Fox paused before fox ran to oak" adds a second pause if the fox's only one is at the oak.
 - "Fox paused after fox ran to log" means a pause at the log, and adds one even if there's a later pause somewhere else.
 - A statement doesn't rearrange journeys that it doesn't name in order to fit. After log, oak, den, "fox ran to den before fox ran to log" is refused, as the fox starts at the den, though oak, den, log would fit.

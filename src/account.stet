@@ -327,6 +327,8 @@ fn Entry.is_named_before(self, clause: Size) -> Bool { @clause is some(own) and 
 
 fn Entry.is_fixed_pause(self) -> Bool { not @event.is_journey() and @place is not none }
 
+fn Entry.is_free_pause(self) -> Bool { not @event.is_journey() and @place is none }
+
 fn trails_of(entries: [Entry]) -> List<Trail> { story.trails(entries.map(entry => entry.event)) }
 
 fn position_of(entries: [Entry], clause: Size) -> Size {

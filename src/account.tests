@@ -907,6 +907,25 @@ test "a rewording can add a missed pause on either side of the selected one" {
     == "paused at den; to log; paused at log; to den; paused at den"
 }
 
+test "a reworded pause goes to another visit to its place, to make way for a missed one" {
+  link = each("then", "before")
+  expect reworded("f r l then r d then p", 2, "f p {each("", "at den ")}{link} f p at log")
+    == "paused at den; to log; paused at log; to den"
+  expect reworded("f p then r l then r d", 0, "f p at log {link} f p at den")
+    == "to log; paused at log; to den; paused at den"
+}
+
+test "a new journey makes way for a missed pause, unless it's told as what happened next" {
+  expect itinerary("f r l", "f r o before f p at log") == "to oak; to log; paused at log"
+  expect itinerary("f r l", "f r o then p at log") fails :elsewhere(:fox, :oak, :log)
+}
+
+test "journeys aren't reordered to make way for a pause" {
+  expect reworded("f p then r l then r d then r o", 0, "f p at den after f r o") fails :elsewhere(
+    :fox, :oak, :den,
+  )
+}
+
 test "a missed journey can follow a missed pause, though the animal comes back" {
   expect itinerary("f r l then r d", "f p at den then r from log to oak")
     == "paused at den; to log; to oak; to den"

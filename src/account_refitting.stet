@@ -1,21 +1,57 @@
 // A statement is worked in a clause at a time, which can reverse a told order that the statement as
-// a whole doesn't contradict. This looks for other places for its events, once they're all known.
+// a whole doesn't contradict, or leave no room for a pause. This looks for other places for its
+// events, once they're all known.
 part of account
 
 // `draft` is a revision of this account, with the statement's events in order.
 fn Account.refit(self, edit draft: List<Entry>, told: Statement) {
   moved_to = positions_by_origin(draft)
-  if not @orders.is_any_reversed(origin => moved_to[origin]) { return }
+  stranded = @stranded_animals(draft, told)
+  if stranded.is_empty() and not @orders.is_any_reversed(origin => moved_to[origin]) { return }
 
-  ranks = @refitted_positions(draft, told.clauses) else return
+  ranks = @refitted_positions(draft, told.clauses, stranded) else return
   var refitted = draft.sorted_by(entry => ranks[entry])
   for index in 0..told.clauses.size { follow_earlier_clauses(edit refitted, @orders, index) }
 
-  // If that saves no order, the statement is a contradiction.
+  // If that gains nothing, the statement is a contradiction.
   drafted_at = positions_in(draft)
-  if orders_among(refitted, @orders).is_any_reversed(at => drafted_at[refitted[at]]) {
-    draft = refitted
+  saves_order = orders_among(refitted, @orders).is_any_reversed(at => drafted_at[refitted[at]])
+  saves_pause =
+    @stranded_animals(refitted, told).size < stranded.size and keeps_journeys_in_order(refitted)
+  if saves_order or saves_pause { draft = refitted }
+}
+
+// Returns the animals that have a new or reworded pause away from where it's said to be. With no
+// "before" or "after", new events are what happened next, so only a reworded pause can make way.
+fn Account.stranded_animals(self, entries: [Entry], told: Statement) -> List<Animal> {
+  reworded = entries.first_where(entry => @can_change_visit(entry, told.clauses))?.event
+  var stranded = List<Animal>()
+  for at, trail in trails_of(entries) {
+    index = entries[at].clause else continue
+    is_astray = entries[at].is_free_pause() and not told.clauses[index].describes(trail)
+    if is_astray and (told.is_ordering or reworded == trail.event) {
+      stranded.push_unique(trail.event.animal)
+    }
   }
+
+  stranded
+}
+
+// Whether this is a reworded pause that's to stay at its place, though not at any one visit to it.
+fn Account.can_change_visit(self, entry: Entry, clauses: [Clause]) -> Bool {
+  entry.is_free_pause()
+    and entry.clause is some(index)
+    and entry.origin is some(origin)
+    and clauses[index].allows_start(story.whereabouts(@events[..origin], entry.event.animal))
+}
+
+fn keeps_journeys_in_order(entries: [Entry]) -> Bool {
+  Animal.all.all(
+    animal => entries
+      .filter(entry => entry.event.is_journey_of(animal))
+      .filter_map(entry => entry.origin)
+      .is_sorted()
+  )
 }
 
 fn positions_in(entries: [Entry]) -> Map<Entry, Size> {
@@ -24,22 +60,41 @@ fn positions_in(entries: [Entry]) -> Map<Entry, Size> {
 
 // Returns a position for each entry, by which each animal's own events are in their final order,
 // though the animals are still as they were before the statement. It's none if no event is loose.
-fn Account.refitted_positions(self, draft: [Entry], clauses: [Clause]) -> Map<Entry, Size>? {
-  itineraries = @itineraries(draft, clauses)
+fn Account.refitted_positions(
+  self,
+  draft: [Entry],
+  clauses: [Clause],
+  stranded: [Animal],
+) -> Map<Entry, Size>? {
+  itineraries = @itineraries(draft, clauses, stranded)
   if itineraries.all(own => own.loose.is_empty()) { return none }
 
   drafted_at = positions_by_origin(draft)
   told_before = @orders.links()
     .map(link => Order { earlier: drafted_at[link.earlier], later: drafted_at[link.later] })
   told_now = told_orders.chain(List.filled_by(clauses.size, index => position_of(draft, index)))
-  fitted = itinerary.fit_all(itineraries, told_before + told_now)
+  var fitted = itinerary.fit_all(itineraries, told_before + told_now)
+
+  // A pause is accepted even if that contradicts what was told before.
+  for animal in stranded {
+    if fitted[Int(animal)] is none {
+      fitted[Int(animal)] = itinerary.fit_all(itineraries, told_now)[Int(animal)]
+    }
+  }
+
   own_orders = Animal.all.map(animal => fitted[Int(animal)] else positions_of_animal(draft, animal))
   positions_in(interleaved(draft, own_orders, told_before))
 }
 
 // Returns each animal's events. Those that the statement adds are loose. If it changes the animal's
-// own order, so are those that it names, and the pauses that its journeys take along.
-fn Account.itineraries(self, draft: [Entry], clauses: [Clause]) -> List<Itinerary> {
+// own order, so are those that it names, and the pauses that its journeys take along. So is a
+// reworded pause that's in another's way.
+fn Account.itineraries(
+  self,
+  draft: [Entry],
+  clauses: [Clause],
+  stranded: [Animal],
+) -> List<Itinerary> {
   (acted_before, acted) = (story.trails(@events), trails_of(draft))
   Animal.all.map(animal => {
     positions = positions_of_animal(draft, animal)
@@ -51,7 +106,8 @@ fn Account.itineraries(self, draft: [Entry], clauses: [Clause]) -> List<Itinerar
       leg = Leg { at, starts: Places.of(starts), destination: entry.event.destination() }
       (is_new, is_named) = (entry.origin is none, entry.clause is not none)
       if entry.event.is_journey() { is_arrival_named = is_named }
-      if is_new or (is_reordered and (is_named or is_arrival_named)) {
+      makes_way = stranded.has(animal) and @can_change_visit(entry, clauses)
+      if is_new or makes_way or (is_reordered and (is_named or is_arrival_named)) {
         own.loose.push(LooseLeg { leg, gap: own.fixed.size, is_new })
       } else {
         own.fixed.push(leg)
