@@ -381,6 +381,21 @@ test "any statement, told or reworded, is acted out in order and loses nothing" 
   }
 }
 
+test "so is each of a run of statements, whatever orders the earlier ones told" (seed: Int) {
+  var rng = random.new(seed), account = Account { events: draw_events(edit rng, 3) }
+  for _ in 0..15 {
+    clauses = draw_events(edit rng, 2 + rng.below(3))
+      .map(event => Clause { event, start: few_starts[rng.below(few_starts.size)] })
+    (before, told) = (account, Statement { clauses, is_ordering: rng.chance(0.8) })
+    last = account.tell(told) catch e {
+      expect account == before and e is not :moves_pause(_, _)
+      continue
+    }
+
+    check_revision(before.events, steps_of(before.events), told, account.events, last)
+  }
+}
+
 test "an order that agrees with each animal's own is accepted, and changes no trail" (seed: Int) {
   var rng = random.new(seed)
   for _ in 0..30 {

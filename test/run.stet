@@ -68,6 +68,17 @@ fn main() {
   prowl = "fox walked to pool then walked to den then ".repeat(2500)
   terminal.add("\x1b[200~{patrol}v p\x1b[201~\r\x1b[200~{prowl}f p\x1b[201~\rv p\r\x0f".bytes)
   wait_for(terminal, edit screen, "The vole's events are together.")
+
+  // Reverse one pair of a statement of 5,000 events. The rest stay in order.
+  terminal.add("\x0e\x1b[200~h w p then {patrol}f p\x1b[201~\r\x1b[1;2Ah p\r\x0f".bytes)
+  wait_for(terminal, edit screen, "The heron's events are as close as they can get.")
+
+  // Put 1,000 new events before that first one, and so before the vole's 5,000.
+  terminal.add("\x1b[200~{journey.replace("fox", "vole")}v r n before h w p\x1b[201~\r".bytes)
+  terminal.add("\x1b[A".bytes)
+  wait_for(terminal, edit screen, "vole ran from oak to nest")
+  terminal.add("\x1b[B\x1b[B".bytes)
+  wait_for(terminal, edit screen, "vole walked from nest to stone")
   terminal.add("\x11".bytes)
 
   // Read to the end, since it can't end while the terminal's buffer is full.
