@@ -505,10 +505,12 @@ fn find_meant(
     if find_told(entries, acted, Span { start, end }, clause) is some(at) { return at }
   }
 
-  // One that's past its deadline has to be brought forward, which would take a pause from its
-  // place.
+  // One that's past its deadline has to be brought forward. For a pause, a new one that's in time
+  // is better.
   latest = try find_told(entries, acted, span, clause)
-  if entries[latest].is_fixed_pause() {
+  is_there_in_time = clause.allows_start(animal.home)
+    or acted[..due].any(trail => trail.event.animal == animal and clause.allows_start(trail.end()))
+  if entries[latest].is_fixed_pause() and is_there_in_time {
     find_told(entries, acted, Span { ..span, end: in_time }, clause)
   } else {
     latest

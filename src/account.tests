@@ -935,6 +935,12 @@ test "a new journey makes way for a missed pause, unless it's told as what happe
   expect itinerary("f r l", "f r o then p at log") fails :elsewhere(:fox, :oak, :log)
 }
 
+test "a rewording can put a journey after a pause at a place that's only reached later" {
+  var account = account_of(["f w s", "f r o then p"])
+  _ = account.reword(0, statement.parse("f w s after f p at oak"))
+  expect account.itinerary() == "to oak; paused at oak; to stone"
+}
+
 test "journeys aren't reordered to make way for a pause" {
   expect reworded("f p then r l then r d then r o", 0, "f p at den after f r o") fails :elsewhere(
     :fox, :oak, :den,
