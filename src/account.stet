@@ -166,8 +166,10 @@ pub fn Account.reword(edit self, at: Size, told: Statement) -> Size {
   index = stand_in(@events, at, told)
   var replaced = copy @events
   replaced[at] = told.clauses[index].event
+  prove if bears_out_at(@events, at, told.clauses, index) { replaced == @events }
   if told.is_ordering and find_around(told.clauses, index, replaced, at) is some(positions) {
     check_journeys(@events, replaced)
+    proof both_sides_are_borne_out(replaced, at, told.clauses, index)
     @events = replaced
     @orders.add(positions)
     return positions[positions.size - 1]
@@ -213,6 +215,12 @@ fn stand_in(events: [Event], at: Size, told: Statement) -> Size {
     }
   }
 
+  claim every index in 0..told.clauses.size {
+    if told.is_ordering and bears_out_at(events, at, told.clauses, index) {
+      bears_out_at(events, at, told.clauses, result)
+    }
+  }
+
   for index in 0..told.clauses.size {
     if told.is_ordering and find_around(told.clauses, index, events, at) is not none {
       return index
@@ -223,6 +231,8 @@ fn stand_in(events: [Event], at: Size, told: Statement) -> Size {
   var entries = entries_of(events)
   acted = story.trails(events)
   for index, clause in told.clauses {
+    invariant events_of(entries) == events
+
     // A clause that has another event to mean leaves this one free for a later clause.
     entries[at].clause = if could_mean_another(clause, events, at) { none } else { index }
     if clause.describes(acted[at]) and at < deadline(entries, acted, told, index) { return index }
@@ -376,6 +386,10 @@ fn Account.revise(edit self, take entries: List<Entry>, told: Statement) -> Size
     proof implied_start_is_true(@events, told.clauses, index)
     prove if is_sequel { events_of(entries) == longer[..@events.size + index] }
     prove if is_sequel { goes_last(entries, index, placed(told.clauses, index)) }
+    prove if is_sequel { carries_on(entries, told.clauses, index) } by {
+      sequel_carries_on(entries, @events, told.clauses, index)
+    }
+
     if not entries.any(entry => entry.clause == index) { enter_clause(edit entries, told, index) }
     follow_earlier_clauses(edit entries, @orders, index)
   }
@@ -393,7 +407,9 @@ fn Account.revise(edit self, take entries: List<Entry>, told: Statement) -> Size
 }
 
 fn enter_clause(edit entries: List<Entry>, told: Statement, index: Size) {
-  claim if not told.is_ordering and goes_last(old entries, index, placed(told.clauses, index)) {
+  claim if not told.is_ordering
+      and carries_on(old entries, told.clauses, index)
+      and goes_last(old entries, index, placed(told.clauses, index)) {
     entries == old entries + [Entry { event: told.clauses[index].event, clause: index }]
   }
 
@@ -450,24 +466,34 @@ data Span { start: Size, end: Size }
 // Returns how many entries can go by before a clause's event, with its animal still to come to each
 // event and place that its later clauses need.
 fn deadline(entries: [Entry], acted: [Trail], told: Statement, index: Size) -> Size {
+  proved require acted.size == entries.size
+  proved require every at, trail in acted { story.is_acted_out(trail, events_of(entries), at) }
+
+  claim if not told.is_ordering and carries_on(entries, told.clauses, index) {
+    result == entries.size
+  }
+
   (clauses, animal) = (told.clauses, told.clauses[index].event.animal)
-  own = List
-    .filled_by(clauses.size, at => at)
-    .filter(at => at >= index and clauses[at].event.animal == animal)
   start = after_last_named(entries, index, animal)
-  reworded = entries.find_where(entry => entry.clause is some(later) and later > index)
+  reworded = entries.find_where(entry => entry.clause is some(own) and own > index)
 
   var end: Size = entries.size
-  for turn in reverse 1..own.size {
-    (previous, clause) = (clauses[own[turn - 1]], clauses[own[turn]])
-    span = Span { start, end }
-    if reworded is some(at) and entries[at].clause == own[turn] {
+  for later in reverse index + 1..clauses.size {
+    invariant if not told.is_ordering and carries_on(entries, clauses, index) {
+      end == entries.size
+    }
+
+    (clause, span) = (clauses[later], Span { start, end })
+    if clause.event.animal != animal { continue }
+    if reworded is some(at) and entries[at].clause == later {
       if at >= start and clause.describes(acted[at]) { end = at }
     } else if told.is_ordering
         and clause.event.is_journey()
         and find_told(entries, acted, span, clause) is some(at) {
       end = at
-    } else if clause.start is some(place) and place != previous.end() {
+    } else if clause.start is some(place)
+        and place != last_said_place(clauses[index..later], animal) {
+      proof is_where_it_last_went(acted, events_of(entries), animal, entries.size)
       end = last_departure(acted, span, animal, place) else end
     }
   }
@@ -475,9 +501,26 @@ fn deadline(entries: [Entry], acted: [Trail], told: Statement, index: Size) -> S
   end
 }
 
+// Returns where these clauses leave the animal, if any of them says.
+fn last_said_place(clauses: [Clause], animal: Animal) -> Place? {
+  claim result == said_place(clauses, animal)
+
+  clause =
+    try clauses.last_where(clause => clause.event.animal == animal and clause.end() is not none)
+  clause.end()
+}
+
 // Returns the position of the journey in this span by which the animal last leaves a place, unless
 // it's there when the span ends.
 fn last_departure(acted: [Trail], span: Span, animal: Animal, place: Place) -> Size? {
+  require span.end <= acted.size
+
+  claim if result is some(at) {
+    at < span.end and acted[at].event.animal == animal and every later in at..span.end {
+      acted[later].event.animal != animal or acted[later].end() != place
+    }
+  }
+
   for at in reverse span.start..span.end {
     if acted[at].event.animal != animal { continue }
     if acted[at].end() == place { break }

@@ -18,10 +18,10 @@ pub fn Account.gather(edit self, selected: Size) {
     == story.place_after(before[..selected], before[selected].animal)
 
   // Every told order is still there, between the same two events.
-  claim every order in (old @orders).links() {
-    if order.earlier < order.later {
+  claim every order: Order {
+    if (old @orders).has_link(order) and order.earlier < order.later {
       goal[order.earlier] < goal[order.later]
-        and @orders.links().has(Order { earlier: goal[order.earlier], later: goal[order.later] })
+        and @orders.has_link(Order { earlier: goal[order.earlier], later: goal[order.later] })
     }
   }
 
@@ -52,8 +52,8 @@ fn Account.gathered_positions(self, selected: Size) -> List<Size> {
   claim is_ranking(result)
     and keeps_sides(@events, selected, result)
     and result[selected] == selected
-  claim every order in @orders.links() {
-    if order.earlier < order.later {
+  claim every order: Order {
+    if @orders.has_link(order) and order.earlier < order.later {
       order.later < result.size and result[order.earlier] < result[order.later]
     }
   }

@@ -3,6 +3,8 @@
 part of account
 
 fn positions_by_origin(entries: [Entry]) -> Map<Size, Size> {
+  claim every origin, at in result { at < entries.size and entries[at].origin == origin }
+
   var positions = Map<Size, Size>()
   for at, entry in entries {
     if entry.origin is some(origin) { positions[origin] = at }

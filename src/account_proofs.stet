@@ -137,6 +137,15 @@ proof fn fewer_clauses_are_borne_out(events: [Event], start: Int, clauses: [Clau
   }
 }
 
+proof fn both_sides_are_borne_out(events: [Event], at: Int, clauses: [Clause], index: Int) {
+  claim if bears_out_at(events, at, clauses, index) { bears_out(events, clauses) }
+
+  if 0 <= at < events.size - 1 and not clauses.is_empty() {
+    both_sides_are_borne_out(events[..events.size - 1], at, clauses, index)
+    both_sides_are_borne_out(events[..events.size - 1], at, clauses[..clauses.size - 1], index)
+  }
+}
+
 // Whether the entries are just these events, and then those of the first `count` clauses.
 spec fn has_appended(entries: [Entry], events: [Event], clauses: [Clause], count: Int) -> Bool {
   0 <= count <= clauses.size
@@ -146,13 +155,14 @@ spec fn has_appended(entries: [Entry], events: [Event], clauses: [Clause], count
         entry == Entry {
           event: events[at],
           place: story.place_after(events[..at + 1], events[at].animal),
-          origin: entry.origin,
+          origin: at,
         }
       } else {
         entry.clause is some(own)
           and own == at - events.size
           and entry.event == clauses[own].event
           and entry.place is none
+          and entry.origin is none
       }
     }
 }
@@ -181,6 +191,73 @@ proof fn implied_start_is_true(events: [Event], clauses: [Clause], index: Size) 
       and (clause.event.is_journey() or clause.start is not none)
   ) else 0
   only_journeys_move(longer, animal, events.size + index, events.size + index + distance)
+}
+
+// Whether the animal's later clauses have no entries yet, and each starts where it was last left.
+spec fn carries_on(entries: [Entry], clauses: [Clause], index: Size) -> Bool {
+  animal = clauses.get(index)?.event.animal else return false
+  entries.all(entry => not (entry.clause is some(own) and own > index))
+    and every later in index + 1..clauses.size {
+      if clauses[later].event.animal == animal and clauses[later].start is some(place) {
+        place
+          == (said_place(clauses[index..later], animal)
+            else story.place_after(events_of(entries), animal))
+      }
+    }
+}
+
+spec fn said_place(clauses: [Clause], animal: Animal) -> Place? {
+  last = clauses.last() else return none
+  if last.event.animal == animal and last.end() is some(place) { return place }
+  said_place(clauses[..clauses.size - 1], animal)
+}
+
+proof fn sequel_carries_on(entries: [Entry], events: [Event], clauses: [Clause], index: Size) {
+  require index < clauses.size
+    and can_follow(events, clauses)
+    and has_appended(entries, events, clauses, index)
+
+  claim carries_on(entries, clauses, index)
+
+  longer = events + clauses.map(clause => clause.event)
+  animal = clauses[index].event.animal
+  prove events_of(entries) == longer[..events.size + index]
+  prove every later in index + 1..clauses.size {
+    story.place_after(longer[..events.size + later], animal)
+      == (said_place(clauses[index..later], animal)
+        else story.place_after(longer[..events.size + index], animal))
+  } by {
+    said_place_is_true(events, clauses, animal, index, later)
+  }
+}
+
+proof fn said_place_is_true(
+  events: [Event],
+  clauses: [Clause],
+  animal: Animal,
+  start: Int,
+  end: Int,
+) {
+  require 0 <= start <= end <= clauses.size and can_follow(events, clauses)
+
+  spec longer = events + clauses.map(clause => clause.event)
+  claim story.place_after(longer[..events.size + end], animal)
+    == (said_place(clauses[start..end], animal)
+      else story.place_after(longer[..events.size + start], animal))
+
+  if start < end { said_place_is_true(events, clauses, animal, start, end - 1) }
+}
+
+// An animal that has done anything is at the end of a trail that none of its own comes after.
+proof fn is_where_it_last_went(acted: [Trail], events: [Event], animal: Animal, end: Int) {
+  require 0 <= end <= acted.size and acted.size == events.size
+  require every at, trail in acted { story.is_acted_out(trail, events, at) }
+
+  claim if acted[..end].find_last_where(trail => trail.event.animal == animal) is some(at) {
+    acted[at].end() == story.place_after(events[..end], animal)
+  }
+
+  if end > 0 { is_where_it_last_went(acted, events, animal, end - 1) }
 }
 
 proof fn only_journeys_move(events: [Event], animal: Animal, start: Int, end: Int) {

@@ -5,13 +5,25 @@ part of account
 
 // `draft` is a revision of this account, with the statement's events in order.
 fn Account.refit(self, edit draft: List<Entry>, told: Statement) {
+  claim is_permutation(draft, old draft)
+  claim every deed: Deed { owed(draft, deed) == owed(old draft, deed) }
+  claim if has_in_order(old draft, told.clauses.size) { has_in_order(draft, told.clauses.size) }
+  claim if not told.is_ordering
+      and has_appended(old draft, @events, told.clauses, told.clauses.size) {
+    draft == old draft
+  }
+
   moved_to = positions_by_origin(draft)
   stranded = @stranded_animals(draft, told)
   if stranded.is_empty() and not @orders.is_any_reversed(origin => moved_to[origin]) { return }
 
   ranks = @refitted_positions(draft, told.clauses, stranded) else return
   var refitted = draft.sorted_by(entry => ranks[entry])
-  for index in 0..told.clauses.size { follow_earlier_clauses(edit refitted, @orders, index) }
+  for index in 0..told.clauses.size {
+    invariant is_permutation(refitted, draft) and has_in_order(refitted, index)
+
+    follow_earlier_clauses(edit refitted, @orders, index)
+  }
 
   // If that gains nothing, the statement is a contradiction.
   drafted_at = positions_in(draft)
@@ -24,6 +36,11 @@ fn Account.refit(self, edit draft: List<Entry>, told: Statement) {
 // Returns the animals that have a new or reworded pause away from where it's said to be. With no
 // "before" or "after", new events are what happened next, so only a reworded pause can make way.
 fn Account.stranded_animals(self, entries: [Entry], told: Statement) -> List<Animal> {
+  claim if not told.is_ordering
+      and entries.all(entry => entry.clause is none or entry.origin is none) {
+    result.is_empty()
+  }
+
   reworded = entries.first_where(entry => @can_change_visit(entry, told.clauses))?.event
   var stranded = List<Animal>()
   for at, trail in trails_of(entries) {

@@ -29,77 +29,114 @@ pub type Orders { pub readonly statements: Set<List<Order>> = Set() }
 pub fn Orders.new() -> Orders { Orders {} }
 
 // While these are all in order, so is every pair that was told.
-pub fn Orders.links(self) -> List<Order> { @statements.keys().flat_map(links => links) }
+pub fn Orders.links(self) -> List<Order> {
+  claim every link: Order { result.has(link) == @has_link(link) }
+
+  @statements.keys().flat_map(links => links)
+}
+
+pub spec fn Orders.has_link(self, link: Order) -> Bool {
+  any links in @statements { links.has(link) }
+}
 
 // Remembers that the events at these positions were told in this order.
 pub fn Orders.add(edit self, positions: [Size]) { @add_links(chain(positions)) }
 
 pub fn Orders.is_any_reversed(self, moved_to: fn(Size) -> Size) -> Bool {
-  @statements.any(links => links.any(link => moved_to(link.earlier) > moved_to(link.later)))
+  @statements.any(
+    links => links.any(
+      link => link.earlier < link.later and moved_to(link.earlier) > moved_to(link.later)
+    )
+  )
 }
 
 // Returns the orders that still hold once the events have moved, by their new positions.
 pub fn Orders.renumbered(self, moved_to: fn(Size) -> Size?) -> Orders {
-  claim every link in @links() {
-    if moved_to(link.earlier) is some(earlier)
+  claim every link: Order {
+    if @has_link(link)
+        and moved_to(link.earlier) is some(earlier)
         and moved_to(link.later) is some(later)
         and earlier < later {
-      result.links().has(Order { earlier, later })
+      result.has_link(Order { earlier, later })
     }
   }
 
   var renumbered = Orders()
   for links in @statements {
-    var kept = List<Order>(), is_broken = false
-    for link in links {
-      earlier = moved_to(link.earlier) else continue
-      if moved_to(link.later) is some(later) and earlier < later {
-        kept.push(Order { earlier, later })
-      } else {
-        is_broken = true
-      }
-    }
+    moved = links.map(link => MovedLink {
+      was: link,
+      earlier: moved_to(link.earlier),
+      later: moved_to(link.later),
+    })
 
-    if is_broken { kept.extend(fewest_links(followers(links, moved_to))) }
-    renumbered.add_links(kept)
+    renumbered.add_links(relinked(moved))
   }
 
   renumbered
 }
 
+// A link, with the new position of each of its events that's still there.
+data MovedLink { was: Order, earlier: Size?, later: Size? }
+
+// Returns one statement's links as they are once the events have moved.
+fn relinked(links: [MovedLink]) -> List<Order> {
+  claim every link in links {
+    if link.earlier is some(earlier) and link.later is some(later) and earlier < later {
+      result.has(Order { earlier, later })
+    }
+  }
+
+  var kept = List<Order>(), is_broken = false
+  for link in links {
+    earlier = link.earlier else continue
+    if link.later is some(later) and earlier < later {
+      kept.push(Order { earlier, later })
+    } else {
+      is_broken = true
+    }
+  }
+
+  if is_broken { kept + fewest_links(followers(links)) } else { kept }
+}
+
 // What came before the removed event still comes before what came after it, even if they were told
 // in separate statements.
 pub fn Orders.without(self, removed: Size) -> Orders {
-  (intos, outs) = (
-    @links().filter(link => link.later == removed),
-    @links().filter(link => link.earlier == removed),
-  )
-  var joined = copy self
-  joined.add_links(intos.flat_map(into => outs.map(out => Order {
-    earlier: into.earlier,
-    later: out.later,
-  })))
+  var bridges = List<Order>(), joined = copy self
+  links = @links()
+  for into in links.filter(link => link.later == removed) {
+    for out in links.filter(link => link.earlier == removed) {
+      bridges.push(Order { earlier: into.earlier, later: out.later })
+    }
+  }
 
+  joined.add_links(bridges)
   joined.renumbered(at => if at < removed { at } else if at > removed { at - 1 } else { none })
 }
 
 fn Orders.add_links(edit self, take links: List<Order>) {
+  claim every link: Order {
+    if (old self).has_link(link) or (old links).has(link) { @has_link(link) }
+  }
+
   links.sort_by(link => (link.earlier, link.later))
   links.dedup()
   if not links.is_empty() { @statements.add(links) }
 }
 
 // Returns the events that one statement's links lead to from each, all by their new positions.
-fn followers(links: [Order], moved_to: fn(Size) -> Size?) -> Map<Size, BitSet> {
+fn followers(links: [MovedLink]) -> Map<Size, BitSet> {
   var by_origin = Map<Size, BitSet>(), found = Map<Size, BitSet>()
   for link in reverse links {
-    var reached = copy by_origin.get(link.later) else BitSet()
-    if moved_to(link.later) is some(at) { reached.add(at) }
-    by_origin.get_or_insert(link.earlier, BitSet()).add_all(reached)
+    var reached = copy by_origin.get(link.was.later) else BitSet()
+    if link.later is some(at) { reached.add(at) }
+    by_origin.get_or_insert(link.was.earlier, BitSet()).add_all(reached)
   }
 
-  for origin, reached in take by_origin {
-    if moved_to(origin) is some(at) { found[at] = reached }
+  for link in links {
+    if link.earlier is some(at) and by_origin.swap_remove(link.was.earlier) is some(reached) {
+      found[at] = reached
+    }
   }
 
   found
