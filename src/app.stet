@@ -216,6 +216,17 @@ pub fn App.submit(edit self) {
     }
   }
 
+  // Nor is a rewording whose order is already true, of the selected event as it stands.
+  claim if not (old @draft).is_blank()
+      and statement.parse(old @draft) returns told
+      and old @is_rewording {
+    every index in 0..told.clauses.size {
+      if told.is_ordering and account.bears_out_at(before, old @selected, told.clauses, index) {
+        @refusal is none and @account.events == before
+      }
+    }
+  }
+
   // A statement that's accepted is a change, even if it was already true.
   claim if not (old @draft).is_blank() and @refusal is none {
     adds_change(old @history, @history, @tide.number, old @account)
