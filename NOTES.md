@@ -1,7 +1,9 @@
 # Notes
 
 ## Open questions
-- Should Ctrl-O pass an order that I've told, when no print would change? The ticket stops an event only for a print, but rule 6 says that an order holds until I contradict it or take it back. Here an event stops short of a told order too. So after "h w p then v w s then h w l" as one statement, Ctrl-O moves nothing.
+- Should a clause mean an earlier event like it, if that would keep a told order? Here it means the latest, unless the whole statement is already true. So after "d p then w s" and "v t n then d p", "d p before o w s before v t n" counts as a contradiction, though it could be true of the first pause. Saying "at oak" avoids that.
+- In a rewording, should "fox paused" keep the selected pause's place? Here it's wherever the statement last left the fox, as in any statement. So adding " after fox ran to log" to a later pause at the oak is refused, unless I also add "at oak".
+- Should a new event go as late as it can even when no told order is in the way? The ticket's words allow that, but its fault is about lost orders. Here it still follows straight after an event of its animal's that the statement names, and is still refused if it would go nowhere there.
 
 ## Rules that must always hold
 1. A later print always covers an earlier one in the same cell, and disturbs no other cell.
@@ -31,7 +33,8 @@
 - All pauses at a place are in the same cell beside it.
 - A pause with no "at" is wherever its statement last left the animal. Failing that, a new one is where the statement next says that the animal is, as in "fox paused then ran from den to oak".
 - A statement with no "before" or "after" always adds events. With one, it changes no event if it's already true of the account. Otherwise a clause means the latest event like it that leaves its animal's own order alone, or else the latest of all, and adds an event only if there's none.
-- A pause that's been told stays at its place. A clause that could only mean it by moving it adds a new pause, a journey that's reordered takes its pauses along, and a new journey goes after them. To move a pause, use Shift and an arrow, or reword it or the journey before it.
+- A pause that's been told stays at its place. A clause that could only mean it by moving it adds a new pause, a journey that's reordered takes its pauses along, and a new journey goes after them. To move a pause, use Shift and an arrow, reword it with "before" or "after", or reword the journey before it. Rewording it with only "at" doesn't move it.
+- A missed pause goes to the latest visit that fits, even if an earlier one would keep an overlap. After another event of its animal's in the same statement, it goes to the next visit that fits.
 - To make way for a missed pause, a reworded pause may go to another visit to its place, and a new journey may go earlier. But a journey with no "from", "before" or "after" is what happened next, so "fox ran to oak then paused at log" is refused.
 - "Fox paused before fox ran to oak" adds a second pause if the fox's only one is at the oak.
 - "Fox paused after fox ran to log" means a pause at the log, and adds one even if there's a later pause somewhere else.
@@ -39,13 +42,13 @@
 - "And" means "then".
 - A clause with "from" isn't about a journey that starts somewhere else.
 - A new event goes at the end of the account, unless "from", "at", "before" or "after" puts it earlier. It's its animal's next event after any that the statement has already named.
-- If that would reverse a told order, a new event goes as late among its animal's events as the told orders allow. If every such place would break a "from" or "at", move a pause or leave a journey going nowhere, the statement is a contradiction.
+- Where that would reverse a told order, a new event goes as late among its animal's events as the told orders allow. If every such place would break a "from" or "at", move a pause or leave a journey going nowhere, the statement is a contradiction.
 - A statement tells the order of every pair of its events, which is remembered even if it was already true. The order of separate statements isn't. Rewording an event keeps its orders, and Shift with an arrow drops just the pair that it reverses.
-- If a statement contradicts a chain of told orders, it wins, and any order in that chain may be dropped. An animal's own order counts as part of a chain. If the statement changes it, only the order of the events that it doesn't name or take along still counts.
+- If a statement contradicts a chain of told orders, it wins, and any order in that chain may be dropped, without a message. An animal's own order counts as part of a chain. If the statement changes it, only the order of the events that it doesn't name or take along still counts.
 - Putting one animal before another changes no trail. It keeps the other overlaps that show, as far as the told orders allow.
 - A statement is refused if it mixes "before" with "after", sends an animal to where it already is, says that it's somewhere that it isn't, or would carry a pause off to another place.
 - Wherever either an animal or a gait could come next, a refusal offers both. It shortens the word that it quotes, if that's needed to fit in 80 columns.
-- "From" and "at" are checked only when they're typed. Removing, moving or rewording a journey changes where that animal's next event starts. If that leaves a journey going nowhere, it stays in the account and leaves no prints.
+- "From" and "at" are checked only when they're typed. Removing, moving or rewording a journey changes where that animal's next event starts. There's no warning about the events after it. A rewording that would leave the next journey going nowhere is refused. Removing or moving a journey can still do that, and then it stays in the account and leaves no prints.
 - A rewording with "before" or "after" moves and adds nothing if it's true with the selected event where it stands. Its order is remembered.
 - In a rewording with "before" or "after", a clause about another event that's been told doesn't replace the selected one, unless it only changes that one's gait, or every clause is like that.
 - Tab and Delete act on the selected event only while nothing is typed.
@@ -53,10 +56,11 @@
 - Going to another tide clears the line and ends a rewording. Removing an event ends its rewording, and moving it or gathering doesn't.
 - A change is an accepted statement, even one that was already true, a rewording, a removal, a move or a gathering. A refused statement isn't one, and nor is a move, a removal or a gathering that leaves the events and the told orders as they were.
 - One press of Ctrl-T both ends a rewording, as Esc does, and takes back a change. Otherwise it leaves what's typed alone. It clears the reason for a refusal, and selects the event that was selected just before the change.
-- Ctrl-O gathers the selected event's animal's events around it. The selected event keeps its row. Each of the others comes as close as it can without passing one of its own, changing a print or reversing a told order. The other animals' events keep their order, and no order is told or dropped.
+- Ctrl-O gathers the selected event's animal's events around it. The selected event keeps its row. Each of the others comes as close as it can without passing one of its own, changing a print or reversing a told order, even one told by "then". The other animals' events keep their order, and no order is told or dropped.
 - Ctrl-O skips any acting, starts none, and leaves the line alone. Even if nothing moved, it says "The heron's events are together." if they're in neighboring rows, and otherwise "The heron's events are as close as they can get." On an empty account it says "Nothing to gather." Each looks like a refusal's reason, and goes when that would.
 - While the account is acted out, the footfall that has just landed is highlighted, unless it glows.
 - The message that begins "Nearly" is given only when putting the animals in another order would solve the tide.
+- A long row of the account may be cut short.
 - The verdict waits until the acting has ended.
 - No trail is lit during the acting, or once the tide is solved. Lighting never looks like a glow, and neither it nor a hint's mark hides a print or a glow, or needs color.
 - A glowing cell of the selected trail keeps its glow, and its print turns italic.

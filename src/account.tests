@@ -226,6 +226,16 @@ test "rewording can change a gait so that a journey is like an earlier one" {
     == "to log; to oak; to log; to pool"
 }
 
+test "a rewording that would leave the next journey going nowhere is refused" {
+  line = each("f w o", "f w o before h p")
+  expect reworded("f r l then r o then h p", 0, line) fails :already_there(:fox, :oak)
+}
+
+test "a missed pause goes to the latest visit, though an earlier one would keep an overlap" {
+  expect account_of(["h w p", "f r r then w d", "f p at den before h w p"]).events
+    == events_in("f r r then w d then p then h w p")
+}
+
 fn is_in_order(some_events: [Event], events: [Event]) -> Bool {
   var found = 0
   for event in events {
@@ -583,6 +593,16 @@ test "every pair of a statement's events stays in order until it's contradicted"
 
     expect player.take_reversed() == []
   }
+}
+
+test "an event that passes leaves behind what its own statement put after the one that waits" {
+  contradiction = ["d p", "v p before d p before h p"]
+  expect account_of(["h p before v p before f p"] + contradiction).events
+    == events_in("v p then d p then h p then f p")
+
+  // Separate statements don't tell the order of the heron and the fox.
+  expect account_of(["h p before v p", "v p before f p"] + contradiction).events
+    == events_in("v p then f p then d p then h p")
 }
 
 // Every way to go on from `done` with the events in `rest` that keeps these pairs in order, starts
