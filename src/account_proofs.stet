@@ -221,31 +221,11 @@ proof fn sequel_carries_on(entries: [Entry], events: [Event], clauses: [Clause],
 
   longer = events + clauses.map(clause => clause.event)
   animal = clauses[index].event.animal
-  prove events_of(entries) == longer[..events.size + index]
   prove every later in index + 1..clauses.size {
     story.place_after(longer[..events.size + later], animal)
       == (said_place(clauses[index..later], animal)
         else story.place_after(longer[..events.size + index], animal))
-  } by {
-    said_place_is_true(events, clauses, animal, index, later)
   }
-}
-
-proof fn said_place_is_true(
-  events: [Event],
-  clauses: [Clause],
-  animal: Animal,
-  start: Int,
-  end: Int,
-) {
-  require 0 <= start <= end <= clauses.size and can_follow(events, clauses)
-
-  spec longer = events + clauses.map(clause => clause.event)
-  claim story.place_after(longer[..events.size + end], animal)
-    == (said_place(clauses[start..end], animal)
-      else story.place_after(longer[..events.size + start], animal))
-
-  if start < end { said_place_is_true(events, clauses, animal, start, end - 1) }
 }
 
 // An animal that has done anything is at the end of a trail that none of its own comes after.

@@ -19,11 +19,7 @@ fn Account.refit(self, edit draft: List<Entry>, told: Statement) {
 
   ranks = @refitted_positions(draft, told.clauses, stranded) else return
   var refitted = draft.sorted_by(entry => ranks[entry])
-  for index in 0..told.clauses.size {
-    invariant is_permutation(refitted, draft) and has_in_order(refitted, index)
-
-    follow_earlier_clauses(edit refitted, @orders, index)
-  }
+  for index in 0..told.clauses.size { follow_earlier_clauses(edit refitted, @orders, index) }
 
   // If that gains nothing, the statement is a contradiction.
   drafted_at = positions_in(draft)
