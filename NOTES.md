@@ -1,10 +1,5 @@
 # Notes
 
-## Open questions
-- Should a clause mean an earlier event like it, if that would keep a told order? Here it means the latest, unless the whole statement is already true. So after "d p then w s" and "v t n then d p", "d p before o w s before v t n" counts as a contradiction, though it could be true of the first pause. Saying "at oak" avoids that.
-- In a rewording, should "fox paused" keep the selected pause's place? Here it's wherever the statement last left the fox, as in any statement. So adding " after fox ran to log" to a later pause at the oak is refused, unless I also add "at oak".
-- Should a new event go as late as it can even when no told order is in the way? The ticket's words allow that, but its fault is about lost orders. Here it still follows straight after an event of its animal's that the statement names, and is still refused if it would go nowhere there.
-
 ## Rules that must always hold
 1. A later print always covers an earlier one in the same cell, and disturbs no other cell.
 2. My account is accepted exactly when it leaves the same visible prints as the real mud, whatever really happened.
@@ -41,7 +36,7 @@
 - A statement doesn't rearrange journeys that it doesn't name in order to fit. After log, oak, den, "fox ran to den before fox ran to log" is refused, as the fox starts at the den, though oak, den, log would fit.
 - "And" means "then".
 - A clause with "from" isn't about a journey that starts somewhere else.
-- A new event goes at the end of the account, unless "from", "at", "before" or "after" puts it earlier. It's its animal's next event after any that the statement has already named.
+- A new event goes at the end of the account, unless "from", "at", "before" or "after" puts it earlier. It's its animal's next event after any that the statement has already named, and with no told order in the way, it's refused if it would go nowhere there.
 - Where that would reverse a told order, a new event goes as late among its animal's events as the told orders allow. If every such place would break a "from" or "at", move a pause or leave a journey going nowhere, the statement is a contradiction.
 - A statement tells the order of every pair of its events, which is remembered even if it was already true. The order of separate statements isn't. Rewording an event keeps its orders, and Shift with an arrow drops just the pair that it reverses.
 - If a statement contradicts a chain of told orders, it wins, and any order in that chain may be dropped, without a message. An animal's own order counts as part of a chain. If the statement changes it, only the order of the events that it doesn't name or take along still counts.

@@ -36,3 +36,9 @@ test "it says so if there's no terminal" {
   Terminal.attached = false
   expect main() == 1 and Log.lines.any(line => line.contains("can't use the terminal"))
 }
+
+test "it says so if its argument isn't a tide" {
+  (argument, reason) = each(("0", "TIDE must be at least 1"), ("x", "TIDE has to be an integer"))
+  Env.arguments = [argument]
+  expect main() == 2 and Log.lines.any(line => line.contains(reason))
+}

@@ -1178,3 +1178,61 @@ test "changing an animal's own order keeps a told order" {
   game.tell_each("v t l, o r o, v t d, o r r, o r r before v t l, v t d before o r o before v t l")
   expect game.initials() == "v t d, o r o, o r r, v t l"
 }
+
+test "capitals, punctuation, short names and the other words for a pause are understood" {
+  var game = Game(1)
+  game.tell_each(
+    "Fox trots to the log; then waited by the log!, her wal poo and stood, vole stopped"
+  )
+  expect game.initials() == "f t l, f p, h w p, h p, v p"
+}
+
+test "a pause means the latest like it, even against a told order, unless it says where" {
+  var game = Game(1)
+  game.tell_each("d p then w s, v t n then d p, d p before o w s before v t n")
+  expect game.initials() == "d p, d w s, d p, o w s, v t n"
+  _ = game.press("{take_back}d p at oak before o w s before v t n\r")
+  expect game.initials() == "d p, d w s, o w s, v t n, d p"
+}
+
+test "a reworded pause is where its statement last left the animal, unless it says where" {
+  var game = Game(1)
+  _ = game.press("f r l then r o then p\r\t after fox ran to log\r")
+  expect game.message() == "By your account the fox is at the oak then, not the log."
+  _ = game.press("{clear_line}fox paused at oak after fox ran to log\r")
+  expect game.app.draft == "" and game.initials() == "f r l, f r o, f p"
+}
+
+test "a new event goes straight after its animal's named one, and is refused if it goes nowhere" {
+  var game = Game(1)
+  game.tell_each("f r l, f r o, f r l before f r s")
+  expect game.initials() == "f r l, f r s, f r o"
+  _ = game.press("{take_back}f r l before f w o\r")
+  expect game.message() == "The fox would already be at the oak."
+}
+
+test "a rewording is refused if it names another event just like the selected one" {
+  var game = Game(1)
+  _ = game.press("f r l then r o then r l\r\t{clear_line}")
+  _ = game.press("fox walked to log after fox ran from den to log\r")
+  expect game.message() == "By your account the fox is at the oak then, not the den."
+  _ = game.press("{clear_line}fox walked to log\r")
+  expect game.initials() == "f r l, f r o, f w l"
+}
+
+test "a statement doesn't rearrange the journeys that it doesn't name" {
+  var game = Game(1)
+  game.tell_each("f r l then r o then r d, fox ran to den before fox ran to log")
+  expect game.message() == "The fox would already be at the den."
+  expect game.initials() == "f r l, f r o, f r d"
+}
+
+test "Enter on an empty rewording stays on a solved tide, and there's no tide before the first" {
+  var game = Game(1)
+  expect game.press("h w p\r").contains("✓ Solved")
+  expect game.press("\t{clear_line}\r").contains("✓ Solved")
+  expect game.app.tide.number == 1 and not game.app.is_rewording
+  _ = game.press(take_back)
+  expect game.initials() == ""
+  expect game.press("fox w{previous_tide}").contains("> fox w") and game.app.tide.number == 1
+}
