@@ -59,9 +59,9 @@ pub spec fn adds_only(before: [Event], clauses: [Clause], after: [Event]) -> Boo
 
 // Whether rewording the event at `at` has lost no other. A pause may change its place only if the
 // replacement alone moves it.
-pub spec fn keeps_others(before: [Event], at: Int, told: Statement, after: [Event]) -> Bool {
+pub spec fn keeps_others(before: [Event], at: Int, statement: Statement, after: [Event]) -> Bool {
   if at < 0 or at >= before.size { return false }
-  clause = told.clauses.get(stand_in(before, at, told)) else return false
+  clause = statement.clauses.get(stand_in(before, at, statement)) else return false
   replaced = before.with_item_at(at, clause.event)
   every deed: Deed {
     times_told(after, deed) >= range_list(0, before.size).count(
@@ -118,66 +118,67 @@ pub spec fn goes_nowhere(events: [Event], at: Int) -> Bool {
 }
 
 // Works a statement into the account, and returns the position of its last event.
-pub fn Account.tell(edit self, told: Statement) -> Size {
+pub fn Account.tell(edit self, statement: Statement) -> Size {
   claim if fails { identical(self, old self) }
 
   // It's acted out as it was said, nothing that was told is lost, and nothing is made up.
-  claim if succeeds { bears_out(@events, told.clauses) }
+  claim if succeeds { bears_out(@events, statement.clauses) }
   claim keeps_all(old @events, @events)
-  claim adds_only(old @events, told.clauses, @events)
+  claim adds_only(old @events, statement.clauses, @events)
 
   // A statement of what happened next is accepted, and goes at the end.
-  claim if not told.is_ordering and can_follow(old @events, told.clauses) {
-    succeeds and @events == old @events + told.clauses.map(clause => clause.event)
+  claim if not statement.is_ordering and can_follow(old @events, statement.clauses) {
+    succeeds and @events == old @events + statement.clauses.map(clause => clause.event)
   }
 
   // An order that's already true is accepted, and changes no event.
-  claim if told.is_ordering
-      and bears_out(old @events, told.clauses)
-      and not told.clauses.is_empty() {
+  claim if statement.is_ordering
+      and bears_out(old @events, statement.clauses)
+      and not statement.clauses.is_empty() {
     succeeds and @events == old @events
   }
 
-  if told.is_ordering and find_in_order(told.clauses, @events, 0) is some(positions) {
+  if statement.is_ordering and find_in_order(statement.clauses, @events, 0) is some(positions) {
     @orders.add(positions)
     return positions[positions.size - 1]
   }
 
-  @revise(entries_of(@events), told)
+  @revise(entries_of(@events), statement)
 }
 
 // Like `tell`, but one of the statement's events takes the place of the event at this position.
-pub fn Account.reword(edit self, at: Size, told: Statement) -> Size {
-  require at < @events.size and not told.clauses.is_empty()
+pub fn Account.reword(edit self, at: Size, statement: Statement) -> Size {
+  require at < @events.size and not statement.clauses.is_empty()
 
   claim if fails { identical(self, old self) }
-  claim if succeeds { bears_out(@events, told.clauses) }
-  claim if succeeds { keeps_others(old @events, at, told, @events) }
+  claim if succeeds { bears_out(@events, statement.clauses) }
+  claim if succeeds { keeps_others(old @events, at, statement, @events) }
   claim if succeeds {
-    adds_only((old @events)[..at] + (old @events)[at + 1..], told.clauses, @events)
+    adds_only((old @events)[..at] + (old @events)[at + 1..], statement.clauses, @events)
   }
 
   // An order that's already true, of the event as it stands, is accepted and changes no event.
-  claim every index in 0..told.clauses.size {
-    if told.is_ordering and bears_out_at(old @events, at, told.clauses, index) {
+  claim every index in 0..statement.clauses.size {
+    if statement.is_ordering and bears_out_at(old @events, at, statement.clauses, index) {
       succeeds and @events == old @events
     }
   }
 
-  index = stand_in(@events, at, told)
+  index = stand_in(@events, at, statement)
   var replaced = copy @events
-  replaced[at] = told.clauses[index].event
-  prove if bears_out_at(@events, at, told.clauses, index) { replaced == @events }
-  if told.is_ordering and find_around(told.clauses, index, replaced, at) is some(positions) {
+  replaced[at] = statement.clauses[index].event
+  prove if bears_out_at(@events, at, statement.clauses, index) { replaced == @events }
+  if statement.is_ordering
+      and find_around(statement.clauses, index, replaced, at) is some(positions) {
     check_journeys(@events, replaced)
-    proof both_sides_are_borne_out(replaced, at, told.clauses, index)
+    proof both_sides_are_borne_out(replaced, at, statement.clauses, index)
     @events = replaced
     @orders.add(positions)
     return positions[positions.size - 1]
   }
 
   var entries = entries_of(@events)
-  entries[at] = Entry { event: told.clauses[index].event, clause: index, origin: at }
+  entries[at] = Entry { event: statement.clauses[index].event, clause: index, origin: at }
 
   // A pause that follows a journey goes along with it, if the journey now ends somewhere else.
   spec before = entries
@@ -194,15 +195,15 @@ pub fn Account.reword(edit self, at: Size, told: Statement) -> Size {
   }
 
   prove every event: Event {
-    times_entered(entries, event) + unentered(entries, told.clauses, event)
+    times_entered(entries, event) + unentered(entries, statement.clauses, event)
       <= times_in(@events[..at] + @events[at + 1..], event)
-        + told.clauses.count(clause => clause.event == event)
+        + statement.clauses.count(clause => clause.event == event)
   } by {
     prove entries[at].clause == index
-    stand_in_is_entered(entries, told.clauses, index, event)
+    stand_in_is_entered(entries, statement.clauses, index, event)
   }
 
-  @revise(entries, told)
+  @revise(entries, statement)
 }
 
 pub fn Account.swap(edit self, one: Size, other: Size) {

@@ -1,14 +1,17 @@
 // Guesses which of the account's events a clause means, or else where its new event goes.
 part of account
 
-fn enter_clause(edit entries: List<Entry>, told: Statement, index: Size) {
-  claim if not told.is_ordering
-      and carries_on(old entries, told.clauses, index)
-      and goes_last(old entries, index, placed(told.clauses, index)) {
-    entries == old entries + [Entry { event: told.clauses[index].event, clause: index }]
+fn enter_clause(edit entries: List<Entry>, statement: Statement, index: Size) {
+  claim if not statement.is_ordering
+      and carries_on(old entries, statement.clauses, index)
+      and goes_last(old entries, index, placed(statement.clauses, index)) {
+    entries == old entries + [Entry { event: statement.clauses[index].event, clause: index }]
   }
 
-  claim if is_named_from(old entries, told.clauses) { is_named_from(entries, told.clauses) }
+  claim if is_named_from(old entries, statement.clauses) {
+    is_named_from(entries, statement.clauses)
+  }
+
   claim named_before(entries, index) == named_before(old entries, index)
   claim has_in_order(entries, index) == has_in_order(old entries, index) by {
     only_named_entries_count(entries, index, index)
@@ -23,21 +26,22 @@ fn enter_clause(edit entries: List<Entry>, told: Statement, index: Size) {
   claim every event: Event {
     0
       <= times_entered(entries, event) - times_entered(old entries, event)
-      <= if told.clauses[index].event == event { 1 } else { 0 }
+      <= if statement.clauses[index].event == event { 1 } else { 0 }
   }
 
-  (clause, acted) = (told.clauses[index], trails_of(entries))
-  span = if told.is_ordering and not clause.event.is_journey() {
-    span_for_pause(entries, acted, told.clauses, index)
+  (clause, acted) = (statement.clauses[index], trails_of(entries))
+  span = if statement.is_ordering and not clause.event.is_journey() {
+    span_for_pause(entries, acted, statement.clauses, index)
   } else {
     Span { start: 0, end: entries.size }
   }
 
-  due = deadline(entries, acted, told, index)
-  if told.is_ordering and find_meant(entries, acted, span, due, told.clauses, index) is some(at) {
+  due = deadline(entries, acted, statement, index)
+  if statement.is_ordering
+      and find_meant(entries, acted, span, due, statement.clauses, index) is some(at) {
     entries[at].clause = index
   } else {
-    at = room_for(entries, acted, span, due, index, placed(told.clauses, index))
+    at = room_for(entries, acted, span, due, index, placed(statement.clauses, index))
     entries.insert(at, Entry { event: clause.event, clause: index })
   }
 }
@@ -60,21 +64,21 @@ data Span { start: Size, end: Size }
 
 // Returns how many entries can go by before a clause's event, with its animal still to come to each
 // event and place that its later clauses need.
-fn deadline(entries: [Entry], acted: [Trail], told: Statement, index: Size) -> Size {
+fn deadline(entries: [Entry], acted: [Trail], statement: Statement, index: Size) -> Size {
   proved require acted.size == entries.size
   proved require every at, trail in acted { story.is_acted_out(trail, events_of(entries), at) }
 
-  claim if not told.is_ordering and carries_on(entries, told.clauses, index) {
+  claim if not statement.is_ordering and carries_on(entries, statement.clauses, index) {
     result == entries.size
   }
 
-  (clauses, animal) = (told.clauses, told.clauses[index].event.animal)
+  (clauses, animal) = (statement.clauses, statement.clauses[index].event.animal)
   start = after_last_named(entries, index, animal)
   reworded = entries.find_where(entry => entry.clause is some(own) and own > index)
 
   var end: Size = entries.size
   for later in reverse index + 1..clauses.size {
-    invariant if not told.is_ordering and carries_on(entries, clauses, index) {
+    invariant if not statement.is_ordering and carries_on(entries, clauses, index) {
       end == entries.size
     }
 
@@ -82,7 +86,7 @@ fn deadline(entries: [Entry], acted: [Trail], told: Statement, index: Size) -> S
     if clause.event.animal != animal { continue }
     if reworded is some(at) and entries[at].clause == later {
       if at >= start and clause.describes(acted[at]) { end = at }
-    } else if told.is_ordering
+    } else if statement.is_ordering
         and clause.event.is_journey()
         and find_told(entries, acted, span, clause) is some(at) {
       end = at

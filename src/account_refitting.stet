@@ -4,45 +4,48 @@
 part of account
 
 // `draft` is a revision of this account, with the statement's events in order.
-fn Account.refit(self, edit draft: List<Entry>, told: Statement) {
+fn Account.refit(self, edit draft: List<Entry>, statement: Statement) {
   claim is_permutation(draft, old draft)
   claim every deed: Deed { owed(draft, deed) == owed(old draft, deed) }
-  claim if has_in_order(old draft, told.clauses.size) { has_in_order(draft, told.clauses.size) }
-  claim if not told.is_ordering
-      and has_appended(old draft, @events, told.clauses, told.clauses.size) {
+  claim if has_in_order(old draft, statement.clauses.size) {
+    has_in_order(draft, statement.clauses.size)
+  }
+
+  claim if not statement.is_ordering
+      and has_appended(old draft, @events, statement.clauses, statement.clauses.size) {
     draft == old draft
   }
 
   moved_to = positions_by_origin(draft)
-  stranded = @stranded_animals(draft, told)
+  stranded = @stranded_animals(draft, statement)
   if stranded.is_empty() and not @orders.is_any_reversed(origin => moved_to[origin]) { return }
 
-  ranks = @refitted_positions(draft, told.clauses, stranded) else return
+  ranks = @refitted_positions(draft, statement.clauses, stranded) else return
   var refitted = draft.sorted_by(entry => ranks[entry])
-  for index in 0..told.clauses.size { follow_earlier_clauses(edit refitted, @orders, index) }
+  for index in 0..statement.clauses.size { follow_earlier_clauses(edit refitted, @orders, index) }
 
   // If that gains nothing, the statement is a contradiction.
   drafted_at = positions_in(draft)
   saves_order = orders_among(refitted, @orders).is_any_reversed(at => drafted_at[refitted[at]])
-  saves_pause =
-    @stranded_animals(refitted, told).size < stranded.size and keeps_journeys_in_order(refitted)
+  saves_pause = @stranded_animals(refitted, statement).size < stranded.size
+    and keeps_journeys_in_order(refitted)
   if saves_order or saves_pause { draft = refitted }
 }
 
 // Returns the animals that have a new or reworded pause away from where it's said to be. With no
 // "before" or "after", new events are what happened next, so only a reworded pause can make way.
-fn Account.stranded_animals(self, entries: [Entry], told: Statement) -> List<Animal> {
-  claim if not told.is_ordering
+fn Account.stranded_animals(self, entries: [Entry], statement: Statement) -> List<Animal> {
+  claim if not statement.is_ordering
       and entries.all(entry => entry.clause is none or entry.origin is none) {
     result.is_empty()
   }
 
-  reworded = entries.first_where(entry => @can_change_visit(entry, told.clauses))?.event
+  reworded = entries.first_where(entry => @can_change_visit(entry, statement.clauses))?.event
   var stranded = List<Animal>()
   for at, trail in trails_of(entries) {
     index = entries[at].clause else continue
-    is_astray = entries[at].is_free_pause() and not told.clauses[index].describes(trail)
-    if is_astray and (told.is_ordering or reworded == trail.event) {
+    is_astray = entries[at].is_free_pause() and not statement.clauses[index].describes(trail)
+    if is_astray and (statement.is_ordering or reworded == trail.event) {
       stranded.push_unique(trail.event.animal)
     }
   }

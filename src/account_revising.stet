@@ -40,10 +40,10 @@ fn after_last_named(entries: [Entry], index: Size, animal: Animal) -> Size {
   if last_named(entries, index, animal) is some(at) { at + 1 } else { 0 }
 }
 
-fn Account.revise(edit self, take entries: List<Entry>, told: Statement) -> Size {
-  proved require is_named_from(entries, told.clauses)
+fn Account.revise(edit self, take entries: List<Entry>, statement: Statement) -> Size {
+  proved require is_named_from(entries, statement.clauses)
 
-  claim if succeeds { bears_out(@events, told.clauses) }
+  claim if succeeds { bears_out(@events, statement.clauses) }
   claim if fails { identical(self, old self) }
 
   claim if succeeds {
@@ -54,19 +54,19 @@ fn Account.revise(edit self, take entries: List<Entry>, told: Statement) -> Size
     every event: Event {
       times_in(@events, event) >= times_entered(old entries, event)
         and times_in(@events, event)
-          <= times_entered(old entries, event) + unentered(old entries, told.clauses, event)
+          <= times_entered(old entries, event) + unentered(old entries, statement.clauses, event)
     }
   }
 
-  spec longer = old @events + told.clauses.map(clause => clause.event)
-  spec is_sequel = not told.is_ordering
-    and can_follow(old @events, told.clauses)
-    and has_appended(old entries, old @events, told.clauses, 0)
+  spec longer = old @events + statement.clauses.map(clause => clause.event)
+  spec is_sequel = not statement.is_ordering
+    and can_follow(old @events, statement.clauses)
+    and has_appended(old entries, old @events, statement.clauses, 0)
   claim if is_sequel { succeeds and @events == longer }
 
-  for index in 0..told.clauses.size {
-    invariant if is_sequel { has_appended(entries, @events, told.clauses, index) }
-    invariant is_named_from(entries, told.clauses) and has_in_order(entries, index)
+  for index in 0..statement.clauses.size {
+    invariant if is_sequel { has_appended(entries, @events, statement.clauses, index) }
+    invariant is_named_from(entries, statement.clauses) and has_in_order(entries, index)
     invariant every deed: Deed { owed(entries, deed) == owed(old entries, deed) }
     invariant every clause: Size {
       if has_entry(old entries, clause) { has_entry(entries, clause) }
@@ -75,30 +75,33 @@ fn Account.revise(edit self, take entries: List<Entry>, told: Statement) -> Size
     invariant every event: Event {
       0
         <= times_entered(entries, event) - times_entered(old entries, event)
-        <= unentered(old entries, told.clauses[..index], event)
+        <= unentered(old entries, statement.clauses[..index], event)
     }
 
-    proof implied_start_is_true(@events, told.clauses, index)
+    proof implied_start_is_true(@events, statement.clauses, index)
     prove if is_sequel { events_of(entries) == longer[..@events.size + index] }
-    prove if is_sequel { goes_last(entries, index, placed(told.clauses, index)) }
-    prove if is_sequel { carries_on(entries, told.clauses, index) } by {
-      sequel_carries_on(entries, @events, told.clauses, index)
+    prove if is_sequel { goes_last(entries, index, placed(statement.clauses, index)) }
+    prove if is_sequel { carries_on(entries, statement.clauses, index) } by {
+      sequel_carries_on(entries, @events, statement.clauses, index)
     }
 
-    if not entries.any(entry => entry.clause == index) { enter_clause(edit entries, told, index) }
+    if not entries.any(entry => entry.clause == index) {
+      enter_clause(edit entries, statement, index)
+    }
+
     follow_earlier_clauses(edit entries, @orders, index)
   }
 
-  @refit(edit entries, told)
-  check_starts(entries, told.clauses)
+  @refit(edit entries, statement)
+  check_starts(entries, statement.clauses)
   check_pauses(entries)
   check_journeys(@events, entries.map(entry => entry.event))
 
-  proof order_is_borne_out(entries, told.clauses, entries.size, told.clauses.size)
+  proof order_is_borne_out(entries, statement.clauses, entries.size, statement.clauses.size)
   @events = entries.map(entry => entry.event)
   @orders = orders_among(entries, @orders)
-  @orders.add(List.filled_by(told.clauses.size, index => position_of(entries, index)))
-  position_of(entries, told.clauses.size - 1)
+  @orders.add(List.filled_by(statement.clauses.size, index => position_of(entries, index)))
+  position_of(entries, statement.clauses.size - 1)
 }
 
 fn check_starts(entries: [Entry], clauses: [Clause]) {

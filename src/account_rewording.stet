@@ -2,24 +2,24 @@
 part of account
 
 // Returns the position of the clause that replaces the event at `at`.
-fn stand_in(events: [Event], at: Size, told: Statement) -> Size {
+fn stand_in(events: [Event], at: Size, statement: Statement) -> Size {
   // The event stays its animal's, if that animal has a clause which describes no other event.
-  claim every clause in told.clauses {
+  claim every clause in statement.clauses {
     if clause.event.animal == events[at].animal and every other in 0..events.size {
       other == at or not is_meant_at(events, other, clause)
     } {
-      told.clauses[result].event.animal == events[at].animal
+      statement.clauses[result].event.animal == events[at].animal
     }
   }
 
-  claim every index in 0..told.clauses.size {
-    if told.is_ordering and bears_out_at(events, at, told.clauses, index) {
-      bears_out_at(events, at, told.clauses, result)
+  claim every index in 0..statement.clauses.size {
+    if statement.is_ordering and bears_out_at(events, at, statement.clauses, index) {
+      bears_out_at(events, at, statement.clauses, result)
     }
   }
 
-  for index in 0..told.clauses.size {
-    if told.is_ordering and find_around(told.clauses, index, events, at) is not none {
+  for index in 0..statement.clauses.size {
+    if statement.is_ordering and find_around(statement.clauses, index, events, at) is not none {
       return index
     }
   }
@@ -27,19 +27,21 @@ fn stand_in(events: [Event], at: Size, told: Statement) -> Size {
   // Of several clauses that could be this event, it's the first that leaves room for the rest.
   var entries = entries_of(events)
   acted = story.trails(events)
-  for index, clause in told.clauses {
+  for index, clause in statement.clauses {
     invariant events_of(entries) == events
 
     // A clause that has another event to mean leaves this one free for a later clause.
     entries[at].clause = if could_mean_another(clause, events, at) { none } else { index }
-    if clause.describes(acted[at]) and at < deadline(entries, acted, told, index) { return index }
+    if clause.describes(acted[at]) and at < deadline(entries, acted, statement, index) {
+      return index
+    }
   }
 
   replaced = events[at]
-  told.clauses.find_where(clause => clause.event == replaced)
-    else told.clauses.find_min_by(
+  statement.clauses.find_where(clause => clause.event == replaced)
+    else statement.clauses.find_min_by(
       clause => stand_in_rank(
-        told.is_ordering and could_mean_another(clause, events, at),
+        statement.is_ordering and could_mean_another(clause, events, at),
         clause.event.animal == replaced.animal,
         clause.event.destination() == replaced.destination(),
       )

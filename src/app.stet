@@ -99,7 +99,7 @@ fn App.stamps_so_far(self) -> List<Stamp> {
 }
 
 // The second patch of mud, as far as the account has been acted out.
-pub fn App.told_mud(self) -> Mud {
+pub fn App.my_mud(self) -> Mud {
   claim if @steps_to_go == 0 {
     every cell: Cell { result.at(cell) == story.visible(@account.events, cell) }
   }
@@ -139,7 +139,7 @@ pub fn App.is_solved(self) -> Bool {
   // A player who tells just what happened is never turned down.
   claim if @account.events == @tide.events and @steps_to_go == 0 { result }
 
-  not @is_acting() and mud.is_explained(@tide.real, @told_mud())
+  not @is_acting() and mud.is_explained(@tide.real, @my_mud())
 }
 
 // Whether the account would be right, if only the animals came in another order.
@@ -189,39 +189,39 @@ pub fn App.submit(edit self) {
   // A statement is either refused, or else acted out as it was said with nothing lost or made up.
   spec before = old @account.events
   claim if not (old @draft).is_blank()
-      and statement.parse(old @draft) returns told
+      and statement.parse(old @draft) returns typed
       and @refusal is none {
-    account.bears_out(@account.events, told.clauses)
+    account.bears_out(@account.events, typed.clauses)
       and if old @is_rewording {
-        account.keeps_others(before, old @selected, told, @account.events)
+        account.keeps_others(before, old @selected, typed, @account.events)
           and account.adds_only(
             before[..old @selected] + before[old @selected + 1..],
-            told.clauses,
+            typed.clauses,
             @account.events,
           )
       } else {
         account.keeps_all(before, @account.events)
-          and account.adds_only(before, told.clauses, @account.events)
+          and account.adds_only(before, typed.clauses, @account.events)
       }
   }
 
   // It isn't refused if it's already true, or says what happened next.
   claim if not (old @draft).is_blank()
-      and statement.parse(old @draft) returns told
+      and statement.parse(old @draft) returns typed
       and not old @is_rewording {
-    if told.is_ordering and account.bears_out(before, told.clauses) {
+    if typed.is_ordering and account.bears_out(before, typed.clauses) {
       @refusal is none and @account.events == before
-    } else if not told.is_ordering and account.can_follow(before, told.clauses) {
-      @refusal is none and @account.events == before + told.clauses.map(clause => clause.event)
+    } else if not typed.is_ordering and account.can_follow(before, typed.clauses) {
+      @refusal is none and @account.events == before + typed.clauses.map(clause => clause.event)
     }
   }
 
   // Nor is a rewording whose order is already true, of the selected event as it stands.
   claim if not (old @draft).is_blank()
-      and statement.parse(old @draft) returns told
+      and statement.parse(old @draft) returns typed
       and old @is_rewording {
-    every index in 0..told.clauses.size {
-      if told.is_ordering and account.bears_out_at(before, old @selected, told.clauses, index) {
+    every index in 0..typed.clauses.size {
+      if typed.is_ordering and account.bears_out_at(before, old @selected, typed.clauses, index) {
         @refusal is none and @account.events == before
       }
     }
@@ -263,8 +263,8 @@ pub fn App.submit(edit self) {
 }
 
 fn App.tell_draft(edit self) -> Size {
-  told = statement.parse(@draft)
-  if @is_rewording { @account.reword(@selected, told) } else { @account.tell(told) }
+  typed = statement.parse(@draft)
+  if @is_rewording { @account.reword(@selected, typed) } else { @account.tell(typed) }
 }
 
 pub fn App.discard_draft(edit self) {

@@ -27,50 +27,51 @@ pub fn Step.statement(self) -> Text? {
 // Whether the cell glows, and the step is about an animal whose print is there. An order has to be
 // one that the mud settles: both events tread on the cell, and the later leaves the print that
 // shows.
-pub spec fn is_fair(hint: Hint, truth: [Event], told: [Event]) -> Bool {
-  (seen, made) = (story.visible(truth, hint.cell), story.visible(told, hint.cell))
+pub spec fn is_fair(hint: Hint, truth: [Event], events: [Event]) -> Bool {
+  (seen, made) = (story.visible(truth, hint.cell), story.visible(events, hint.cell))
   seen != made and match hint.step {
     :add(trail) => seen?.animal == trail.event.animal or made?.animal == trail.event.animal
     :remove(at) =>
-      at < told.size and (seen?.animal == told[at].animal or made?.animal == told[at].animal)
-    :reorder(earlier, _, later) => is_told(earlier, told)
-      and is_told(later, told)
+      at < events.size and (seen?.animal == events[at].animal or made?.animal == events[at].animal)
+    :reorder(earlier, _, later) => is_told(earlier, events)
+      and is_told(later, events)
       and story.print_left(earlier.event, earlier.start, hint.cell) is not none
       and seen is not none
       and story.print_left(later.event, later.start, hint.cell) == seen
   }
 }
 
-pub spec fn is_told(trail: Trail, told: [Event]) -> Bool {
-  any at in 0..told.size { story.is_acted_out(trail, told, at) }
+pub spec fn is_told(trail: Trail, events: [Event]) -> Bool {
+  any at in 0..events.size { story.is_acted_out(trail, events, at) }
 }
 
 // The account mustn't solve the tide already.
-pub fn Hint.new(tide: Tide, told: Account) -> Hint {
-  claim is_fair(result, tide.events, told.events)
+pub fn Hint.new(tide: Tide, account: Account) -> Hint {
+  claim is_fair(result, tide.events, account.events)
 
   // If reordering the animals would be enough, nothing is added or removed.
-  claim if story.fitting_order(told.events, tide.real) is not none {
+  claim if story.fitting_order(account.events, tide.real) is not none {
     result.step is :reorder(_, _, _)
   }
 
-  (acted, mine) = (story.trails(told.events), story.act_out(told.events))
+  (acted, mine) = (story.trails(account.events), story.act_out(account.events))
   glowing = ground.all_cells.filter(cell => mud.difference(tide.real, mine, cell) is not none)
-  if story.fitting_order(told.events, tide.real) is some(goal) {
+  if story.fitting_order(account.events, tide.real) is some(goal) {
     return reordering_hint(tide.real, acted, goal, glowing)
   }
 
   // Where the right print is only buried, the order may be all that's wrong, so those cells come
   // last.
-  astray =
-    Animal.all.filter(animal => events_of(told.events, animal) != events_of(tide.events, animal))
+  astray = Animal.all.filter(
+    animal => own_events(account.events, animal) != own_events(tide.events, animal)
+  )
   unburied = glowing.filter(cell => buried_trail(tide.real, acted, cell) is none)
   for cells in [unburied, glowing] {
     prove every cell in cells { tide.real.at(cell) != mine.at(cell) }
     for animal in astray {
       own_cells = cells.filter(cell => shows(tide.real, cell, animal) or shows(mine, cell, animal))
       if own_cells.is_empty() { continue }
-      (step, trail) = mending(tide, told, animal)
+      (step, trail) = mending(tide, account, animal)
       return Hint { cell: telling_cell(own_cells, trail, tide.real, mine), step }
     }
   }
@@ -79,7 +80,7 @@ pub fn Hint.new(tide: Tide, told: Account) -> Hint {
   reordering_hint(tide.real, acted, tide.events, glowing)
 }
 
-fn events_of(events: [Event], animal: Animal) -> List<Event> {
+fn own_events(events: [Event], animal: Animal) -> List<Event> {
   events.filter(event => event.animal == animal)
 }
 
@@ -105,34 +106,34 @@ fn buried_trail(real: Mud, acted: [Trail], cell: Cell) -> Size? {
 // Returns a step toward what this animal really did, and the trail that it adds or removes. Either
 // one more of the animal's events is then right from its start, or one beyond those has gone. So
 // the steps come to an end.
-fn mending(tide: Tide, told: Account, animal: Animal) -> (Step, Trail) {
+fn mending(tide: Tide, account: Account, animal: Animal) -> (Step, Trail) {
   claim match result.0 {
     :add(trail) => trail.event.animal == animal
-    :remove(at) => at < told.events.size and told.events[at].animal == animal
+    :remove(at) => at < account.events.size and account.events[at].animal == animal
     :reorder(_, _, _) => false
   }
 
-  (own, truth) = (events_of(told.events, animal), events_of(tide.events, animal))
+  (own, truth) = (own_events(account.events, animal), own_events(tide.events, animal))
   right = own.common_prefix(truth).size
   if diff.items(own[right..], truth[right..]).first() is some(:added(_)) {
     missed = story.trails(truth)[right]
-    if goes_in_after(told, own[..right], missed) { return (:add(missed), missed) }
+    if goes_in_after(account, own[..right], missed) { return (:add(missed), missed) }
   }
 
-  at = position_of(told.events, animal, right)
-  (:remove(at), story.trails(told.events)[at])
+  at = position_of_own(account.events, animal, right)
+  (:remove(at), story.trails(account.events)[at])
 }
 
 // Whether telling this trail would put it straight after these events of its animal's. It may be
 // refused, or go to a later time when the animal is at the same place.
-fn goes_in_after(take told: Account, earlier: [Event], missed: Trail) -> Bool {
+fn goes_in_after(take account: Account, earlier: [Event], missed: Trail) -> Bool {
   clause = Clause { event: missed.event, start: missed.start }
-  _ = told.tell(Statement { clauses: [clause], is_ordering: false }) catch _ { return false }
-  events_of(told.events, missed.event.animal).starts_with(earlier + [missed.event])
+  _ = account.tell(Statement { clauses: [clause], is_ordering: false }) catch _ { return false }
+  own_events(account.events, missed.event.animal).starts_with(earlier + [missed.event])
 }
 
 // Returns the position of the event that comes after this many of its animal's.
-fn position_of(events: [Event], animal: Animal, count: Size) -> Size {
+fn position_of_own(events: [Event], animal: Animal, count: Size) -> Size {
   List.filled_by(events.size, at => at).filter(at => events[at].animal == animal)[count]
 }
 

@@ -8,9 +8,9 @@ import ./statement
 const too_many_steps = 150
 
 fn account_of(lines: [Str]) -> Account {
-  var told = Account()
-  for line in lines { _ = told.tell(statement.parse(line)) }
-  told
+  var account = Account()
+  for line in lines { _ = account.tell(statement.parse(line)) }
+  account
 }
 
 fn own_trails(events: [Event]) -> List<Trail> {
@@ -20,7 +20,8 @@ fn own_trails(events: [Event]) -> List<Trail> {
 // Judges an offered order by its words.
 fn check_order(real: Mud, cell: Cell, before: [Event], line: Str) {
   named = statement.parse(line).clauses.map(clause => {
-    story.trails(before).first_where(trail => clause.describes(trail)) else panic("it's been told")
+    story.trails(before).first_where(trail => clause.describes(trail))
+      else panic("it's been account")
   })
 
   expect named.all(trail => trail.stamps.any(stamp => stamp.cell == cell))
@@ -30,30 +31,30 @@ fn check_order(real: Mud, cell: Cell, before: [Event], line: Str) {
 }
 
 // Takes the offered steps until the tide is solved, checks each, and returns their words.
-fn follow_hints(tide: Tide, take told: Account) -> List<Text> {
+fn follow_hints(tide: Tide, take account: Account) -> List<Text> {
   var taken = List<Text>()
-  while story.act_out(told.events) != tide.real {
+  while story.act_out(account.events) != tide.real {
     expect taken.size < too_many_steps
-    (before, mine, hint) = (told.events, story.act_out(told.events), Hint(tide, told))
+    (before, mine, hint) = (account.events, story.act_out(account.events), Hint(tide, account))
     expect mine.at(hint.cell) != tide.real.at(hint.cell)
     animals = [mine.at(hint.cell)?.animal, tide.real.at(hint.cell)?.animal]
 
     if hint.step is :remove(at) {
       expect animals.has(before[at].animal)
       taken.push("remove {story.trails(before)[at].words()}")
-      told.remove(at)
+      account.remove(at)
     } else {
       line = hint.step.statement() else panic("it's a statement")
       said = statement.parse(line)
       expect said.clauses.all(clause => animals.has(clause.event.animal))
       if said.clauses.size > 1 { check_order(tide.real, hint.cell, before, line) }
       taken.push(line)
-      _ = told.tell(said)
+      _ = account.tell(said)
     }
 
-    expect told.events != before
+    expect account.events != before
     if story.fitting_order(before, tide.real) is not none {
-      expect own_trails(told.events) == own_trails(before)
+      expect own_trails(account.events) == own_trails(before)
     }
   }
 
@@ -71,8 +72,8 @@ test "an account that isn't what happened is only reordered, if that's enough" {
 }
 
 test "a trail that's been told twice is named twice, if once would already be true" {
-  told = account_of(["h w p then f r r then h w n then h w p"])
-  expect follow_hints(Tide(3), told) == [
+  account = account_of(["h w p then f r r then h w n then h w p"])
+  expect follow_hints(Tide(3), account) == [
     "heron walked from nest to pool then heron walked from nest to pool "
       + "before fox ran from den to reeds",
   ]
@@ -96,7 +97,7 @@ fn shuffled_account(edit rng: Rng, tide: Tide) -> Account {
     if story.act_out(longer) == tide.real { events = longer }
   }
 
-  var turns = events.map(event => event.animal), lines = List<Text>(), told = Account()
+  var turns = events.map(event => event.animal), lines = List<Text>(), account = Account()
   rng.shuffle(edit turns)
   for animal in turns {
     lines.push(
@@ -106,17 +107,17 @@ fn shuffled_account(edit rng: Rng, tide: Tide) -> Account {
   }
 
   for line in if rng.chance(0.5) { [lines.join(" then ")].list() } else { lines } {
-    _ = told.tell(statement.parse(line))
+    _ = account.tell(statement.parse(line))
   }
 
   for _ in 0..rng.below(20) {
-    acted = story.trails(told.events)
+    acted = story.trails(account.events)
     (one, other) = (acted[rng.below(acted.size)], acted[rng.below(acted.size)])
     if one.event.animal == other.event.animal { continue }
-    _ = told.tell(statement.parse("{one.words()} before {other.words()}"))
+    _ = account.tell(statement.parse("{one.words()} before {other.words()}"))
   }
 
-  told
+  account
 }
 
 test "the steps put any shuffled account in order, whatever orders were told" (seed: Int) {
@@ -124,10 +125,10 @@ test "the steps put any shuffled account in order, whatever orders were told" (s
   var rng = random.new(seed)
   tide = Tide(1 + rng.below(300))
   for _ in 0..5 {
-    told = shuffled_account(edit rng, tide)
-    expect story.fitting_order(told.events, tide.real).map(order => story.act_out(order))
+    account = shuffled_account(edit rng, tide)
+    expect story.fitting_order(account.events, tide.real).map(order => story.act_out(order))
       == tide.real
-    _ = follow_hints(tide, told)
+    _ = follow_hints(tide, account)
   }
 }
 
@@ -165,24 +166,26 @@ fn random_event(edit rng: Rng) -> Event {
 }
 
 // Does any of the things that a player can do to an account, which may be refused.
-fn meddle(edit rng: Rng, edit told: Account) {
+fn meddle(edit rng: Rng, edit account: Account) {
   words = random_event(edit rng).words()
-  acted = story.trails(told.events)
+  acted = story.trails(account.events)
   if acted.is_empty() { return }
   (at, other) = (rng.below(acted.size), rng.below(acted.size))
   _ = match rng.below(6) {
     0 => {
-      told.remove(at)
+      account.remove(at)
       0
     }
     1 => {
-      told.swap(at, other)
+      account.swap(at, other)
       0
     }
-    2 => told.reword(at, statement.parse(words))
-    3 => told.tell(statement.parse("{words} before {acted[at].words()}"))
-    4 => told.tell(statement.parse("{acted[at].event.words()} before {acted[other].event.words()}"))
-    else => told.tell(statement.parse(acted[at].event.words()))
+    2 => account.reword(at, statement.parse(words))
+    3 => account.tell(statement.parse("{words} before {acted[at].words()}"))
+    4 => account.tell(
+      statement.parse("{acted[at].event.words()} before {acted[other].event.words()}")
+    )
+    else => account.tell(statement.parse(acted[at].event.words()))
   } catch _ {
     0
   }
@@ -193,18 +196,18 @@ test "the steps solve any tide, from whatever account" (seed: Int) {
   var rng = random.new(seed)
   tide = Tide(1 + rng.below(300))
   for slips in [1, 2, 5, 30] {
-    var told = shuffled_account(edit rng, tide)
-    for _ in 0..slips { meddle(edit rng, edit told) }
-    _ = follow_hints(tide, told)
+    var account = shuffled_account(edit rng, tide)
+    for _ in 0..slips { meddle(edit rng, edit account) }
+    _ = follow_hints(tide, account)
   }
 }
 
 test "a wrong event that's out of sight is removed once the order has brought it to light" {
-  told = account_of([
+  account = account_of([
     "o p then p then f w s then o r n then h r l then w r then r n",
     "v r o then t s then d w n then w r then f r n then d t d",
   ])
-  expect follow_hints(Tide(217), told) == [
+  expect follow_hints(Tide(217), account) == [
     "vole ran from reeds to oak before fox walked from den to stone",
     "deer walked from nest to reeds before vole ran from reeds to oak",
     "remove heron ran from reeds to nest",
@@ -214,10 +217,10 @@ test "a wrong event that's out of sight is removed once the order has brought it
 test "a player who has the right events is never told an order that didn't happen" {
   (tide, direction) = (Tide(each(1..=60)), each(1, -1))
   by_animal = tide.events.sorted_by(event => direction * Int(event.animal))
-  var told = Account(), truth = Account()
-  for event in by_animal { _ = told.tell(statement.parse(event.words())) }
+  var account = Account(), truth = Account()
+  for event in by_animal { _ = account.tell(statement.parse(event.words())) }
   for event in tide.events { _ = truth.tell(statement.parse(event.words())) }
-  for line in follow_hints(tide, told) {
+  for line in follow_hints(tide, account) {
     _ = truth.tell(statement.parse(line))
     expect truth.events == tide.events
   }

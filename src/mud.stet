@@ -40,12 +40,12 @@ pub type Difference =
   | extra     // Only the account leaves a print here.
   | mismatch  // Both have one, but not the same one.
 
-pub fn difference(real: Mud, told: Mud, cell: Cell) -> Difference? {
-  claim (result is none) == (real.at(cell) == told.at(cell))
-  claim (result == :missing) == (real.at(cell) is not none and told.at(cell) is none)
-  claim (result == :extra) == (real.at(cell) is none and told.at(cell) is not none)
+pub fn difference(real: Mud, mine: Mud, cell: Cell) -> Difference? {
+  claim (result is none) == (real.at(cell) == mine.at(cell))
+  claim (result == :missing) == (real.at(cell) is not none and mine.at(cell) is none)
+  claim (result == :extra) == (real.at(cell) is none and mine.at(cell) is not none)
 
-  match (real.at(cell), told.at(cell)) {
+  match (real.at(cell), mine.at(cell)) {
     (none, none) => none
     (some(_), none) => :missing
     (none, some(_)) => :extra
@@ -53,13 +53,13 @@ pub fn difference(real: Mud, told: Mud, cell: Cell) -> Difference? {
   }
 }
 
-pub fn is_explained(real: Mud, told: Mud) -> Bool {
-  claim result == every cell: Cell { real.at(cell) == told.at(cell) }
+pub fn is_explained(real: Mud, mine: Mud) -> Bool {
+  claim result == every cell: Cell { real.at(cell) == mine.at(cell) }
 
   // Nobody is turned down with no difference to look at, or accepted while there is one.
-  claim result == every cell: Cell { difference(real, told, cell) is none }
+  claim result == every cell: Cell { difference(real, mine, cell) is none }
 
-  real.prints == told.prints
+  real.prints == mine.prints
 }
 
 // Whether this cell shows which of two trails came first: they leave different prints in it, and

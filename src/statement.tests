@@ -1,4 +1,4 @@
-fn events_in(line: Str) -> Text {
+fn read_back(line: Str) -> Text {
   parse(line).clauses.map(clause => clause.event.words()).join("; ")
 }
 
@@ -14,18 +14,18 @@ test "before and after give the order in which things happened" {
     "The Heron walks to the pool, before the fox runs to the reeds.",
     "h w p before f r r",
   )
-  expect events_in(line) == "heron walked to pool; fox ran to reeds"
+  expect read_back(line) == "heron walked to pool; fox ran to reeds"
   expect parse(line).is_ordering
 }
 
 test "then goes on with the same animal unless another is named" {
   line = "fox trotted to log and paused and then vole ran to oak then paused"
-  expect events_in(line) == "fox trotted to log; fox paused; vole ran to oak; vole paused"
+  expect read_back(line) == "fox trotted to log; fox paused; vole ran to oak; vole paused"
   expect not parse(line).is_ordering
 }
 
 test "after keeps the order of what then has joined" {
-  expect events_in("fox ran to log then paused after deer paused")
+  expect read_back("fox ran to log then paused after deer paused")
     == "deer paused; fox ran to log; fox paused"
 }
 

@@ -11,21 +11,21 @@ fn sample_tides() -> List<Tide> {
 
 test "every tide can be solved by typing what happened" {
   for tide in sample_tides() {
-    var told = Account()
+    var account = Account()
     for event in tide.events {
-      expect not explains(tide, told.events)
-      _ = told.tell(statement.parse(event.words()))
+      expect not explains(tide, account.events)
+      _ = account.tell(statement.parse(event.words()))
     }
 
-    expect explains(tide, told.events)
+    expect explains(tide, account.events)
   }
 }
 
 test "every tide can be solved by telling each animal's events, and then each overlap once" {
   for tide in sample_tides() {
-    var told = Account()
+    var account = Account()
     for event in tide.events.sorted_by(event => Int(event.animal)) {
-      _ = told.tell(statement.parse(event.words()))
+      _ = account.tell(statement.parse(event.words()))
     }
 
     acted = story.trails(tide.events)
@@ -35,11 +35,11 @@ test "every tide can be solved by telling each animal's events, and then each ov
         if acted[top].event.animal == under.event.animal { continue }
         clauses =
           [under, acted[top]].map(trail => Clause { event: trail.event, start: trail.start })
-        _ = told.tell(Statement { clauses, is_ordering: true })
+        _ = account.tell(Statement { clauses, is_ordering: true })
       }
     }
 
-    expect explains(tide, told.events)
+    expect explains(tide, account.events)
   }
 }
 

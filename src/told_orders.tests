@@ -22,10 +22,10 @@ test "however the events move, just the pairs that were told and never reversed 
   positions: List<Size> = List.filled_by(9, at => at)
   for _ in 0..12 {
     if rng.chance(0.4) {
-      told = rng.sample(positions, rng.below(9)).sorted()
-      orders.add(told)
-      for at, later in told {
-        pairs.extend(told[..at].map(earlier => Order { earlier, later }))
+      named = rng.sample(positions, rng.below(9)).sorted()
+      orders.add(named)
+      for at, later in named {
+        pairs.extend(named[..at].map(earlier => Order { earlier, later }))
       }
     }
 

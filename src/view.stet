@@ -44,11 +44,11 @@ fn game(edit app: App, palette: ColorSupport) {
   // This timer only makes the view run again, so that the glow pulses.
   if not app.is_solved() { _ = ui.every("pulse", pulse_beat) }
 
-  told = app.told_mud()
-  title_bar(app, told)
-  patches(app, told, palette)
+  mine = app.my_mud()
+  title_bar(app, mine)
+  patches(app, mine, palette)
   ui.row(height: :fill, () => {
-    account_panel(edit app, told)
+    account_panel(edit app, mine)
     field_guide()
   })
 
@@ -107,7 +107,7 @@ fn glow_style(difference: Difference) -> Style {
 }
 
 // The counts are drawn in the colors that their cells glow, so they're also the legend.
-fn title_bar(app: App, told: Mud) {
+fn title_bar(app: App, mine: Mud) {
   ui.row(gap: 1, () => {
     ui.label(
       " Tide {app.tide.number} · {app.tide.title}",
@@ -115,7 +115,7 @@ fn title_bar(app: App, told: Mud) {
       width: :fill,
     )
     for kind in Difference.all {
-      count = ground.all_cells.count(cell => mud.difference(app.tide.real, told, cell) == kind)
+      count = ground.all_cells.count(cell => mud.difference(app.tide.real, mine, cell) == kind)
       if count > 0 {
         ui.label(" {count} {difference_name(kind)} ", style: glow_style(kind))
       }
@@ -131,14 +131,14 @@ fn verdict(hints: Int) -> Text {
   if hints == 0 { "✓ Solved" } else { "✓ Solved with {hints.with_noun("hint")}" }
 }
 
-fn patches(app: App, told: Mud, palette: ColorSupport) {
+fn patches(app: App, mine: Mud, palette: ColorSupport) {
   ui.row(() => {
-    patch_panel(app, "The riverbed", app.tide.real, told, palette)
+    patch_panel(app, "The riverbed", app.tide.real, mine, palette)
     patch_panel(
       app,
       "As you tell it",
-      told,
-      told,
+      mine,
+      mine,
       palette,
       actor: app.actor(),
       lit: app.lit_cells(),
@@ -150,7 +150,7 @@ fn patch_panel(
   app: App,
   title: Str,
   shown: Mud,
-  told: Mud,
+  mine: Mud,
   palette: ColorSupport,
   actor: Stamp? = none,
   lit: [Cell] = [],
@@ -159,30 +159,30 @@ fn patch_panel(
   ui.panel(title, border_style: if app.is_solved() { success } else { Style {} }, () => {
     ui.canvas(:fixed(patch.width), :fixed(patch.height), (edit frame) => {
       patch.draw(edit frame, shown, palette, cell => {
-        patch.glow_color(try mud.difference(app.tide.real, told, cell), brightness)
+        patch.glow_color(try mud.difference(app.tide.real, mine, cell), brightness)
       }, lit)
 
       // A wrong print lights up by glowing, which the highlight would hide.
-      if actor is some(stamp) and mud.difference(app.tide.real, told, stamp.cell) is none {
+      if actor is some(stamp) and mud.difference(app.tide.real, mine, stamp.cell) is none {
         patch.draw_actor(edit frame, stamp)
       }
 
       if app.hint?.cell is some(cell) {
-        patch.draw_mark(edit frame, shown, cell, mud.difference(app.tide.real, told, cell))
+        patch.draw_mark(edit frame, shown, cell, mud.difference(app.tide.real, mine, cell))
       }
     })
   })
 }
 
 // An event is marked with the color of the first wrong print that it leaves showing.
-fn account_panel(edit app: App, told: Mud) {
+fn account_panel(edit app: App, mine: Mud) {
   acted = story.trails(app.account.events)
   on_top = story.top_trails(acted)
   ui.panel("Your account, earliest first", width: :fixed(panel_width), () => {
     if acted.is_empty() { return ui.label(" Nothing has happened yet.", style: muted) }
     selected = ui.list("account", acted.size, app.selected, takes_focus: false, at => {
       showing = acted[at].stamps.filter(stamp => on_top[stamp.cell] == at)
-      faults = showing.filter_map(stamp => mud.difference(app.tide.real, told, stamp.cell))
+      faults = showing.filter_map(stamp => mud.difference(app.tide.real, mine, stamp.cell))
       account_row(acted[at], if app.is_acting() { none } else { faults.first() })
     })
 
@@ -252,12 +252,12 @@ fn message_line(app: App) {
   }
 }
 
-fn compare_prints(real: Print?, told: Print?) -> Text {
-  if real is some(seen) and told is some(made) and seen.animal == made.animal {
+fn compare_prints(real: Print?, mine: Print?) -> Text {
+  if real is some(seen) and mine is some(made) and seen.animal == made.animal {
     return "The riverbed's {seen.animal.name} {pose(seen)} there, and yours {pose(made)}."
   }
 
-  "The riverbed has {whose(real)} there, and you have {whose(told)}."
+  "The riverbed has {whose(real)} there, and you have {whose(mine)}."
 }
 
 fn whose(print: Print?) -> Text {
@@ -309,7 +309,7 @@ const help_text = """
     fox ran to log then paused         one event after another
     fox paused at den                  a pause that you missed earlier
     fox ran from den to oak            a journey that you missed earlier
-    fox ran to log before vole paused  or after; reorders what you've told
+    fox ran to log before vole paused  or after; reorders what you've mine
     h w p                              first letters are enough
 
     Up, Down         select an event   Ctrl-R   replay your account

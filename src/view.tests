@@ -357,7 +357,7 @@ test "whatever is pressed, an event is selected, and the whole account gets acte
   }
 
   _ = game.press("")
-  expect game.app.told_mud() == story.act_out(game.app.account.events)
+  expect game.app.my_mud() == story.act_out(game.app.account.events)
 }
 
 test "whatever is pressed, Ctrl-T agrees with a plain stack of accounts for each tide" (seed: Int) {
@@ -395,7 +395,7 @@ test "whatever is pressed, Ctrl-T agrees with a plain stack of accounts for each
   }
 
   _ = game.press("")
-  expect game.app.told_mud() == story.act_out(game.app.account.events)
+  expect game.app.my_mud() == story.act_out(game.app.account.events)
 }
 
 test "a statement is acted out a print at a time, from where the account changed" {
