@@ -1,5 +1,5 @@
 // A story is a list of events, each of which ends before the next begins. This module acts one out.
-part story_order
+part story_order, story_reshuffling
 
 import ./animals { Animal, Gait }
 import ./ground { Cell, Place }
