@@ -1,6 +1,7 @@
 // Guesses which of the account's events a clause means, or else where its new event goes.
 part of account
 
+// Names the entry that a clause means, or adds one. It may not be in the statement's order yet.
 fn enter_clause(edit entries: List<Entry>, statement: Statement, index: Size) {
   claim if not statement.is_ordering
       and carries_on(old entries, statement.clauses, index)
@@ -29,75 +30,132 @@ fn enter_clause(edit entries: List<Entry>, statement: Statement, index: Size) {
       <= if statement.clauses[index].event == event { 1 } else { 0 }
   }
 
-  (clause, acted) = (statement.clauses[index], trails_of(entries))
-  span = if statement.is_ordering and not clause.event.is_journey() {
-    span_for_pause(entries, acted, statement.clauses, index)
-  } else {
-    Span { start: 0, end: entries.size }
-  }
-
-  due = deadline(entries, acted, statement, index)
-  if statement.is_ordering
-      and find_meant(entries, acted, span, due, statement.clauses, index) is some(at) {
+  search = Search(entries, statement, index)
+  window = search.window(is_choosing: statement.is_ordering)
+  if statement.is_ordering and search.find_meant(window) is some(at) {
     entries[at].clause = index
   } else {
-    at = room_for(entries, acted, span, due, index, placed(statement.clauses, index))
-    entries.insert(at, Entry { event: clause.event, clause: index })
+    at = search.room_for_new(window)
+    entries.insert(at, Entry { event: statement.clauses[index].event, clause: index })
   }
 }
 
-// Returns a clause with any start that the later ones imply. In "paused then ran from den to oak",
-// the pause is at the den.
-fn placed(clauses: [Clause], index: Size) -> Clause {
-  require index < clauses.size
-
-  event = clauses[index].event
-  distance = clauses[index..].find_where(
-    clause => clause.event.animal == event.animal
-      and (clause.event.is_journey() or clause.start is not none)
-  ) else 0
-  Clause { event, start: clauses[index + distance].start }
+// The search for the event of the clause at `index`, once the clauses before it have theirs.
+type Search {
+  entries: [Entry],
+  statement: read Statement,
+  index: Size,
+  clause: Clause,
+  animal: Animal,
+  // Where each entry's event starts.
+  starts: List<Place>,
 }
 
-// The positions from which a clause's event may be taken.
+fn Search.new(entries: [Entry], statement: Statement, index: Size) -> Search {
+  clause = statement.clauses[index]
+  starts = trails_of(entries).map(trail => trail.start)
+  Search { entries, statement, index, clause, animal: clause.event.animal, starts }
+}
+
+spec fn Search.is_consistent(self) -> Bool {
+  @statement.clauses.get(@index) == @clause
+    and @animal == @clause.event.animal
+    and @starts.size == @entries.size
+    and every at, start in @starts {
+      start == story.place_after(events_of(@entries)[..at], @entries[at].event.animal)
+    }
+}
+
+fn Search.is_own(self, at: Size) -> Bool { @entries[at].event.animal == @animal }
+
+fn Search.end_of(self, at: Size) -> Place { @entries[at].event.destination() else @starts[at] }
+
+fn Search.fits(self, clause: Clause, at: Size) -> Bool {
+  clause.event == @entries[at].event and clause.allows_start(@starts[at])
+}
+
+// The positions from `start` up to, but not including, `end`.
 data Span { start: Size, end: Size }
 
-// Returns how many entries can go by before a clause's event, with its animal still to come to each
-// event and place that its later clauses need.
-fn deadline(entries: [Entry], acted: [Trail], statement: Statement, index: Size) -> Size {
-  proved require acted.size == entries.size
-  proved require every at, trail in acted { story.is_acted_out(trail, events_of(entries), at) }
+// The room that the statement's other clauses leave for this one's event. The last three fields
+// limit how late it may be, the firmest first.
+data Window {
+  // The position after the last of its animal's events that an earlier clause names.
+  start: Size,
+  // A pause from outside this span would have to pass a journey of its animal's to be in the
+  // statement's order, and would then be at another place. A journey may come from anywhere.
+  reach: Span,
+  // Past here, the animal would miss a journey or a place that a later clause needs.
+  due: Size,
+  // Past here, an event that fits a later clause would have to be moved, or added again.
+  undisturbed: Size,
+}
 
-  claim if not statement.is_ordering and carries_on(entries, statement.clauses, index) {
-    result == entries.size
-  }
+// Works back from the animal's last clause, each of which narrows the window for those before it.
+// `reach` and `undisturbed` are narrowed only if the caller is choosing which entry the clause
+// means.
+fn Search.window(self, is_choosing: Bool) -> Window {
+  proved require @is_consistent()
 
-  (clauses, animal) = (statement.clauses, statement.clauses[index].event.animal)
-  start = after_last_named(entries, index, animal)
-  reworded = entries.find_where(entry => entry.clause is some(own) and own > index)
+  claim result.start == after_last_named(@entries, @index, @animal)
+  claim if not is_choosing { result.reach.end == @entries.size }
+  spec is_sequel = not @statement.is_ordering and carries_on(@entries, @statement.clauses, @index)
+  claim if is_sequel { result.due == @entries.size }
 
-  var end: Size = entries.size
-  for later in reverse index + 1..clauses.size {
-    invariant if not statement.is_ordering and carries_on(entries, clauses, index) {
-      end == entries.size
+  start = after_last_named(@entries, @index, @animal)
+  reworded = @entries.find_where(entry => entry.is_reworded_after(@index))
+  is_choosing_pause = is_choosing and not @clause.event.is_journey()
+  var journeys = if is_choosing_pause { @unnamed_journeys() } else { List<Size>() }
+  var due: Size = @entries.size, undisturbed: Size = @entries.size, departure: Size = @entries.size
+  for later in reverse @index + 1..@statement.clauses.size {
+    invariant if is_sequel { due == @entries.size }
+
+    clause = @statement.clauses[later]
+    if clause.event.animal != @animal { continue }
+    if is_choosing {
+      undisturbed = @find_fitting(clause, Span { start, end: undisturbed }) else undisturbed
     }
 
-    (clause, span) = (clauses[later], Span { start, end })
-    if clause.event.animal != animal { continue }
-    if reworded is some(at) and entries[at].clause == later {
-      if at >= start and clause.describes(acted[at]) { end = at }
-    } else if statement.is_ordering
-        and clause.event.is_journey()
-        and find_told(entries, acted, span, clause) is some(at) {
-      end = at
-    } else if clause.start is some(place)
-        and place != last_said_place(clauses[index..later], animal) {
-      proof is_where_it_last_went(acted, events_of(entries), animal, entries.size)
-      end = last_departure(acted, span, animal, place) else end
+    if reworded is some(at) and @entries[at].clause == later {
+      if at >= start and @fits(clause, at) { due = at }
+    } else {
+      due = @find_needed(later, Span { start, end: due }) else due
+      if @take_journey(edit journeys, clause) is some(at) { departure = min(departure, at) }
     }
   }
 
-  end
+  reach = if is_choosing_pause {
+    @reach_of_pause(start, departure)
+  } else {
+    Span { start: 0, end: @entries.size }
+  }
+
+  Window { start, reach, due, undisturbed }
+}
+
+// Returns the position of the event in this span that has to be still to come for a later clause to
+// be true. That's the journey which it means, or the one which leaves the place where it starts.
+fn Search.find_needed(self, later: Size, span: Span) -> Size? {
+  proved require @is_consistent() and @index < later < @statement.clauses.size
+
+  claim if not @statement.is_ordering
+      and carries_on(@entries, @statement.clauses, @index)
+      and @statement.clauses[later].event.animal == @animal
+      and span.end == @entries.size {
+    result is none
+  }
+
+  clause = @statement.clauses[later]
+  if @statement.is_ordering
+      and clause.event.is_journey()
+      and @find_unnamed(clause, span) is some(at) {
+    return at
+  }
+
+  // It needs no visit of the account's, if the statement itself takes the animal there.
+  place = try clause.start
+  if place == last_said_place(@statement.clauses[@index..later], @animal) { return none }
+  @last_departure(place, span)
 }
 
 // Returns where these clauses leave the animal, if any of them says.
@@ -111,113 +169,51 @@ fn last_said_place(clauses: [Clause], animal: Animal) -> Place? {
 
 // Returns the position of the journey in this span by which the animal last leaves a place, unless
 // it's there when the span ends.
-fn last_departure(acted: [Trail], span: Span, animal: Animal, place: Place) -> Size? {
-  require span.end <= acted.size
+fn Search.last_departure(self, place: Place, span: Span) -> Size? {
+  proved require @is_consistent()
+  require span.end <= @entries.size
 
-  claim if result is some(at) {
-    at < span.end and acted[at].event.animal == animal and every later in at..span.end {
-      acted[later].event.animal != animal or acted[later].end() != place
-    }
-  }
+  spec is_there = story.place_after(events_of(@entries)[..span.end], @animal) == place
+  claim if is_there { result is none }
 
   for at in reverse span.start..span.end {
-    if acted[at].event.animal != animal { continue }
-    if acted[at].end() == place { break }
-    if acted[at].start == place { return at }
+    invariant if is_there {
+      story.place_after(events_of(@entries)[..at], @animal) == place
+    }
+
+    if not @is_own(at) { continue }
+    if @end_of(at) == place { break }
+    if @starts[at] == place { return at }
   }
 
   none
 }
 
-// Returns the position of the event that a clause means, if it was told already. Of several that
-// are alike, it prefers one that leaves the animal's own events in the order that they're in.
-fn find_meant(
-  entries: [Entry],
-  acted: [Trail],
-  span: Span,
-  due: Size,
-  clauses: [Clause],
-  index: Size,
-) -> Size? {
-  (clause, animal) = (clauses[index], clauses[index].event.animal)
-  start = after_last_named(entries, index, animal)
-  in_time = min(span.end, due)
-  room = start + room_before(clauses[index + 1..], acted[start..], animal)
-  for end in [min(in_time, room), in_time] {
-    if find_told(entries, acted, Span { start, end }, clause) is some(at) { return at }
+fn Search.unnamed_journeys(self) -> List<Size> {
+  var positions = List<Size>()
+  for at, entry in @entries {
+    if entry.clause is none and entry.event.is_journey_of(@animal) { positions.push(at) }
   }
 
-  // One that's past its deadline has to be brought forward. For a pause, a new one that's in time
-  // is better.
-  latest = try find_told(entries, acted, span, clause)
-  is_there_in_time = clause.allows_start(animal.home)
-    or acted[..due].any(trail => trail.event.animal == animal and clause.allows_start(trail.end()))
-  if entries[latest].is_fixed_pause() and is_there_in_time {
-    find_told(entries, acted, Span { ..span, end: in_time }, clause)
-  } else {
-    latest
-  }
+  positions
 }
 
-// Returns how many of these trails can go by, with the rest still having this animal's clauses in
-// order. A clause that has no trail in that order doesn't count.
-fn room_before(clauses: [Clause], acted: [Trail], animal: Animal) -> Size {
-  var room: Size = acted.size
-  for clause in reverse clauses {
-    if clause.event.animal != animal { continue }
-    room = acted[..room].find_last_where(trail => clause.describes(trail)) else room
-  }
-
-  room
+// Removes and returns the latest of these positions that the clause could mean.
+fn Search.take_journey(self, edit journeys: List<Size>, clause: Clause) -> Size? {
+  if not clause.event.is_journey() { return none }
+  found = try journeys.find_last_where(at => @fits(clause, at))
+  journeys.remove(found)
 }
 
-// Returns the position of the latest event in this span that the clause could mean.
-fn find_told(entries: [Entry], acted: [Trail], span: Span, clause: Clause) -> Size? {
-  for at in reverse span.start..span.end {
-    if entries[at].clause is none and clause.describes(acted[at]) { return at }
-  }
+// Returns the span from the animal's last arrival before `start` to `departure`, which is the first
+// of its journeys that a later clause would mean.
+fn Search.reach_of_pause(self, start: Size, departure: Size) -> Span {
+  arrival = @entries[..start].find_last_where(entry => entry.event.is_journey_of(@animal))
+    else return Span { start: 0, end: departure }
 
-  none
-}
-
-// A pause from outside this span would have to pass a journey of its animal's to be in the
-// statement's order, and would then be at another place.
-fn span_for_pause(entries: [Entry], acted: [Trail], clauses: [Clause], index: Size) -> Span {
-  animal = clauses[index].event.animal
-  after_named = after_last_named(entries, index, animal)
-  arrival = entries[..after_named].find_last_where(entry => entry.event.is_journey_of(animal))
-  start = if arrival is some(at) { at + 1 } else { 0 }
-
-  var unentered_clauses = copy clauses[index + 1..]
-  for entry in entries {
-    if entry.clause is some(reworded) and reworded > index {
-      _ = unentered_clauses.remove(reworded - index - 1)
-    }
-  }
-
-  later = journeys_meant(entries, acted, unentered_clauses, animal)
-  end = later.min() else entries.size
-
-  // If the arrival has yet to overtake one of those, only the pauses at its own end can go with it.
-  Span { start, end: if end < start { next_journey(entries, start, animal) } else { end } }
-}
-
-// Returns the positions of this animal's journeys that these clauses would mean, as things stand.
-fn journeys_meant(
-  entries: [Entry],
-  acted: [Trail],
-  clauses: [Clause],
-  animal: Animal,
-) -> List<Size> {
-  var unmatched = clauses.filter(clause => clause.event.is_journey_of(animal)), meant = List<Size>()
-  for at, trail in reverse acted {
-    if entries[at].clause is not none { continue }
-    index = unmatched.find_last_where(clause => clause.describes(trail)) else continue
-    _ = unmatched.remove(index)
-    meant.push(at)
-  }
-
-  meant
+  // If the arrival has yet to overtake that one, only the pauses at its own end can go with it.
+  end = if departure <= arrival { next_journey(@entries, arrival + 1, @animal) } else { departure }
+  Span { start: arrival + 1, end }
 }
 
 // Returns the position of this animal's first journey from `start` on, or else that of the end.
@@ -227,48 +223,101 @@ fn next_journey(entries: [Entry], start: Size, animal: Animal) -> Size {
   start + distance
 }
 
-// Returns where a new event goes. It's its animal's next after any that the statement has already
-// named. Otherwise it's as late as it can be, given where the clause says that it starts.
-fn room_for(
-  entries: [Entry],
-  acted: [Trail],
-  span: Span,
-  due: Size,
-  index: Size,
-  clause: Clause,
-) -> Size {
-  proved require acted.size == entries.size
-  proved require every at, trail in acted { story.is_acted_out(trail, events_of(entries), at) }
-
-  claim if span.end == entries.size and due == entries.size and goes_last(entries, index, clause) {
-    result == entries.size
+// Returns the position of the latest entry in this span that fits the clause.
+fn Search.find_fitting(self, clause: Clause, span: Span) -> Size? {
+  for at in reverse span.start..span.end {
+    if @fits(clause, at) { return at }
   }
 
-  animal = clause.event.animal
-  var gaps = List<(Size, Place)>()
-  for at, trail in acted {
-    invariant every gap in gaps { gap.0 < at and entries[gap.0].event.animal == animal }
+  none
+}
 
-    would_move_pause = clause.event.is_journey() and entries[at].is_fixed_pause()
-    if trail.event.animal == animal and not would_move_pause { gaps.push((at, trail.start)) }
+// Like `find_fitting`, but passes over the entries that other clauses name.
+fn Search.find_unnamed(self, clause: Clause, span: Span) -> Size? {
+  for at in reverse span.start..span.end {
+    if @fits(clause, at) and @entries[at].clause is none { return at }
   }
 
-  gaps.push((entries.size, story.whereabouts(entries.map(entry => entry.event), animal)))
-  gaps.retain(((_, place)) => clause.allows_start(place))
-  if gaps.any(((at, _)) => at <= span.end) { gaps.retain(((at, _)) => at <= span.end) }
-  if clause.start is not none and gaps.any(((at, _)) => at <= due) {
-    gaps.retain(((at, _)) => at <= due)
+  none
+}
+
+// Returns the position of the event that the clause means, if it was told already. Of several that
+// are alike, it prefers one that leaves the animal's own events in the order that they're in.
+fn Search.find_meant(self, window: Window) -> Size? {
+  in_time = min(window.reach.end, window.due)
+  for end in [min(in_time, window.undisturbed), in_time] {
+    if @find_unnamed(@clause, Span { start: window.start, end }) is some(at) { return at }
   }
 
-  prove every gap in gaps {
-    gap.0 == entries.size or (gap.0 < entries.size and entries[gap.0].event.animal == animal)
+  // One that's overdue has to be brought forward. For a pause, a new one that's in time is better.
+  latest = try @find_unnamed(@clause, window.reach)
+  is_there_in_time = @clause.allows_start(@animal.home)
+    or any at in 0..window.due { @is_own(at) and @clause.allows_start(@end_of(at)) }
+  if @entries[latest].is_fixed_pause() and is_there_in_time {
+    @find_unnamed(@clause, Span { ..window.reach, end: in_time })
+  } else {
+    latest
+  }
+}
+
+// Returns where the clause's new event goes. It's its animal's next after any that the statement
+// has already named. Otherwise it's as late as it can be, given where it's said to start.
+fn Search.room_for_new(self, window: Window) -> Size {
+  proved require @is_consistent()
+
+  claim if window.start == after_last_named(@entries, @index, @animal)
+      and window.reach.end == @entries.size
+      and window.due == @entries.size
+      and goes_last(@entries, @index, placed(@statement.clauses, @index)) {
+    result == @entries.size
   }
 
-  gap = match last_named(entries, index, animal) {
-    some(previous) => gaps.first_where(((at, _)) => at > previous)
-    none => gaps.last()
+  clause = placed(@statement.clauses, @index)
+  var gaps = @gaps_for(clause)
+
+  // A limit that would leave no gap is ignored.
+  if gaps.any(at => at <= window.reach.end) { gaps.retain(at => at <= window.reach.end) }
+  if clause.start is not none and gaps.any(at => at <= window.due) {
+    gaps.retain(at => at <= window.due)
   }
+
+  follows_named = window.start > 0
+  gap = if follows_named { gaps.first_where(at => at >= window.start) } else { gaps.last() }
 
   // If the animal is never where the clause says, `check_starts` refuses the statement.
-  if gap is some((at, _)) { at } else { entries.size }
+  gap else @entries.size
+}
+
+// Returns the positions at which a new event would start where the clause says, and move no pause.
+// Each is just before one of the animal's events, or at the end.
+fn Search.gaps_for(self, clause: Clause) -> List<Size> {
+  proved require @is_consistent()
+
+  claim every at in result { at == @entries.size or (at < @entries.size and @is_own(at)) }
+  claim if clause.allows_start(story.place_after(events_of(@entries), @animal)) {
+    result.last() == @entries.size
+  }
+
+  var gaps = List<Size>()
+  for at, entry in @entries {
+    would_move_pause = clause.event.is_journey() and entry.is_fixed_pause()
+    if @is_own(at) and clause.allows_start(@starts[at]) and not would_move_pause { gaps.push(at) }
+  }
+
+  last_place = story.whereabouts(@entries.map(entry => entry.event), @animal)
+  if clause.allows_start(last_place) { gaps.push(@entries.size) }
+  gaps
+}
+
+// Returns a clause with any start that the later ones imply. In "paused then ran from den to oak",
+// the pause is at the den.
+fn placed(clauses: [Clause], index: Size) -> Clause {
+  require index < clauses.size
+
+  event = clauses[index].event
+  distance = clauses[index..].find_where(
+    clause => clause.event.animal == event.animal
+      and (clause.event.is_journey() or clause.start is not none)
+  ) else 0
+  Clause { event, start: clauses[index + distance].start }
 }

@@ -228,18 +228,6 @@ proof fn sequel_carries_on(entries: [Entry], events: [Event], clauses: [Clause],
   }
 }
 
-// An animal that has done anything is at the end of a trail that none of its own comes after.
-proof fn is_where_it_last_went(acted: [Trail], events: [Event], animal: Animal, end: Int) {
-  require 0 <= end <= acted.size and acted.size == events.size
-  require every at, trail in acted { story.is_acted_out(trail, events, at) }
-
-  claim if acted[..end].find_last_where(trail => trail.event.animal == animal) is some(at) {
-    acted[at].end() == story.place_after(events[..end], animal)
-  }
-
-  if end > 0 { is_where_it_last_went(acted, events, animal, end - 1) }
-}
-
 proof fn only_journeys_move(events: [Event], animal: Animal, start: Int, end: Int) {
   require 0 <= start <= end <= events.size
 

@@ -22,6 +22,10 @@ fn entries_of(events: [Event]) -> List<Entry> {
 
 fn Entry.is_named_before(self, clause: Size) -> Bool { @clause is some(own) and own < clause }
 
+// Clauses name their entries in order, except that a reworded entry is named from the outset. So
+// while this clause is being entered, only that entry can belong to a later one.
+fn Entry.is_reworded_after(self, clause: Size) -> Bool { @clause is some(own) and own > clause }
+
 fn Entry.is_fixed_pause(self) -> Bool { not @event.is_journey() and @place is not none }
 
 fn Entry.is_free_pause(self) -> Bool { not @event.is_journey() and @place is none }

@@ -26,13 +26,13 @@ fn stand_in(events: [Event], at: Size, statement: Statement) -> Size {
 
   // Of several clauses that could be this event, it's the first that leaves room for the rest.
   var entries = entries_of(events)
-  acted = story.trails(events)
   for index, clause in statement.clauses {
     invariant events_of(entries) == events
 
     // A clause that has another event to mean leaves this one free for a later clause.
     entries[at].clause = if could_mean_another(clause, events, at) { none } else { index }
-    if clause.describes(acted[at]) and at < deadline(entries, acted, statement, index) {
+    if could_mean(clause, events, at)
+        and at < Search(entries, statement, index).window(is_choosing: false).due {
       return index
     }
   }
