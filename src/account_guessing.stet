@@ -53,7 +53,7 @@ type Search {
 
 fn Search.new(entries: [Entry], statement: Statement, index: Size) -> Search {
   clause = statement.clauses[index]
-  starts = trails_of(entries).map(trail => trail.start)
+  starts = story.starts(entries.map(entry => entry.event))
   Search { entries, statement, index, clause, animal: clause.event.animal, starts }
 }
 

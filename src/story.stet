@@ -151,6 +151,22 @@ pub fn trails(events: [Event]) -> List<Trail> {
   acted
 }
 
+// Returns where each event starts. This is much quicker than `trails`, as it makes no prints.
+pub fn starts(events: [Event]) -> List<Place> {
+  claim result.size == events.size
+  claim every at, start in result { start == place_after(events[..at], events[at].animal) }
+
+  var places = Animal.all.map(animal => animal.home), found = List<Place>()
+  for at, event in events {
+    invariant every animal: Animal { places[Int(animal)] == place_after(events[..at], animal) }
+
+    found.push(places[Int(event.animal)])
+    if event.action is :went(_, to) { places[Int(event.animal)] = to }
+  }
+
+  found
+}
+
 // Returns every footfall of the story, in order.
 pub fn all_stamps(events: [Event]) -> List<Stamp> {
   claim every cell: Cell { mud.top_print(result, cell) == visible(events, cell) }
