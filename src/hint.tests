@@ -20,8 +20,7 @@ fn own_trails(events: [Event]) -> List<Trail> {
 // Judges an offered order by its words.
 fn check_order(real: Mud, cell: Cell, before: [Event], line: Str) {
   named = statement.parse(line).clauses.map(clause => {
-    story.trails(before).first_where(trail => clause.describes(trail))
-      else panic("it's been account")
+    story.trails(before).first_where(trail => clause.describes(trail)) else panic("it's been told")
   })
 
   expect named.all(trail => trail.stamps.any(stamp => stamp.cell == cell))

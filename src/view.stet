@@ -309,7 +309,7 @@ const help_text = """
     fox ran to log then paused         one event after another
     fox paused at den                  a pause that you missed earlier
     fox ran from den to oak            a journey that you missed earlier
-    fox ran to log before vole paused  or after; reorders what you've mine
+    fox ran to log before vole paused  or after; reorders what you've told
     h w p                              first letters are enough
 
     Up, Down         select an event   Ctrl-R   replay your account
