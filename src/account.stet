@@ -6,7 +6,7 @@ import ./animals { Animal }
 import ./ground { Cell, Place }
 import ./itinerary { Itinerary, Leg, LooseLeg, Places }
 import ./statement { Clause, Statement }
-import ./story { Event, Trail }
+import ./story { Event, Outing, Trail }
 import ./told_orders { Order, Orders }
 
 pub type Account { pub readonly events: List<Event> = [], orders: Orders = Orders() }

@@ -43,36 +43,26 @@ fn enter_clause(edit entries: List<Entry>, statement: Statement, index: Size) {
 // The search for the event of the clause at `index`, once the clauses before it have theirs.
 type Search {
   entries: [Entry],
+  outings: List<Outing>,
   statement: read Statement,
   index: Size,
   clause: Clause,
   animal: Animal,
-  // Where each entry's event starts.
-  starts: List<Place>,
 }
 
 fn Search.new(entries: [Entry], statement: Statement, index: Size) -> Search {
   clause = statement.clauses[index]
-  starts = story.starts(entries.map(entry => entry.event))
-  Search { entries, statement, index, clause, animal: clause.event.animal, starts }
+  outings = story.outings(entries.map(entry => entry.event))
+  Search { entries, outings, statement, index, clause, animal: clause.event.animal }
 }
 
 spec fn Search.is_consistent(self) -> Bool {
   @statement.clauses.get(@index) == @clause
     and @animal == @clause.event.animal
-    and @starts.size == @entries.size
-    and every at, start in @starts {
-      start == story.place_after(events_of(@entries)[..at], @entries[at].event.animal)
-    }
+    and story.are_outings_of(@outings, events_of(@entries))
 }
 
 fn Search.is_own(self, at: Size) -> Bool { @entries[at].event.animal == @animal }
-
-fn Search.end_of(self, at: Size) -> Place { @entries[at].event.destination() else @starts[at] }
-
-fn Search.fits(self, clause: Clause, at: Size) -> Bool {
-  clause.event == @entries[at].event and clause.allows_start(@starts[at])
-}
 
 // The positions from `start` up to, but not including, `end`.
 data Span { start: Size, end: Size }
@@ -112,12 +102,14 @@ fn Search.window(self, is_choosing: Bool) -> Window {
 
     clause = @statement.clauses[later]
     if clause.event.animal != @animal { continue }
-    if is_choosing {
-      undisturbed = @find_fitting(clause, Span { start, end: undisturbed }) else undisturbed
+    if is_choosing
+        and @outings[start..undisturbed].find_last_where(outing => clause.fits(outing))
+          is some(distance) {
+      undisturbed = start + distance
     }
 
     if reworded is some(at) and @entries[at].clause == later {
-      if at >= start and @fits(clause, at) { due = at }
+      if at >= start and clause.fits(@outings[at]) { due = at }
     } else {
       due = @find_needed(later, Span { start, end: due }) else due
       if @take_journey(edit journeys, clause) is some(at) { departure = min(departure, at) }
@@ -182,8 +174,8 @@ fn Search.last_departure(self, place: Place, span: Span) -> Size? {
     }
 
     if not @is_own(at) { continue }
-    if @end_of(at) == place { break }
-    if @starts[at] == place { return at }
+    if @outings[at].end() == place { break }
+    if @outings[at].start == place { return at }
   }
 
   none
@@ -201,7 +193,7 @@ fn Search.unnamed_journeys(self) -> List<Size> {
 // Removes and returns the latest of these positions that the clause could mean.
 fn Search.take_journey(self, edit journeys: List<Size>, clause: Clause) -> Size? {
   if not clause.event.is_journey() { return none }
-  found = try journeys.find_last_where(at => @fits(clause, at))
+  found = try journeys.find_last_where(at => clause.fits(@outings[at]))
   journeys.remove(found)
 }
 
@@ -223,19 +215,10 @@ fn next_journey(entries: [Entry], start: Size, animal: Animal) -> Size {
   start + distance
 }
 
-// Returns the position of the latest entry in this span that fits the clause.
-fn Search.find_fitting(self, clause: Clause, span: Span) -> Size? {
-  for at in reverse span.start..span.end {
-    if @fits(clause, at) { return at }
-  }
-
-  none
-}
-
-// Like `find_fitting`, but passes over the entries that other clauses name.
+// Returns the position of the latest entry in this span that fits the clause, and has no other.
 fn Search.find_unnamed(self, clause: Clause, span: Span) -> Size? {
   for at in reverse span.start..span.end {
-    if @fits(clause, at) and @entries[at].clause is none { return at }
+    if clause.fits(@outings[at]) and @entries[at].clause is none { return at }
   }
 
   none
@@ -252,7 +235,7 @@ fn Search.find_meant(self, window: Window) -> Size? {
   // One that's overdue has to be brought forward. For a pause, a new one that's in time is better.
   latest = try @find_unnamed(@clause, window.reach)
   is_there_in_time = @clause.allows_start(@animal.home)
-    or any at in 0..window.due { @is_own(at) and @clause.allows_start(@end_of(at)) }
+    or any at in 0..window.due { @is_own(at) and @clause.allows_start(@outings[at].end()) }
   if @entries[latest].is_fixed_pause() and is_there_in_time {
     @find_unnamed(@clause, Span { ..window.reach, end: in_time })
   } else {
@@ -301,7 +284,9 @@ fn Search.gaps_for(self, clause: Clause) -> List<Size> {
   var gaps = List<Size>()
   for at, entry in @entries {
     would_move_pause = clause.event.is_journey() and entry.is_fixed_pause()
-    if @is_own(at) and clause.allows_start(@starts[at]) and not would_move_pause { gaps.push(at) }
+    if @is_own(at) and clause.allows_start(@outings[at].start) and not would_move_pause {
+      gaps.push(at)
+    }
   }
 
   last_place = story.whereabouts(@entries.map(entry => entry.event), @animal)

@@ -2,7 +2,7 @@
 import unicode
 import ./animals { Animal, Gait }
 import ./ground { Place }
-import ./story { Event, Trail }
+import ./story { Event, Outing, Trail }
 
 // `start` is where the player says that the animal was, as in "from den", "paused at pool" or "ran
 // to pool then paused".
@@ -13,8 +13,12 @@ pub fn Clause.allows_start(self, place: Place) -> Bool { @start is none or @star
 // Where the clause leaves its animal, if it says.
 pub fn Clause.end(self) -> Place? { @event.destination() else @start }
 
+pub fn Clause.fits(self, outing: Outing) -> Bool {
+  @event == outing.event and @allows_start(outing.start)
+}
+
 pub fn Clause.describes(self, trail: Trail) -> Bool {
-  @event == trail.event and @allows_start(trail.start)
+  @fits(Outing { event: trail.event, start: trail.start })
 }
 
 pub data Statement {

@@ -151,20 +151,31 @@ pub fn trails(events: [Event]) -> List<Trail> {
   acted
 }
 
-// Returns where each event starts. This is much quicker than `trails`, as it makes no prints.
-pub fn starts(events: [Event]) -> List<Place> {
-  claim result.size == events.size
-  claim every at, start in result { start == place_after(events[..at], events[at].animal) }
+// A trail without its prints.
+pub data Outing { event: Event, start: Place }
 
-  var places = Animal.all.map(animal => animal.home), found = List<Place>()
+pub fn Outing.end(self) -> Place { @event.destination() else @start }
+
+// Returns an outing for each event, which is much quicker than making its trail.
+pub fn outings(events: [Event]) -> List<Outing> {
+  claim are_outings_of(result, events)
+
+  var places = Animal.all.map(animal => animal.home), found = List<Outing>()
   for at, event in events {
     invariant every animal: Animal { places[Int(animal)] == place_after(events[..at], animal) }
 
-    found.push(places[Int(event.animal)])
-    if event.action is :went(_, to) { places[Int(event.animal)] = to }
+    outing = Outing { event, start: places[Int(event.animal)] }
+    places[Int(event.animal)] = outing.end()
+    found.push(outing)
   }
 
   found
+}
+
+pub spec fn are_outings_of(found: [Outing], events: [Event]) -> Bool {
+  found.size == events.size and every at, outing in found {
+    outing.event == events[at] and outing.start == place_after(events[..at], events[at].animal)
+  }
 }
 
 // Returns every footfall of the story, in order.
