@@ -44,6 +44,8 @@ fn after_last_named(entries: [Entry], index: Size, animal: Animal) -> Size {
   if last_named(entries, index, animal) is some(at) { at + 1 } else { 0 }
 }
 
+// Works a statement into these entries, and makes them the account unless it's refused. Returns the
+// position of the statement's last event.
 fn Account.revise(edit self, take entries: List<Entry>, statement: Statement) -> Size {
   proved require is_named_from(entries, statement.clauses)
 
@@ -68,6 +70,34 @@ fn Account.revise(edit self, take entries: List<Entry>, statement: Statement) ->
     and has_appended(old entries, old @events, statement.clauses, 0)
   claim if is_sequel { succeeds and @events == longer }
 
+  @enter_clauses(edit entries, statement)
+  @refit(edit entries, statement)
+  @check_fit(entries, statement.clauses)
+  proof order_is_borne_out(entries, statement.clauses, entries.size, statement.clauses.size)
+  @adopt(entries, statement.clauses)
+  position_of(entries, statement.clauses.size - 1)
+}
+
+// Gives each clause an entry in turn, and puts it after those of the clauses before it.
+fn Account.enter_clauses(self, edit entries: List<Entry>, statement: Statement) {
+  proved require is_named_from(entries, statement.clauses)
+
+  claim is_named_from(entries, statement.clauses) and has_in_order(entries, statement.clauses.size)
+  claim every deed: Deed { owed(entries, deed) == owed(old entries, deed) }
+  claim every event: Event {
+    0
+      <= times_entered(entries, event) - times_entered(old entries, event)
+      <= unentered(old entries, statement.clauses, event)
+  }
+
+  spec is_sequel = not statement.is_ordering
+    and can_follow(@events, statement.clauses)
+    and has_appended(old entries, @events, statement.clauses, 0)
+  claim if is_sequel {
+    has_appended(entries, @events, statement.clauses, statement.clauses.size)
+  }
+
+  spec longer = @events + statement.clauses.map(clause => clause.event)
   for index in 0..statement.clauses.size {
     invariant if is_sequel { has_appended(entries, @events, statement.clauses, index) }
     invariant is_named_from(entries, statement.clauses) and has_in_order(entries, index)
@@ -95,17 +125,19 @@ fn Account.revise(edit self, take entries: List<Entry>, statement: Statement) ->
 
     follow_earlier_clauses(edit entries, @orders, index)
   }
+}
 
-  @refit(edit entries, statement)
-  check_starts(entries, statement.clauses)
-  check_pauses(entries)
-  check_journeys(@events, entries.map(entry => entry.event))
-
-  proof order_is_borne_out(entries, statement.clauses, entries.size, statement.clauses.size)
+fn Account.adopt(edit self, entries: [Entry], clauses: [Clause]) {
   @events = entries.map(entry => entry.event)
   @orders = orders_among(entries, @orders)
-  @orders.add(List.filled_by(statement.clauses.size, index => position_of(entries, index)))
-  position_of(entries, statement.clauses.size - 1)
+  @orders.add(List.filled_by(clauses.size, index => position_of(entries, index)))
+}
+
+// The stages before this only guess. It fails if their result breaks a rule.
+fn Account.check_fit(self, entries: [Entry], clauses: [Clause]) {
+  check_starts(entries, clauses)
+  check_pauses(entries)
+  check_journeys(@events, entries.map(entry => entry.event))
 }
 
 fn check_starts(entries: [Entry], clauses: [Clause]) {
