@@ -65,53 +65,30 @@ fn give_way(stretch: [Entry], acted: [Trail], ties: Ties, index: Size) -> List<E
     }
   }
 
-  (waiter, showing) = (stretch[0].event.animal, cells_showing(stretch, acted))
-  passing_ends = Animal.all.map(animal => after_last_named(stretch, index, animal))
-
-  // An event that's free to pass or wait stays behind, unless another animal passes after it.
-  var last_passer = 0
+  showing = cells_showing(stretch, acted)
+  var ahead = List<Entry>(), queue = Queue(stretch, ties, index)
+  spec waiter = queue.waiter
+  spec passing_ends = queue.passing_ends
   for at, entry in stretch {
-    if ties.must_pass[at] and entry.event.animal != waiter { last_passer = at }
-  }
-
-  var ahead = List<Entry>(), held = List<Entry>(), held_cells = Set<Cell>()
-
-  // Lists for each event the statements that put it after one that's held.
-  var tied_back_by = List.filled(stretch.size, List<Size>())
-  for at, entry in stretch {
-    invariant is_permutation(ahead + held, stretch[..at])
+    invariant is_permutation(ahead + queue.held, stretch[..at])
     invariant named_before(ahead, index) == named_before(stretch[..at], index)
-    invariant named_before(held, index).is_empty()
-    invariant if at > 0 { held.first() == stretch[0] } else { held.is_empty() }
-    invariant every other in held {
+    invariant named_before(queue.held, index).is_empty()
+    invariant if at > 0 { queue.held.first() == stretch[0] } else { queue.held.is_empty() }
+    invariant every other in queue.held {
       other.event.animal == waiter or passing_ends[Int(other.event.animal)] <= at
     }
 
     invariant passing_ends[Int(waiter)] > 0 or done_by(ahead, waiter).is_empty()
     invariant every animal: Animal {
       if animal != waiter or passing_ends[Int(waiter)] == 0 {
-        done_by(ahead, animal) + done_by(held, animal) == done_by(stretch[..at], animal)
+        done_by(ahead, animal) + done_by(queue.held, animal) == done_by(stretch[..at], animal)
       }
     }
 
-    mover = entry.event.animal
-    lies_on_held = showing[at].any(cell => held_cells.has(cell))
-    passes = if entry.is_named_before(index) {
-      true
-    } else if mover == waiter {
-      at > 0 and passing_ends[Int(mover)] > 0 and ties.passers[at]
-    } else if at < passing_ends[Int(mover)] {
-      true  // Its animal has a named event still to come.
-    } else if held.any(other => other.event.animal == mover) {
-      false
-    } else if ties.must_pass[at] {
-      not (ties.must_wait[at] and lies_on_held)
-    } else {
-      at < last_passer and tied_back_by[at].is_empty() and not lies_on_held
-    }
-
+    spec mover = entry.event.animal
+    passes = queue.lets_pass(at, entry, showing[at])
     prove if passes and (mover != waiter or passing_ends[Int(waiter)] == 0) {
-      done_by(held, mover).is_empty()
+      done_by(queue.held, mover).is_empty()
     }
 
     prove every animal: Animal {
@@ -119,20 +96,84 @@ fn give_way(stretch: [Entry], acted: [Trail], ties: Ties, index: Size) -> List<E
         == done_by(stretch[..at], animal) + done_by([entry], animal)
     }
 
-    if passes {
-      ahead.push(entry)
-    } else {
-      held.push(entry)
-      for stamp in acted[at].stamps { held_cells.add(stamp.cell) }
-    }
-
-    for (number, later) in ties.links_from[at] {
-      if not passes or tied_back_by[at].has(number) { tied_back_by[later].push(number) }
-    }
+    if passes { ahead.push(entry) } else { queue.hold(entry, acted[at]) }
+    queue.tie_back_followers(at, is_held: not passes)
   }
 
-  prove (ahead + held)[ahead.size..] == held and (ahead + held)[ahead.size].clause == index
-  ahead + held
+  prove (ahead + queue.held)[ahead.size..] == queue.held
+    and (ahead + queue.held)[ahead.size].clause == index
+  ahead + queue.held
+}
+
+// The events of a stretch that have been held back so far. The first is the waiter's.
+type Queue {
+  waiter: Animal,
+  // The clause that names the first event.
+  index: Size,
+  ties: read Ties,
+  // For each animal, the position after its last event that an earlier clause names, or else 0.
+  passing_ends: List<Size>,
+  // The position of the last event that must pass, not counting the waiter's own.
+  last_passer: Size,
+  held: List<Entry> = [],
+  held_cells: Set<Cell> = Set(),
+  // For each event, the statements that put it after one that's held.
+  tied_back_by: List<List<Size>>,
+}
+
+fn Queue.new(stretch: [Entry], ties: Ties, index: Size) -> Queue {
+  waiter = stretch[0].event.animal
+  var last_passer: Size = 0
+  for at, entry in stretch {
+    if ties.must_pass[at] and entry.event.animal != waiter { last_passer = at }
+  }
+
+  Queue {
+    waiter,
+    index,
+    ties,
+    passing_ends: Animal.all.map(animal => after_last_named(stretch, index, animal)),
+    last_passer,
+    tied_back_by: List.filled(stretch.size, List<Size>()),
+  }
+}
+
+// Whether the next event goes ahead of those that are held. It's on top in the cells of `showing`.
+fn Queue.lets_pass(self, at: Size, entry: Entry, showing: [Cell]) -> Bool {
+  // These are what the queue is waiting for.
+  if entry.is_named_before(@index) { return true }
+
+  // The waiter keeps its own order, unless the statement has it pass itself.
+  mover = entry.event.animal
+  if mover == @waiter {
+    return at > 0 and @passing_ends[Int(mover)] > 0 and @ties.passers[at]
+  }
+
+  // Any other animal always keeps its own order. So this passes if a named event of its animal's is
+  // still to come, and waits if an earlier one is waiting.
+  if at < @passing_ends[Int(mover)] { return true }
+  if @held.any(other => other.event.animal == mover) { return false }
+
+  // If it's bound both ways, one order has to be dropped, and the one that shows in the mud is
+  // kept.
+  lies_on_held = showing.any(cell => @held_cells.has(cell))
+  if @ties.must_pass[at] { return not (@ties.must_wait[at] and lies_on_held) }
+
+  // A free event passes only so as not to be overtaken, and only if that changes no overlap and
+  // reverses no pair of a statement.
+  at < @last_passer and not lies_on_held and @tied_back_by[at].is_empty()
+}
+
+fn Queue.hold(edit self, entry: Entry, trail: Trail) {
+  @held.push(entry)
+  for stamp in trail.stamps { @held_cells.add(stamp.cell) }
+}
+
+// A statement orders every pair of its events, so its tie carries on through one that has passed.
+fn Queue.tie_back_followers(edit self, at: Size, is_held: Bool) {
+  for (number, later) in @ties.links_from[at] {
+    if is_held or @tied_back_by[at].has(number) { @tied_back_by[later].push(number) }
+  }
 }
 
 // Returns the cells in which each event is on top. One that the statement adds covers nothing yet.
