@@ -2,6 +2,7 @@
 part account_gathering, account_guessing, account_orders, account_proofs
 part account_refitting, account_revising, account_rewording
 
+import graph { Graph }
 import ./animals { Animal }
 import ./ground { Cell, Place }
 import ./itinerary { Itinerary, Leg, LooseLeg, Places }

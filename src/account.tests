@@ -1,4 +1,3 @@
-import graph
 import random
 import ./mud { Mud }
 

@@ -16,17 +16,20 @@ fn Account.refit(self, edit draft: List<Entry>, statement: Statement) {
     draft == old draft
   }
 
-  moved_to = positions_by_origin(draft)
+  drafted_by_origin = positions_by_origin(draft)
   stranded = @stranded_animals(draft, statement)
-  if stranded.is_empty() and not @orders.is_any_reversed(origin => moved_to[origin]) { return }
+  if stranded.is_empty() and not @orders.is_any_reversed(origin => drafted_by_origin[origin]) {
+    return
+  }
 
   ranks = @refitted_positions(draft, statement.clauses, stranded) else return
   var refitted = draft.sorted_by(entry => ranks[entry])
   for index in 0..statement.clauses.size { follow_earlier_clauses(edit refitted, @orders, index) }
 
   // If that gains nothing, the statement is a contradiction.
-  drafted_at = positions_in(draft)
-  saves_order = orders_among(refitted, @orders).is_any_reversed(at => drafted_at[refitted[at]])
+  drafted_by_entry = positions_by_entry(draft)
+  saves_order =
+    orders_among(refitted, @orders).is_any_reversed(at => drafted_by_entry[refitted[at]])
   saves_pause = @stranded_animals(refitted, statement).size < stranded.size
     and keeps_journeys_in_order(refitted)
   if saves_order or saves_pause { draft = refitted }
@@ -70,7 +73,7 @@ fn keeps_journeys_in_order(entries: [Entry]) -> Bool {
   )
 }
 
-fn positions_in(entries: [Entry]) -> Map<Entry, Size> {
+fn positions_by_entry(entries: [Entry]) -> Map<Entry, Size> {
   Map.of_pairs(List.filled_by(entries.size, at => (entries[at], at)))
 }
 
@@ -85,9 +88,12 @@ fn Account.refitted_positions(
   itineraries = @itineraries(draft, clauses, stranded)
   if itineraries.all(own => own.loose.is_empty()) { return none }
 
-  drafted_at = positions_by_origin(draft)
-  told_before = @orders.links()
-    .map(link => Order { earlier: drafted_at[link.earlier], later: drafted_at[link.later] })
+  drafted_by_origin = positions_by_origin(draft)
+  told_before = @orders.links().map(link => Order {
+    earlier: drafted_by_origin[link.earlier],
+    later: drafted_by_origin[link.later],
+  })
+
   told_now = told_orders.chain(List.filled_by(clauses.size, index => position_of(draft, index)))
   var fitted = itinerary.fit_all(itineraries, told_before + told_now)
 
@@ -99,7 +105,7 @@ fn Account.refitted_positions(
   }
 
   own_orders = Animal.all.map(animal => fitted[Int(animal)] else positions_of_animal(draft, animal))
-  positions_in(interleaved(draft, own_orders, told_before))
+  positions_by_entry(interleaved(draft, own_orders, told_before))
 }
 
 // Returns each animal's events. Those that the statement adds are loose. If it changes the animal's
@@ -149,10 +155,25 @@ fn Entry.may_start(
   acted_before: [Trail],
 ) -> Bool {
   said = if @clause is some(index) { clauses[index].start } else { none }
-  if (said else place) != place { return false }
-  origin = @origin else return @event.destination() != place
-  to = @event.destination() else return place == (@place else said else drafted.start)
-  to != place or (acted_before[origin].event == @event and acted_before[origin].start == to)
+  if said is not none and said != place { return false }
+  if @event.is_journey() {
+    @event.destination() != place or @went_nowhere(acted_before)
+  } else {
+    @keeps_pause_in_place(place, said else drafted.start)
+  }
+}
+
+// Whether this journey ended where it started even before the statement, as one can after a
+// removal.
+fn Entry.went_nowhere(self, acted_before: [Trail]) -> Bool {
+  origin = @origin else return false
+  acted_before[origin].event == @event and acted_before[origin].start == @event.destination()
+}
+
+// A new pause can be anywhere, and an old one stays at its place. One that a rewording has freed
+// from its place has to be where it's `expected`.
+fn Entry.keeps_pause_in_place(self, place: Place, expected: Place) -> Bool {
+  @origin is none or place == (@place else expected)
 }
 
 // Returns the entries in these orders of each animal's own. Each stays where it was before the
@@ -164,10 +185,21 @@ fn interleaved(draft: [Entry], own_orders: [List<Size>], told_before: [Order]) -
   )
   var turns: List<Int> = List.filled_by(draft.size, at => at)
   turns.sort_by(at => draft[at].origin else draft.size)
-  (due, knots) = (bounds.first_goal(turns), bounds.strongly_connected_components())
+  due = bounds.first_goal(turns)
 
-  // Where the orders go round in a circle, the animals take their turns as they do in the draft.
-  turns.sort_by(at => (due[at] else panic("it reaches itself"), -Int(knots.labels[at]), at))
+  // Events that are due together go in the order of the bounds. Where those go round in a circle,
+  // the animals take their turns as they do in the draft.
+  ranks = topological_ranks(bounds)
+  turns.sort_by(at => (due[at] else panic("it reaches itself"), ranks[at], at))
+
+  // A turn goes to its animal's next event, so each keeps its own order even in a circle.
   var piles = own_orders.map(own => own.reversed())
   turns.map(at => draft[piles[Int(draft[at].event.animal)].pop() else panic("it has a turn")])
+}
+
+// Ranks each event below those that it leads to, except that the events of a circle share a rank.
+fn topological_ranks(bounds: Graph) -> List<Int> {
+  // A component's label is above those that it leads to, so the labels are turned round.
+  circles = bounds.strongly_connected_components()
+  circles.labels.map(label => circles.count - 1 - Int(label))
 }
