@@ -210,6 +210,8 @@ fn Ties.new(stretch: [Entry], orders: Orders, index: Size) -> Ties {
   leads = graph.ancestors(
     stretch.map(entry => entry.event.animal == waiter and entry.is_named_before(index))
   )
+
+  // allow(slow-guard): the guard loops over the starts, and there's only one.
   follows = graph.reached([0])
   var passers = stretch.map(entry => entry.is_named_before(index))
   for at, entry in stretch {

@@ -185,6 +185,9 @@ fn interleaved(draft: [Entry], own_orders: [List<Size>], told_before: [Order]) -
   )
   var turns: List<Int> = List.filled_by(draft.size, at => at)
   turns.sort_by(at => draft[at].origin else draft.size)
+
+  // An event is due at the first turn that it has to come before, or else at its own.
+  // allow(slow-guard): the guard reads each turn once, as the search itself does.
   due = bounds.first_goal(turns)
 
   // Events that are due together go in the order of the bounds. Where those go round in a circle,

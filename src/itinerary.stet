@@ -71,6 +71,8 @@ type Choices {
 // Returns none if there's no way. `bounds` has an edge from each event to those that follow it.
 fn Choices.of(own: Itinerary, bounds: Graph) -> Choices? {
   goals: List<Int> = own.loose.map(loose => loose.leg.at)
+
+  // allow(slow-guard): the guard reads each goal once, as the search itself does.
   (ahead, behind) = (bounds.first_goal(goals), bounds.reversed().first_goal(goals.reversed()))
   var choices = Choices {
     own,
