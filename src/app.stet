@@ -36,8 +36,8 @@ pub type App {
   pub readonly selected: Size = 0,
   // The statement that's being typed.
   pub draft: Text = "",
-  // Why the last statement, undo or hint was refused, or else what a gathering came to.
-  pub readonly refusal: Text? = none,
+  // The answer to the last command, if it needs one: why it was refused, or what a gathering did.
+  pub readonly notice: Text? = none,
   // Whether the draft is to replace the selected event. The selection stays put meanwhile.
   pub readonly is_rewording: Bool = false,
   pub is_showing_help: Bool = false,
@@ -178,19 +178,19 @@ fn App.record_change(edit self, take earlier: Snapshot) {
 // skips to the end of the acting, or goes on from a tide that's solved.
 pub fn App.submit(edit self) {
   // A refusal gives a reason, and changes nothing else.
-  claim if @refusal is some(reason) {
-    not reason.is_empty() and identical(self, App { ..old self, refusal: @refusal })
+  claim if @notice is some(reason) {
+    not reason.is_empty() and identical(self, App { ..old self, notice: @notice })
   }
 
   claim if not (old @draft).is_blank() and statement.parse(old @draft) fails unclear {
-    @refusal == unclear.message()
+    @notice == unclear.message()
   }
 
   // A statement is either refused, or else acted out as it was said with nothing lost or made up.
   spec before = old @account.events
   claim if not (old @draft).is_blank()
       and statement.parse(old @draft) returns typed
-      and @refusal is none {
+      and @notice is none {
     account.bears_out(@account.events, typed.clauses)
       and if old @is_rewording {
         account.keeps_others(before, old @selected, typed, @account.events)
@@ -210,9 +210,9 @@ pub fn App.submit(edit self) {
       and statement.parse(old @draft) returns typed
       and not old @is_rewording {
     if typed.is_ordering and account.bears_out(before, typed.clauses) {
-      @refusal is none and @account.events == before
+      @notice is none and @account.events == before
     } else if not typed.is_ordering and account.can_follow(before, typed.clauses) {
-      @refusal is none and @account.events == before + typed.clauses.map(clause => clause.event)
+      @notice is none and @account.events == before + typed.clauses.map(clause => clause.event)
     }
   }
 
@@ -222,13 +222,13 @@ pub fn App.submit(edit self) {
       and old @is_rewording {
     every index in 0..typed.clauses.size {
       if typed.is_ordering and account.bears_out_at(before, old @selected, typed.clauses, index) {
-        @refusal is none and @account.events == before
+        @notice is none and @account.events == before
       }
     }
   }
 
   // A statement that's accepted is a change, even if it was already true.
-  claim if not (old @draft).is_blank() and @refusal is none {
+  claim if not (old @draft).is_blank() and @notice is none {
     adds_change(old @history, @history, @tide.number, old @account)
   } else {
     identical(@history, old @history)
@@ -249,7 +249,7 @@ pub fn App.submit(edit self) {
 
   (earlier, shown) = (@snapshot(), @stamps_so_far())
   @selected = @tell_draft() catch e {
-    @refusal = match e {
+    @notice = match e {
       Unclear(reason) => reason.message()
       Misfit(reason) => reason.message()
     }
@@ -270,7 +270,7 @@ fn App.tell_draft(edit self) -> Size {
 pub fn App.discard_draft(edit self) {
   @is_rewording = false
   @draft.clear()
-  @refusal = none
+  @notice = none
 }
 
 // Clears the line, and ends any rewording or hint.
@@ -315,14 +315,14 @@ pub fn App.ask_for_hint(edit self) {
   claim if had_none and @hint is some(given) { hint.is_fair(given, @tide.events, @account.events) }
 
   if @is_rewording or not (@draft.is_empty() or @is_draft_offered()) {
-    @refusal = "Press Esc to clear the line first."
+    @notice = "Press Esc to clear the line first."
     return
   }
 
   @steps_to_go = 0
-  @refusal = none
+  @notice = none
   if @is_solved() {
-    @refusal = "Nothing glows."
+    @notice = "Nothing glows."
   } else if @hint is none {
     @start_hint()
   } else if not @is_step_offered and @hint?.step is some(step) {
@@ -369,7 +369,7 @@ pub fn App.start_rewording(edit self) {
   event = @account.events.get(@selected) else return
   @draft = event.words()
   @is_rewording = true
-  @refusal = none
+  @notice = none
 }
 
 // Whether Delete is for the selected event, and not for the line.
@@ -400,7 +400,7 @@ pub fn App.move_selected(edit self, offset: Int) {
   if @account != earlier.account { @record_change(earlier) }
   @act_from_change(shown)
   @selected = target
-  @refusal = none
+  @notice = none
 }
 
 // Skips any acting, and brings the other events of the selected one's animal up to it.
@@ -433,7 +433,7 @@ pub fn App.gather(edit self) {
 
   @steps_to_go = 0
   animal = @account.events.get(@selected)?.animal else {
-    @refusal = "Nothing to gather."
+    @notice = "Nothing to gather."
     return
   }
 
@@ -441,7 +441,7 @@ pub fn App.gather(edit self) {
   @account.gather(@selected)
   if @account != earlier.account { @record_change(earlier) }
   outcome = if @account.is_together(animal) { "together" } else { "as close as they can get" }
-  @refusal = "The {animal.name}'s events are {outcome}."
+  @notice = "The {animal.name}'s events are {outcome}."
 }
 
 // Ends any rewording or hint, and takes back the latest change to this tide's account.
@@ -451,7 +451,7 @@ pub fn App.take_back(edit self) {
   claim if past.is_empty() {
     identical(@account, old @account)
       and past_of(@history, @tide.number).is_empty()
-      and @refusal is not none
+      and @notice is not none
   } else {
     identical(past_of(@history, @tide.number) + [@account], past)
   }
@@ -471,7 +471,7 @@ pub fn App.take_back(edit self) {
   if @is_rewording { @discard_draft() }
   @hint = none
   earlier = @history.get_or_insert(@tide.number, []).pop() else {
-    @refusal = "Nothing to take back."
+    @notice = "Nothing to take back."
     return
   }
 
@@ -479,5 +479,5 @@ pub fn App.take_back(edit self) {
   @account = earlier.account
   @act_from_change(shown)
   @selected = earlier.selected
-  @refusal = none
+  @notice = none
 }

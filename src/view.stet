@@ -224,8 +224,8 @@ fn field_guide() {
 }
 
 fn message_line(app: App) {
-  if app.refusal is some(reason) {
-    ui.label(" {reason}", style: Style { color: :red, bold: true })
+  if app.notice is some(notice) {
+    ui.label(" {notice}", style: Style { color: :red, bold: true })
   } else if app.is_rewording {
     ui.label(" Enter replaces the selected event, and Esc keeps it.")
   } else if app.is_draft_offered() {

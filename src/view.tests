@@ -801,7 +801,7 @@ fn Game.follow_hints(edit self) -> List<Text> {
     @session.send_keys(if is_removal { delete } else { "\r" })
     _ = @frame()
     if @app.is_acting() { _ = @press("\r") }  // This skips the acting.
-    expect @app.refusal is none and @app.account.events != before
+    expect @app.notice is none and @app.account.events != before
   }
 
   taken
@@ -1121,7 +1121,7 @@ test "adding a true order to a rewording moves nothing, and is one change" {
 test "adding a true order to a rewording makes up no pause" {
   var game = Game(1)
   _ = game.press("f r o then r d then p then r o\r\t after fox paused at den\r")
-  expect game.initials() == "f r o, f r d, f p, f r o" and game.app.refusal is none
+  expect game.initials() == "f r o, f r d, f p, f r o" and game.app.notice is none
 }
 
 test "missed pauses are accepted though the animal comes back" {
