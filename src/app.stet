@@ -29,6 +29,9 @@ spec fn adds_change(before: History, after: History, number: TideNumber, earlier
     }
 }
 
+// A hint marks its cell at once, and offers its step only when it's asked for again.
+data ShownHint { hint: Hint, is_step_offered: Bool = false }
+
 pub type App {
   pub readonly tide: Tide,
   pub readonly account: Account = Account(),
@@ -44,9 +47,7 @@ pub type App {
   // Whether Delete has been used on the draft, with no other key since. It may still be held down.
   pub is_erasing: Bool = false,
   // The hint that's showing, which is about the account as it stands.
-  pub readonly hint: Hint? = none,
-  // Whether that hint has got as far as its second part.
-  is_step_offered: Bool = false,
+  shown_hint: ShownHint? = none,
   // How many of the account's footfalls have yet to be acted out.
   steps_to_go: Size = 0,
   // The accounts of other tides, as the player left them.
@@ -73,7 +74,7 @@ pub type App {
 
   // No hint outlasts a change to the account, or going to another tide.
   claim every pub method {
-    if @hint is not none {
+    if @shown_hint is not none {
       @tide.number == old @tide.number
         and @account == old @account
         and identical(@history, old @history)
@@ -171,7 +172,7 @@ fn App.snapshot(self) -> Snapshot { Snapshot { account: @account, selected: @sel
 
 fn App.record_change(edit self, take earlier: Snapshot) {
   @history.get_or_insert(@tide.number, []).push(Frozen.of(earlier))
-  @hint = none
+  @shown_hint = none
 }
 
 // Tells the draft. If it's refused, it stays in the input to be corrected. With no draft, this
@@ -275,16 +276,18 @@ pub fn App.discard_draft(edit self) {
 
 // Clears the line, and ends any rewording or hint.
 pub fn App.cancel(edit self) {
-  claim @hint is none
+  claim @shown_hint is none
 
   @discard_draft()
-  @hint = none
+  @shown_hint = none
 }
 
 pub fn App.hints_given(self, number: TideNumber) -> Int { @hint_counts.get(number) else 0 }
 
+pub fn App.marked_cell(self) -> Cell? { @shown_hint?.hint.cell }
+
 pub fn App.offered_step(self) -> Step? {
-  if @is_step_offered { @hint?.step } else { none }
+  if @shown_hint is some(shown) and shown.is_step_offered { shown.hint.step } else { none }
 }
 
 pub fn App.is_draft_offered(self) -> Bool {
@@ -303,16 +306,18 @@ pub fn App.ask_for_hint(edit self) {
   claim if @is_rewording or not (old @draft).is_empty() { @draft == old @draft }
 
   // With a clear line, there's a hint unless the tide is solved, and just a new one is counted.
-  claim if (old @draft).is_empty() and not @is_rewording { @is_solved() or @hint is not none }
-  spec had_none = (old @hint) is none
+  claim if (old @draft).is_empty() and not @is_rewording { @is_solved() or @shown_hint is not none }
+  spec had_none = (old @shown_hint) is none
   claim every number: TideNumber {
     @hints_given(number)
       == (old self).hints_given(number)
-        + if had_none and @hint is not none and number == @tide.number { 1 } else { 0 }
+        + if had_none and @shown_hint is not none and number == @tide.number { 1 } else { 0 }
   }
 
-  claim if not had_none { @hint == old @hint }
-  claim if had_none and @hint is some(given) { hint.is_fair(given, @tide.events, @account.events) }
+  claim if not had_none { @shown_hint?.hint == (old @shown_hint)?.hint }
+  claim if had_none and @shown_hint?.hint is some(given) {
+    hint.is_fair(given, @tide.events, @account.events)
+  }
 
   if @is_rewording or not (@draft.is_empty() or @is_draft_offered()) {
     @notice = "Press Esc to clear the line first."
@@ -323,25 +328,24 @@ pub fn App.ask_for_hint(edit self) {
   @notice = none
   if @is_solved() {
     @notice = "Nothing glows."
-  } else if @hint is none {
+  } else if @shown_hint is none {
     @start_hint()
-  } else if not @is_step_offered and @hint?.step is some(step) {
-    @offer(step)
+  } else if @shown_hint is some(shown) and not shown.is_step_offered {
+    @offer_step(shown.hint)
   }
 }
 
 fn App.start_hint(edit self) {
   found = Hint(@tide, @account)
   @selected = story.top_trails(story.trails(@account.events)).get(found.cell) else @selected
-  @hint = found
-  @is_step_offered = false
+  @shown_hint = ShownHint { hint: found }
   @hint_counts[@tide.number] = @hints_given(@tide.number) + 1
 }
 
-fn App.offer(edit self, step: Step) {
-  if step is :remove(at) { @selected = at }
-  if step.statement() is some(words) { @draft = words }
-  @is_step_offered = true
+fn App.offer_step(edit self, given: Hint) {
+  if given.step is :remove(at) { @selected = at }
+  if given.step.statement() is some(words) { @draft = words }
+  @shown_hint = ShownHint { hint: given, is_step_offered: true }
 }
 
 // Goes this many tides on or back, if there is such a tide.
@@ -424,9 +428,9 @@ pub fn App.gather(edit self) {
 
   // It's a change just if the account is different, and it touches no other tide.
   claim if @account == old @account {
-    identical(@history, old @history) and @hint == old @hint
+    identical(@history, old @history) and @shown_hint == old @shown_hint
   } else {
-    adds_change(old @history, @history, @tide.number, old @account) and @hint is none
+    adds_change(old @history, @history, @tide.number, old @account) and @shown_hint is none
   }
 
   claim @tide.number == old @tide.number and identical(@shelved, old @shelved)
@@ -465,11 +469,11 @@ pub fn App.take_back(edit self) {
     }
   }
 
-  claim not @is_rewording and @hint is none
+  claim not @is_rewording and @shown_hint is none
   claim if old @is_rewording { @draft.is_empty() } else { @draft == old @draft }
 
   if @is_rewording { @discard_draft() }
-  @hint = none
+  @shown_hint = none
   earlier = @history.get_or_insert(@tide.number, []).pop() else {
     @notice = "Nothing to take back."
     return

@@ -167,7 +167,7 @@ fn patch_panel(
         patch.draw_actor(edit frame, stamp)
       }
 
-      if app.hint?.cell is some(cell) {
+      if app.marked_cell() is some(cell) {
         patch.draw_mark(edit frame, shown, cell, mud.difference(app.tide.real, mine, cell))
       }
     })
@@ -234,7 +234,7 @@ fn message_line(app: App) {
     ui.label(
       " Try it without \"{story.trails(app.account.events)[at].words()}\". Delete removes it."
     )
-  } else if app.hint?.cell is some(cell) {
+  } else if app.marked_cell() is some(cell) {
     ui.label(
       " {compare_prints(app.tide.real.at(cell), story.act_out(app.account.events).at(cell))}"
     )
