@@ -93,9 +93,12 @@ pub spec fn App.account_of(self, number: TideNumber) -> Account {
 
 fn App.stamps(self) -> List<Stamp> { story.all_stamps(@account.events) }
 
-fn App.stamps_so_far(self) -> List<Stamp> {
-  var stamps = @stamps()
-  stamps.truncate(stamps.size - @steps_to_go)
+fn App.stamps_so_far(self) -> List<Stamp> { stamps_until(@account.events, @steps_to_go) }
+
+// Returns the footfalls that have landed when this many are still to go.
+fn stamps_until(events: [Event], steps_to_go: Size) -> List<Stamp> {
+  var stamps = story.all_stamps(events)
+  stamps.truncate(stamps.size - steps_to_go)
   stamps
 }
 
@@ -161,18 +164,23 @@ pub fn App.step(edit self) {
 pub fn App.replay(edit self) { @steps_to_go = @stamps().size }
 
 // After a change to the account, acts it out from where it departs from what had been shown.
-fn App.act_from_change(edit self, shown: [Stamp]) {
-  stamps = @stamps()
+fn App.act_from_change(edit self, earlier: Account) {
+  (shown, stamps) = (stamps_until(earlier.events, @steps_to_go), @stamps())
   var kept = 0
   while kept < shown.size and stamps.get(kept) == shown[kept] { kept += 1 }
   @steps_to_go = stamps.size - kept
 }
 
-fn App.snapshot(self) -> Snapshot { Snapshot { account: @account, selected: @selected } }
-
-fn App.record_change(edit self, take earlier: Snapshot) {
-  @history.get_or_insert(@tide.number, []).push(Frozen.of(earlier))
+// Lets the change from `earlier` be taken back. Call this before moving the selection.
+fn App.record_change(edit self, take earlier: Account) {
+  snapshot = Snapshot { account: earlier, selected: @selected }
+  @history.get_or_insert(@tide.number, []).push(Frozen.of(snapshot))
   @shown_hint = none
+}
+
+fn App.record_and_act(edit self, take earlier: Account) {
+  @act_from_change(earlier)
+  @record_change(earlier)
 }
 
 // Tells the draft. If it's refused, it stays in the input to be corrected. With no draft, this
@@ -248,8 +256,8 @@ pub fn App.submit(edit self) {
     return @discard_draft()
   }
 
-  (earlier, shown) = (@snapshot(), @stamps_so_far())
-  @selected = @tell_draft() catch e {
+  earlier = @account
+  last = @tell_draft() catch e {
     @notice = match e {
       Unclear(reason) => reason.message()
       Misfit(reason) => reason.message()
@@ -258,8 +266,8 @@ pub fn App.submit(edit self) {
     return
   }
 
-  @record_change(earlier)
-  @act_from_change(shown)
+  @record_and_act(earlier)
+  @selected = last
   @discard_draft()
 }
 
@@ -381,10 +389,9 @@ pub fn App.can_remove(self) -> Bool { @draft.is_empty() and not @is_erasing }
 
 pub fn App.remove_selected(edit self) {
   if @account.events.is_empty() { return }
-  (earlier, shown) = (@snapshot(), @stamps_so_far())
+  earlier = @account
   @account.remove(@selected)
-  @record_change(earlier)
-  @act_from_change(shown)
+  @record_and_act(earlier)
   if @selected == @account.events.size and @selected > 0 { @selected -= 1 }
   @discard_draft()
 }
@@ -397,12 +404,11 @@ pub fn App.move_selected(edit self, offset: Int) {
 
   target = @selected + offset
   if target < 0 or target >= @account.events.size { return }
-  (earlier, shown) = (@snapshot(), @stamps_so_far())
+  earlier = @account
   @account.swap(@selected, target)
 
   // Swapping two events that are alike may change nothing.
-  if @account != earlier.account { @record_change(earlier) }
-  @act_from_change(shown)
+  if @account != earlier { @record_and_act(earlier) }
   @selected = target
   @notice = none
 }
@@ -441,9 +447,9 @@ pub fn App.gather(edit self) {
     return
   }
 
-  earlier = @snapshot()
+  earlier = @account
   @account.gather(@selected)
-  if @account != earlier.account { @record_change(earlier) }
+  if @account != earlier { @record_change(earlier) }
   outcome = if @account.is_together(animal) { "together" } else { "as close as they can get" }
   @notice = "The {animal.name}'s events are {outcome}."
 }
@@ -479,9 +485,8 @@ pub fn App.take_back(edit self) {
     return
   }
 
-  shown = @stamps_so_far()
-  @account = earlier.account
-  @act_from_change(shown)
+  undone = replace(edit @account, earlier.account)
+  @act_from_change(undone)
   @selected = earlier.selected
   @notice = none
 }
