@@ -12,21 +12,25 @@ const unhurried_steps = 100
 // How things stood just before a change to the account.
 data Snapshot { account: Account, selected: Size }
 
-// Each tide has a snapshot for each of its changes, the latest last. They're frozen because the
-// whole App is copied at every key and timer.
-type History = Map<TideNumber, List<Frozen<Snapshot>>>
-
-// A tide's account as it was before each change that can be taken back.
-spec fn past_of(history: History, number: TideNumber) -> [Account] {
-  if history.get(number) is some(snapshots) { snapshots.map(kept => kept.account) } else { [] }
+// All that a tide keeps while the player visits others.
+pub type Progress {
+  pub readonly account: Account = Account(),
+  // A snapshot for each change, the latest last. They're frozen because the whole App is copied at
+  // every key and timer.
+  history: List<Frozen<Snapshot>> = [],
+  pub readonly hints_given: Int = 0,
 }
 
-// Whether just this tide has one more change to take back, which leads to this account.
-spec fn adds_change(before: History, after: History, number: TideNumber, earlier: Account) -> Bool {
-  identical(past_of(after, number), past_of(before, number) + [earlier])
-    and every other: TideNumber {
-      other == number or identical(past_of(after, other), past_of(before, other))
-    }
+// The account as it was before each change that can be taken back.
+spec fn Progress.past(self) -> [Account] { @history.map(kept => kept.account) }
+
+// Whether there's one more change to take back, which leads to the account as it was before.
+spec fn adds_change(before: Progress, after: Progress) -> Bool {
+  identical(after.past(), before.past() + [before.account])
+}
+
+spec fn shelved_progress(shelved: Map<TideNumber, Progress>, number: TideNumber) -> Progress {
+  shelved.get(number) else Progress {}
 }
 
 // A hint marks its cell at once, and offers its step only when it's asked for again.
@@ -34,7 +38,7 @@ data ShownHint { hint: Hint, is_step_offered: Bool = false }
 
 pub type App {
   pub readonly tide: Tide,
-  pub readonly account: Account = Account(),
+  pub readonly progress: Progress = Progress {},
   // The position of an event in the account, or 0 if it's empty.
   pub readonly selected: Size = 0,
   // The statement that's being typed.
@@ -50,16 +54,31 @@ pub type App {
   shown_hint: ShownHint? = none,
   // How many of the account's footfalls have yet to be acted out.
   steps_to_go: Size = 0,
-  // The accounts of other tides, as the player left them.
-  shelved: Map<TideNumber, Account> = Map(),
-  history: History = Map(),
-  hint_counts: Map<TideNumber, Int> = Map(),
+  // The other tides, as the player left them.
+  shelved: Map<TideNumber, Progress> = Map(),
 }
+  // Nothing touches a tide that's off the screen, and going to another leaves both as they were.
+  claim every pub method {
+    if @tide.number == old @tide.number {
+      identical(@shelved, old @shelved)
+    } else {
+      identical(@progress, shelved_progress(old @shelved, @tide.number))
+        and identical(shelved_progress(@shelved, old @tide.number), old @progress)
+        and every other: TideNumber {
+          if other != @tide.number and other != old @tide.number {
+            identical(@shelved.get(other), (old @shelved).get(other))
+          }
+        }
+    }
+  }
+
   // Whatever changes the account can be taken back, and no earlier change is forgotten.
   claim every pub method except [take_back] {
-    adds_change(old @history, @history, old @tide.number, old @account)
-      or (identical(@history, old @history)
-        and if @tide.number == old @tide.number { @account == old @account })
+    if @tide.number == old @tide.number {
+      adds_change(old @progress, @progress)
+        or (identical(@progress.history, old @progress.history)
+          and @progress.account == old @progress.account)
+    }
   }
 
   // For as long as a rewording lasts, it's of the same event. A move and a gathering have
@@ -67,7 +86,7 @@ pub type App {
   claim every pub method except [move_selected, gather] {
     if old @is_rewording and @is_rewording {
       @tide.number == old @tide.number
-        and @account.events == old @account.events
+        and @progress.account.events == old @progress.account.events
         and @selected == old @selected
     }
   }
@@ -76,24 +95,26 @@ pub type App {
   claim every pub method {
     if @shown_hint is not none {
       @tide.number == old @tide.number
-        and @account == old @account
-        and identical(@history, old @history)
+        and @progress.account == old @progress.account
+        and identical(@progress.history, old @progress.history)
     }
   }
 
   // Only asking for a hint alters a count of them.
-  claim every pub method except [ask_for_hint] { identical(@hint_counts, old @hint_counts) }
+  claim every pub method except [ask_for_hint] {
+    if @tide.number == old @tide.number { @progress.hints_given == old @progress.hints_given }
+  }
 
 pub fn App.new(number: TideNumber) -> App { App { tide: Tide(number) } }
 
-// What the player has told of a tide, whether or not it's the one on the screen.
-pub spec fn App.account_of(self, number: TideNumber) -> Account {
-  if number == @tide.number { @account } else { @shelved.get(number) else Account() }
+// How far the player has got with a tide, whether or not it's the one on the screen.
+pub spec fn App.progress_on(self, number: TideNumber) -> Progress {
+  if number == @tide.number { @progress } else { shelved_progress(@shelved, number) }
 }
 
-fn App.stamps(self) -> List<Stamp> { story.all_stamps(@account.events) }
+fn App.stamps(self) -> List<Stamp> { story.all_stamps(@progress.account.events) }
 
-fn App.stamps_so_far(self) -> List<Stamp> { stamps_until(@account.events, @steps_to_go) }
+fn App.stamps_so_far(self) -> List<Stamp> { stamps_until(@progress.account.events, @steps_to_go) }
 
 // Returns the footfalls that have landed when this many are still to go.
 fn stamps_until(events: [Event], steps_to_go: Size) -> List<Stamp> {
@@ -105,7 +126,9 @@ fn stamps_until(events: [Event], steps_to_go: Size) -> List<Stamp> {
 // The second patch of mud, as far as the account has been acted out.
 pub fn App.my_mud(self) -> Mud {
   claim if @steps_to_go == 0 {
-    every cell: Cell { result.at(cell) == story.visible(@account.events, cell) }
+    every cell: Cell {
+      result.at(cell) == story.visible(@progress.account.events, cell)
+    }
   }
 
   Mud.stamped(@stamps_so_far())
@@ -124,12 +147,12 @@ pub fn App.lit_cells(self) -> List<Cell> {
     result.has(cell)
       == (not @is_acting()
         and not @is_solved()
-        and @selected < @account.events.size
-        and story.print_left_by(@account.events, @selected, cell) is not none)
+        and @selected < @progress.account.events.size
+        and story.print_left_by(@progress.account.events, @selected, cell) is not none)
   }
 
   if @is_acting() or @is_solved() { return [] }
-  trail = story.trails(@account.events).get(@selected) else return []
+  trail = story.trails(@progress.account.events).get(@selected) else return []
   trail.cells()
 }
 
@@ -137,11 +160,11 @@ pub fn App.is_solved(self) -> Bool {
   // Once it has been acted out, the whole account is judged, and by its visible prints alone.
   claim result
     == (@steps_to_go == 0 and every cell: Cell {
-      story.visible(@account.events, cell) == story.visible(@tide.events, cell)
+      story.visible(@progress.account.events, cell) == story.visible(@tide.events, cell)
     })
 
   // A player who tells just what happened is never turned down.
-  claim if @account.events == @tide.events and @steps_to_go == 0 { result }
+  claim if @progress.account.events == @tide.events and @steps_to_go == 0 { result }
 
   not @is_acting() and mud.is_explained(@tide.real, @my_mud())
 }
@@ -150,7 +173,7 @@ pub fn App.is_solved(self) -> Bool {
 pub fn App.needs_only_reordering(self) -> Bool {
   not @is_acting()
     and not @is_solved()
-    and story.fitting_order(@account.events, @tide.real) is not none
+    and story.fitting_order(@progress.account.events, @tide.real) is not none
 }
 
 // Acts out the next footfall, or several if there's a very long way to go.
@@ -173,8 +196,7 @@ fn App.act_from_change(edit self, earlier: Account) {
 
 // Lets the change from `earlier` be taken back. Call this before moving the selection.
 fn App.record_change(edit self, take earlier: Account) {
-  snapshot = Snapshot { account: earlier, selected: @selected }
-  @history.get_or_insert(@tide.number, []).push(Frozen.of(snapshot))
+  @progress.history.push(Frozen.of(Snapshot { account: earlier, selected: @selected }))
   @shown_hint = none
 }
 
@@ -196,21 +218,21 @@ pub fn App.submit(edit self) {
   }
 
   // A statement is either refused, or else acted out as it was said with nothing lost or made up.
-  spec before = old @account.events
+  spec before = old @progress.account.events
   claim if not (old @draft).is_blank()
       and statement.parse(old @draft) returns typed
       and @notice is none {
-    account.bears_out(@account.events, typed.clauses)
+    account.bears_out(@progress.account.events, typed.clauses)
       and if old @is_rewording {
-        account.keeps_others(before, old @selected, typed, @account.events)
+        account.keeps_others(before, old @selected, typed, @progress.account.events)
           and account.adds_only(
             before[..old @selected] + before[old @selected + 1..],
             typed.clauses,
-            @account.events,
+            @progress.account.events,
           )
       } else {
-        account.keeps_all(before, @account.events)
-          and account.adds_only(before, typed.clauses, @account.events)
+        account.keeps_all(before, @progress.account.events)
+          and account.adds_only(before, typed.clauses, @progress.account.events)
       }
   }
 
@@ -219,9 +241,10 @@ pub fn App.submit(edit self) {
       and statement.parse(old @draft) returns typed
       and not old @is_rewording {
     if typed.is_ordering and account.bears_out(before, typed.clauses) {
-      @notice is none and @account.events == before
+      @notice is none and @progress.account.events == before
     } else if not typed.is_ordering and account.can_follow(before, typed.clauses) {
-      @notice is none and @account.events == before + typed.clauses.map(clause => clause.event)
+      @notice is none
+        and @progress.account.events == before + typed.clauses.map(clause => clause.event)
     }
   }
 
@@ -231,22 +254,22 @@ pub fn App.submit(edit self) {
       and old @is_rewording {
     every index in 0..typed.clauses.size {
       if typed.is_ordering and account.bears_out_at(before, old @selected, typed.clauses, index) {
-        @notice is none and @account.events == before
+        @notice is none and @progress.account.events == before
       }
     }
   }
 
   // A statement that's accepted is a change, even if it was already true.
   claim if not (old @draft).is_blank() and @notice is none {
-    adds_change(old @history, @history, @tide.number, old @account)
+    @tide.number == old @tide.number and adds_change(old @progress, @progress)
   } else {
-    identical(@history, old @history)
+    identical(@progress_on(old @tide.number).history, old @progress.history)
   }
 
   // A statement changes no other tide's account, and Enter alone changes none.
   claim every number: TideNumber {
     if (old @draft).is_blank() or number != old @tide.number {
-      identical(@account_of(number), (old self).account_of(number))
+      identical(@progress_on(number).account, (old self).progress_on(number).account)
     }
   }
 
@@ -256,7 +279,7 @@ pub fn App.submit(edit self) {
     return @discard_draft()
   }
 
-  earlier = @account
+  earlier = @progress.account
   last = @tell_draft() catch e {
     @notice = match e {
       Unclear(reason) => reason.message()
@@ -273,7 +296,11 @@ pub fn App.submit(edit self) {
 
 fn App.tell_draft(edit self) -> Size {
   typed = statement.parse(@draft)
-  if @is_rewording { @account.reword(@selected, typed) } else { @account.tell(typed) }
+  if @is_rewording {
+    @progress.account.reword(@selected, typed)
+  } else {
+    @progress.account.tell(typed)
+  }
 }
 
 pub fn App.discard_draft(edit self) {
@@ -290,8 +317,6 @@ pub fn App.cancel(edit self) {
   @shown_hint = none
 }
 
-pub fn App.hints_given(self, number: TideNumber) -> Int { @hint_counts.get(number) else 0 }
-
 pub fn App.marked_cell(self) -> Cell? { @shown_hint?.hint.cell }
 
 pub fn App.offered_step(self) -> Step? {
@@ -305,9 +330,9 @@ pub fn App.is_draft_offered(self) -> Bool {
 // Skips any acting, and gives the next part of a hint: first a glowing cell, and then a step.
 pub fn App.ask_for_hint(edit self) {
   // It changes no account, told order or change to take back, and loses nothing that's typed.
-  claim @tide.number == old @tide.number and identical(@history, old @history)
+  claim @tide.number == old @tide.number and identical(@progress.history, old @progress.history)
   claim every number: TideNumber {
-    identical(@account_of(number), (old self).account_of(number))
+    identical(@progress_on(number).account, (old self).progress_on(number).account)
   }
 
   claim @is_rewording == old @is_rewording
@@ -317,14 +342,14 @@ pub fn App.ask_for_hint(edit self) {
   claim if (old @draft).is_empty() and not @is_rewording { @is_solved() or @shown_hint is not none }
   spec had_none = (old @shown_hint) is none
   claim every number: TideNumber {
-    @hints_given(number)
-      == (old self).hints_given(number)
+    @progress_on(number).hints_given
+      == (old self).progress_on(number).hints_given
         + if had_none and @shown_hint is not none and number == @tide.number { 1 } else { 0 }
   }
 
   claim if not had_none { @shown_hint?.hint == (old @shown_hint)?.hint }
   claim if had_none and @shown_hint?.hint is some(given) {
-    hint.is_fair(given, @tide.events, @account.events)
+    hint.is_fair(given, @tide.events, @progress.account.events)
   }
 
   if @is_rewording or not (@draft.is_empty() or @is_draft_offered()) {
@@ -344,10 +369,11 @@ pub fn App.ask_for_hint(edit self) {
 }
 
 fn App.start_hint(edit self) {
-  found = Hint(@tide, @account)
-  @selected = story.top_trails(story.trails(@account.events)).get(found.cell) else @selected
+  found = Hint(@tide, @progress.account)
+  @selected =
+    story.top_trails(story.trails(@progress.account.events)).get(found.cell) else @selected
   @shown_hint = ShownHint { hint: found }
-  @hint_counts[@tide.number] = @hints_given(@tide.number) + 1
+  @progress.hints_given += 1
 }
 
 fn App.offer_step(edit self, given: Hint) {
@@ -358,14 +384,17 @@ fn App.offer_step(edit self, given: Hint) {
 
 // Goes this many tides on or back, if there is such a tide.
 pub fn App.turn_tide(edit self, offset: Int) {
-  claim every other: TideNumber { identical(@account_of(other), (old self).account_of(other)) }
+  claim every other: TideNumber {
+    identical(@progress_on(other), (old self).progress_on(other))
+  }
+
   claim if @tide.number != old @tide.number { @draft.is_empty() and not @is_rewording }
 
   sum = @tide.number.checked_add(offset) else return
   number = TideNumber.of(sum) else return
-  @shelved[@tide.number] = @account
+  @shelved[@tide.number] = replace(edit @progress, Progress {})
   @tide = Tide(number)
-  @account = @shelved.swap_remove(number) else Account()
+  @progress = @shelved.swap_remove(number) else Progress {}
   @selected = 0
   @steps_to_go = 0
   @cancel()
@@ -378,7 +407,7 @@ pub fn App.select(edit self, at: Size) {
 // Puts the selected event's words in the input, unless something else is being typed there.
 pub fn App.start_rewording(edit self) {
   if not @draft.is_blank() { return }
-  event = @account.events.get(@selected) else return
+  event = @progress.account.events.get(@selected) else return
   @draft = event.words()
   @is_rewording = true
   @notice = none
@@ -388,27 +417,27 @@ pub fn App.start_rewording(edit self) {
 pub fn App.can_remove(self) -> Bool { @draft.is_empty() and not @is_erasing }
 
 pub fn App.remove_selected(edit self) {
-  if @account.events.is_empty() { return }
-  earlier = @account
-  @account.remove(@selected)
+  if @progress.account.events.is_empty() { return }
+  earlier = @progress.account
+  @progress.account.remove(@selected)
   @record_and_act(earlier)
-  if @selected == @account.events.size and @selected > 0 { @selected -= 1 }
+  if @selected == @progress.account.events.size and @selected > 0 { @selected -= 1 }
   @discard_draft()
 }
 
 // Swaps the selected event with the one that's this far after it, if there is one.
 pub fn App.move_selected(edit self, offset: Int) {
   // The selection goes along with its event, and so does any rewording.
-  claim @account.events.get(@selected) == (old @account.events).get(old @selected)
+  claim @progress.account.events.get(@selected) == (old @progress.account.events).get(old @selected)
   claim @tide.number == old @tide.number
 
   target = @selected + offset
-  if target < 0 or target >= @account.events.size { return }
-  earlier = @account
-  @account.swap(@selected, target)
+  if target < 0 or target >= @progress.account.events.size { return }
+  earlier = @progress.account
+  @progress.account.swap(@selected, target)
 
   // Swapping two events that are alike may change nothing.
-  if @account != earlier { @record_and_act(earlier) }
+  if @progress.account != earlier { @record_and_act(earlier) }
   @selected = target
   @notice = none
 }
@@ -416,76 +445,76 @@ pub fn App.move_selected(edit self, offset: Int) {
 // Skips any acting, and brings the other events of the selected one's animal up to it.
 pub fn App.gather(edit self) {
   // No print changes, so a solved tide stays solved.
-  spec before = old @account.events
+  spec before = old @progress.account.events
   claim every cell: Cell {
-    story.visible(@account.events, cell) == story.visible(before, cell)
+    story.visible(@progress.account.events, cell) == story.visible(before, cell)
   }
 
   claim not @is_acting() and if (old self).is_solved() { @is_solved() }
 
   // The same event is selected, from the same place, and any rewording or typing carries on.
-  claim @selected == old @selected and @account.events.get(@selected) == before.get(@selected)
+  claim @selected == old @selected
+    and @progress.account.events.get(@selected) == before.get(@selected)
   claim if before.get(@selected) is some(event) {
-    story.place_after(@account.events[..@selected], event.animal)
+    story.place_after(@progress.account.events[..@selected], event.animal)
       == story.place_after(before[..@selected], event.animal)
   }
 
   claim @is_rewording == old @is_rewording and @draft == old @draft
 
   // It's a change just if the account is different, and it touches no other tide.
-  claim if @account == old @account {
-    identical(@history, old @history) and @shown_hint == old @shown_hint
+  claim if @progress.account == old @progress.account {
+    identical(@progress.history, old @progress.history) and @shown_hint == old @shown_hint
   } else {
-    adds_change(old @history, @history, @tide.number, old @account) and @shown_hint is none
+    adds_change(old @progress, @progress) and @shown_hint is none
   }
 
   claim @tide.number == old @tide.number and identical(@shelved, old @shelved)
 
   @steps_to_go = 0
-  animal = @account.events.get(@selected)?.animal else {
+  animal = @progress.account.events.get(@selected)?.animal else {
     @notice = "Nothing to gather."
     return
   }
 
-  earlier = @account
-  @account.gather(@selected)
-  if @account != earlier { @record_change(earlier) }
-  outcome = if @account.is_together(animal) { "together" } else { "as close as they can get" }
+  earlier = @progress.account
+  @progress.account.gather(@selected)
+  if @progress.account != earlier { @record_change(earlier) }
+  outcome = if @progress.account.is_together(animal) {
+    "together"
+  } else {
+    "as close as they can get"
+  }
+
   @notice = "The {animal.name}'s events are {outcome}."
 }
 
 // Ends any rewording or hint, and takes back the latest change to this tide's account.
 pub fn App.take_back(edit self) {
   // The account is just as it was, with its told orders, and the earlier changes are still there.
-  spec past = past_of(old @history, old @tide.number)
+  spec past = (old @progress).past()
   claim if past.is_empty() {
-    identical(@account, old @account)
-      and past_of(@history, @tide.number).is_empty()
+    identical(@progress.account, old @progress.account)
+      and @progress.past().is_empty()
       and @notice is not none
   } else {
-    identical(past_of(@history, @tide.number) + [@account], past)
+    identical(@progress.past() + [@progress.account], past)
   }
 
   // No other tide is touched.
-  claim @tide.number == old @tide.number
-  claim every other: TideNumber {
-    if other != @tide.number {
-      identical(@account_of(other), (old self).account_of(other))
-        and identical(past_of(@history, other), past_of(old @history, other))
-    }
-  }
+  claim @tide.number == old @tide.number and identical(@shelved, old @shelved)
 
   claim not @is_rewording and @shown_hint is none
   claim if old @is_rewording { @draft.is_empty() } else { @draft == old @draft }
 
   if @is_rewording { @discard_draft() }
   @shown_hint = none
-  earlier = @history.get_or_insert(@tide.number, []).pop() else {
+  earlier = @progress.history.pop() else {
     @notice = "Nothing to take back."
     return
   }
 
-  undone = replace(edit @account, earlier.account)
+  undone = replace(edit @progress.account, earlier.account)
   @act_from_change(undone)
   @selected = earlier.selected
   @notice = none

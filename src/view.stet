@@ -64,7 +64,7 @@ fn handle_key(edit app: App, event: tui.Event) -> Bool {
   claim if event is :key(:delete, _)
       and not old app.is_showing_help
       and (old app.is_erasing or not (old app.draft).is_empty()) {
-    identical(app.account, old app.account) and app.is_erasing
+    identical(app.progress.account, old app.progress.account) and app.is_erasing
   }
 
   // The keys that quit, suspend and redraw have to work here too.
@@ -122,7 +122,7 @@ fn title_bar(app: App, mine: Mud) {
     }
 
     if app.is_solved() {
-      ui.label("{verdict(app.hints_given(app.tide.number))} ", style: success)
+      ui.label("{verdict(app.progress.hints_given)} ", style: success)
     }
   })
 }
@@ -176,7 +176,7 @@ fn patch_panel(
 
 // An event is marked with the color of the first wrong print that it leaves showing.
 fn account_panel(edit app: App, mine: Mud) {
-  acted = story.trails(app.account.events)
+  acted = story.trails(app.progress.account.events)
   on_top = story.top_trails(acted)
   ui.panel("Your account, earliest first", width: :fixed(panel_width), () => {
     if acted.is_empty() { return ui.label(" Nothing has happened yet.", style: muted) }
@@ -232,17 +232,17 @@ fn message_line(app: App) {
     ui.label(" Here's a step. Press Enter to take it, or edit it first.")
   } else if app.offered_step() is some(:remove(at)) and at == app.selected and app.can_remove() {
     ui.label(
-      " Try it without \"{story.trails(app.account.events)[at].words()}\". Delete removes it."
+      " Try it without \"{story.trails(app.progress.account.events)[at].words()}\". Delete removes it."
     )
   } else if app.marked_cell() is some(cell) {
     ui.label(
-      " {compare_prints(app.tide.real.at(cell), story.act_out(app.account.events).at(cell))}"
+      " {compare_prints(app.tide.real.at(cell), story.act_out(app.progress.account.events).at(cell))}"
     )
   } else if app.needs_only_reordering() {
     ui.label(` Nearly. Whose print lies on top? Say what came "before" or "after" what.`)
   } else if not app.is_solved() {
     ui.label(" {app.tide.tip}")
-  } else if app.account.events == app.tide.events {
+  } else if app.progress.account.events == app.tide.events {
     ui.label(" That's just how it happened. Press Enter for the next tide.", style: success)
   } else {
     ui.label(

@@ -28,6 +28,8 @@ fn Game.new(number: TideNumber) -> Game {
   Game { app: App(number), session: ui.Session.new((80, 24)) }
 }
 
+fn Game.account(self) -> Account { @app.progress.account }
+
 fn Game.frame(edit self) -> tui.Frame {
   @session.render((edit provider) => with ui.View = edit provider { show(edit @app, :true_color) })
 }
@@ -47,7 +49,7 @@ fn Game.press(edit self, keys: Str) -> Text {
 
 // The whole account, in the words of its panel.
 fn Game.told(self) -> Text {
-  story.trails(@app.account.events).map(trail => trail.words()).join("; ")
+  story.trails(@account().events).map(trail => trail.words()).join("; ")
 }
 
 test "the example statement solves its tide, and Enter goes on to the next" {
@@ -93,7 +95,7 @@ test "the hint about order is given exactly if the animals' order is all that's 
 
   game.app.discard_draft()
   while game.app.is_acting() { game.app.step() }
-  can_be_solved = is_solved_in_some_order(game.app.tide.real, [], game.app.account.events)
+  can_be_solved = is_solved_in_some_order(game.app.tide.real, [], game.account().events)
   expect game.press("").contains("Nearly") == (can_be_solved and not game.app.is_solved())
 }
 
@@ -202,10 +204,10 @@ test "an event goes just when that's asked for, however the line was cleared" (s
     keys = if rng.chance(0.5) { delete } else { inputs[rng.below(inputs.size)] }
     if other_keys.has(keys) { has_erased = false }
     for _ in 0..if keys == delete and rng.chance(0.3) { 14 } else { 1 } {
-      (typed, count) = (game.app.draft.size, game.app.account.events.size)
+      (typed, count) = (game.app.draft.size, game.account().events.size)
       is_asked_for = typed == 0 and (keys == ctrl_d or (keys == delete and not has_erased))
       _ = game.press(keys)
-      expect game.app.account.events.size
+      expect game.account().events.size
         == if is_asked_for and count > 0 { count - 1 } else { count }
       if keys == delete and game.app.draft.size < typed { has_erased = true }
     }
@@ -279,7 +281,7 @@ test "an order that's taken back no longer holds, though telling it moved no eve
   (keys, order) = each(("", "heron fox vole"), (take_back, "vole heron fox"))
   var game = Game(7)
   _ = game.press("f r o\rv w l\rh w s\rf r o before v w l\r{keys}h w s before f r o\r")
-  expect game.app.account.events.map(event => event.animal.name).join(" ") == order
+  expect game.account().events.map(event => event.animal.name).join(" ") == order
 }
 
 test "a statement or a rewording is a change, even if it tells nothing new" {
@@ -353,11 +355,11 @@ test "whatever is pressed, an event is selected, and the whole account gets acte
     // Keys also arrive in the middle of the acting.
     game.session.send_keys(key_choices[choice % key_choices.size])
     _ = game.tick()
-    expect game.app.selected < max(game.app.account.events.size, 1)
+    expect game.app.selected < max(game.account().events.size, 1)
   }
 
   _ = game.press("")
-  expect game.app.my_mud() == story.act_out(game.app.account.events)
+  expect game.app.my_mud() == story.act_out(game.account().events)
 }
 
 test "whatever is pressed, Ctrl-T agrees with a plain stack of accounts for each tide" (seed: Int) {
@@ -383,19 +385,19 @@ test "whatever is pressed, Ctrl-T agrees with a plain stack of accounts for each
     edit stack = stacks.get_or_insert(game.app.tide.number, [Account()])
     is_accepted = keys == "\r" and not before.draft.is_blank() and game.app.draft.is_empty()
     is_edited =
-      [shift_up, shift_down, gather, delete].has(keys) and game.app.account != before.account
-    if is_accepted or is_edited { stack.push(game.app.account) }
+      [shift_up, shift_down, gather, delete].has(keys) and game.account() != before.progress.account
+    if is_accepted or is_edited { stack.push(game.account()) }
     if keys == take_back {
       expect screen.contains("Nothing to take back.") == (stack.size == 1)
       expect game.app.draft == if before.is_rewording { "" } else { before.draft }
       if stack.size > 1 { _ = stack.pop() }
     }
 
-    expect stack.last() == game.app.account
+    expect stack.last() == game.account()
   }
 
   _ = game.press("")
-  expect game.app.my_mud() == story.act_out(game.app.account.events)
+  expect game.app.my_mud() == story.act_out(game.account().events)
 }
 
 test "a statement is acted out a print at a time, from where the account changed" {
@@ -436,7 +438,7 @@ test "the help fits the screen, and the key that closes it isn't typed" {
 test "trying Ctrl-D on the help page doesn't remove the event behind it" {
   var game = Game(1)
   _ = game.press("h w p\r?\x04")
-  expect game.app.account.events.size == 1
+  expect game.account().events.size == 1
 }
 
 test "any key closes the help page and does nothing else, unless it's the terminal's own" {
@@ -646,8 +648,8 @@ test "just the cells that the selected event treads on are lit, and no glow is l
     _ = game.press("{event.words()}\r{escape}")
   }
 
-  for _ in game.app.account.events {
-    trail = story.trails(game.app.account.events)[game.app.selected]
+  for _ in game.account().events {
+    trail = story.trails(game.account().events)[game.app.selected]
     is_solved = check_glow(game.frame()).is_empty()
     expect cells_where(game.frame(), my_patch, is_on_trail) == ground.all_cells.filter(
       cell => not is_solved and trail.stamps.any(stamp => stamp.cell == cell)
@@ -667,7 +669,7 @@ fn Game.marked(edit self) -> Cell? {
   cells.first()
 }
 
-fn Game.selection(self) -> Text { story.trails(@app.account.events)[@app.selected].words() }
+fn Game.selection(self) -> Text { story.trails(@account().events)[@app.selected].words() }
 
 test "Ctrl-G marks a cell, says what each patch has there, and selects the event that left mine" {
   (number, keys, message, selection) = each(
@@ -793,15 +795,15 @@ fn Game.follow_hints(edit self) -> List<Text> {
   var taken = List<Text>()
   while not @press("").contains("✓ Solved") {
     expect taken.size < 100
-    before = @app.account.events
+    before = @account().events
     _ = @press("{ask}{ask}")
     is_removal = @message().ends_with("Delete removes it.")
-    expect @app.draft.is_empty() == is_removal and @app.account.events == before
+    expect @app.draft.is_empty() == is_removal and @account().events == before
     taken.push(if is_removal { "Delete" } else { @app.draft })
     @session.send_keys(if is_removal { delete } else { "\r" })
     _ = @frame()
     if @app.is_acting() { _ = @press("\r") }  // This skips the acting.
-    expect @app.notice is none and @app.account.events != before
+    expect @app.notice is none and @account().events != before
   }
 
   taken
@@ -843,7 +845,7 @@ test "the second Ctrl-G selects an event to remove, and leaves that to Delete" {
   expect red.size == 3 and red.any(cell => game.marked() == cell)
   _ = game.press("{each("", up)}{ask}")
   expect game.message() == `Try it without "fox ran from den to log". Delete removes it.`
-  expect game.app.account.events.size == 2
+  expect game.account().events.size == 2
   expect game.press(delete).contains("✓ Solved")
 }
 
@@ -878,7 +880,7 @@ test "a step leaves out an animal whose order the mud doesn't settle" {
   _ = game.press("f r l\rh w p\rv w d\r")
   expect game.follow_hints()
     == ["vole walked from reeds to den before heron walked from nest to pool"]
-  expect game.app.account.events[0].animal == :fox
+  expect game.account().events[0].animal == :fox
 }
 
 test "a hint brings its event into sight" {
@@ -891,7 +893,7 @@ test "a hint brings its event into sight" {
     and game.selection() == "fox walked from den to reeds"
   _ = game.press(escape)
   steps = game.follow_hints()
-  expect steps.size <= 2 and game.app.account.events.size == 11
+  expect steps.size <= 2 and game.account().events.size == 11
   expect steps.all(step => step.starts_with("fox walked from den to reeds before heron"))
 }
 
@@ -902,7 +904,7 @@ test "the steps tell two pauses apart" {
   )
   expect check_glow(game.frame()) == List.filled(6, Hue.violet)
   expect game.follow_hints().all(step => step.contains(" before "))
-  expect game.app.account.events.size == 11
+  expect game.account().events.size == 11
 }
 
 test "the steps mend a wrong gait and a missing pause" {
@@ -925,7 +927,7 @@ test "whatever was pressed, Ctrl-G loses nothing, and its steps solve the tide" 
     _ = game.tick()
     var asked = copy game.app
     for _ in 0..3 { asked.ask_for_hint() }
-    expect asked.account == game.app.account and asked.is_rewording == game.app.is_rewording
+    expect asked.progress.account == game.account() and asked.is_rewording == game.app.is_rewording
     expect game.app.draft.is_empty() or asked.draft == game.app.draft
   }
 
@@ -962,7 +964,7 @@ fn Game.tell_each(edit self, lines: Str) {
 
 // The whole account, by the initials of its events.
 fn Game.initials(self) -> Text {
-  @app.account.events
+  @account().events
     .map(event => event.words().replace(" to ", " ").words().map(word => word[..1]).join(" "))
     .join(", ")
 }
@@ -1111,11 +1113,11 @@ test "adding a true order to a rewording moves nothing, and is one change" {
   var game = Game(232)
   solution = "d p, d w s, v t n, h r p, d w p, d p, f p, o t d, f r l, h w r, f r o"
   game.tell_each(solution)
-  solved = game.app.account
+  solved = game.account()
   expect game.press("{up.repeat(8)}\t after deer paused\r").contains("✓ Solved")
-  expect game.initials() == solution and game.app.account != solved
+  expect game.initials() == solution and game.account() != solved
   _ = game.press(take_back)
-  expect game.app.account == solved
+  expect game.account() == solved
 }
 
 test "adding a true order to a rewording makes up no pause" {
