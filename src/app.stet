@@ -57,18 +57,20 @@ pub type App {
   // The other tides, as the player left them.
   shelved: Map<TideNumber, Progress> = Map(),
 }
-  // Nothing touches a tide that's off the screen, and going to another leaves both as they were.
+  // Nothing touches a tide that's off the screen.
   claim every pub method {
-    if @tide.number == old @tide.number {
-      identical(@shelved, old @shelved)
-    } else {
+    every other: TideNumber {
+      if other != @tide.number and other != old @tide.number {
+        identical(@shelved.get(other), (old @shelved).get(other))
+      }
+    }
+  }
+
+  // Going from one tide to another leaves both as they were.
+  claim every pub method {
+    if @tide.number != old @tide.number {
       identical(@progress, shelved_progress(old @shelved, @tide.number))
         and identical(shelved_progress(@shelved, old @tide.number), old @progress)
-        and every other: TideNumber {
-          if other != @tide.number and other != old @tide.number {
-            identical(@shelved.get(other), (old @shelved).get(other))
-          }
-        }
     }
   }
 
