@@ -1,33 +1,24 @@
 import random
 import ./mud { Mud }
-
-fn account_of(lines: [Str]) -> Account {
-  var account = Account()
-  for line in lines { _ = account.tell(statement.parse(line)) }
-  account
-}
-
-fn Account.words(self) -> Text { @events.map(event => event.words()).join("; ") }
-
-fn after_telling(lines: [Str]) -> Text { account_of(lines).words() }
+import ./shorthand { account_of, after_rewording, after_telling, events_in, initials }
 
 test "statements are acted out in the order that they're told" {
   expect after_telling(["fox ran to log", "heron paused after vole ran to oak"])
-    == "fox ran to log; vole ran to oak; heron paused"
+    == "f r l, v r o, h p at nest"
 }
 
 test "an event that says where it starts goes back to when the animal was last there" {
   expect after_telling(["fox ran to log then ran to oak", "fox paused at log"])
-    == "fox ran to log; fox paused; fox ran to oak"
+    == "f r l, f p at log, f r o"
   expect after_telling(["fox ran to oak", "fox ran from den to log then paused"])
-    == "fox ran to log; fox paused; fox ran to oak"
+    == "f r l, f p at log, f r o"
   expect after_telling(["fox ran to log then ran to den", "fox paused at den"])
-    == "fox ran to log; fox ran to den; fox paused"
+    == "f r l, f r d, f p at den"
 }
 
 test "a pause just before a missed journey goes back with it" {
-  expect itinerary("f r l", "fox paused then ran from den to oak")
-    == "paused at den; to oak; to log"
+  expect after_telling(["f r l", "fox paused then ran from den to oak"])
+    == "f p at den, f r o, f r l"
 }
 
 test "a statement that doesn't fit is refused whole" {
@@ -37,7 +28,7 @@ test "a statement that doesn't fit is refused whole" {
   )
   expect account.tell(statement.parse("fox ran from den to log")) fails :already_there(:fox, :log)
   expect account.tell(statement.parse("fox paused at oak")) fails :elsewhere(:fox, :log, :oak)
-  expect account.words() == "fox ran to log"
+  expect initials(account.events) == "f r l"
 }
 
 test "a journey that a removal left going nowhere doesn't block other statements" {
@@ -49,19 +40,18 @@ test "a journey that a removal left going nowhere doesn't block other statements
 
 test "before and after reorder events that were already told, and don't repeat them" {
   line = each("fox ran to reeds before heron walked to pool", "h w p after f r r")
-  expect after_telling(["heron walked to pool", "fox ran to reeds", line, line])
-    == "fox ran to reeds; heron walked to pool"
+  expect after_telling(["heron walked to pool", "fox ran to reeds", line, line]) == "f r r, h w p"
 }
 
 test "an event that moves earlier takes its animal's earlier events along" {
   expect after_telling(["heron walked to pool", "fox ran to log", "fox ran to oak before h w p"])
-    == "fox ran to log; fox ran to oak; heron walked to pool"
+    == "f r l, f r o, h w p"
 }
 
 test "settling one overlap leaves another as it was" {
   // The fox's trail lies on the heron's, and the vole's pause touches neither.
   expect after_telling(["h w p then f r r then v p then d w l", "d w l before h w p"])
-    == "vole paused; deer walked to log; heron walked to pool; fox ran to reeds"
+    == "v p at reeds, d w l, h w p, f r r"
 }
 
 test "an overlap that's been covered doesn't count for more than one that shows" {
@@ -71,27 +61,25 @@ test "an overlap that's been covered doesn't count for more than one that shows"
 }
 
 test "an order that's been told outlasts another that agrees with it" {
-  expect after_telling(["h w p before f r l", "v w d before h w p"])
-    == "vole walked to den; heron walked to pool; fox ran to log"
+  expect after_telling(["h w p before f r l", "v w d before h w p"]) == "v w d, h w p, f r l"
 }
 
 test "an order between two of an animal's journeys can run through another animal" {
   expect after_telling(["f r l then h w p then f r d then r o", "f r o before f r l"])
-    == "heron walked to pool; fox ran to oak; fox ran to log; fox ran to den"
+    == "h w p, f r o, f r l, f r d"
   expect after_telling(["f r l", "f r s before h w p before f r o", "f r o before f r l"])
-    == "fox ran to stone; heron walked to pool; fox ran to oak; fox ran to log"
+    == "f r s, h w p, f r o, f r l"
 }
 
 test "before and after place an event within one animal's journey" {
-  expect after_telling(["f r l then r o", "fox ran to oak before fox ran to log"])
-    == "fox ran to oak; fox ran to log"
+  expect after_telling(["f r l then r o", "fox ran to oak before fox ran to log"]) == "f r o, f r l"
   line = each("fox paused after fox ran to log", "fox paused before fox ran to oak")
-  expect after_telling(["f r l then r o", line]) == "fox ran to log; fox paused; fox ran to oak"
+  expect after_telling(["f r l then r o", line]) == "f r l, f p at log, f r o"
 }
 
 test "a pause at one place isn't taken for a pause at another" {
   expect after_telling(["fox paused", "fox ran to log then paused before vole paused"])
-    == "fox paused; fox ran to log; fox paused; vole paused"
+    == "f p at den, f r l, f p at log, v p at reeds"
 }
 
 test "a pause can't be reworded to be at a place where its animal isn't" {
@@ -115,21 +103,21 @@ test "an order that's already true changes nothing" {
 
 test "from and at pick out one of two events that are alike" {
   expect after_telling(["f p then v p then f r l then p", "fox paused at log before v p"])
-    == "fox paused; fox ran to log; fox paused; vole paused"
+    == "f p at den, f r l, f p at log, v p at reeds"
   expect after_telling(["f r l then v p then f r o then r l", "f r from oak to log before v p"])
-    == "fox ran to log; fox ran to oak; fox ran to log; vole paused"
+    == "f r l, f r o, f r l, v p at reeds"
 }
 
 test "a journey that was made twice isn't reordered, if one of the two is in order" {
   expect after_telling(["h w p", "f r l then r d then r o then r l", "f r l then r o before h w p"])
-    == "fox ran to log; fox ran to den; fox ran to oak; heron walked to pool; fox ran to log"
+    == "f r l, f r d, f r o, h w p, f r l"
   expect after_telling(["f r l then r o then r l", "h w p", "f r l before h w p before f r l"])
-    == "fox ran to log; fox ran to oak; heron walked to pool; fox ran to log"
+    == "f r l, f r o, h w p, f r l"
 }
 
 test "a pause can go between two like journeys, though there's one after the second" {
-  expect itinerary("f r l then r o then r l then p", "f r l before f p before f r l")
-    == "to log; paused at log; to oak; to log; paused at log"
+  expect after_telling(["f r l then r o then r l then p", "f r l before f p before f r l"])
+    == "f r l, f p at log, f r o, f r l, f p at log"
 }
 
 test "a clause with no from doesn't take the journey that a later clause needs" {
@@ -143,43 +131,27 @@ test "a clause with no from doesn't take the journey that a later clause needs" 
 }
 
 test "from is judged once the clauses before it are in place" {
-  expect itinerary("f r o then r l then r o", "f r l before f r d before f r from den to oak")
-    == "to oak; to log; to den; to oak"
-  expect itinerary("f r o then r l then r o", "f p at log before f r d before f r from den to oak")
-    == "to oak; to log; paused at log; to den; to oak"
+  expect after_telling(["f r o then r l then r o", "f r l before f r d before f r from den to oak"])
+    == "f r o, f r l, f r d, f r o"
+  expect after_telling([
+    "f r o then r l then r o",
+    "f p at log before f r d before f r from den to oak",
+  ]) == "f r o, f r l, f p at log, f r d, f r o"
 
   var told = statement.parse("f r from den to oak before p before r from oak to log")
   told.clauses[1].start = none
   check_telling(events_in("f r l then p"), told)
 }
 
-// Says where each pause is, as the screen does.
-fn Account.itinerary(self) -> Text {
-  story.trails(@events)
-    .map(trail => match trail.event.action {
-      :went(_, to) => "to {to.name}"
-      :paused => "paused at {trail.start.name}"
-    })
-    .join("; ")
-}
-
-fn itinerary(told: Str, line: Str) -> Text { account_of([told, line]).itinerary() }
-
-fn reworded(told: Str, at: Size, line: Str) -> Text {
-  var account = account_of([told])
-  _ = account.reword(at, statement.parse(line))
-  account.itinerary()
-}
-
 test "a clause never means a pause that would have to change its place" {
-  expect itinerary("f r l then p then r o then p", "f p before f r o before f r d")
-    == "to log; paused at log; to oak; paused at oak; to den"
-  expect itinerary("f r l then r o then p", "f p before f r o")
-    == "to log; paused at log; to oak; paused at oak"
-  expect itinerary("v w l then p", "v p then p before v w l")
-    == "paused at reeds; paused at reeds; to log; paused at log"
-  expect itinerary("f w o then p then r l then r o", "f p after f r o")
-    == "to oak; paused at oak; to log; to oak; paused at oak"
+  expect after_telling(["f r l then p then r o then p", "f p before f r o before f r d"])
+    == "f r l, f p at log, f r o, f p at oak, f r d"
+  expect after_telling(["f r l then r o then p", "f p before f r o"])
+    == "f r l, f p at log, f r o, f p at oak"
+  expect after_telling(["v w l then p", "v p then p before v w l"])
+    == "v p at reeds, v p at reeds, v w l, v p at log"
+  expect after_telling(["f w o then p then r l then r o", "f p after f r o"])
+    == "f w o, f p at oak, f r l, f r o, f p at oak"
 }
 
 test "a journey that overtakes another doesn't drag along a pause from farther on" {
@@ -193,46 +165,47 @@ test "a journey that overtakes another doesn't drag along a pause from farther o
 
 test "two pauses at one place can be put either side of another animal" {
   expect after_telling(["h w p then f p then p", "f p before h w p before f p"])
-    == "fox paused; heron walked to pool; fox paused"
+    == "f p at den, h w p, f p at den"
 }
 
 test "journeys that change order keep their pauses" {
   line = each("f r o before f r l", "f r o then p before f r l then p")
-  expect itinerary("f r l then p then r o then p", line)
-    == "to oak; paused at oak; to log; paused at log"
+  expect after_telling(["f r l then p then r o then p", line])
+    == "f r o, f p at oak, f r l, f p at log"
 }
 
 test "rewording a journey takes its pause along only if it ends somewhere else" {
-  expect reworded("f r l then p", 0, "f r o") == "to oak; paused at oak"
-  expect reworded("f r l then p", 0, "f r l then r o") == "to log; paused at log; to oak"
-  expect reworded("f r l then p", 0, "f w o then w l") == "to oak; to log; paused at log"
+  expect after_rewording("f r l then p", 0, "f r o") == "f r o, f p at oak"
+  expect after_rewording("f r l then p", 0, "f r l then r o") == "f r l, f p at log, f r o"
+  expect after_rewording("f r l then p", 0, "f w o then w l") == "f w o, f w l, f p at log"
 }
 
 test "rewording a pause can move it, but no other" {
-  expect reworded("f r l then r o then p", 2, "f p before f r o") == "to log; paused at log; to oak"
+  expect after_rewording("f r l then r o then p", 2, "f p before f r o")
+    == "f r l, f p at log, f r o"
   var account = account_of(["f p then p"])
   expect account.reword(0, statement.parse("f r l then p")) fails :moves_pause(:fox, :den)
 }
 
 test "rewording with an after doesn't repeat the event that it comes after" {
-  expect reworded("f r l then r d then w o", 2, "fox ran to oak after fox ran to log")
-    == "to log; to den; to oak"
-  expect reworded("h w p then v w d", 1, "f r r after h w p") == "to pool; to reeds"
+  expect after_rewording("f r l then r d then w o", 2, "fox ran to oak after fox ran to log")
+    == "f r l, f r d, f r o"
+  expect after_rewording("h w p then v w d", 1, "f r r after h w p") == "h w p, f r r"
 }
 
 test "rewording can change a gait so that a journey is like an earlier one" {
-  expect reworded("f r l then r o then w l", 2, "f r l before h w p")
-    == "to log; to oak; to log; to pool"
+  expect after_rewording("f r l then r o then w l", 2, "f r l before h w p")
+    == "f r l, f r o, f r l, h w p"
 }
 
 test "a rewording that would leave the next journey going nowhere is refused" {
   line = each("f w o", "f w o before h p")
-  expect reworded("f r l then r o then h p", 0, line) fails :already_there(:fox, :oak)
+  expect after_rewording("f r l then r o then h p", 0, line) fails :already_there(:fox, :oak)
 }
 
 test "a missed pause goes to the latest visit, though an earlier one would keep an overlap" {
-  expect account_of(["h w p", "f r r then w d", "f p at den before h w p"]).events
-    == events_in("f r r then w d then p then h w p")
+  expect after_telling(["h w p", "f r r then w d", "f p at den before h w p"])
+    == "f r r, f w d, f p at den, h w p"
 }
 
 fn is_in_order(some_events: [Event], events: [Event]) -> Bool {
@@ -369,11 +342,6 @@ const few_events: List<Event> =
   events_in("f r l then f r o then f r d then f p then h w o then h w l then h p")
 
 const few_starts: List<Place?> = [none, none, none, some(:den), some(:log), some(:oak)]
-
-fn events_in(line: Str) -> List<Event> {
-  told = statement.parse(line) catch _ { panic("the line can be read") }
-  told.clauses.map(clause => clause.event)
-}
 
 test "any statement, told or reworded, is acted out in order and loses nothing" (seed: Int) {
   var rng = random.new(seed)
@@ -596,12 +564,12 @@ test "every pair of a statement's events stays in order until it's contradicted"
 
 test "an event that passes leaves behind what its own statement put after the one that waits" {
   contradiction = ["d p", "v p before d p before h p"]
-  expect account_of(["h p before v p before f p"] + contradiction).events
-    == events_in("v p then d p then h p then f p")
+  expect after_telling(["h p before v p before f p"] + contradiction)
+    == "v p at reeds, d p at oak, h p at nest, f p at den"
 
   // Separate statements don't tell the order of the heron and the fox.
-  expect account_of(["h p before v p", "v p before f p"] + contradiction).events
-    == events_in("v p then f p then d p then h p")
+  expect after_telling(["h p before v p", "v p before f p"] + contradiction)
+    == "v p at reeds, f p at den, d p at oak, h p at nest"
 }
 
 // Every way to go on from `done` with the events in `rest` that keeps these pairs in order, starts
@@ -759,11 +727,11 @@ test "a change to an animal's own order reverses no told order that could be kep
 
 test "a reordered journey stops short of a told order, and leaves its animal's later events last" {
   (told, expected) = each(
-    ("v t s before o r o", "v t d then t s then o r o then v t l then t n"),
-    ("o r o before v t s", "v t d then o r o then v t l then t s then t n"),
+    ("v t s before o r o", "v t d, v t s, o r o, v t l, v t n"),
+    ("o r o before v t s", "v t d, o r o, v t l, v t s, v t n"),
   )
   lines = ["v t l", "v t s", "v t d", "v t n", "o r o", told, "v t d before o r o before v t l"]
-  expect account_of(lines).events == events_in(expected)
+  expect after_telling(lines) == expected
 }
 
 test "a pause that's taken along keeps its told order" {
@@ -775,28 +743,26 @@ test "a pause that's taken along keeps its told order" {
 
 test "a new event that goes before one of its animal's drags none of the later ones along" {
   lines = ["f w o", "h w l", "f w l before h w s", "h r o before f w o before h w l"]
-  expect account_of(lines).events == events_in("h r o then f w o then h w l then f w l then h w s")
+  expect after_telling(lines) == "h r o, f w o, h w l, f w l, h w s"
 }
 
 test "a new event goes late enough to keep a told order" {
   lines = ["v w l", "v w o before o w s", "v w d", "v w l before o w s before v w n"]
-  expect account_of(lines).events == events_in("v w l then w o then o w s then v w d then w n")
+  expect after_telling(lines) == "v w l, v w o, o w s, v w d, v w n"
 }
 
 test "a new journey passes over a place where it would move a pause or go nowhere" {
-  expect account_of(["v w s", "o w n before v p", "v w o before o w n"]).events
-    == events_in("v w o then w s then o w n then v p")
-  expect account_of(["v w s", "o w n before v r o", "v w o before o w n"]).events
-    == events_in("v w o then w s then o w n then v r o")
-  expect account_of(["o w n before v p", "v w o before o w n"]).events
-    == events_in("v p then w o then o w n")
+  expect after_telling(["v w s", "o w n before v p", "v w o before o w n"])
+    == "v w o, v w s, o w n, v p at stone"
+  expect after_telling(["v w s", "o w n before v r o", "v w o before o w n"])
+    == "v w o, v w s, o w n, v r o"
+  expect after_telling(["o w n before v p", "v w o before o w n"]) == "v p at reeds, v w o, o w n"
 }
 
 test "one animal's new event leaves room for another's that can go only one place" {
   (one, other) = each(("h", "v"), ("v", "h"))
   lines = ["{other} w l", "{other} w s before {one} w l", "{one} w o then {other} p at log"]
-  expect account_of(lines).events
-    == events_in("{other} w l then {one} w o then {other} p then w s then {one} w l")
+  expect after_telling(lines) == "{other} w l, {one} w o, {other} p at log, {other} w s, {one} w l"
 }
 
 test "a statement that contradicts one told order still keeps another" {
@@ -923,52 +889,57 @@ test "missed pauses are accepted wherever the animals are, in the statement's or
 }
 
 test "of two like clauses in a rewording, the one that can mean no other event replaces it" {
-  expect reworded("f r o then r l then r o", 2, "f p at den before r o before r from log to oak")
-    == "paused at den; to oak; to log; to oak"
+  expect after_rewording(
+    "f r o then r l then r o",
+    2,
+    "f p at den before r o before r from log to oak",
+  ) == "f p at den, f r o, f r l, f r o"
 }
 
 test "a missed pause isn't held to a journey that's only like the reworded one" {
   var account = Account { events: events_in("f r l then r l then r d then p then r o then r l") }
   line = "f p at den then r from den to log then p at den then p before r l"
   _ = account.reword(5, statement.parse(line))
-  expect account.itinerary()
-    == "paused at den; to log; to log; to den; paused at den; paused at den; to oak; to log"
+  expect initials(account.events)
+    == "f p at den, f r l, f r l, f r d, f p at den, f p at den, f r o, f r l"
 }
 
 test "a rewording can add a missed pause on either side of the selected one" {
   line = "f p at den {each("then", "before")} p at log {each("then", "before")} p at den"
-  expect reworded("f r l then p then r d", 1, line)
-    == "paused at den; to log; paused at log; to den; paused at den"
+  expect after_rewording("f r l then p then r d", 1, line)
+    == "f p at den, f r l, f p at log, f r d, f p at den"
 }
 
 test "a reworded pause goes to another visit to its place, to make way for a missed one" {
   link = each("then", "before")
-  expect reworded("f r l then r d then p", 2, "f p {each("", "at den ")}{link} f p at log")
-    == "paused at den; to log; paused at log; to den"
-  expect reworded("f p then r l then r d", 0, "f p at log {link} f p at den")
-    == "to log; paused at log; to den; paused at den"
+  expect after_rewording("f r l then r d then p", 2, "f p {each("", "at den ")}{link} f p at log")
+    == "f p at den, f r l, f p at log, f r d"
+  expect after_rewording("f p then r l then r d", 0, "f p at log {link} f p at den")
+    == "f r l, f p at log, f r d, f p at den"
 }
 
 test "a new journey makes way for a missed pause, unless it's told as what happened next" {
-  expect itinerary("f r l", "f r o before f p at log") == "to oak; to log; paused at log"
-  expect itinerary("f r l", "f r o then p at log") fails :elsewhere(:fox, :oak, :log)
+  expect after_telling(["f r l", "f r o before f p at log"]) == "f r o, f r l, f p at log"
+  expect after_telling(["f r l", "f r o then p at log"]) fails :elsewhere(:fox, :oak, :log)
 }
 
 test "a rewording can put a journey after a pause at a place that's only reached later" {
   var account = account_of(["f w s", "f r o then p"])
   _ = account.reword(0, statement.parse("f w s after f p at oak"))
-  expect account.itinerary() == "to oak; paused at oak; to stone"
+  expect initials(account.events) == "f r o, f p at oak, f w s"
 }
 
 test "journeys aren't reordered to make way for a pause" {
-  expect reworded("f p then r l then r d then r o", 0, "f p at den after f r o") fails :elsewhere(
-    :fox, :oak, :den,
-  )
+  expect after_rewording(
+    "f p then r l then r d then r o",
+    0,
+    "f p at den after f r o",
+  ) fails :elsewhere(:fox, :oak, :den)
 }
 
 test "a missed journey can follow a missed pause, though the animal comes back" {
-  expect itinerary("f r l then r d", "f p at den then r from log to oak")
-    == "paused at den; to log; to oak; to den"
+  expect after_telling(["f r l then r d", "f p at den then r from log to oak"])
+    == "f p at den, f r l, f r o, f r d"
 }
 
 test "missed pauses are refused if the animal never visits their places in that order" {
@@ -1063,41 +1034,40 @@ test "a true order moves nothing in a rewording, however many events are alike" 
   }
 }
 
-fn gathered(lines: [Str], selected: Size) -> List<Event> {
+fn after_gathering(lines: [Str], selected: Size) -> Text {
   var account = account_of(lines)
   account.gather(selected)
-  account.events
+  initials(account.events)
 }
 
 test "gathering brings an animal's events toward the selected one, from both sides" {
-  expect gathered(["h w o", "v w s", "h p", "o w l", "f w p", "h w d"], 2)
-    == events_in("v w s then h w o then h p then h w d then o w l then f w p")
+  expect after_gathering(["h w o", "v w s", "h p", "o w l", "f w p", "h w d"], 2)
+    == "v w s, h w o, h p at oak, h w d, o w l, f w p"
 }
 
 test "a gathered event stops short of changing a print, and the rest close up behind it" {
   lines = ["v p", "h p", "v w o", "f p", "o w s", "h p", "v w l", "f p", "v p"]
-  expect gathered(lines, 6) == events_in(
-    "h p then f p then v p then v w o then o w s then h p then v w l then v p then f p"
-  )
-  expect gathered(lines, 0) == events_in(
-    "v p then v w o then h p then f p then o w s then v w l then v p then h p then f p"
-  )
+  expect after_gathering(lines, 6)
+    == "h p at nest, f p at den, v p at reeds, v w o, o w s, h p at nest, v w l, v p at log, f p at den"
+  expect after_gathering(lines, 0)
+    == "v p at reeds, v w o, h p at nest, f p at den, o w s, v w l, v p at log, h p at nest, f p at den"
 }
 
 test "a gathered event stops short of a told order, though no print would change" {
   lines = ["h p", "d p", "v p", "f p", "h w p"]
-  expect gathered(lines + ["h p before v p"], 4)
-    == events_in("d p then h p then v p then f p then h w p")
-  expect gathered(lines + ["h w p after v p"], 0)
-    == events_in("h p then d p then v p then h w p then f p")
-  expect gathered(["h p then v p then h w p"], each(0, 2)) == events_in("h p then v p then h w p")
+  expect after_gathering(lines + ["h p before v p"], 4)
+    == "d p at oak, h p at nest, v p at reeds, f p at den, h w p"
+  expect after_gathering(lines + ["h w p after v p"], 0)
+    == "h p at nest, d p at oak, v p at reeds, h w p, f p at den"
+  expect after_gathering(["h p then v p then h w p"], each(0, 2))
+    == "h p at nest, v p at reeds, h w p"
 }
 
 test "a told order still holds after its events have been moved by gathering" {
   var account = account_of(["h p", "v p before f p", "h w p"])
   account.gather(0)
   _ = account.tell(statement.parse("d p before v p"))
-  expect account.events == events_in("h p then h w p then d p then v p then f p")
+  expect initials(account.events) == "h p at nest, h w p, d p at oak, v p at reeds, f p at den"
 }
 
 // Swaps the event at this position with the next, if they're different animals' and that changes no

@@ -1,17 +1,12 @@
 import random { Rng }
 import ./animals { Gait }
 import ./ground { Place }
+import ./shorthand { account_of }
 import ./statement
 
 // Far more than any of these accounts needs, so reaching it means that the steps go round in
 // circles.
 const too_many_steps = 150
-
-fn account_of(lines: [Str]) -> Account {
-  var account = Account()
-  for line in lines { _ = account.tell(statement.parse(line)) }
-  account
-}
 
 fn own_trails(events: [Event]) -> List<Trail> {
   story.trails(events).sorted_by(trail => Int(trail.event.animal))

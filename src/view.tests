@@ -1,6 +1,7 @@
 // A Session runs the view with no terminal.
 import random
 import ./account { Account }
+import ./shorthand { initials }
 import ./tides { TideNumber }
 
 const escape = "\x1b"
@@ -47,10 +48,7 @@ fn Game.press(edit self, keys: Str) -> Text {
   screen
 }
 
-// The whole account, in the words of its panel.
-fn Game.told(self) -> Text {
-  story.trails(@account().events).map(trail => trail.words()).join("; ")
-}
+fn Game.initials(self) -> Text { initials(@account().events) }
 
 test "the example statement solves its tide, and Enter goes on to the next" {
   var game = Game(3)
@@ -178,11 +176,11 @@ test "Delete that's held to clear the line removes no event, until another key i
   var game = Game(7)
   _ = game.press("h w p\rf r l\rfox rna{home}{delete.repeat(12)}")
   expect game.app.draft == ""
-  expect game.told() == "heron walked from nest to pool; fox ran from den to log"
+  expect game.initials() == "h w p, f r l"
   _ = game.press("{up}{delete}")
-  expect game.told() == "fox ran from den to log"
+  expect game.initials() == "f r l"
   _ = game.press(take_back)
-  expect game.told() == "heron walked from nest to pool; fox ran from den to log"
+  expect game.initials() == "h w p, f r l"
 }
 
 test "an event goes just when that's asked for, however the line was cleared" (seed: Int) {
@@ -231,41 +229,39 @@ test "going to another tide clears the line and ends a rewording" {
   _ = game.press("f r l\r{next_tide}h w p\r\t{previous_tide}")
   expect game.app.draft == ""
   _ = game.press("v w d\r")
-  expect game.told() == "fox ran from den to log; vole walked from reeds to den"
+  expect game.initials() == "f r l, v w d"
   _ = game.press(next_tide)
-  expect game.told() == "heron walked from nest to pool"
+  expect game.initials() == "h w p"
 }
 
 test "removing an event ends its rewording" {
   var game = Game(7)
   _ = game.press("f r l\rh w p\r\t{clear_line}{delete}v w d\r")
-  expect game.told() == "fox ran from den to log; vole walked from reeds to den"
+  expect game.initials() == "f r l, v w d"
 }
 
 test "a rewording goes along with its event when that's moved" {
   var game = Game(7)
   _ = game.press("f r l\rh w p\r\t{shift_up}{clear_line}v w d\r")
-  expect game.told() == "vole walked from reeds to den; fox ran from den to log"
+  expect game.initials() == "v w d, f r l"
 }
 
 test "in a rewording, a clause with from isn't about a journey that starts somewhere else" {
   var game = Game(7)
   _ = game.press("f r l then r o then w s\rh w p\r{up}\t{clear_line}")
   _ = game.press("fox ran from oak to log before heron walked to den\r")
-  expect game.told()
-    == "fox ran from den to log; fox ran from log to oak; fox ran from oak to log; "
-      + "heron walked from nest to pool; heron walked from pool to den"
+  expect game.initials() == "f r l, f r o, f r l, h w p, h w d"
 }
 
 test "Ctrl-T goes back a change at a time, on this tide alone, and the verdict follows" {
   var game = Game(3)
   expect game.press("f r r\rh w p\rh w p before f r r\r").contains("Solved")
   expect not game.press(take_back).contains("Solved") and check_glow(game.frame()) == [:violet]
-  expect game.told() == "fox ran from den to reeds; heron walked from nest to pool"
+  expect game.initials() == "f r r, h w p"
   expect game.press("{next_tide}{take_back}").contains("Nothing to take back.")
   _ = game.press("{previous_tide}{take_back}")
-  expect game.told() == "fox ran from den to reeds"
-  expect not game.press(take_back).contains("Nothing to take back.") and game.told() == ""
+  expect game.initials() == "f r r"
+  expect not game.press(take_back).contains("Nothing to take back.") and game.initials() == ""
   expect game.press(take_back).contains("Nothing to take back.")
 }
 
@@ -273,7 +269,7 @@ test "a refused statement isn't a change, and Ctrl-T leaves it and the cursor al
   var game = Game(7)
   expect game.press("h w p\rf r l\rf r l\r").contains("would already be")
   expect not game.press("{home}{take_back}").contains("would already be")
-  expect game.told() == "heron walked from nest to pool" and game.app.draft == "f r l"
+  expect game.initials() == "h w p" and game.app.draft == "f r l"
   expect game.press("the ").contains("> the f r l")
 }
 
@@ -287,13 +283,13 @@ test "an order that's taken back no longer holds, though telling it moved no eve
 test "a statement or a rewording is a change, even if it tells nothing new" {
   var game = Game(7)
   _ = game.press("h w p before f r l\r{each("h w p before f r l", "\t")}\r{take_back}")
-  expect game.told() == "heron walked from nest to pool; fox ran from den to log"
+  expect game.initials() == "h w p, f r l"
 }
 
 test "a move or a removal that did nothing isn't a change" {
   var game = Game(7)
   _ = game.press("{delete}f p\rf p\r{shift_down}{shift_up}{shift_up}{take_back}")
-  expect game.told() == "fox paused at den"
+  expect game.initials() == "f p at den"
   expect game.press("{take_back}{take_back}").contains("Nothing to take back.")
 }
 
@@ -302,7 +298,7 @@ test "Ctrl-T ends a rewording, and then takes a change back" {
   _ = game.press("h w p\rf r l\r{each("", up)}\t{take_back}")
   expect game.app.draft == ""
   _ = game.press("v w d\r")
-  expect game.told() == "heron walked from nest to pool; vole walked from reeds to den"
+  expect game.initials() == "h w p, v w d"
 }
 
 test "an event is selected again when its move or its removal is taken back" {
@@ -816,7 +812,7 @@ test "the second Ctrl-G puts a missed event in the line, and the third changes n
   amber = cells_where(game.frame(), riverbed, style => hue(style) == :amber)
   expect amber.any(cell => game.marked() == cell)
   screen = game.press(ask)
-  expect screen.contains("> heron walked from nest to pool") and game.told() == ""
+  expect screen.contains("> heron walked from nest to pool") and game.initials() == ""
   before = game.app
   expect game.press(ask) == screen and game.app == before
   expect game.press("\r").lines()[0].ends_with("✓ Solved with 1 hint")
@@ -834,7 +830,7 @@ test "the second Ctrl-G offers an order, which is an ordinary change" {
     .contains("> heron walked from nest to pool before fox ran from den to reeds")
   expect game.press("\r").contains("✓ Solved")
   _ = game.press(take_back)
-  expect game.told() == "fox ran from den to reeds; heron walked from nest to pool"
+  expect game.initials() == "f r r, h w p"
   expect game.marked() is none
 }
 
@@ -962,13 +958,6 @@ fn Game.tell_each(edit self, lines: Str) {
   for line in lines.split_text(", ") { _ = @press("{line}\r") }
 }
 
-// The whole account, by the initials of its events.
-fn Game.initials(self) -> Text {
-  @account().events
-    .map(event => event.words().replace(" to ", " ").words().map(word => word[..1]).join(" "))
-    .join(", ")
-}
-
 test "Ctrl-O gathers an animal's events as one change, and a second press moves nothing" {
   var game = Game(1)
   _ = game.press(gather)
@@ -990,7 +979,7 @@ test "Ctrl-O gathers from both sides, and changes no print" {
   game.tell_each("h w o, v w s, h p, o w l, f w p, h w d")
   before = game.press(up.repeat(3)).lines()[..14].join("\n")
   screen = game.press(gather)
-  expect game.initials() == "v w s, h w o, h p, h w d, o w l, f w p"
+  expect game.initials() == "v w s, h w o, h p at oak, h w d, o w l, f w p"
   expect game.selection() == "heron paused at oak" and screen.starts_with(before)
   expect screen.contains(" 13 unexplained ") and screen.contains(" 22 extra")
 }
@@ -1008,7 +997,7 @@ test "Ctrl-O closes the rest up behind an event that stops short" {
   var game = Game(6)
   game.tell_each("v w o, o w s, f p, v w l, h p, v p")
   _ = game.press("{up.repeat(5)}{gather}")
-  expect game.initials() == "v w o, o w s, v w l, v p, f p, h p"
+  expect game.initials() == "v w o, o w s, v w l, v p at log, f p at den, h p at nest"
   expect game.message() == "The vole's events are as close as they can get."
 }
 
@@ -1016,12 +1005,12 @@ test "Ctrl-O passes a crossing only if a later print covers it" {
   var game = Game(1)
   game.tell_each("h p, f r r, h w p, v w d")
   _ = game.press("{up.repeat(3)}{gather}")
-  expect game.initials() == "h p, h w p, f r r, v w d"
+  expect game.initials() == "h p at nest, h w p, f r r, v w d"
 
   game = Game(1)
   game.tell_each("h p, f r r, h w p")
   _ = game.press("{up.repeat(2)}{gather}")
-  expect game.initials() == "h p, f r r, h w p"
+  expect game.initials() == "h p at nest, f r r, h w p"
 }
 
 test "a solved tide stays solved through a gathering, with the same event in sight" {
@@ -1032,7 +1021,7 @@ test "a solved tide stays solved through a gathering, with the same event in sig
   screen = game.frame().text()
   expect screen.contains("✓ Solved") and not game.app.is_acting()
   expect game.initials()
-    == "v t s, h w l, v t p, f w r, h t o, d t r, d w p, d t n, h w d, h p, h r s"
+    == "v t s, h w l, v t p, f w r, h t o, d t r, d w p, d t n, h w d, h p at den, h r s"
   expect game.message() == "The deer's events are together."
   expect game.selection() == "deer trotted from pool to nest" and screen.contains(game.selection())
 }
@@ -1100,18 +1089,19 @@ test "the help page shows Ctrl-O, and fits the screen down to its border" {
 test "reversing one order of a statement leaves its other pairs in order" {
   var game = Game(1)
   _ = game.press("h w p before v p before f r l\r{each("{up}{shift_up}", "v p before h w p\r")}")
-  expect game.initials() == "v p, h w p, f r l"
+  expect game.initials() == "v p at reeds, h w p, f r l"
   _ = game.press("d p before h w p\r")
-  expect game.initials() == "v p, d p, h w p, f r l"
+  expect game.initials() == "v p at reeds, d p at oak, h w p, f r l"
 
   _ = game.press("{take_back}h p\r{gather}")
-  expect game.initials() == "v p, h w p, f r l, h p"
+  expect game.initials() == "v p at reeds, h w p, f r l, h p at pool"
   expect game.message() == "The heron's events are as close as they can get."
 }
 
 test "adding a true order to a rewording moves nothing, and is one change" {
   var game = Game(232)
-  solution = "d p, d w s, v t n, h r p, d w p, d p, f p, o t d, f r l, h w r, f r o"
+  solution =
+    "d p at oak, d w s, v t n, h r p, d w p, d p at pool, f p at den, o t d, f r l, h w r, f r o"
   game.tell_each(solution)
   solved = game.account()
   expect game.press("{up.repeat(8)}\t after deer paused\r").contains("✓ Solved")
@@ -1123,22 +1113,20 @@ test "adding a true order to a rewording moves nothing, and is one change" {
 test "adding a true order to a rewording makes up no pause" {
   var game = Game(1)
   _ = game.press("f r o then r d then p then r o\r\t after fox paused at den\r")
-  expect game.initials() == "f r o, f r d, f p, f r o" and game.app.notice is none
+  expect game.initials() == "f r o, f r d, f p at den, f r o" and game.app.notice is none
 }
 
 test "missed pauses are accepted though the animal comes back" {
   var game = Game(1)
   second = each("then paused at log", "before vole paused at log")
   game.tell_each("v r l then t r, vole paused at reeds {second}")
-  expect game.told()
-    == "vole paused at reeds; vole ran from reeds to log; vole paused at log; "
-      + "vole trotted from log to reeds"
+  expect game.initials() == "v p at reeds, v r l, v p at log, v t r"
 }
 
 test "a rewording can add a missed pause though the animal comes back" {
   var game = Game(1)
   _ = game.press("f r r then r d\r\t after fox paused at den\r")
-  expect game.initials() == "f p, f r r, f r d"
+  expect game.initials() == "f p at den, f r r, f r d"
 }
 
 test "a new event goes early enough to keep a told order" {
@@ -1161,7 +1149,7 @@ test "a new journey or pause goes as late as the told orders allow" {
 
   game = Game(1)
   game.tell_each("o w s before v w l, v p before o w s")
-  expect game.initials() == "v p, o w s, v w l" and game.told().starts_with("vole paused at reeds")
+  expect game.initials() == "v p at reeds, o w s, v w l"
 }
 
 test "a new event goes last if no told order is in the way, or its from contradicts one" {
@@ -1186,15 +1174,15 @@ test "capitals, punctuation, short names and the other words for a pause are und
   game.tell_each(
     "Fox trots to the log; then waited by the log!, her wal poo and stood, vole stopped"
   )
-  expect game.initials() == "f t l, f p, h w p, h p, v p"
+  expect game.initials() == "f t l, f p at log, h w p, h p at pool, v p at reeds"
 }
 
 test "a pause means the latest like it, even against a told order, unless it says where" {
   var game = Game(1)
   game.tell_each("d p then w s, v t n then d p, d p before o w s before v t n")
-  expect game.initials() == "d p, d w s, d p, o w s, v t n"
+  expect game.initials() == "d p at oak, d w s, d p at stone, o w s, v t n"
   _ = game.press("{take_back}d p at oak before o w s before v t n\r")
-  expect game.initials() == "d p, d w s, o w s, v t n, d p"
+  expect game.initials() == "d p at oak, d w s, o w s, v t n, d p at stone"
 }
 
 test "a reworded pause is where its statement last left the animal, unless it says where" {
@@ -1202,7 +1190,7 @@ test "a reworded pause is where its statement last left the animal, unless it sa
   _ = game.press("f r l then r o then p\r\t after fox ran to log\r")
   expect game.message() == "By your account the fox is at the oak then, not the log."
   _ = game.press("{clear_line}fox paused at oak after fox ran to log\r")
-  expect game.app.draft == "" and game.initials() == "f r l, f r o, f p"
+  expect game.app.draft == "" and game.initials() == "f r l, f r o, f p at oak"
 }
 
 test "a new event goes straight after its animal's named one, and is refused if it goes nowhere" {
