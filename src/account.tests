@@ -255,7 +255,7 @@ test "putting one animal before another is never refused, and changes no trail" 
   named = [events[one % events.size], events[other % events.size]]
   if named[0].animal == named[1].animal { return }
   var account = Account { events }
-  _ = account.tell(Statement { clauses: named.map(event => Clause { event }), is_ordering: true })
+  account.tell_order(named)
   expect is_in_order(named, account.events)
   expect story.trails(account.events).sorted_by(trail => Int(trail.event.animal))
     == story.trails(events).sorted_by(trail => Int(trail.event.animal))
@@ -346,7 +346,7 @@ const few_starts: List<Place?> = [none, none, none, some(:den), some(:log), some
 test "any statement, told or reworded, is acted out in order and loses nothing" (seed: Int) {
   var rng = random.new(seed)
   for _ in 0..30 {
-    events = List.filled_by(1 + rng.below(8), _ => few_events[rng.below(few_events.size)])
+    events = draw_events(edit rng, 1 + rng.below(8))
     clauses = List.filled_by(1 + rng.below(4), _ => Clause {
       event: few_events[rng.below(few_events.size)],
       start: few_starts[rng.below(few_starts.size)],
@@ -376,7 +376,7 @@ test "so is each of a run of statements, whatever orders the earlier ones told" 
 test "an order that agrees with each animal's own is accepted, and changes no trail" (seed: Int) {
   var rng = random.new(seed)
   for _ in 0..30 {
-    events = List.filled_by(2 + rng.below(7), _ => few_events[rng.below(few_events.size)])
+    events = draw_events(edit rng, 2 + rng.below(7))
     var steps = steps_of(events), clauses = List<Clause>()
     while not steps.is_empty() {
       animal = steps[rng.below(steps.size)].event.animal

@@ -126,7 +126,7 @@ test "each kind of refusal fits the screen, and leaves the mud and the account a
   var game = Game(4)
   before = game.press("o p then p then w s\r")
   after = game.press("{keys}\r")
-  expect after.lines()[21].trim() == reason and after.lines()[..21] == before.lines()[..21]
+  expect game.message() == reason and after.lines()[..21] == before.lines()[..21]
 }
 
 test "a misspelt word is offered an animal as well as the gaits, if either could come next" {
@@ -142,10 +142,12 @@ test "a refusal fits the screen, and quotes as much of a long word as there's ro
   var game = Game(7)
   start = each("", "fox", "fox ran to", "fox paused", "fox paused then")
   word = each("x", "é", "狐").repeat(each(1, 19, 20, 21, 200))
-  screen = game.press("\x1b[200~{start} {word}\x1b[201~\r")
-  reason = screen.lines()[21]
+  _ = game.press("\x1b[200~{start} {word}\x1b[201~\r")
+  reason = game.message()
+
+  // The margin takes one of the 80 columns, and a wide character may leave another spare.
   expect reason.ends_with(", not \"{word}\".")
-    or (reason.ends_with(`…".`) and tui.display_width(reason) >= 79)
+    or (reason.ends_with(`…".`) and tui.display_width(reason) >= 78)
 }
 
 test "Enter keeps both pauses, when it's given an order that's already true" {
@@ -306,14 +308,6 @@ test "an event is selected again when its move or its removal is taken back" {
   expect game.press("h w p\rf r l\r{each(shift_up, delete)}{take_back}\t").contains("> fox ran")
 }
 
-test "the line of keys and the help page show Ctrl-T, and fit the screen" {
-  var game = Game(7)
-  keys = game.press("").lines()[23]
-  expect keys.contains("^T undo") and keys.ends_with("^Q quit")
-  screen = game.press("?")
-  expect screen.contains("Ctrl-T") and screen.contains("Press any key.")
-}
-
 const key_choices: List<Text> = [
   "h w p",
   "f r r",
@@ -422,6 +416,19 @@ test "an account that goes on too long isn't accepted as it passes through the t
   for _ in 0..30 { expect not game.tick().contains("Solved") }
 }
 
+test "the line of keys fits the screen" {
+  var game = Game(7)
+  expect game.press("").lines()[23]
+    == "? help ^G hint ↑↓ pick ⇧↑↓ move Tab reword Del remove ^T undo ^N/^P tide ^Q quit"
+}
+
+test "the help page shows Ctrl-T, Ctrl-G and Ctrl-O, and fits the screen down to its border" {
+  var game = Game(7)
+  screen = game.press("?")
+  for words in ["Ctrl-T", "Ctrl-G", "Ctrl-O", "Press any key."] { expect screen.contains(words) }
+  expect screen.lines()[0].starts_with("╭") and screen.lines()[23].starts_with("╰")
+}
+
 test "the help fits the screen, and the key that closes it isn't typed" {
   var game = Game(1)
   screen = game.press("her?")
@@ -479,6 +486,15 @@ fn characters(frame: tui.Frame) -> List<List<(Char, Style)>> {
   frame.runs().map(row => row.flat_map(run => run.text.char_list().map(char => (char, run.style))))
 }
 
+// The column of the screen at which each patch begins.
+const riverbed = 1
+const my_patch = 41
+
+// The two characters of a cell, on the patch that begins at the column `left`.
+fn drawn_at(screen: [List<(Char, Style)>], left: Int, cell: Cell) -> [(Char, Style)] {
+  screen[cell.row + 2][left + 2 * cell.column..][..2]
+}
+
 // The colors that README.md promises, and what the title bar calls them.
 table Hue | meaning: Str {
   amber   | "unexplained"
@@ -503,8 +519,7 @@ fn check_glow(frame: tui.Frame) -> List<Hue> {
   screen = characters(frame)
   var hues = List<Hue>()
   for cell in ground.all_cells {
-    line = screen[cell.row + 2]
-    (left, right) = (line[1 + 2 * cell.column..][..2], line[41 + 2 * cell.column..][..2])
+    (left, right) = (drawn_at(screen, riverbed, cell), drawn_at(screen, my_patch, cell))
     differs = left[0].0 != right[0].0 or left[1].0 != right[1].0
     due: Hue? = if not differs {
       none
@@ -586,15 +601,9 @@ test "on the screen, just the cells that look different glow, and it's solved if
   expect game.press("").contains("Solved") == hues.is_empty()
 }
 
-// The column of the screen at which each patch begins.
-const riverbed = 1
-const my_patch = 41
-
 fn cells_where(frame: tui.Frame, left: Int, looks: fn(Style) -> Bool) -> List<Cell> {
   screen = characters(frame)
-  ground.all_cells.filter(
-    cell => screen[cell.row + 2][left + 2 * cell.column..][..2].all(((_, style)) => looks(style))
-  )
+  ground.all_cells.filter(cell => drawn_at(screen, left, cell).all(((_, style)) => looks(style)))
 }
 
 fn is_lit(style: Style) -> Bool { style.reverse and not style.underline }
@@ -945,14 +954,6 @@ test "the verdict fits beside the longest title" {
   expect title.contains(game.app.tide.title) and title.ends_with("✓ Solved with {hints} hints")
 }
 
-test "the line of keys and the help page show Ctrl-G, and fit the screen" {
-  var game = Game(7)
-  expect game.press("").lines()[23]
-    == "? help ^G hint ↑↓ pick ⇧↑↓ move Tab reword Del remove ^T undo ^N/^P tide ^Q quit"
-  screen = game.press("?")
-  expect screen.contains("Ctrl-G") and screen.contains("Press any key.")
-}
-
 // Enters each of these statements by itself.
 fn Game.tell_each(edit self, lines: Str) {
   for line in lines.split_text(", ") { _ = @press("{line}\r") }
@@ -1077,13 +1078,6 @@ test "a gathering's message goes just when a refusal's reason would" {
   _ = gathered.press("h w p\rv p\r{gather}")
   _ = refused.press("h w p\rv p\rzzz\r{clear_line}")
   expect gathered.press(keys).contains("together") == refused.press(keys).contains("zzz")
-}
-
-test "the help page shows Ctrl-O, and fits the screen down to its border" {
-  var game = Game(7)
-  screen = game.press("?")
-  expect screen.contains("Ctrl-O") and screen.contains("Press any key.")
-  expect screen.lines()[0].starts_with("╭") and screen.lines()[23].starts_with("╰")
 }
 
 test "reversing one order of a statement leaves its other pairs in order" {
