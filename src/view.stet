@@ -14,7 +14,7 @@ const panel_width = patch.width + 2
 const min_columns = 2 * panel_width
 const min_rows = 24
 
-const step_time = 70ms
+pub const step_time = 70ms
 const pulse_beat = 200ms
 const pulse: List<patch.Percent> = [100, 96, 88, 80, 76, 80, 88, 96]
 

@@ -1,54 +1,12 @@
-// A Session runs the view with no terminal.
+// What the screen shows.
 import random
 import ./account { Account }
-import ./shorthand { initials }
+import ./game {
+  Game, ask, backspace, clear_line, ctrl_d, delete, down, escape, gather, home, key_choices,
+  next_tide, previous_tide, replay, shift_delete, shift_down, shift_up, take_back, up, wheel_up,
+}
+import ./screen { Hue, cells_where, check_glow, hue, my_patch, riverbed }
 import ./tides { TideNumber }
-
-const escape = "\x1b"
-const next_tide = "\x0e"
-const previous_tide = "\x10"
-const ask = "\x07"
-const gather = "\x0f"
-const replay = "\x12"
-const take_back = "\x14"
-const up = "\x1b[A"
-const down = "\x1b[B"
-const shift_up = "\x1b[1;2A"
-const shift_down = "\x1b[1;2B"
-const home = "\x1b[H"
-const delete = "\x1b[3~"
-const shift_delete = "\x1b[3;2~"
-const ctrl_d = "\x04"
-const backspace = "\x7f"
-const clear_line = "\x15"
-const wheel_up = "\x1b[<64;5;16M"
-
-type Game { app: App, session: ui.Session }
-
-fn Game.new(number: TideNumber) -> Game {
-  Game { app: App(number), session: ui.Session.new((80, 24)) }
-}
-
-fn Game.account(self) -> Account { @app.progress.account }
-
-fn Game.frame(edit self) -> tui.Frame {
-  @session.render((edit provider) => with ui.View = edit provider { show(edit @app, :true_color) })
-}
-
-fn Game.tick(edit self) -> Text {
-  @session.advance(step_time)
-  @frame().text()
-}
-
-// Types these keys, waits for any acting to end, and returns the text of the screen.
-fn Game.press(edit self, keys: Str) -> Text {
-  @session.send_keys(keys)
-  var screen = @frame().text()
-  while @app.is_acting() { screen = @tick() }
-  screen
-}
-
-fn Game.initials(self) -> Text { initials(@account().events) }
 
 test "the example statement solves its tide, and Enter goes on to the next" {
   var game = Game(3)
@@ -82,7 +40,7 @@ fn is_solved_in_some_order(real: Mud, done: [story.Event], rest: [story.Event]) 
   false
 }
 
-test "the hint about order is given exactly if the animals' order is all that's wrong" {
+test "I'm told that it's nearly right exactly if the animals' order is all that's wrong" {
   set_time_limit(120s)
   lines = ["h w p", "h w n", "h t p", "o w n", "f r r", "f p", "v r d"]
   var game = Game(each(1, 3))
@@ -308,33 +266,6 @@ test "an event is selected again when its move or its removal is taken back" {
   expect game.press("h w p\rf r l\r{each(shift_up, delete)}{take_back}\t").contains("> fox ran")
 }
 
-const key_choices: List<Text> = [
-  "h w p",
-  "f r r",
-  "f p",
-  "f w d",
-  "f r from den to log",
-  " at reeds",
-  " before ",
-  " after ",
-  " then ",
-  "\r",
-  "\t",
-  escape,
-  up,
-  down,
-  shift_up,
-  shift_down,
-  delete,
-  clear_line,
-  replay,
-  ask,
-  gather,
-  take_back,
-  next_tide,
-  previous_tide,
-]
-
 test "whatever is pressed, an event is selected, and the whole account gets acted out" (
   choices: List<u8>,
 ) {
@@ -481,67 +412,6 @@ test "a window that's too small says so, and the game is still there when it gro
   expect game.press("lked to pool\r").contains("Solved")
 }
 
-// Each character on the screen and its style, by row and column.
-fn characters(frame: tui.Frame) -> List<List<(Char, Style)>> {
-  frame.runs().map(row => row.flat_map(run => run.text.char_list().map(char => (char, run.style))))
-}
-
-// The column of the screen at which each patch begins.
-const riverbed = 1
-const my_patch = 41
-
-// The two characters of a cell, on the patch that begins at the column `left`.
-fn drawn_at(screen: [List<(Char, Style)>], left: Int, cell: Cell) -> [(Char, Style)] {
-  screen[cell.row + 2][left + 2 * cell.column..][..2]
-}
-
-// The colors that README.md promises, and what the title bar calls them.
-table Hue | meaning: Str {
-  amber   | "unexplained"
-  red     | "extra"
-  violet  | "wrong on top"
-}
-
-// Names a background as a player would, without the game's own table of colors. Dark mud has none.
-fn hue(style: Style) -> Hue? {
-  // A hint's mark is reversed, so its color is what shows behind the print.
-  background = if style.reverse and style.underline { style.color } else { style.background }
-  :rgb(red, green, blue) = background else return none
-  if red < 80 { return none }
-  if green < red / 3 and blue < red / 3 { return :red }
-  if red / 2 < green < red and blue < red / 3 { return :amber }
-  if green < red / 2 and blue > red { :violet } else { none }
-}
-
-// Checks that each cell of both patches glows as the two glyphs that are drawn there call for, and
-// that the title bar counts them in the same colors. Returns the hue of each cell that differs.
-fn check_glow(frame: tui.Frame) -> List<Hue> {
-  screen = characters(frame)
-  var hues = List<Hue>()
-  for cell in ground.all_cells {
-    (left, right) = (drawn_at(screen, riverbed, cell), drawn_at(screen, my_patch, cell))
-    differs = left[0].0 != right[0].0 or left[1].0 != right[1].0
-    due: Hue? = if not differs {
-      none
-    } else if right[0].0 == '·' {
-      :amber
-    } else if left[0].0 == '·' {
-      :red
-    } else {
-      :violet
-    }
-
-    expect (left + right).all(((_, style)) => style.underline == differs and hue(style) == due)
-    if due is some(glow) { hues.push(glow) }
-  }
-
-  legend = frame.runs()[0].filter_map(run => (try hue(run.style), "{run.text.trim()}"))
-  expect legend == Hue.all
-    .filter(kind => hues.has(kind))
-    .map(kind => (kind, "{hues.count(other => other == kind)} {kind.meaning}"))
-  hues
-}
-
 test "each kind of difference glows in its own color, all through the pulse" {
   var game = Game(6)
   _ = game.press("otter walked to stone\rvole walked to oak\rfox ran to pool\r")
@@ -601,11 +471,6 @@ test "on the screen, just the cells that look different glow, and it's solved if
   expect game.press("").contains("Solved") == hues.is_empty()
 }
 
-fn cells_where(frame: tui.Frame, left: Int, looks: fn(Style) -> Bool) -> List<Cell> {
-  screen = characters(frame)
-  ground.all_cells.filter(cell => drawn_at(screen, left, cell).all(((_, style)) => looks(style)))
-}
-
 fn is_lit(style: Style) -> Bool { style.reverse and not style.underline }
 
 fn is_on_trail(style: Style) -> Bool { is_lit(style) or style.italic }
@@ -662,19 +527,6 @@ test "just the cells that the selected event treads on are lit, and no glow is l
     _ = game.press(up)
   }
 }
-
-fn Game.message(edit self) -> Text { "{@frame().text().lines()[21].trim()}" }
-
-// The cell that's marked, which has to be the same on both patches.
-fn Game.marked(edit self) -> Cell? {
-  frame = @frame()
-  cells = cells_where(frame, riverbed, style => style.reverse)
-  expect cells.size <= 1
-  expect cells_where(frame, my_patch, style => style.reverse and style.underline) == cells
-  cells.first()
-}
-
-fn Game.selection(self) -> Text { story.trails(@account().events)[@app.selected].words() }
 
 test "Ctrl-G marks a cell, says what each patch has there, and selects the event that left mine" {
   (number, keys, message, selection) = each(
@@ -952,11 +804,6 @@ test "the verdict fits beside the longest title" {
   hints = game.follow_hints().size
   title = game.press("").lines()[0]
   expect title.contains(game.app.tide.title) and title.ends_with("✓ Solved with {hints} hints")
-}
-
-// Enters each of these statements by itself.
-fn Game.tell_each(edit self, lines: Str) {
-  for line in lines.split_text(", ") { _ = @press("{line}\r") }
 }
 
 test "Ctrl-O gathers an animal's events as one change, and a second press moves nothing" {
