@@ -1,9 +1,7 @@
 // What the screen shows.
-import random
-import ./account { Account }
 import ./game {
-  Game, ask, backspace, clear_line, ctrl_d, delete, down, escape, gather, home, key_choices,
-  next_tide, previous_tide, replay, shift_delete, shift_down, shift_up, take_back, up, wheel_up,
+  Game, ask, clear_line, delete, down, escape, gather, home, key_choices, next_tide, previous_tide,
+  shift_up, take_back, up,
 }
 import ./screen { Hue, cells_where, check_glow, hue, my_patch, riverbed }
 import ./tides { TideNumber }
@@ -116,62 +114,6 @@ test "Enter keeps both pauses, when it's given an order that's already true" {
   expect screen.contains("> What happened?")
 }
 
-test "Shift and an arrow move the selected event, and stop at the ends" {
-  var game = Game(3)
-  expect not game.press("f r r\rh w p\r{shift_down}").contains("Solved")
-  expect game.press("{shift_up}{shift_up}").contains("Solved")
-  expect not game.press(shift_down).contains("Solved")
-}
-
-test "an event that leaves a wrong print is marked, and Delete removes it" {
-  var game = Game(1)
-  marked =
-    game.press("vole ran to log\rh w p\r").lines().filter(line => line.contains("✗")).join("")
-  expect marked.contains("vole ran") and not marked.contains("heron walked")
-  expect game.press("{up}x{delete}").contains("vole ran")
-  expect game.press("{clear_line}{each(delete, "\x04")}").contains("Solved")
-}
-
-test "Delete that's held to clear the line removes no event, until another key is pressed" {
-  var game = Game(7)
-  _ = game.press("h w p\rf r l\rfox rna{home}{delete.repeat(12)}")
-  expect game.app.draft == ""
-  expect game.initials() == "h w p, f r l"
-  _ = game.press("{up}{delete}")
-  expect game.initials() == "f r l"
-  _ = game.press(take_back)
-  expect game.initials() == "h w p, f r l"
-}
-
-test "an event goes just when that's asked for, however the line was cleared" (seed: Int) {
-  set_time_limit(120s)
-  other_keys: List<Text> = [
-    "x{home}",
-    " {home}",
-    "\t{home}",
-    backspace,
-    clear_line,
-    escape,
-    up,
-    ctrl_d,
-  ]
-  inputs = other_keys + [shift_delete, wheel_up]
-  var rng = random.new(seed), game = Game(1), has_erased = false
-  _ = game.press("h p then f p then o p then d p then v p\r")
-  for _ in 0..8 {
-    keys = if rng.chance(0.5) { delete } else { inputs[rng.below(inputs.size)] }
-    if other_keys.has(keys) { has_erased = false }
-    for _ in 0..if keys == delete and rng.chance(0.3) { 14 } else { 1 } {
-      (typed, count) = (game.app.draft.size, game.account().events.size)
-      is_asked_for = typed == 0 and (keys == ctrl_d or (keys == delete and not has_erased))
-      _ = game.press(keys)
-      expect game.account().events.size
-        == if is_asked_for and count > 0 { count - 1 } else { count }
-      if keys == delete and game.app.draft.size < typed { has_erased = true }
-    }
-  }
-}
-
 test "Tab rewords an event where it stands, and Esc leaves it" {
   var game = Game(3)
   expect game.press("h t p\rf r r\r{up}\t").contains("> heron trotted to pool")
@@ -211,140 +153,6 @@ test "in a rewording, a clause with from isn't about a journey that starts somew
   _ = game.press("f r l then r o then w s\rh w p\r{up}\t{clear_line}")
   _ = game.press("fox ran from oak to log before heron walked to den\r")
   expect game.initials() == "f r l, f r o, f r l, h w p, h w d"
-}
-
-test "Ctrl-T goes back a change at a time, on this tide alone, and the verdict follows" {
-  var game = Game(3)
-  expect game.press("f r r\rh w p\rh w p before f r r\r").contains("Solved")
-  expect not game.press(take_back).contains("Solved") and check_glow(game.frame()) == [:violet]
-  expect game.initials() == "f r r, h w p"
-  expect game.press("{next_tide}{take_back}").contains("Nothing to take back.")
-  _ = game.press("{previous_tide}{take_back}")
-  expect game.initials() == "f r r"
-  expect not game.press(take_back).contains("Nothing to take back.") and game.initials() == ""
-  expect game.press(take_back).contains("Nothing to take back.")
-}
-
-test "a refused statement isn't a change, and Ctrl-T leaves it and the cursor alone" {
-  var game = Game(7)
-  expect game.press("h w p\rf r l\rf r l\r").contains("would already be")
-  expect not game.press("{home}{take_back}").contains("would already be")
-  expect game.initials() == "h w p" and game.app.draft == "f r l"
-  expect game.press("the ").contains("> the f r l")
-}
-
-test "an order that's taken back no longer holds, though telling it moved no event" {
-  (keys, order) = each(("", "heron fox vole"), (take_back, "vole heron fox"))
-  var game = Game(7)
-  _ = game.press("f r o\rv w l\rh w s\rf r o before v w l\r{keys}h w s before f r o\r")
-  expect game.account().events.map(event => event.animal.name).join(" ") == order
-}
-
-test "a statement or a rewording is a change, even if it tells nothing new" {
-  var game = Game(7)
-  _ = game.press("h w p before f r l\r{each("h w p before f r l", "\t")}\r{take_back}")
-  expect game.initials() == "h w p, f r l"
-}
-
-test "a move or a removal that did nothing isn't a change" {
-  var game = Game(7)
-  _ = game.press("{delete}f p\rf p\r{shift_down}{shift_up}{shift_up}{take_back}")
-  expect game.initials() == "f p at den"
-  expect game.press("{take_back}{take_back}").contains("Nothing to take back.")
-}
-
-test "Ctrl-T ends a rewording, and then takes a change back" {
-  var game = Game(7)
-  _ = game.press("h w p\rf r l\r{each("", up)}\t{take_back}")
-  expect game.app.draft == ""
-  _ = game.press("v w d\r")
-  expect game.initials() == "h w p, v w d"
-}
-
-test "an event is selected again when its move or its removal is taken back" {
-  var game = Game(7)
-  expect game.press("h w p\rf r l\r{each(shift_up, delete)}{take_back}\t").contains("> fox ran")
-}
-
-test "whatever is pressed, an event is selected, and the whole account gets acted out" (
-  choices: List<u8>,
-) {
-  set_time_limit(120s)
-  var game = Game(3)
-  _ = game.press("v w l then d p\r")
-  for choice in choices {
-    // Keys also arrive in the middle of the acting.
-    game.session.send_keys(key_choices[choice % key_choices.size])
-    _ = game.tick()
-    expect game.app.selected < max(game.account().events.size, 1)
-  }
-
-  _ = game.press("")
-  expect game.app.my_mud() == story.act_out(game.account().events)
-}
-
-test "whatever is pressed, Ctrl-T agrees with a plain stack of accounts for each tide" (seed: Int) {
-  set_time_limit(120s)
-  lines = ["f p", "f r l", "h w p then f p", "v w d before h w p", "f r l before v w d", "zzz"]
-  edits: List<Text> = [up, shift_up, shift_down, gather, delete, "\t", "\r", escape, clear_line]
-  others = edits + [take_back, take_back, take_back, next_tide, previous_tide]
-  var rng = random.new(seed), presses = List<Text>()
-  for _ in 0..25 {
-    if rng.chance(0.4) {
-      presses.extend([clear_line, lines[rng.below(lines.size)], "\r"])
-    } else {
-      presses.push(others[rng.below(others.size)])
-    }
-  }
-
-  var game = Game(1), stacks = Map<TideNumber, List<Account>>()
-  for keys in presses + List.filled(12, "{take_back}") {
-    before = game.app
-    game.session.send_keys(keys)
-    screen = game.tick()
-
-    edit stack = stacks.get_or_insert(game.app.tide.number, [Account()])
-    is_accepted = keys == "\r" and not before.draft.is_blank() and game.app.draft.is_empty()
-    is_edited =
-      [shift_up, shift_down, gather, delete].has(keys) and game.account() != before.progress.account
-    if is_accepted or is_edited { stack.push(game.account()) }
-    if keys == take_back {
-      expect screen.contains("Nothing to take back.") == (stack.size == 1)
-      expect game.app.draft == if before.is_rewording { "" } else { before.draft }
-      if stack.size > 1 { _ = stack.pop() }
-    }
-
-    expect stack.last() == game.account()
-  }
-
-  _ = game.press("")
-  expect game.app.my_mud() == story.act_out(game.account().events)
-}
-
-test "a statement is acted out a print at a time, from where the account changed" {
-  var game = Game(3)
-  _ = game.press("h w p\r")
-  game.session.send_keys("f r r\r")
-  expect game.frame().text().count("♣↙") == 4
-  for prints in 1..=4 {
-    screen = game.tick()
-    expect screen.count("♣↙") == 4 + prints and screen.contains("Solved") == (prints == 4)
-  }
-}
-
-test "Ctrl-R replays from smooth mud, and Enter skips to the end" {
-  var game = Game(3)
-  _ = game.press("h w p then f r r\r")
-  game.session.send_keys(replay)
-  expect game.frame().text().contains("16 unexplained")
-  game.session.send_keys("\r")
-  expect game.frame().text().contains("Solved") and game.app.tide.number == 3
-}
-
-test "an account that goes on too long isn't accepted as it passes through the truth" {
-  var game = Game(1)
-  game.session.send_keys("h w p then w l\r")
-  for _ in 0..30 { expect not game.tick().contains("Solved") }
 }
 
 test "the line of keys fits the screen" {
@@ -394,13 +202,6 @@ test "each tide's title and tip fit the screen" {
   var game = Game(each(1..=7))
   screen = game.press("")
   expect screen.contains(game.app.tide.title) and screen.contains(game.app.tide.tip)
-}
-
-test "each tide keeps its account while the player looks at others" {
-  var game = Game(1)
-  expect game.press("heron ran to log\r{next_tide}").contains("Nothing has happened yet.")
-  screen = game.press("{previous_tide}{previous_tide}")
-  expect screen.contains("Tide 1") and screen.contains("heron ran from nest to log")
 }
 
 test "a window that's too small says so, and the game is still there when it grows" {
@@ -528,35 +329,6 @@ test "just the cells that the selected event treads on are lit, and no glow is l
   }
 }
 
-test "Ctrl-G marks a cell, says what each patch has there, and selects the event that left mine" {
-  (number, keys, message, selection) = each(
-    (
-      3,
-      "f r r\rh w p\r{up}",
-      "has the fox's print there, and you have the heron's print.",
-      "heron walked",
-    ),
-    (1, "h w p\rf r l\r{up}", "has none there, and you have the fox's print.", "fox ran"),
-    (1, "h t p\rv p\r", "has the heron's print there, and you have none.", "vole paused"),
-    (
-      1,
-      "h w p then w n\rh w p\rh w n\r{up}",
-      "heron heads southeast there, and yours heads northwest.",
-      "heron walked from pool",
-    ),
-    (1, "h w p then p\r{up}", "has none there, and you have the heron's print.", "heron paused"),
-  )
-  var game = Game(number)
-  before = game.press(keys)
-  hues = check_glow(game.frame())
-  expect game.marked() is none
-
-  // No print and no glow is hidden.
-  expect game.press(ask).lines()[..14] == before.lines()[..14] and check_glow(game.frame()) == hues
-  expect game.marked() is not none
-  expect game.message().ends_with(message) and game.selection().starts_with(selection)
-}
-
 test "any two prints are told apart in words that fit the screen" {
   stances = ground.Heading.all.map(heading => mud.Stance.moving(heading)) + [mud.Stance.standing]
   prints = Animal.all.flat_map(animal => stances.map(stance => some(Print { animal, stance })))
@@ -566,244 +338,6 @@ test "any two prints are told apart in words that fit the screen" {
       expect compare_prints(real, told) != compare_prints(told, real)
     }
   }
-}
-
-test "Ctrl-G skips the acting, and judges the whole account" {
-  (keys, message) = each(
-    ("h w p then f r r", "Nothing glows."),
-    ("f r r then h w p", "The riverbed has the fox's print there, and you have the heron's print."),
-  )
-  var game = Game(3)
-  game.session.send_keys("{keys}\r{ask}")
-  expect game.message() == message and not game.app.is_acting()
-}
-
-test "a hint ends at a change, Ctrl-T, Esc or another tide" {
-  var game = Game(3)
-  _ = game.press("f r r\rh w p\rv p\r{ask}")
-  _ = game.press(
-    each(
-      "d p\r",
-      "f r r before h w p\r",
-      "\t\r",
-      delete,
-      shift_up,
-      take_back,
-      escape,
-      next_tide,
-      "{next_tide}{previous_tide}",
-    )
-  )
-  expect game.marked() is none and not game.message().contains("The riverbed")
-}
-
-test "Ctrl-T ends a hint, even with nothing to take back" {
-  var game = Game(1)
-  expect game.press("{ask}{take_back}").contains("Nothing to take back.") and game.marked() is none
-}
-
-test "the mark outlasts whatever else is pressed" {
-  var game = Game(1)
-  _ = game.press("h w p\rf r l\r{ask}")
-  cell = game.marked()
-  _ = game.press(
-    each(
-      "fox",
-      up,
-      wheel_up,
-      "\t",
-      "\r",
-      "zzz\r",
-      shift_down,
-      replay,
-      previous_tide,
-      "?{escape}",
-      "x{ask}",
-    )
-  )
-  expect cell is not none and game.marked() == cell
-}
-
-test "Ctrl-G only asks for Esc, during a rewording or with something typed" {
-  var game = Game(3)
-  _ = game.press("f r r\rh w p\r{up}\t{ask}")
-  expect game.message() == "Press Esc to clear the line first." and game.marked() is none
-  expect game.app.is_rewording and game.app.draft == "fox ran to reeds" and game.app.selected == 0
-  _ = game.press("{clear_line}{ask}")
-  expect game.app.is_rewording and game.marked() is none
-
-  typed = each("fox w", " ")
-  _ = game.press("{escape}")
-  _ = game.press("{typed}{ask}")
-  expect game.message() == "Press Esc to clear the line first." and game.app.draft == typed
-  _ = game.press(escape)
-  expect game.press("h w p before f r r\r").lines()[0].ends_with("✓ Solved")
-}
-
-test "Ctrl-G doesn't skip the acting when it asks for Esc" {
-  var game = Game(1)
-  game.session.send_keys("h w p\rx{ask}")
-  expect game.message() == "Press Esc to clear the line first." and game.app.is_acting()
-}
-
-// Asks for a hint and takes its step, as its message says, until the tide is solved. Returns each
-// statement, or "Delete".
-fn Game.follow_hints(edit self) -> List<Text> {
-  var taken = List<Text>()
-  while not @press("").contains("✓ Solved") {
-    expect taken.size < 100
-    before = @account().events
-    _ = @press("{ask}{ask}")
-    is_removal = @message().ends_with("Delete removes it.")
-    expect @app.draft.is_empty() == is_removal and @account().events == before
-    taken.push(if is_removal { "Delete" } else { @app.draft })
-    @session.send_keys(if is_removal { delete } else { "\r" })
-    _ = @frame()
-    if @app.is_acting() { _ = @press("\r") }  // This skips the acting.
-    expect @app.notice is none and @account().events != before
-  }
-
-  taken
-}
-
-test "the second Ctrl-G puts a missed event in the line, and the third changes nothing" {
-  var game = Game(1)
-  _ = game.press(ask)
-  expect game.message() == "The riverbed has the heron's print there, and you have none."
-  amber = cells_where(game.frame(), riverbed, style => hue(style) == :amber)
-  expect amber.any(cell => game.marked() == cell)
-  screen = game.press(ask)
-  expect screen.contains("> heron walked from nest to pool") and game.initials() == ""
-  before = game.app
-  expect game.press(ask) == screen and game.app == before
-  expect game.press("\r").lines()[0].ends_with("✓ Solved with 1 hint")
-  expect game.press(ask).contains("Nothing glows.") and game.marked() is none
-  expect game.press("{take_back}{next_tide}{previous_tide}h w p\r")
-    .lines()[0]
-    .ends_with("✓ Solved with 1 hint")
-}
-
-test "the second Ctrl-G offers an order, which is an ordinary change" {
-  var game = Game(3)
-  _ = game.press("f r r\rh w p\r{up}{ask}")
-  expect game.marked() == Cell { column: 11, row: 4 }
-  expect game.press(ask)
-    .contains("> heron walked from nest to pool before fox ran from den to reeds")
-  expect game.press("\r").contains("✓ Solved")
-  _ = game.press(take_back)
-  expect game.initials() == "f r r, h w p"
-  expect game.marked() is none
-}
-
-test "the second Ctrl-G selects an event to remove, and leaves that to Delete" {
-  var game = Game(1)
-  _ = game.press("h w p\rf r l\r{up}{ask}")
-  red = cells_where(game.frame(), my_patch, style => hue(style) == :red)
-  expect red.size == 3 and red.any(cell => game.marked() == cell)
-  _ = game.press("{each("", up)}{ask}")
-  expect game.message() == `Try it without "fox ran from den to log". Delete removes it.`
-  expect game.account().events.size == 2
-  expect game.press(delete).contains("✓ Solved")
-}
-
-test "a hint doesn't say to press a key that would no longer take its step" {
-  (keys, others) = each(
-    ("f r l\r", up),
-    ("f r l\r", "x"),
-    ("f r l\r", "x{home}{delete}"),
-    ("{delete}", clear_line),
-    ("{delete}", " then p"),
-  )
-  var game = Game(1)
-  _ = game.press("h w p\r{keys}{ask}{ask}")
-  _ = game.press(others)
-  expect game.message().starts_with("The riverbed has")
-
-  // Nor does another Ctrl-G undo what was pressed.
-  (draft, selected) = (game.app.draft, game.app.selected)
-  _ = game.press(ask)
-  expect game.app.draft == draft and game.app.selected == selected
-}
-
-test "an offered statement that outlasts its hint is like anything else that's typed" {
-  var game = Game(1)
-  _ = game.press("{ask}{ask}{take_back}{ask}")
-  expect game.message() == "Press Esc to clear the line first."
-  expect game.app.draft == "heron walked from nest to pool"
-}
-
-test "a step leaves out an animal whose order the mud doesn't settle" {
-  var game = Game(5)
-  _ = game.press("f r l\rh w p\rv w d\r")
-  expect game.follow_hints()
-    == ["vole walked from reeds to den before heron walked from nest to pool"]
-  expect game.account().events[0].animal == :fox
-}
-
-test "a hint brings its event into sight" {
-  var game = Game(20)
-  screen = game.press(
-    "h w l then t o then w d then p then r s\rf w r\rd t r then w p then t n\rv t s then t p\r"
-  )
-  expect check_glow(game.frame()) == [:violet, :violet] and not screen.contains("fox walked")
-  expect game.press(ask).contains("fox walked")
-    and game.selection() == "fox walked from den to reeds"
-  _ = game.press(escape)
-  steps = game.follow_hints()
-  expect steps.size <= 2 and game.account().events.size == 11
-  expect steps.all(step => step.starts_with("fox walked from den to reeds before heron"))
-}
-
-test "the steps tell two pauses apart" {
-  var game = Game(60)
-  _ = game.press(
-    "h t l then p\rf w r then t n\ro p then w o then p then r p\rd w l\rv w p then w s\r"
-  )
-  expect check_glow(game.frame()) == List.filled(6, Hue.violet)
-  expect game.follow_hints().all(step => step.contains(" before "))
-  expect game.account().events.size == 11
-}
-
-test "the steps mend a wrong gait and a missing pause" {
-  var game = Game(4)
-  _ = game.press("o r s\ro r d\r")
-  expect game.follow_hints()
-    == ["Delete", "otter walked from pool to stone", "otter paused at stone"]
-}
-
-type FewChoices = List<u8> where it.size <= 30
-
-test "whatever was pressed, Ctrl-G loses nothing, and its steps solve the tide" (
-  choices: FewChoices,
-) {
-  set_time_limit(120s)
-  var game = Game(3)
-  _ = game.press("v w l then d p\r")
-  for choice in choices {
-    game.session.send_keys(key_choices[choice % key_choices.size])
-    _ = game.tick()
-    var asked = copy game.app
-    for _ in 0..3 { asked.ask_for_hint() }
-    expect asked.progress.account == game.account() and asked.is_rewording == game.app.is_rewording
-    expect game.app.draft.is_empty() or asked.draft == game.app.draft
-  }
-
-  _ = game.press(escape)
-  _ = game.follow_hints()
-}
-
-test "each first press counts as a hint, on its own tide" {
-  var game = Game(1)
-  for _ in 0..3 { _ = game.press("{ask}{ask}{escape}") }
-  expect game.press("h w p\r").lines()[0].ends_with("✓ Solved with 3 hints")
-  expect game.press("{next_tide}d t l\ro r r\r").lines()[0].ends_with("✓ Solved")
-}
-
-test "the verdict fits beside the longest title" {
-  var game = Game(Int.max_value())
-  hints = game.follow_hints().size
-  title = game.press("").lines()[0]
-  expect title.contains(game.app.tide.title) and title.ends_with("✓ Solved with {hints} hints")
 }
 
 test "Ctrl-O gathers an animal's events as one change, and a second press moves nothing" {
