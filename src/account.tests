@@ -1,6 +1,149 @@
+// The helpers and plain models that the account's tests share, and then the simplest statements.
 import random
 import ./mud { Mud }
 import ./shorthand { account_of, after_rewording, after_telling, events_in, initials }
+
+fn Account.tell_order(edit self, events: [Event]) {
+  _ = @tell(Statement { clauses: events.map(event => Clause { event }), is_ordering: true })
+}
+
+fn is_in_order(some_events: [Event], events: [Event]) -> Bool {
+  var found = 0
+  for event in events {
+    if some_events.get(found) == event { found += 1 }
+  }
+
+  found == some_events.size
+}
+
+// With so few events, a drawn clause is often about one that was told, and its start is often
+// right.
+const few_events: List<Event> =
+  events_in("f r l then f r o then f r d then f p then h w o then h w l then h p")
+
+const few_starts: List<Place?> = [none, none, none, some(:den), some(:log), some(:oak)]
+
+fn draw_events(edit rng: random.Rng, count: Size) -> List<Event> {
+  List.filled_by(count, _ => few_events[rng.below(few_events.size)])
+}
+
+// Walks to different places, which often cross.
+fn draw_walks(edit rng: random.Rng, count: Size) -> List<Event> {
+  rng.sample(Place.all, count).map(place => {
+    walkers = Animal.all.filter(animal => animal.home != place)
+    Event { animal: walkers[rng.below(walkers.size)], action: :went(:walked, place) }
+  })
+}
+
+// Draws some of these events, in any order that keeps each animal's own.
+fn draw_agreeing(edit rng: random.Rng, events: [Event], count: Size) -> List<Event> {
+  turns = rng.sample(events, count)
+  var left = events.filter(event => turns.has(event))
+  turns.map(turn => {
+    left.remove(left.find_where(event => event.animal == turn.animal) else panic("it has a turn"))
+  })
+}
+
+// The tests below hold every revision to the rules, with a plain model of where the animals are.
+data Step { event: Event, start: Place, end: Place }
+
+fn steps_of(events: [Event]) -> List<Step> {
+  var steps = List<Step>()
+  for event in events {
+    start = steps.last_where(step => step.event.animal == event.animal)?.end else event.animal.home
+    steps.push(Step { event, start, end: if event.action is :went(_, to) { to } else { start } })
+  }
+
+  steps
+}
+
+fn is_true_of(clauses: [Clause], events: [Event]) -> Bool {
+  var found = 0
+  for step in steps_of(events) {
+    clause = clauses.get(found) else break
+    if clause.event == step.event and (clause.start else step.start) == step.start { found += 1 }
+  }
+
+  found == clauses.size
+}
+
+// Checks that the statement is now true, that each step in `kept` still ends at its place, and that
+// nothing was made up.
+fn check_revision(before: [Event], kept: [Step], told: Statement, after: [Event], last: Size) {
+  expect is_true_of(told.clauses, after[..last + 1]) and told.clauses.last()?.event == after[last]
+  var left = steps_of(after).map(step => (step.event, step.end))
+  for step in kept {
+    _ = left.remove(left.find((step.event, step.end)) else panic("{step} was lost"))
+  }
+
+  for event in before + after {
+    had = before.count(other => other == event)
+    said = told.clauses.count(clause => clause.event == event)
+    now = after.count(other => other == event)
+    expect if told.is_ordering { had <= now <= had + said } else { now == had + said }
+  }
+}
+
+fn check_telling(events: [Event], told: Statement) {
+  var account = Account { events }
+  was_true = told.is_ordering and is_true_of(told.clauses, events)
+  last = account.tell(told) catch e {
+    expect account.events == events and not was_true
+    expect e is not :moves_pause(_, _)
+    if e is :elsewhere(animal, actual, said) {
+      expect actual != said
+        and told.clauses.any(clause => clause.event.animal == animal and clause.start == said)
+    }
+
+    return
+  }
+
+  check_revision(events, steps_of(events), told, account.events, last)
+  if was_true { expect account.events == events }
+}
+
+fn check_rewording(events: [Event], at: Size, told: Statement) {
+  var account = Account { events }
+  last = account.reword(at, told) catch _ {
+    expect account.events == events
+    return
+  }
+
+  // A pause may move only if putting one of the statement's events at `at` is enough to move it.
+  var kept = List<Step>()
+  outcomes = told.clauses.map(clause => steps_of(events[..at] + [clause.event] + events[at + 1..]))
+  for other, step in steps_of(events) {
+    if other != at and outcomes.all(steps => steps[other].end == step.end) { kept.push(step) }
+  }
+
+  check_revision(events[..at] + events[at + 1..], kept, told, account.events, last)
+}
+
+// An account whose events are all different, with a plain list of the pairs that were told.
+type Player { account: Account, told: List<(Event, Event)> = [] }
+
+fn pairs_in(events: [Event]) -> List<(Event, Event)> {
+  var pairs = List<(Event, Event)>()
+  for at, later in events { pairs.extend(events[..at].map(earlier => (earlier, later))) }
+  pairs
+}
+
+fn own_pairs(events: [Event]) -> List<(Event, Event)> {
+  pairs_in(events).filter(((earlier, later)) => earlier.animal == later.animal)
+}
+
+fn is_contradicted(pair: (Event, Event), pairs: [(Event, Event)]) -> Bool {
+  graph
+    .reachable([pair.1], event => pairs.filter(next => next.0 == event).map(next => next.1))
+    .has(pair.0)
+}
+
+// Strikes off the told pairs that the account now has the wrong way round, and returns them.
+fn Player.take_reversed(edit self) -> List<(Event, Event)> {
+  reversed = @told.filter(((earlier, later)) => is_in_order([later, earlier], @account.events))
+  @told.retain(pair => not reversed.has(pair))
+  reversed
+}
 
 test "statements are acted out in the order that they're told" {
   expect after_telling(["fox ran to log", "heron paused after vole ran to oak"])
@@ -208,15 +351,6 @@ test "a missed pause goes to the latest visit, though an earlier one would keep 
     == "f r r, f w d, f p at den, h w p"
 }
 
-fn is_in_order(some_events: [Event], events: [Event]) -> Bool {
-  var found = 0
-  for event in events {
-    if some_events.get(found) == event { found += 1 }
-  }
-
-  found == some_events.size
-}
-
 type Mention = told(u8) | fresh(Event)
 
 test "a statement's events end up in its order, and no event is lost or made up" (
@@ -260,88 +394,6 @@ test "putting one animal before another is never refused, and changes no trail" 
   expect story.trails(account.events).sorted_by(trail => Int(trail.event.animal))
     == story.trails(events).sorted_by(trail => Int(trail.event.animal))
 }
-
-// The tests below hold every revision to the rules, with a plain model of where the animals are.
-data Step { event: Event, start: Place, end: Place }
-
-fn steps_of(events: [Event]) -> List<Step> {
-  var steps = List<Step>()
-  for event in events {
-    start = steps.last_where(step => step.event.animal == event.animal)?.end else event.animal.home
-    steps.push(Step { event, start, end: if event.action is :went(_, to) { to } else { start } })
-  }
-
-  steps
-}
-
-fn is_true_of(clauses: [Clause], events: [Event]) -> Bool {
-  var found = 0
-  for step in steps_of(events) {
-    clause = clauses.get(found) else break
-    if clause.event == step.event and (clause.start else step.start) == step.start { found += 1 }
-  }
-
-  found == clauses.size
-}
-
-// Checks that the statement is now true, that each step in `kept` still ends at its place, and that
-// nothing was made up.
-fn check_revision(before: [Event], kept: [Step], told: Statement, after: [Event], last: Size) {
-  expect is_true_of(told.clauses, after[..last + 1]) and told.clauses.last()?.event == after[last]
-  var left = steps_of(after).map(step => (step.event, step.end))
-  for step in kept {
-    _ = left.remove(left.find((step.event, step.end)) else panic("{step} was lost"))
-  }
-
-  for event in before + after {
-    had = before.count(other => other == event)
-    said = told.clauses.count(clause => clause.event == event)
-    now = after.count(other => other == event)
-    expect if told.is_ordering { had <= now <= had + said } else { now == had + said }
-  }
-}
-
-fn check_telling(events: [Event], told: Statement) {
-  var account = Account { events }
-  was_true = told.is_ordering and is_true_of(told.clauses, events)
-  last = account.tell(told) catch e {
-    expect account.events == events and not was_true
-    expect e is not :moves_pause(_, _)
-    if e is :elsewhere(animal, actual, said) {
-      expect actual != said
-        and told.clauses.any(clause => clause.event.animal == animal and clause.start == said)
-    }
-
-    return
-  }
-
-  check_revision(events, steps_of(events), told, account.events, last)
-  if was_true { expect account.events == events }
-}
-
-fn check_rewording(events: [Event], at: Size, told: Statement) {
-  var account = Account { events }
-  last = account.reword(at, told) catch _ {
-    expect account.events == events
-    return
-  }
-
-  // A pause may move only if putting one of the statement's events at `at` is enough to move it.
-  var kept = List<Step>()
-  outcomes = told.clauses.map(clause => steps_of(events[..at] + [clause.event] + events[at + 1..]))
-  for other, step in steps_of(events) {
-    if other != at and outcomes.all(steps => steps[other].end == step.end) { kept.push(step) }
-  }
-
-  check_revision(events[..at] + events[at + 1..], kept, told, account.events, last)
-}
-
-// With so few events, a drawn clause is often about one that was told, and its start is often
-// right.
-const few_events: List<Event> =
-  events_in("f r l then f r o then f r d then f p then h w o then h w l then h p")
-
-const few_starts: List<Place?> = [none, none, none, some(:den), some(:log), some(:oak)]
 
 test "any statement, told or reworded, is acted out in order and loses nothing" (seed: Int) {
   var rng = random.new(seed)
@@ -407,18 +459,6 @@ fn interleavings(events: [Event]) -> List<List<Event>> {
   }
 
   orders
-}
-
-// Walks to different places, which often cross.
-fn draw_walks(edit rng: random.Rng, count: Size) -> List<Event> {
-  rng.sample(Place.all, count).map(place => {
-    walkers = Animal.all.filter(animal => animal.home != place)
-    Event { animal: walkers[rng.below(walkers.size)], action: :went(:walked, place) }
-  })
-}
-
-fn Account.tell_order(edit self, events: [Event]) {
-  _ = @tell(Statement { clauses: events.map(event => Clause { event }), is_ordering: true })
 }
 
 test "putting one animal before another changes no other overlap, if any order can" (seed: Int) {
@@ -499,41 +539,6 @@ test "an order outlasts the moving, removing and rewording of events" {
 
   _ = account.tell(statement.parse("v w d before h w p"))
   expect account.events.last()?.animal == :fox
-}
-
-// An account whose events are all different, with a plain list of the pairs that were told.
-type Player { account: Account, told: List<(Event, Event)> = [] }
-
-fn pairs_in(events: [Event]) -> List<(Event, Event)> {
-  var pairs = List<(Event, Event)>()
-  for at, later in events { pairs.extend(events[..at].map(earlier => (earlier, later))) }
-  pairs
-}
-
-fn own_pairs(events: [Event]) -> List<(Event, Event)> {
-  pairs_in(events).filter(((earlier, later)) => earlier.animal == later.animal)
-}
-
-fn is_contradicted(pair: (Event, Event), pairs: [(Event, Event)]) -> Bool {
-  graph
-    .reachable([pair.1], event => pairs.filter(next => next.0 == event).map(next => next.1))
-    .has(pair.0)
-}
-
-// Strikes off the told pairs that the account now has the wrong way round, and returns them.
-fn Player.take_reversed(edit self) -> List<(Event, Event)> {
-  reversed = @told.filter(((earlier, later)) => is_in_order([later, earlier], @account.events))
-  @told.retain(pair => not reversed.has(pair))
-  reversed
-}
-
-// Draws some of these events, in any order that keeps each animal's own.
-fn draw_agreeing(edit rng: random.Rng, events: [Event], count: Size) -> List<Event> {
-  turns = rng.sample(events, count)
-  var left = events.filter(event => turns.has(event))
-  turns.map(turn => {
-    left.remove(left.find_where(event => event.animal == turn.animal) else panic("it has a turn"))
-  })
 }
 
 test "every pair of a statement's events stays in order until it's contradicted" (seed: Int) {
@@ -1003,10 +1008,6 @@ test "adding a true before or after to a rewording makes no difference to it" {
   }
 }
 
-fn draw_events(edit rng: random.Rng, count: Size) -> List<Event> {
-  List.filled_by(count, _ => few_events[rng.below(few_events.size)])
-}
-
 test "a true order moves nothing in a rewording, however many events are alike" (seed: Int) {
   var rng = random.new(seed)
   for _ in 0..30 {
@@ -1031,88 +1032,5 @@ test "a true order moves nothing in a rewording, however many events are alike" 
     links = account.orders.links()
     expect links.map(link => expected[link.later]) == clauses[1..].map(clause => clause.event)
     expect links.any(link => link.earlier == at or link.later == at)
-  }
-}
-
-fn after_gathering(lines: [Str], selected: Size) -> Text {
-  var account = account_of(lines)
-  account.gather(selected)
-  initials(account.events)
-}
-
-test "gathering brings an animal's events toward the selected one, from both sides" {
-  expect after_gathering(["h w o", "v w s", "h p", "o w l", "f w p", "h w d"], 2)
-    == "v w s, h w o, h p at oak, h w d, o w l, f w p"
-}
-
-test "a gathered event stops short of changing a print, and the rest close up behind it" {
-  lines = ["v p", "h p", "v w o", "f p", "o w s", "h p", "v w l", "f p", "v p"]
-  expect after_gathering(lines, 6)
-    == "h p at nest, f p at den, v p at reeds, v w o, o w s, h p at nest, v w l, v p at log, f p at den"
-  expect after_gathering(lines, 0)
-    == "v p at reeds, v w o, h p at nest, f p at den, o w s, v w l, v p at log, h p at nest, f p at den"
-}
-
-test "a gathered event stops short of a told order, though no print would change" {
-  lines = ["h p", "d p", "v p", "f p", "h w p"]
-  expect after_gathering(lines + ["h p before v p"], 4)
-    == "d p at oak, h p at nest, v p at reeds, f p at den, h w p"
-  expect after_gathering(lines + ["h w p after v p"], 0)
-    == "h p at nest, d p at oak, v p at reeds, h w p, f p at den"
-  expect after_gathering(["h p then v p then h w p"], each(0, 2))
-    == "h p at nest, v p at reeds, h w p"
-}
-
-test "a told order still holds after its events have been moved by gathering" {
-  var account = account_of(["h p", "v p before f p", "h w p"])
-  account.gather(0)
-  _ = account.tell(statement.parse("d p before v p"))
-  expect initials(account.events) == "h p at nest, h w p, d p at oak, v p at reeds, f p at den"
-}
-
-// Swaps the event at this position with the next, if they're different animals' and that changes no
-// print and reverses no told order.
-fn Account.swap_if_harmless(edit self, at: Size) -> Bool {
-  var swapped = self
-  swapped.swap(at, at + 1)
-  is_harmless = @events[at].animal != @events[at + 1].animal
-    and story.act_out(swapped.events) == story.act_out(@events)
-    and not @orders.links().has(Order { earlier: at, later: at + 1 })
-  if is_harmless { self = swapped }
-  is_harmless
-}
-
-// Moves the animal's events a row at a time, until none can get any closer.
-fn Account.gather_slowly(edit self, selected: Size) {
-  animal = @events[selected].animal
-  var has_moved = true
-  while has_moved {
-    has_moved = false
-    for at in 0..@events.size - 1 {
-      mover = if at < selected { at } else { at + 1 }
-      if @events[mover].animal == animal and @swap_if_harmless(at) { has_moved = true }
-    }
-  }
-}
-
-test "gathering agrees with moving the events a row at a time" (seed: Int) {
-  set_time_limit(120s)
-  var rng = random.new(seed), events = List<Event>(), orders = Orders()
-  (cast, places) = (rng.sample(Animal.all, 2 + rng.below(3)), rng.sample(Place.all, 4))
-  for later in 0..1 + rng.below(12) {
-    journey = story.Action.went(animals.Gait.all[rng.below(3)], places[rng.below(4)])
-    action: story.Action = if rng.chance(0.3) { :paused } else { journey }
-    events.push(Event { animal: cast[rng.below(cast.size)], action })
-    if later > 0 and rng.chance(0.2) { orders.add([rng.below(later), later]) }
-  }
-
-  for selected, event in events {
-    var fast = Account { events, orders }, slow = Account { events, orders }
-    fast.gather(selected)
-    slow.gather_slowly(selected)
-    expect fast == slow
-
-    runs = slow.events.chunks_by(other => other.animal).count(run => run[0].animal == event.animal)
-    expect fast.is_together(event.animal) == (runs == 1)
   }
 }

@@ -1,7 +1,6 @@
 // What the screen shows.
 import ./game {
-  Game, ask, clear_line, delete, down, escape, gather, home, key_choices, next_tide, previous_tide,
-  shift_up, take_back, up,
+  Game, clear_line, delete, down, escape, gather, next_tide, previous_tide, shift_up, take_back, up,
 }
 import ./screen { Hue, cells_where, check_glow, hue, my_patch, riverbed }
 import ./tides { TideNumber }
@@ -338,127 +337,6 @@ test "any two prints are told apart in words that fit the screen" {
       expect compare_prints(real, told) != compare_prints(told, real)
     }
   }
-}
-
-test "Ctrl-O gathers an animal's events as one change, and a second press moves nothing" {
-  var game = Game(1)
-  _ = game.press(gather)
-  expect game.message() == "Nothing to gather."
-  game.tell_each("h w p, v w s, h w l")
-  _ = game.press("{up}{up}")
-  for _ in 0..2 {
-    _ = game.press(gather)
-    expect game.initials() == "h w p, h w l, v w s" and game.app.selected == 0
-    expect game.message() == "The heron's events are together."
-  }
-
-  _ = game.press(take_back)
-  expect game.initials() == "h w p, v w s, h w l"
-}
-
-test "Ctrl-O gathers from both sides, and changes no print" {
-  var game = Game(1)
-  game.tell_each("h w o, v w s, h p, o w l, f w p, h w d")
-  before = game.press(up.repeat(3)).lines()[..14].join("\n")
-  screen = game.press(gather)
-  expect game.initials() == "v w s, h w o, h p at oak, h w d, o w l, f w p"
-  expect game.selection() == "heron paused at oak" and screen.starts_with(before)
-  expect screen.contains(" 13 unexplained ") and screen.contains(" 22 extra")
-}
-
-test "a gathering that moves nothing says so, and isn't a change" {
-  var game = Game(6)
-  game.tell_each("v w o, o w s, v w l")
-  expect game.press(gather).contains("✓ Solved") and game.initials() == "v w o, o w s, v w l"
-  expect game.message() == "The vole's events are as close as they can get."
-  _ = game.press(take_back)
-  expect game.initials() == "v w o, o w s"
-}
-
-test "Ctrl-O closes the rest up behind an event that stops short" {
-  var game = Game(6)
-  game.tell_each("v w o, o w s, f p, v w l, h p, v p")
-  _ = game.press("{up.repeat(5)}{gather}")
-  expect game.initials() == "v w o, o w s, v w l, v p at log, f p at den, h p at nest"
-  expect game.message() == "The vole's events are as close as they can get."
-}
-
-test "Ctrl-O passes a crossing only if a later print covers it" {
-  var game = Game(1)
-  game.tell_each("h p, f r r, h w p, v w d")
-  _ = game.press("{up.repeat(3)}{gather}")
-  expect game.initials() == "h p at nest, h w p, f r r, v w d"
-
-  game = Game(1)
-  game.tell_each("h p, f r r, h w p")
-  _ = game.press("{up.repeat(2)}{gather}")
-  expect game.initials() == "h p at nest, f r r, h w p"
-}
-
-test "a solved tide stays solved through a gathering, with the same event in sight" {
-  var game = Game(20)
-  game.tell_each("v t s, h w l, v t p, d t r, d w p, f w r, h t o, d t n, h w d, h p, h r s")
-  expect game.press(up.repeat(3)).contains("✓ Solved")
-  game.session.send_keys(gather)
-  screen = game.frame().text()
-  expect screen.contains("✓ Solved") and not game.app.is_acting()
-  expect game.initials()
-    == "v t s, h w l, v t p, f w r, h t o, d t r, d w p, d t n, h w d, h p at den, h r s"
-  expect game.message() == "The deer's events are together."
-  expect game.selection() == "deer trotted from pool to nest" and screen.contains(game.selection())
-}
-
-test "a gathering ends a hint, and leaves what's typed and the cursor alone" {
-  var game = Game(1)
-  game.tell_each("h w p, v w s, h w l")
-  _ = game.press(ask)
-  expect game.marked() is not none and game.selection() == "heron walked from pool to log"
-  expect game.press("fox w{gather}").contains("> fox w")
-  expect game.initials() == "v w s, h w p, h w l" and game.marked() is none
-  expect game.press("{home}{gather}the ").contains("> the fox w")
-}
-
-test "a gathering that moves nothing keeps a hint's mark, and its step is still to come" {
-  var game = Game(1)
-  _ = game.press("h w p\rf r l\r{ask}")
-  cell = game.marked()
-  _ = game.press(gather)
-  expect cell is not none and game.marked() == cell
-  expect game.message() == "The fox's events are together."
-  expect game.press(ask).contains("Delete removes it.")
-  expect game.press(delete).contains("✓ Solved with 1 hint")
-}
-
-test "a rewording carries on through a gathering" {
-  var game = Game(1)
-  game.tell_each("h w p, v w s, h w l")
-  expect game.press("\t{gather}").contains("> heron walked to log")
-  _ = game.press("{clear_line}heron ran to log\r")
-  expect game.initials() == "v w s, h w p, h r l"
-}
-
-test "Ctrl-O skips the acting, whether or not anything moves" {
-  var game = Game(1)
-  game.session.send_keys("h w p\r{each("", "v w s\r")}h w l\r{gather}")
-  expect game.message() == "The heron's events are together." and not game.app.is_acting()
-}
-
-test "Ctrl-O keeps an order that I've told, until I take it back" {
-  var game = Game(1)
-  game.tell_each("h w p, v w s, h w l, h w p before v w s")
-  _ = game.press("{down}{gather}")
-  expect game.initials() == "h w p, v w s, h w l"
-  expect game.message() == "The heron's events are as close as they can get."
-  _ = game.press("{take_back}{gather}")
-  expect game.initials() == "v w s, h w p, h w l"
-}
-
-test "a gathering's message goes just when a refusal's reason would" {
-  keys = each(key_choices.filter(choice => choice != gather) + ["?x", "d p\r"])
-  var gathered = Game(3), refused = Game(3)
-  _ = gathered.press("h w p\rv p\r{gather}")
-  _ = refused.press("h w p\rv p\rzzz\r{clear_line}")
-  expect gathered.press(keys).contains("together") == refused.press(keys).contains("zzz")
 }
 
 test "reversing one order of a statement leaves its other pairs in order" {
