@@ -1,7 +1,10 @@
 // The helpers and plain models that the account's tests share, and then the simplest statements.
 import random
 import ./mud { Mud }
-import ./shorthand { account_of, after_rewording, after_telling, events_in, initials }
+import ./shorthand { account_of, after_telling, events_in, initials }
+
+// An account of any events, even ones that couldn't be typed, with no told orders.
+pub fn account_with(events: [Event]) -> Account { Account { events: copy events } }
 
 fn Account.tell_order(edit self, events: [Event]) {
   _ = @tell(Statement { clauses: events.map(event => Clause { event }), is_ordering: true })
@@ -23,7 +26,7 @@ const few_events: List<Event> =
 
 const few_starts: List<Place?> = [none, none, none, some(:den), some(:log), some(:oak)]
 
-fn draw_events(edit rng: random.Rng, count: Size) -> List<Event> {
+pub fn draw_events(edit rng: random.Rng, count: Size) -> List<Event> {
   List.filled_by(count, _ => few_events[rng.below(few_events.size)])
 }
 
@@ -44,10 +47,10 @@ fn draw_agreeing(edit rng: random.Rng, events: [Event], count: Size) -> List<Eve
   })
 }
 
-// The tests below hold every revision to the rules, with a plain model of where the animals are.
-data Step { event: Event, start: Place, end: Place }
+// A plain model of where the animals are, which shares no code with the program.
+pub data Step { event: Event, start: Place, end: Place }
 
-fn steps_of(events: [Event]) -> List<Step> {
+pub fn steps_of(events: [Event]) -> List<Step> {
   var steps = List<Step>()
   for event in events {
     start = steps.last_where(step => step.event.animal == event.animal)?.end else event.animal.home
@@ -57,7 +60,7 @@ fn steps_of(events: [Event]) -> List<Step> {
   steps
 }
 
-fn is_true_of(clauses: [Clause], events: [Event]) -> Bool {
+pub fn is_true_of(clauses: [Clause], events: [Event]) -> Bool {
   var found = 0
   for step in steps_of(events) {
     clause = clauses.get(found) else break
@@ -69,7 +72,7 @@ fn is_true_of(clauses: [Clause], events: [Event]) -> Bool {
 
 // Checks that the statement is now true, that each step in `kept` still ends at its place, and that
 // nothing was made up.
-fn check_revision(before: [Event], kept: [Step], told: Statement, after: [Event], last: Size) {
+pub fn check_revision(before: [Event], kept: [Step], told: Statement, after: [Event], last: Size) {
   expect is_true_of(told.clauses, after[..last + 1]) and told.clauses.last()?.event == after[last]
   var left = steps_of(after).map(step => (step.event, step.end))
   for step in kept {
@@ -84,8 +87,8 @@ fn check_revision(before: [Event], kept: [Step], told: Statement, after: [Event]
   }
 }
 
-fn check_telling(events: [Event], told: Statement) {
-  var account = Account { events }
+pub fn check_telling(events: [Event], told: Statement) {
+  var account = account_with(events)
   was_true = told.is_ordering and is_true_of(told.clauses, events)
   last = account.tell(told) catch e {
     expect account.events == events and not was_true
@@ -103,7 +106,7 @@ fn check_telling(events: [Event], told: Statement) {
 }
 
 fn check_rewording(events: [Event], at: Size, told: Statement) {
-  var account = Account { events }
+  var account = account_with(events)
   last = account.reword(at, told) catch _ {
     expect account.events == events
     return
@@ -157,11 +160,6 @@ test "an event that says where it starts goes back to when the animal was last t
     == "f r l, f p at log, f r o"
   expect after_telling(["fox ran to log then ran to den", "fox paused at den"])
     == "f r l, f r d, f p at den"
-}
-
-test "a pause just before a missed journey goes back with it" {
-  expect after_telling(["f r l", "fox paused then ran from den to oak"])
-    == "f p at den, f r o, f r l"
 }
 
 test "a statement that doesn't fit is refused whole" {
@@ -220,17 +218,6 @@ test "before and after place an event within one animal's journey" {
   expect after_telling(["f r l then r o", line]) == "f r l, f p at log, f r o"
 }
 
-test "a pause at one place isn't taken for a pause at another" {
-  expect after_telling(["fox paused", "fox ran to log then paused before vole paused"])
-    == "f p at den, f r l, f p at log, v p at reeds"
-}
-
-test "a pause can't be reworded to be at a place where its animal isn't" {
-  var account = account_of(["f r l then r o then p"])
-  line = each("fox paused at log", "fox paused after fox ran to log")
-  expect account.reword(2, statement.parse(line)) fails :elsewhere(:fox, :oak, :log)
-}
-
 test "an order that's already true changes nothing" {
   (told, line, last) = each(
     ("f r l then p at log then r o then p at oak", "fox paused before fox ran to oak", 2),
@@ -258,17 +245,12 @@ test "a journey that was made twice isn't reordered, if one of the two is in ord
     == "f r l, f r o, h w p, f r l"
 }
 
-test "a pause can go between two like journeys, though there's one after the second" {
-  expect after_telling(["f r l then r o then r l then p", "f r l before f p before f r l"])
-    == "f r l, f p at log, f r o, f r l, f p at log"
-}
-
 test "a clause with no from doesn't take the journey that a later clause needs" {
   (told, line) = each(
     ("f r l then p then r o then r l then r d then r l", "f p then r l then r from den to log"),
     ("f r d then p then r o then r d then r d", "f p then r o then r d then r from den to den"),
   )
-  var account = Account { events: events_in(told) }
+  var account = account_with(events_in(told))
   _ = account.tell(statement.parse("h w l before {line}"))
   expect account.events.filter(event => event.animal == :fox) == events_in(told)
 }
@@ -286,71 +268,6 @@ test "from is judged once the clauses before it are in place" {
   check_telling(events_in("f r l then p"), told)
 }
 
-test "a clause never means a pause that would have to change its place" {
-  expect after_telling(["f r l then p then r o then p", "f p before f r o before f r d"])
-    == "f r l, f p at log, f r o, f p at oak, f r d"
-  expect after_telling(["f r l then r o then p", "f p before f r o"])
-    == "f r l, f p at log, f r o, f p at oak"
-  expect after_telling(["v w l then p", "v p then p before v w l"])
-    == "v p at reeds, v p at reeds, v w l, v p at log"
-  expect after_telling(["f w o then p then r l then r o", "f p after f r o"])
-    == "f w o, f p at oak, f r l, f r o, f p at oak"
-}
-
-test "a journey that overtakes another doesn't drag along a pause from farther on" {
-  events = events_in("o w l then w l then t s then p then w l")
-  named = events_in("o w l then v p then o w l then p then w l")
-  check_telling(events, Statement {
-    clauses: named.map(event => Clause { event }),
-    is_ordering: true,
-  })
-}
-
-test "two pauses at one place can be put either side of another animal" {
-  expect after_telling(["h w p then f p then p", "f p before h w p before f p"])
-    == "f p at den, h w p, f p at den"
-}
-
-test "journeys that change order keep their pauses" {
-  line = each("f r o before f r l", "f r o then p before f r l then p")
-  expect after_telling(["f r l then p then r o then p", line])
-    == "f r o, f p at oak, f r l, f p at log"
-}
-
-test "rewording a journey takes its pause along only if it ends somewhere else" {
-  expect after_rewording("f r l then p", 0, "f r o") == "f r o, f p at oak"
-  expect after_rewording("f r l then p", 0, "f r l then r o") == "f r l, f p at log, f r o"
-  expect after_rewording("f r l then p", 0, "f w o then w l") == "f w o, f w l, f p at log"
-}
-
-test "rewording a pause can move it, but no other" {
-  expect after_rewording("f r l then r o then p", 2, "f p before f r o")
-    == "f r l, f p at log, f r o"
-  var account = account_of(["f p then p"])
-  expect account.reword(0, statement.parse("f r l then p")) fails :moves_pause(:fox, :den)
-}
-
-test "rewording with an after doesn't repeat the event that it comes after" {
-  expect after_rewording("f r l then r d then w o", 2, "fox ran to oak after fox ran to log")
-    == "f r l, f r d, f r o"
-  expect after_rewording("h w p then v w d", 1, "f r r after h w p") == "h w p, f r r"
-}
-
-test "rewording can change a gait so that a journey is like an earlier one" {
-  expect after_rewording("f r l then r o then w l", 2, "f r l before h w p")
-    == "f r l, f r o, f r l, h w p"
-}
-
-test "a rewording that would leave the next journey going nowhere is refused" {
-  line = each("f w o", "f w o before h p")
-  expect after_rewording("f r l then r o then h p", 0, line) fails :already_there(:fox, :oak)
-}
-
-test "a missed pause goes to the latest visit, though an earlier one would keep an overlap" {
-  expect after_telling(["h w p", "f r r then w d", "f p at den before h w p"])
-    == "f r r, f w d, f p at den, h w p"
-}
-
 type Mention = told(u8) | fresh(Event)
 
 test "a statement's events end up in its order, and no event is lost or made up" (
@@ -364,7 +281,7 @@ test "a statement's events end up in its order, and no event is lost or made up"
     :fresh(event) => event
   })
 
-  var account = Account { events }
+  var account = account_with(events)
   last = account.tell(Statement {
     clauses: named.map(event => Clause { event }),
     is_ordering,
@@ -388,7 +305,7 @@ test "putting one animal before another is never refused, and changes no trail" 
   if events.is_empty() { return }
   named = [events[one % events.size], events[other % events.size]]
   if named[0].animal == named[1].animal { return }
-  var account = Account { events }
+  var account = account_with(events)
   account.tell_order(named)
   expect is_in_order(named, account.events)
   expect story.trails(account.events).sorted_by(trail => Int(trail.event.animal))
@@ -411,7 +328,7 @@ test "any statement, told or reworded, is acted out in order and loses nothing" 
 }
 
 test "so is each of a run of statements, whatever orders the earlier ones told" (seed: Int) {
-  var rng = random.new(seed), account = Account { events: draw_events(edit rng, 3) }
+  var rng = random.new(seed), account = account_with(draw_events(edit rng, 3))
   for _ in 0..15 {
     clauses = draw_events(edit rng, 2 + rng.below(3))
       .map(event => Clause { event, start: few_starts[rng.below(few_starts.size)] })
@@ -442,7 +359,7 @@ test "an order that agrees with each animal's own is accepted, and changes no tr
       }
     }
 
-    var account = Account { events }
+    var account = account_with(events)
     _ = account.tell(Statement { clauses, is_ordering: true })
     expect steps_of(account.events).sorted_by(step => Int(step.event.animal))
       == steps_of(events).sorted_by(step => Int(step.event.animal))
@@ -473,7 +390,7 @@ test "putting one animal before another changes no other overlap, if any order c
       cell => not [early, late].all(at => acted[at].stamps.any(stamp => stamp.cell == cell))
     )
 
-    var account = Account { events }
+    var account = account_with(events)
     account.tell_order(named)
     if shows_the_same(account.events, before, others) { continue }
     expect not interleavings(events)
@@ -488,7 +405,7 @@ test "a new animal that's put before another changes only the cells that it trea
   own_prints = story.act_out([walks[0]])
   others = ground.all_cells.filter(cell => own_prints.at(cell) is none)
   for event in events {
-    var account = Account { events }
+    var account = account_with(events)
     account.tell_order([walks[0], event])
     expect shows_the_same(account.events, story.act_out(events), others)
   }
@@ -503,7 +420,7 @@ test "an order between animals is given up only if no order could keep them all"
   set_time_limit(120s)
   var rng = random.new(seed)
   walks = draw_walks(edit rng, 5)
-  var account = Account { events: walks[..rng.below(6)] }, standing = List<List<Event>>()
+  var account = account_with(walks[..rng.below(6)]), standing = List<List<Event>>()
   for _ in 0..8 {
     named = rng.sample(walks, 2)
     account.tell_order(named)
@@ -518,7 +435,7 @@ test "an order between animals is given up only if no order could keep them all"
 test "true statements about one animal all stay true, in whatever order they come" (seed: Int) {
   var rng = random.new(seed)
   truth = events_in("f r l then r o then r s then r n then r p then r r")
-  var account = Account { events: rng.sample(truth, rng.below(7)) }, said = List<List<Event>>()
+  var account = account_with(rng.sample(truth, rng.below(7))), said = List<List<Event>>()
   for _ in 0..6 {
     named = rng.sample(truth, 2 + rng.below(2)).sorted_by(event => truth.find(event) else 0)
     account.tell_order(named)
@@ -544,7 +461,7 @@ test "an order outlasts the moving, removing and rewording of events" {
 test "every pair of a statement's events stays in order until it's contradicted" (seed: Int) {
   set_time_limit(120s)
   var rng = random.new(seed)
-  var player = Player { account: Account { events: draw_walks(edit rng, 7) } }
+  var player = Player { account: account_with(draw_walks(edit rng, 7)) }
   for _ in 0..30 {
     (events, at) = (player.account.events, rng.below(player.account.events.size - 1))
     match rng.below(12) {
@@ -851,186 +768,8 @@ test "a missed pause or journey can be put in wherever the animal has been" (
       is_ordering: false,
     }
 
-    var account = Account { events }
+    var account = account_with(events)
     last = account.tell(told)
     check_revision(events, steps, told, account.events, last)
-  }
-}
-
-test "missed pauses are accepted wherever the animals are, in the statement's order" (seed: Int) {
-  var rng = random.new(seed)
-  for _ in 0..30 {
-    // The statement is true of a story, and the account is that story with some pauses left out.
-    var events = List<Event>(), clauses = List<Clause>(), named = List<Size>()
-    is_ordering = rng.chance(0.5)
-    for step in steps_of(draw_events(edit rng, 3 + rng.below(8))) {
-      if rng.chance(0.3) {
-        clauses.push(Clause { event: Event { ..step.event, action: :paused }, start: step.start })
-      }
-
-      if rng.chance(0.2) and (is_ordering or named.is_empty()) {
-        named.push(events.size)
-        clauses.push(Clause {
-          event: step.event,
-          start: if rng.chance(0.5) { step.start } else { none },
-        })
-      }
-
-      events.push(step.event)
-    }
-
-    if clauses.is_empty() { continue }
-    told = Statement { clauses, is_ordering }
-    var account = Account { events }
-    if not named.is_empty() and (not is_ordering or rng.chance(0.5)) {
-      _ = account.reword(named[rng.below(named.size)], told)
-    } else {
-      _ = account.tell(told)
-    }
-
-    expect is_true_of(clauses, account.events)
-    expect journeys_in(account.events) == journeys_in(events)
-  }
-}
-
-test "of two like clauses in a rewording, the one that can mean no other event replaces it" {
-  expect after_rewording(
-    "f r o then r l then r o",
-    2,
-    "f p at den before r o before r from log to oak",
-  ) == "f p at den, f r o, f r l, f r o"
-}
-
-test "a missed pause isn't held to a journey that's only like the reworded one" {
-  var account = Account { events: events_in("f r l then r l then r d then p then r o then r l") }
-  line = "f p at den then r from den to log then p at den then p before r l"
-  _ = account.reword(5, statement.parse(line))
-  expect initials(account.events)
-    == "f p at den, f r l, f r l, f r d, f p at den, f p at den, f r o, f r l"
-}
-
-test "a rewording can add a missed pause on either side of the selected one" {
-  line = "f p at den {each("then", "before")} p at log {each("then", "before")} p at den"
-  expect after_rewording("f r l then p then r d", 1, line)
-    == "f p at den, f r l, f p at log, f r d, f p at den"
-}
-
-test "a reworded pause goes to another visit to its place, to make way for a missed one" {
-  link = each("then", "before")
-  expect after_rewording("f r l then r d then p", 2, "f p {each("", "at den ")}{link} f p at log")
-    == "f p at den, f r l, f p at log, f r d"
-  expect after_rewording("f p then r l then r d", 0, "f p at log {link} f p at den")
-    == "f r l, f p at log, f r d, f p at den"
-}
-
-test "a new journey makes way for a missed pause, unless it's told as what happened next" {
-  expect after_telling(["f r l", "f r o before f p at log"]) == "f r o, f r l, f p at log"
-  expect after_telling(["f r l", "f r o then p at log"]) fails :elsewhere(:fox, :oak, :log)
-}
-
-test "a rewording can put a journey after a pause at a place that's only reached later" {
-  var account = account_of(["f w s", "f r o then p"])
-  _ = account.reword(0, statement.parse("f w s after f p at oak"))
-  expect initials(account.events) == "f r o, f p at oak, f w s"
-}
-
-test "journeys aren't reordered to make way for a pause" {
-  expect after_rewording(
-    "f p then r l then r d then r o",
-    0,
-    "f p at den after f r o",
-  ) fails :elsewhere(:fox, :oak, :den)
-}
-
-test "a missed journey can follow a missed pause, though the animal comes back" {
-  expect after_telling(["f r l then r d", "f p at den then r from log to oak"])
-    == "f p at den, f r l, f r o, f r d"
-}
-
-test "missed pauses are refused if the animal never visits their places in that order" {
-  var account = account_of(["v r l"])
-  line = "v p at log {each("then", "before")} v p at reeds"
-  expect account.tell(statement.parse(line)) fails :elsewhere(:vole, :log, :reeds)
-}
-
-fn journeys_in(events: [Event]) -> List<Step> {
-  steps_of(events).filter(step => step.event.is_journey()).sorted_by(step => Int(step.event.animal))
-}
-
-test "a missed stretch can be put in, whichever of its events says where it starts" {
-  events = events_in("f w l then h w p then f w o then f w s")
-  at = each(0, 2, 3)
-  place = steps_of(events)[at].start.name
-  link = each(" then ", " before ")
-  lead = each("", "f p{link}", "f p{link}f p{link}", "f p{link}v p{link}")
-  anchor = each("f p at {place}", "f r from {place} to reeds")
-  told = statement.parse("{lead}{anchor}{each("", "{link}f p", "{link}f r n")}")
-
-  var account = Account { events }
-  last = account.tell(told)
-  check_revision(events, steps_of(events), told, account.events, last)
-  expected = events[..at] + told.clauses.map(clause => clause.event) + events[at..]
-  expect account.events.filter(event => event.animal == :fox)
-    == expected.filter(event => event.animal == :fox)
-}
-
-test "any journey can be reworded to another gait, and nothing else changes" (
-  events: List<Event>,
-  gait: animals.Gait,
-) {
-  for at, step in steps_of(events) {
-    if step.start == step.end { continue }
-    event = Event { ..step.event, action: :went(gait, step.end) }
-    told = Statement { clauses: [Clause { event, start: step.start }], is_ordering: false }
-    var account = Account { events }
-    expect account.reword(at, told) == at
-    expect account.events == events[..at] + [event] + events[at + 1..]
-  }
-}
-
-test "adding a true before or after to a rewording makes no difference to it" {
-  events = events_in("f r l then h w p then f w o then v t d then f r s")
-  (at, other) = (each(0..events.size), each(0..events.size))
-  if at == other { return }
-  for event in events_in("f r o then f t r then h w o then h r p then v t n then d r l") {
-    var replaced = copy events
-    replaced[at] = event
-    (first, second) = (replaced[min(at, other)].words(), replaced[max(at, other)].words())
-    for line in ["{first} before {second}", "{second} after {first}"] {
-      var account = Account { events }
-      _ = account.reword(at, statement.parse(line)) catch _ {
-        expect steps_of(replaced).any(step => step.start == step.end)
-        continue
-      }
-
-      expect account.events == replaced
-    }
-  }
-}
-
-test "a true order moves nothing in a rewording, however many events are alike" (seed: Int) {
-  var rng = random.new(seed)
-  for _ in 0..30 {
-    events = draw_events(edit rng, 4 + rng.below(6))
-    named: List<Size> = rng.sample(List.filled_by(events.size, at => at), 2 + rng.below(3))
-    (at, steps) = (named[0], steps_of(events))
-    var expected = copy events
-    if steps[at].start != steps[at].end
-        and rng.chance(0.3)
-        and named[1..].all(other => events[other] != events[at]) {
-      expected[at].action = :went(:trotted, steps[at].end)
-    }
-
-    clauses = named.sorted().map(other => Clause {
-      event: expected[other],
-      start: if rng.chance(0.3) { steps[other].start } else { none },
-    })
-
-    var account = Account { events }
-    _ = account.reword(at, Statement { clauses, is_ordering: true })
-    expect account.events == expected
-    links = account.orders.links()
-    expect links.map(link => expected[link.later]) == clauses[1..].map(clause => clause.event)
-    expect links.any(link => link.earlier == at or link.later == at)
   }
 }

@@ -1,7 +1,5 @@
 // What the screen shows.
-import ./game {
-  Game, clear_line, delete, down, escape, gather, next_tide, previous_tide, shift_up, take_back, up,
-}
+import ./game { Game, escape, gather, shift_up, take_back, up }
 import ./screen { Hue, cells_where, check_glow, hue, my_patch, riverbed }
 import ./tides { TideNumber }
 
@@ -103,55 +101,6 @@ test "a refusal fits the screen, and quotes as much of a long word as there's ro
   // The margin takes one of the 80 columns, and a wide character may leave another spare.
   expect reason.ends_with(", not \"{word}\".")
     or (reason.ends_with(`…".`) and tui.display_width(reason) >= 78)
-}
-
-test "Enter keeps both pauses, when it's given an order that's already true" {
-  var game = Game(1)
-  _ = game.press("fox ran to log then paused at log then ran to oak then paused at oak\r")
-  screen = game.press("fox paused before fox ran to oak\r")
-  expect screen.count("fox paused at log") == 1 and screen.count("fox paused at oak") == 1
-  expect screen.contains("> What happened?")
-}
-
-test "Tab rewords an event where it stands, and Esc leaves it" {
-  var game = Game(3)
-  expect game.press("h t p\rf r r\r{up}\t").contains("> heron trotted to pool")
-  expect game.press("{clear_line}h w p{escape}").contains("heron trotted from nest to pool")
-  expect game.press("\t{down}{clear_line}h w p\r").contains("just how it happened")
-}
-
-test "rewording can add a before or an after" {
-  var game = Game(3)
-  expect game.press("f r r\rh w p\r\t before fox ran to reeds\r").contains("just how it happened")
-}
-
-test "going to another tide clears the line and ends a rewording" {
-  var game = Game(7)
-  _ = game.press("f r l\r{next_tide}h w p\r\t{previous_tide}")
-  expect game.app.draft == ""
-  _ = game.press("v w d\r")
-  expect game.initials() == "f r l, v w d"
-  _ = game.press(next_tide)
-  expect game.initials() == "h w p"
-}
-
-test "removing an event ends its rewording" {
-  var game = Game(7)
-  _ = game.press("f r l\rh w p\r\t{clear_line}{delete}v w d\r")
-  expect game.initials() == "f r l, v w d"
-}
-
-test "a rewording goes along with its event when that's moved" {
-  var game = Game(7)
-  _ = game.press("f r l\rh w p\r\t{shift_up}{clear_line}v w d\r")
-  expect game.initials() == "v w d, f r l"
-}
-
-test "in a rewording, a clause with from isn't about a journey that starts somewhere else" {
-  var game = Game(7)
-  _ = game.press("f r l then r o then w s\rh w p\r{up}\t{clear_line}")
-  _ = game.press("fox ran from oak to log before heron walked to den\r")
-  expect game.initials() == "f r l, f r o, f r l, h w p, h w d"
 }
 
 test "the line of keys fits the screen" {
@@ -351,37 +300,6 @@ test "reversing one order of a statement leaves its other pairs in order" {
   expect game.message() == "The heron's events are as close as they can get."
 }
 
-test "adding a true order to a rewording moves nothing, and is one change" {
-  var game = Game(232)
-  solution =
-    "d p at oak, d w s, v t n, h r p, d w p, d p at pool, f p at den, o t d, f r l, h w r, f r o"
-  game.tell_each(solution)
-  solved = game.account()
-  expect game.press("{up.repeat(8)}\t after deer paused\r").contains("✓ Solved")
-  expect game.initials() == solution and game.account() != solved
-  _ = game.press(take_back)
-  expect game.account() == solved
-}
-
-test "adding a true order to a rewording makes up no pause" {
-  var game = Game(1)
-  _ = game.press("f r o then r d then p then r o\r\t after fox paused at den\r")
-  expect game.initials() == "f r o, f r d, f p at den, f r o" and game.app.notice is none
-}
-
-test "missed pauses are accepted though the animal comes back" {
-  var game = Game(1)
-  second = each("then paused at log", "before vole paused at log")
-  game.tell_each("v r l then t r, vole paused at reeds {second}")
-  expect game.initials() == "v p at reeds, v r l, v p at log, v t r"
-}
-
-test "a rewording can add a missed pause though the animal comes back" {
-  var game = Game(1)
-  _ = game.press("f r r then r d\r\t after fox paused at den\r")
-  expect game.initials() == "f p at den, f r r, f r d"
-}
-
 test "a new event goes early enough to keep a told order" {
   var game = Game(6)
   _ = game.press("otter walked to stone before vole walked to log\r")
@@ -430,22 +348,6 @@ test "capitals, punctuation, short names and the other words for a pause are und
   expect game.initials() == "f t l, f p at log, h w p, h p at pool, v p at reeds"
 }
 
-test "a pause means the latest like it, even against a told order, unless it says where" {
-  var game = Game(1)
-  game.tell_each("d p then w s, v t n then d p, d p before o w s before v t n")
-  expect game.initials() == "d p at oak, d w s, d p at stone, o w s, v t n"
-  _ = game.press("{take_back}d p at oak before o w s before v t n\r")
-  expect game.initials() == "d p at oak, d w s, o w s, v t n, d p at stone"
-}
-
-test "a reworded pause is where its statement last left the animal, unless it says where" {
-  var game = Game(1)
-  _ = game.press("f r l then r o then p\r\t after fox ran to log\r")
-  expect game.message() == "By your account the fox is at the oak then, not the log."
-  _ = game.press("{clear_line}fox paused at oak after fox ran to log\r")
-  expect game.app.draft == "" and game.initials() == "f r l, f r o, f p at oak"
-}
-
 test "a new event goes straight after its animal's named one, and is refused if it goes nowhere" {
   var game = Game(1)
   game.tell_each("f r l, f r o, f r l before f r s")
@@ -454,28 +356,9 @@ test "a new event goes straight after its animal's named one, and is refused if 
   expect game.message() == "The fox would already be at the oak."
 }
 
-test "a rewording is refused if it names another event just like the selected one" {
-  var game = Game(1)
-  _ = game.press("f r l then r o then r l\r\t{clear_line}")
-  _ = game.press("fox walked to log after fox ran from den to log\r")
-  expect game.message() == "By your account the fox is at the oak then, not the den."
-  _ = game.press("{clear_line}fox walked to log\r")
-  expect game.initials() == "f r l, f r o, f w l"
-}
-
 test "a statement doesn't rearrange the journeys that it doesn't name" {
   var game = Game(1)
   game.tell_each("f r l then r o then r d, fox ran to den before fox ran to log")
   expect game.message() == "The fox would already be at the den."
   expect game.initials() == "f r l, f r o, f r d"
-}
-
-test "Enter on an empty rewording stays on a solved tide, and there's no tide before the first" {
-  var game = Game(1)
-  expect game.press("h w p\r").contains("✓ Solved")
-  expect game.press("\t{clear_line}\r").contains("✓ Solved")
-  expect game.app.tide.number == 1 and not game.app.is_rewording
-  _ = game.press(take_back)
-  expect game.initials() == ""
-  expect game.press("fox w{previous_tide}").contains("> fox w") and game.app.tide.number == 1
 }
