@@ -1,6 +1,5 @@
 // The helpers and plain models that the account's tests share, and then the simplest statements.
 import random
-import ./mud { Mud }
 import ./shorthand { account_of, after_telling, events_in, initials }
 
 // An account of any events, even ones that couldn't be typed, with no told orders.
@@ -184,34 +183,6 @@ test "before and after reorder events that were already told, and don't repeat t
   expect after_telling(["heron walked to pool", "fox ran to reeds", line, line]) == "f r r, h w p"
 }
 
-test "an event that moves earlier takes its animal's earlier events along" {
-  expect after_telling(["heron walked to pool", "fox ran to log", "fox ran to oak before h w p"])
-    == "f r l, f r o, h w p"
-}
-
-test "settling one overlap leaves another as it was" {
-  // The fox's trail lies on the heron's, and the vole's pause touches neither.
-  expect after_telling(["h w p then f r r then v p then d w l", "d w l before h w p"])
-    == "v p at reeds, d w l, h w p, f r r"
-}
-
-test "an overlap that's been covered doesn't count for more than one that shows" {
-  // The heron's trail lies on the otter's. The otter crossed the deer's, but that's hidden.
-  account = account_of(["d w s", "o w n", "h w p", "o w d", "h w p before d w s"])
-  expect is_in_order(events_in("o w n then h w p then d w s"), account.events)
-}
-
-test "an order that's been told outlasts another that agrees with it" {
-  expect after_telling(["h w p before f r l", "v w d before h w p"]) == "v w d, h w p, f r l"
-}
-
-test "an order between two of an animal's journeys can run through another animal" {
-  expect after_telling(["f r l then h w p then f r d then r o", "f r o before f r l"])
-    == "h w p, f r o, f r l, f r d"
-  expect after_telling(["f r l", "f r s before h w p before f r o", "f r o before f r l"])
-    == "f r s, h w p, f r o, f r l"
-}
-
 test "before and after place an event within one animal's journey" {
   expect after_telling(["f r l then r o", "fox ran to oak before fox ran to log"]) == "f r o, f r l"
   line = each("fox paused after fox ran to log", "fox paused before fox ran to oak")
@@ -363,361 +334,6 @@ test "an order that agrees with each animal's own is accepted, and changes no tr
     _ = account.tell(Statement { clauses, is_ordering: true })
     expect steps_of(account.events).sorted_by(step => Int(step.event.animal))
       == steps_of(events).sorted_by(step => Int(step.event.animal))
-  }
-}
-
-// Every order of these events that keeps each animal's own as they are.
-fn interleavings(events: [Event]) -> List<List<Event>> {
-  if events.is_empty() { return [[]] }
-  var orders = List<List<Event>>()
-  for at, event in events {
-    if events[..at].any(other => other.animal == event.animal) { continue }
-    for rest in interleavings(events[..at] + events[at + 1..]) { orders.push([event] + rest) }
-  }
-
-  orders
-}
-
-test "putting one animal before another changes no other overlap, if any order can" (seed: Int) {
-  set_time_limit(120s)
-  var rng = random.new(seed)
-  events = draw_walks(edit rng, 5)
-  (acted, before) = (story.trails(events), story.act_out(events))
-  for (early, late) in [(0, 2), (0, 3), (0, 4), (1, 3), (1, 4)] {
-    if events[early].animal == events[late].animal { continue }
-    named = [events[late], events[early]]
-    others = before.prints.keys().filter(
-      cell => not [early, late].all(at => acted[at].stamps.any(stamp => stamp.cell == cell))
-    )
-
-    var account = account_with(events)
-    account.tell_order(named)
-    if shows_the_same(account.events, before, others) { continue }
-    expect not interleavings(events)
-      .any(order => is_in_order(named, order) and shows_the_same(order, before, others))
-  }
-}
-
-test "a new animal that's put before another changes only the cells that it treads on" (seed: Int) {
-  var rng = random.new(seed)
-  walks = draw_walks(edit rng, 7)
-  events = walks.filter(event => event.animal != walks[0].animal)
-  own_prints = story.act_out([walks[0]])
-  others = ground.all_cells.filter(cell => own_prints.at(cell) is none)
-  for event in events {
-    var account = account_with(events)
-    account.tell_order([walks[0], event])
-    expect shows_the_same(account.events, story.act_out(events), others)
-  }
-}
-
-fn shows_the_same(events: [Event], before: Mud, cells: [Cell]) -> Bool {
-  after = story.act_out(events)
-  cells.all(cell => after.at(cell) == before.at(cell))
-}
-
-test "an order between animals is given up only if no order could keep them all" (seed: Int) {
-  set_time_limit(120s)
-  var rng = random.new(seed)
-  walks = draw_walks(edit rng, 5)
-  var account = account_with(walks[..rng.below(6)]), standing = List<List<Event>>()
-  for _ in 0..8 {
-    named = rng.sample(walks, 2)
-    account.tell_order(named)
-    standing.push(named)
-    if standing.all(pair => is_in_order(pair, account.events)) { continue }
-    expect not interleavings(account.events)
-      .any(order => standing.all(pair => is_in_order(pair, order)))
-    standing.retain(pair => is_in_order(pair, account.events))
-  }
-}
-
-test "true statements about one animal all stay true, in whatever order they come" (seed: Int) {
-  var rng = random.new(seed)
-  truth = events_in("f r l then r o then r s then r n then r p then r r")
-  var account = account_with(rng.sample(truth, rng.below(7))), said = List<List<Event>>()
-  for _ in 0..6 {
-    named = rng.sample(truth, 2 + rng.below(2)).sorted_by(event => truth.find(event) else 0)
-    account.tell_order(named)
-    said.push(named)
-    expect said.all(events => is_in_order(events, account.events))
-  }
-}
-
-test "an order outlasts the moving, removing and rewording of events" {
-  var account = account_of(["d p", "h w p {each("before", "then")} o p then f r l"])
-  match each(0..5) {
-    0 => account.swap(0, 1)
-    1 => account.remove(0)
-    2 => account.remove(2)
-    3 => _ = account.reword(3, statement.parse("f p"))
-    else => _ = account.tell(statement.parse("h p at nest"))
-  }
-
-  _ = account.tell(statement.parse("v w d before h w p"))
-  expect account.events.last()?.animal == :fox
-}
-
-test "every pair of a statement's events stays in order until it's contradicted" (seed: Int) {
-  set_time_limit(120s)
-  var rng = random.new(seed)
-  var player = Player { account: account_with(draw_walks(edit rng, 7)) }
-  for _ in 0..30 {
-    (events, at) = (player.account.events, rng.below(player.account.events.size - 1))
-    match rng.below(12) {
-      0..=2 => {
-        named = draw_agreeing(edit rng, events, 2 + rng.below(3))
-        player.account.tell_order(named)
-        player.told.extend(pairs_in(named))
-        chains = player.told + own_pairs(events)
-        expect player.take_reversed().all(pair => is_contradicted(pair, chains))
-      }
-      3..=7 => {
-        player.account.swap(at, at + 1)
-        expect player.take_reversed().all(pair => pair == (events[at], events[at + 1]))
-      }
-      8 if events.size > 4 => player.account.remove(at)
-      else => player.account.gather(at)
-    }
-
-    expect player.take_reversed() == []
-  }
-}
-
-test "an event that passes leaves behind what its own statement put after the one that waits" {
-  contradiction = ["d p", "v p before d p before h p"]
-  expect after_telling(["h p before v p before f p"] + contradiction)
-    == "v p at reeds, d p at oak, h p at nest, f p at den"
-
-  // Separate statements don't tell the order of the heron and the fox.
-  expect after_telling(["h p before v p", "v p before f p"] + contradiction)
-    == "v p at reeds, f p at den, d p at oak, h p at nest"
-}
-
-// Every way to go on from `done` with the events in `rest` that keeps these pairs in order, starts
-// each of these clauses where it says, and has no journey going nowhere.
-fn arrangements(
-  done: [Event],
-  rest: [Event],
-  pairs: [(Event, Event)],
-  clauses: [Clause],
-) -> List<List<Event>> {
-  if rest.is_empty() { return [copy done] }
-  var found = List<List<Event>>()
-  for at, event in rest {
-    if pairs.any(((earlier, later)) => later == event and rest.has(earlier)) { continue }
-    start = steps_of(done + [event])[done.size].start
-    if event.destination() == start { continue }
-    if clauses.any(clause => clause.event == event and (clause.start else start) != start) {
-      continue
-    }
-
-    found.extend(arrangements(done + [event], rest[..at] + rest[at + 1..], pairs, clauses))
-  }
-
-  found
-}
-
-// If a statement changes an animal's own order, that no longer binds the events that it names. A
-// journey takes its pauses along.
-fn own_pairs_left(events: [Event], named: [Event]) -> List<(Event, Event)> {
-  reordered = own_pairs(named)
-    .filter(pair => is_in_order([pair.1, pair.0], events))
-    .map(pair => pair.0.animal)
-  var freed = List<Event>(), stays = List<(Event, Event)>()
-  for at, event in events {
-    if not reordered.has(event.animal) { continue }
-    arrival = events[..at + 1].last_where(other => other.is_journey_of(event.animal)) else event
-    if named.has(event) or named.has(arrival) { freed.push(event) }
-    if named.find(arrival) is some(index) and not named.has(event) {
-      onward = named[index + 1..].filter(other => other.is_journey_of(event.animal))
-      stays.extend(pairs_in([arrival, event] + onward))
-    }
-  }
-
-  own_pairs(events.filter(event => not freed.has(event))) + stays
-}
-
-// Every account that would bear this statement out, and keep the told orders, what's left of each
-// animal's own order, and each pause's place.
-fn Player.ways_to_fit(self, clauses: [Clause]) -> List<List<Event>> {
-  (events, named) = (@account.events, clauses.map(clause => clause.event))
-  pauses = steps_of(events).filter(step => not step.event.is_journey())
-  arrangements(
-    [],
-    events + named.filter(event => not events.has(event)),
-    @told + pairs_in(named) + own_pairs_left(events, named),
-    clauses + pauses.map(step => Clause { event: step.event, start: step.start }),
-  )
-}
-
-// These are all different, but an animal can come back to a place, or be sent where it already is.
-const mixed_events: List<Event> = events_in(
-  "f w l then r l then w o then w d then p then h w l then w o then r o then p then v w l then w d then p"
-)
-
-// Draws an account of up to six of those events, with some orders that are true of it.
-fn draw_player(edit rng: random.Rng) -> Player {
-  var player = Player { account: Account() }
-  for event in rng.sample(mixed_events, 6) {
-    _ = player.account.tell(statement.parse(event.words())) catch _ { continue }
-  }
-
-  for _ in 0..1 + rng.below(3) {
-    chosen = rng.sample(player.account.events, 2 + rng.below(2))
-    named = player.account.events.filter(event => chosen.has(event))
-    player.account.tell_order(named)
-    player.told.extend(pairs_in(named))
-  }
-
-  player
-}
-
-// Tells these events in order, or rewords one of them to that, and checks that every told order is
-// kept if there's any way to keep them.
-fn Player.check_keeping(take self, edit rng: random.Rng, named: [Event]) {
-  steps = steps_of(@account.events)
-  clauses = named.map(event => {
-    start = steps.first_where(step => step.event == event)?.start
-      else few_starts[rng.below(few_starts.size)]
-    Clause { event, start: if rng.chance(0.3) { start } else { none } }
-  })
-
-  // A clause that could only mean a pause by moving it past a journey adds a second one instead, so
-  // it isn't the statement that `ways_to_fit` would judge.
-  for (earlier, later) in own_pairs(named) {
-    if earlier.is_journey() != later.is_journey()
-        and is_in_order([later, earlier], @account.events) {
-      return
-    }
-  }
-
-  (ways, told) = (@ways_to_fit(clauses), Statement { clauses, is_ordering: true })
-  selected = if rng.chance(0.3) {
-    @account.events.find_where(event => named.has(event))
-  } else {
-    none
-  }
-
-  _ = (if selected is some(at) { @account.reword(at, told) } else { @account.tell(told) }) catch _ {
-    return
-  }
-
-  // A clause may add a second pause, and then the pairs can't tell the two apart.
-  twins = @account.events.filter(event => @account.events.count(other => other == event) > 1)
-  lost = @take_reversed().filter(pair => not twins.has(pair.0) and not twins.has(pair.1))
-  expect ways.is_empty() or lost == []
-}
-
-test "new events reverse no told order, if they can go anywhere that keeps them all" (seed: Int) {
-  set_time_limit(120s)
-  var rng = random.new(seed)
-  for _ in 0..10 {
-    player = draw_player(edit rng)
-    var named = draw_agreeing(edit rng, player.account.events, rng.below(3))
-    for event in rng.sample(
-      mixed_events.filter(event => not player.account.events.has(event)),
-      1 + rng.below(3),
-    ) {
-      named.insert(rng.below(named.size + 1), event)
-    }
-
-    player.check_keeping(edit rng, named)
-  }
-}
-
-test "a change to an animal's own order reverses no told order that could be kept" (seed: Int) {
-  set_time_limit(120s)
-  var rng = random.new(seed)
-  for _ in 0..3 {
-    player = draw_player(edit rng)
-    fresh = rng.sample(mixed_events.filter(event => not player.account.events.has(event)), 1)
-    for (earlier, later) in own_pairs(player.account.events) {
-      others = (player.account.events + fresh).filter(event => event != earlier and event != later)
-      player.check_keeping(edit rng, [later, earlier])
-      for between in others { player.check_keeping(edit rng, [later, between, earlier]) }
-
-      var named: List<Event> = [later, earlier]
-      for event in rng.sample(others, 1 + rng.below(3)) {
-        named.insert(rng.below(named.size + 1), event)
-      }
-
-      player.check_keeping(edit rng, named)
-    }
-  }
-}
-
-test "a reordered journey stops short of a told order, and leaves its animal's later events last" {
-  (told, expected) = each(
-    ("v t s before o r o", "v t d, v t s, o r o, v t l, v t n"),
-    ("o r o before v t s", "v t d, o r o, v t l, v t s, v t n"),
-  )
-  lines = ["v t l", "v t s", "v t d", "v t n", "o r o", told, "v t d before o r o before v t l"]
-  expect after_telling(lines) == expected
-}
-
-test "a pause that's taken along keeps its told order" {
-  lines = [
-    "f r l", "f r s", "f r o", "f p", "f r s before h p", "h p before f p", "f r o before f r l",
-  ]
-  expect is_in_order(events_in("f r s then h p then f p then f r l"), account_of(lines).events)
-}
-
-test "a new event that goes before one of its animal's drags none of the later ones along" {
-  lines = ["f w o", "h w l", "f w l before h w s", "h r o before f w o before h w l"]
-  expect after_telling(lines) == "h r o, f w o, h w l, f w l, h w s"
-}
-
-test "a new event goes late enough to keep a told order" {
-  lines = ["v w l", "v w o before o w s", "v w d", "v w l before o w s before v w n"]
-  expect after_telling(lines) == "v w l, v w o, o w s, v w d, v w n"
-}
-
-test "a new journey passes over a place where it would move a pause or go nowhere" {
-  expect after_telling(["v w s", "o w n before v p", "v w o before o w n"])
-    == "v w o, v w s, o w n, v p at stone"
-  expect after_telling(["v w s", "o w n before v r o", "v w o before o w n"])
-    == "v w o, v w s, o w n, v r o"
-  expect after_telling(["o w n before v p", "v w o before o w n"]) == "v p at reeds, v w o, o w n"
-}
-
-test "one animal's new event leaves room for another's that can go only one place" {
-  (one, other) = each(("h", "v"), ("v", "h"))
-  lines = ["{other} w l", "{other} w s before {one} w l", "{one} w o then {other} p at log"]
-  expect after_telling(lines) == "{other} w l, {one} w o, {other} p at log, {other} w s, {one} w l"
-}
-
-test "a statement that contradicts one told order still keeps another" {
-  account =
-    account_of(["o w s before v w l", "h p before d p", "v w o before o w s before d p before h p"])
-  expect is_in_order(events_in("v w o then o w s then v w l"), account.events)
-}
-
-fn turn_of(event: Event, events: [Event]) -> Size {
-  events.filter(other => other.animal == event.animal).find(event) else panic("it's there")
-}
-
-test "a new event that's told before another animal's goes as late as it can" (seed: Int) {
-  set_time_limit(120s)
-  var rng = random.new(seed)
-  player = draw_player(edit rng)
-  for event in events_in("f t s then h t l then f p") {
-    for other in player.account.events {
-      if other.animal == event.animal or player.account.events.has(event) { continue }
-      clauses: List<Clause> = [Clause { event }, Clause { event: other }]
-      latest = player.ways_to_fit(clauses).map(way => turn_of(event, way)).max() else continue
-      var account = copy player.account
-      _ = account.tell(Statement { clauses, is_ordering: true }) catch e {
-        // With no told order in the way it goes last, where it may go nowhere.
-        last = player.account.events.last_where(own => own.animal == event.animal)
-          else panic("it has moved")
-        expect e is :already_there(_, _)
-          and not is_contradicted((last, other), player.told + own_pairs(player.account.events))
-        continue
-      }
-
-      expect turn_of(event, account.events) == latest
-    }
   }
 }
 

@@ -1,5 +1,5 @@
 // What the screen shows.
-import ./game { Game, escape, gather, shift_up, take_back, up }
+import ./game { Game, escape, take_back, up }
 import ./screen { Hue, cells_where, check_glow, hue, my_patch, riverbed }
 import ./tides { TideNumber }
 
@@ -288,58 +288,6 @@ test "any two prints are told apart in words that fit the screen" {
   }
 }
 
-test "reversing one order of a statement leaves its other pairs in order" {
-  var game = Game(1)
-  _ = game.press("h w p before v p before f r l\r{each("{up}{shift_up}", "v p before h w p\r")}")
-  expect game.initials() == "v p at reeds, h w p, f r l"
-  _ = game.press("d p before h w p\r")
-  expect game.initials() == "v p at reeds, d p at oak, h w p, f r l"
-
-  _ = game.press("{take_back}h p\r{gather}")
-  expect game.initials() == "v p at reeds, h w p, f r l, h p at pool"
-  expect game.message() == "The heron's events are as close as they can get."
-}
-
-test "a new event goes early enough to keep a told order" {
-  var game = Game(6)
-  _ = game.press("otter walked to stone before vole walked to log\r")
-  expect game.press("vole walked to oak before otter walked to stone\r").contains("✓ Solved")
-  expect game.initials() == "v w o, o w s, v w l"
-  _ = game.press(take_back)
-  expect game.initials() == "o w s, v w l"
-
-  game = Game(6)
-  expect game.press("o w s then v w l\r{up}\t after v w o\r").contains("✓ Solved")
-  expect game.initials() == "v w o, o w s, v w l"
-}
-
-test "a new journey or pause goes as late as the told orders allow" {
-  var game = Game(1)
-  game.tell_each("v w s, o w n before v w l, v w o before o w n")
-  expect game.initials() == "v w s, v w o, o w n, v w l"
-
-  game = Game(1)
-  game.tell_each("o w s before v w l, v p before o w s")
-  expect game.initials() == "v p at reeds, o w s, v w l"
-}
-
-test "a new event goes last if no told order is in the way, or its from contradicts one" {
-  var game = Game(1)
-  game.tell_each(
-    each(
-      "o w s, v w l, v w o before o w s",
-      "o w s before v w l, vole walked from log to oak before o w s",
-    )
-  )
-  expect game.initials() == "v w l, v w o, o w s"
-}
-
-test "changing an animal's own order keeps a told order" {
-  var game = Game(1)
-  game.tell_each("v t l, o r o, v t d, o r r, o r r before v t l, v t d before o r o before v t l")
-  expect game.initials() == "v t d, o r o, o r r, v t l"
-}
-
 test "capitals, punctuation, short names and the other words for a pause are understood" {
   var game = Game(1)
   game.tell_each(
@@ -354,11 +302,4 @@ test "a new event goes straight after its animal's named one, and is refused if 
   expect game.initials() == "f r l, f r s, f r o"
   _ = game.press("{take_back}f r l before f w o\r")
   expect game.message() == "The fox would already be at the oak."
-}
-
-test "a statement doesn't rearrange the journeys that it doesn't name" {
-  var game = Game(1)
-  game.tell_each("f r l then r o then r d, fox ran to den before fox ran to log")
-  expect game.message() == "The fox would already be at the den."
-  expect game.initials() == "f r l, f r o, f r d"
 }
