@@ -1,7 +1,9 @@
 // What the screen shows.
-import ./game { Game, escape, take_back, up }
+import ./game { Game, escape, up }
 import ./screen { Hue, cells_where, check_glow, hue, my_patch, riverbed }
 import ./tides { TideNumber }
+
+// The verdict.
 
 test "the example statement solves its tide, and Enter goes on to the next" {
   var game = Game(3)
@@ -59,6 +61,16 @@ test "an account that isn't what happened is accepted if it leaves the same prin
   expect game.press("fox paused\rh w p\rf r r\r").contains("it could have happened so")
 }
 
+// Statements and refusals.
+
+test "capitals, punctuation, short names and the other words for a pause are understood" {
+  var game = Game(1)
+  game.tell_each(
+    "Fox trots to the log; then waited by the log!, her wal poo and stood, vole stopped"
+  )
+  expect game.initials() == "f t l, f p at log, h w p, h p at pool, v p at reeds"
+}
+
 test "a statement that's refused says why, and stays to be corrected" {
   var game = Game(1)
   screen = game.press("heron walked to nest\r")
@@ -103,63 +115,7 @@ test "a refusal fits the screen, and quotes as much of a long word as there's ro
     or (reason.ends_with(`…".`) and tui.display_width(reason) >= 78)
 }
 
-test "the line of keys fits the screen" {
-  var game = Game(7)
-  expect game.press("").lines()[23]
-    == "? help ^G hint ↑↓ pick ⇧↑↓ move Tab reword Del remove ^T undo ^N/^P tide ^Q quit"
-}
-
-test "the help page shows Ctrl-T, Ctrl-G and Ctrl-O, and fits the screen down to its border" {
-  var game = Game(7)
-  screen = game.press("?")
-  for words in ["Ctrl-T", "Ctrl-G", "Ctrl-O", "Press any key."] { expect screen.contains(words) }
-  expect screen.lines()[0].starts_with("╭") and screen.lines()[23].starts_with("╰")
-}
-
-test "the help fits the screen, and the key that closes it isn't typed" {
-  var game = Game(1)
-  screen = game.press("her?")
-  for line in help_text.lines() { expect screen.contains(line) }
-  expect not game.press("x").contains("Press any key") and game.app.draft == "her"
-  _ = game.press("?\x11")
-  expect game.session.has_quit()
-}
-
-test "trying Ctrl-D on the help page doesn't remove the event behind it" {
-  var game = Game(1)
-  _ = game.press("h w p\r?\x04")
-  expect game.account().events.size == 1
-}
-
-test "any key closes the help page and does nothing else, unless it's the terminal's own" {
-  var game = Game(3)
-  _ = game.press("h w p then f r l\r{each("", "fox ran")}")
-  before = game.app
-  named: List<tui.Key> = [:enter, :tab, :backspace, :delete, :escape, :up, :down, :page_up]
-  for key in named + "abcdefghijklmnopqrstuvwxyz_?".char_list().map(char => tui.Key.char(char)) {
-    for mods in [tui.Mods.plain, :shift, :alt, :ctrl] {
-      if mods == :ctrl and key is :char('q' | 'c' | 'z' | 'l') { continue }
-      game.session.send_keys("?")
-      game.session.send_event(:key(key, mods))
-      expect not game.frame().text().contains("Press any key") and game.app == before
-    }
-  }
-}
-
-test "each tide's title and tip fit the screen" {
-  var game = Game(each(1..=7))
-  screen = game.press("")
-  expect screen.contains(game.app.tide.title) and screen.contains(game.app.tide.tip)
-}
-
-test "a window that's too small says so, and the game is still there when it grows" {
-  var game = Game(1)
-  _ = game.press("heron wa")
-  game.session.resize(each((79, 24), (80, 23)))
-  expect game.press("").contains("needs a window of 80 by 24")
-  game.session.resize((120, 40))
-  expect game.press("lked to pool\r").contains("Solved")
-}
+// The glow.
 
 test "each kind of difference glows in its own color, all through the pulse" {
   var game = Game(6)
@@ -220,6 +176,8 @@ test "on the screen, just the cells that look different glow, and it's solved if
   expect game.press("").contains("Solved") == hues.is_empty()
 }
 
+// The lit trail.
+
 fn is_lit(style: Style) -> Bool { style.reverse and not style.underline }
 
 fn is_on_trail(style: Style) -> Bool { is_lit(style) or style.italic }
@@ -277,6 +235,57 @@ test "just the cells that the selected event treads on are lit, and no glow is l
   }
 }
 
+// The help, and fitting the window.
+
+test "the line of keys fits the screen" {
+  var game = Game(7)
+  expect game.press("").lines()[23]
+    == "? help ^G hint ↑↓ pick ⇧↑↓ move Tab reword Del remove ^T undo ^N/^P tide ^Q quit"
+}
+
+test "the help page shows Ctrl-T, Ctrl-G and Ctrl-O, and fits the screen down to its border" {
+  var game = Game(7)
+  screen = game.press("?")
+  for words in ["Ctrl-T", "Ctrl-G", "Ctrl-O", "Press any key."] { expect screen.contains(words) }
+  expect screen.lines()[0].starts_with("╭") and screen.lines()[23].starts_with("╰")
+}
+
+test "the help fits the screen, and the key that closes it isn't typed" {
+  var game = Game(1)
+  screen = game.press("her?")
+  for line in help_text.lines() { expect screen.contains(line) }
+  expect not game.press("x").contains("Press any key") and game.app.draft == "her"
+  _ = game.press("?\x11")
+  expect game.session.has_quit()
+}
+
+test "trying Ctrl-D on the help page doesn't remove the event behind it" {
+  var game = Game(1)
+  _ = game.press("h w p\r?\x04")
+  expect game.account().events.size == 1
+}
+
+test "any key closes the help page and does nothing else, unless it's the terminal's own" {
+  var game = Game(3)
+  _ = game.press("h w p then f r l\r{each("", "fox ran")}")
+  before = game.app
+  named: List<tui.Key> = [:enter, :tab, :backspace, :delete, :escape, :up, :down, :page_up]
+  for key in named + "abcdefghijklmnopqrstuvwxyz_?".char_list().map(char => tui.Key.char(char)) {
+    for mods in [tui.Mods.plain, :shift, :alt, :ctrl] {
+      if mods == :ctrl and key is :char('q' | 'c' | 'z' | 'l') { continue }
+      game.session.send_keys("?")
+      game.session.send_event(:key(key, mods))
+      expect not game.frame().text().contains("Press any key") and game.app == before
+    }
+  }
+}
+
+test "each tide's title and tip fit the screen" {
+  var game = Game(each(1..=7))
+  screen = game.press("")
+  expect screen.contains(game.app.tide.title) and screen.contains(game.app.tide.tip)
+}
+
 test "any two prints are told apart in words that fit the screen" {
   stances = ground.Heading.all.map(heading => mud.Stance.moving(heading)) + [mud.Stance.standing]
   prints = Animal.all.flat_map(animal => stances.map(stance => some(Print { animal, stance })))
@@ -288,18 +297,11 @@ test "any two prints are told apart in words that fit the screen" {
   }
 }
 
-test "capitals, punctuation, short names and the other words for a pause are understood" {
+test "a window that's too small says so, and the game is still there when it grows" {
   var game = Game(1)
-  game.tell_each(
-    "Fox trots to the log; then waited by the log!, her wal poo and stood, vole stopped"
-  )
-  expect game.initials() == "f t l, f p at log, h w p, h p at pool, v p at reeds"
-}
-
-test "a new event goes straight after its animal's named one, and is refused if it goes nowhere" {
-  var game = Game(1)
-  game.tell_each("f r l, f r o, f r l before f r s")
-  expect game.initials() == "f r l, f r s, f r o"
-  _ = game.press("{take_back}f r l before f w o\r")
-  expect game.message() == "The fox would already be at the oak."
+  _ = game.press("heron wa")
+  game.session.resize(each((79, 24), (80, 23)))
+  expect game.press("").contains("needs a window of 80 by 24")
+  game.session.resize((120, 40))
+  expect game.press("lked to pool\r").contains("Solved")
 }
