@@ -71,8 +71,8 @@ pub fn is_true_of(clauses: [Clause], events: [Event]) -> Bool {
 
 // Checks that the statement is now true, that each step in `kept` still ends at its place, and that
 // nothing was made up.
-pub fn check_revision(before: [Event], kept: [Step], told: Statement, after: [Event], last: Size) {
-  expect is_true_of(told.clauses, after[..last + 1]) and told.clauses.last()?.event == after[last]
+pub fn check_revision(before: [Event], kept: [Step], typed: Statement, after: [Event], last: Size) {
+  expect is_true_of(typed.clauses, after[..last + 1]) and typed.clauses.last()?.event == after[last]
   var left = steps_of(after).map(step => (step.event, step.end))
   for step in kept {
     _ = left.remove(left.find((step.event, step.end)) else panic("{step} was lost"))
@@ -80,49 +80,49 @@ pub fn check_revision(before: [Event], kept: [Step], told: Statement, after: [Ev
 
   for event in before + after {
     had = before.count(other => other == event)
-    said = told.clauses.count(clause => clause.event == event)
+    said = typed.clauses.count(clause => clause.event == event)
     now = after.count(other => other == event)
-    expect if told.is_ordering { had <= now <= had + said } else { now == had + said }
+    expect if typed.is_ordering { had <= now <= had + said } else { now == had + said }
   }
 }
 
-pub fn check_telling(events: [Event], told: Statement) {
+pub fn check_telling(events: [Event], typed: Statement) {
   var account = account_with(events)
-  was_true = told.is_ordering and is_true_of(told.clauses, events)
-  last = account.tell(told) catch e {
+  was_true = typed.is_ordering and is_true_of(typed.clauses, events)
+  last = account.tell(typed) catch e {
     expect account.events == events and not was_true
     expect e is not :moves_pause(_, _)
     if e is :elsewhere(animal, actual, said) {
       expect actual != said
-        and told.clauses.any(clause => clause.event.animal == animal and clause.start == said)
+        and typed.clauses.any(clause => clause.event.animal == animal and clause.start == said)
     }
 
     return
   }
 
-  check_revision(events, steps_of(events), told, account.events, last)
+  check_revision(events, steps_of(events), typed, account.events, last)
   if was_true { expect account.events == events }
 }
 
-fn check_rewording(events: [Event], at: Size, told: Statement) {
+fn check_rewording(events: [Event], at: Size, typed: Statement) {
   var account = account_with(events)
-  last = account.reword(at, told) catch _ {
+  last = account.reword(at, typed) catch _ {
     expect account.events == events
     return
   }
 
   // A pause may move only if putting one of the statement's events at `at` is enough to move it.
   var kept = List<Step>()
-  outcomes = told.clauses.map(clause => steps_of(events[..at] + [clause.event] + events[at + 1..]))
+  outcomes = typed.clauses.map(clause => steps_of(events[..at] + [clause.event] + events[at + 1..]))
   for other, step in steps_of(events) {
     if other != at and outcomes.all(steps => steps[other].end == step.end) { kept.push(step) }
   }
 
-  check_revision(events[..at] + events[at + 1..], kept, told, account.events, last)
+  check_revision(events[..at] + events[at + 1..], kept, typed, account.events, last)
 }
 
 // An account whose events are all different, with a plain list of the pairs that were told.
-type Player { account: Account, told: List<(Event, Event)> = [] }
+type Player { account: Account, told_pairs: List<(Event, Event)> = [] }
 
 fn pairs_in(events: [Event]) -> List<(Event, Event)> {
   var pairs = List<(Event, Event)>()
@@ -142,8 +142,9 @@ fn is_contradicted(pair: (Event, Event), pairs: [(Event, Event)]) -> Bool {
 
 // Strikes off the told pairs that the account now has the wrong way round, and returns them.
 fn Player.take_reversed(edit self) -> List<(Event, Event)> {
-  reversed = @told.filter(((earlier, later)) => is_in_order([later, earlier], @account.events))
-  @told.retain(pair => not reversed.has(pair))
+  reversed =
+    @told_pairs.filter(((earlier, later)) => is_in_order([later, earlier], @account.events))
+  @told_pairs.retain(pair => not reversed.has(pair))
   reversed
 }
 
@@ -175,14 +176,14 @@ test "before and after reorder events that were already told, and don't repeat t
 }
 
 test "an order that's already true changes nothing" {
-  (told, line, last) = each(
+  (first, line, last) = each(
     ("f r l then p at log then r o then p at oak", "fox paused before fox ran to oak", 2),
     ("f r l then r o then r l", "fox ran to log before fox ran to oak", 1),
     ("f r l then r d then r o then r l", "fox ran to oak after fox ran to log", 2),
     ("f p then h w p then f r r then p", "fox paused before heron walked to pool", 1),
     ("v p then f p then r l then p", "vole paused before fox paused", 3),
   )
-  var account = account_of([told])
+  var account = account_of([first])
   expect account.tell(statement.parse(line)) == last
-  expect account.events == account_of([told]).events
+  expect account.events == account_of([first]).events
 }

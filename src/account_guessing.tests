@@ -23,13 +23,13 @@ test "a journey that was made twice isn't reordered, if one of the two is in ord
 }
 
 test "a clause with no from doesn't take the journey that a later clause needs" {
-  (told, line) = each(
+  (first, line) = each(
     ("f r l then p then r o then r l then r d then r l", "f p then r l then r from den to log"),
     ("f r d then p then r o then r d then r d", "f p then r o then r d then r from den to den"),
   )
-  var account = account_with(events_in(told))
+  var account = account_with(events_in(first))
   _ = account.tell(statement.parse("h w l before {line}"))
-  expect account.events.filter(event => event.animal == :fox) == events_in(told)
+  expect account.events.filter(event => event.animal == :fox) == events_in(first)
 }
 
 test "from is judged once the clauses before it are in place" {
@@ -40,9 +40,9 @@ test "from is judged once the clauses before it are in place" {
     "f p at log before f r d before f r from den to oak",
   ]) == "f r o, f r l, f p at log, f r d, f r o"
 
-  var told = statement.parse("f r from den to oak before p before r from oak to log")
-  told.clauses[1].start = none
-  check_telling(events_in("f r l then p"), told)
+  var typed = statement.parse("f r from den to oak before p before r from oak to log")
+  typed.clauses[1].start = none
+  check_telling(events_in("f r l then p"), typed)
 }
 
 test "an event that says where it starts goes back to when the animal was last there" {

@@ -167,8 +167,8 @@ test "every pair of a statement's events stays in order until it's contradicted"
       0..=2 => {
         named = draw_agreeing(edit rng, events, 2 + rng.below(3))
         player.account.tell_order(named)
-        player.told.extend(pairs_in(named))
-        chains = player.told + own_pairs(events)
+        player.told_pairs.extend(pairs_in(named))
+        chains = player.told_pairs + own_pairs(events)
         expect player.take_reversed().all(pair => is_contradicted(pair, chains))
       }
       3..=7 => {

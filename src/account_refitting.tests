@@ -78,11 +78,11 @@ test "changing an animal's own order keeps a told order" {
 }
 
 test "a reordered journey stops short of a told order, and leaves its animal's later events last" {
-  (told, expected) = each(
+  (order, expected) = each(
     ("v t s before o r o", "v t d, v t s, o r o, v t l, v t n"),
     ("o r o before v t s", "v t d, o r o, v t l, v t s, v t n"),
   )
-  lines = ["v t l", "v t s", "v t d", "v t n", "o r o", told, "v t d before o r o before v t l"]
+  lines = ["v t l", "v t s", "v t d", "v t n", "o r o", order, "v t d before o r o before v t l"]
   expect after_telling(lines) == expected
 }
 
@@ -147,7 +147,7 @@ fn Player.ways_to_fit(self, clauses: [Clause]) -> List<List<Event>> {
   arrangements(
     [],
     events + named.filter(event => not events.has(event)),
-    @told + pairs_in(named) + own_pairs_left(events, named),
+    @told_pairs + pairs_in(named) + own_pairs_left(events, named),
     clauses + pauses.map(step => Clause { event: step.event, start: step.start }),
   )
 }
@@ -168,7 +168,7 @@ fn draw_player(edit rng: random.Rng) -> Player {
     chosen = rng.sample(player.account.events, 2 + rng.below(2))
     named = player.account.events.filter(event => chosen.has(event))
     player.account.tell_order(named)
-    player.told.extend(pairs_in(named))
+    player.told_pairs.extend(pairs_in(named))
   }
 
   player
@@ -193,14 +193,18 @@ fn Player.check_keeping(take self, edit rng: random.Rng, named: [Event]) {
     }
   }
 
-  (ways, told) = (@ways_to_fit(clauses), Statement { clauses, is_ordering: true })
+  (ways, typed) = (@ways_to_fit(clauses), Statement { clauses, is_ordering: true })
   selected = if rng.chance(0.3) {
     @account.events.find_where(event => named.has(event))
   } else {
     none
   }
 
-  _ = (if selected is some(at) { @account.reword(at, told) } else { @account.tell(told) }) catch _ {
+  _ = (if selected is some(at) {
+    @account.reword(at, typed)
+  } else {
+    @account.tell(typed)
+  }) catch _ {
     return
   }
 
@@ -267,7 +271,10 @@ test "a new event that's told before another animal's goes as late as it can" (s
         last = player.account.events.last_where(own => own.animal == event.animal)
           else panic("it has moved")
         expect e is :already_there(_, _)
-          and not is_contradicted((last, other), player.told + own_pairs(player.account.events))
+          and not is_contradicted(
+            (last, other),
+            player.told_pairs + own_pairs(player.account.events),
+          )
         continue
       }
 

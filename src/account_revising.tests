@@ -40,9 +40,9 @@ test "any statement, told or reworded, is acted out in order and loses nothing" 
       start: few_starts[rng.below(few_starts.size)],
     })
 
-    told = Statement { clauses, is_ordering: rng.chance(0.7) }
-    check_telling(events, told)
-    check_rewording(events, rng.below(events.size), told)
+    typed = Statement { clauses, is_ordering: rng.chance(0.7) }
+    check_telling(events, typed)
+    check_rewording(events, rng.below(events.size), typed)
   }
 }
 
@@ -51,13 +51,13 @@ test "each of a run of statements is acted out in order and loses nothing" (seed
   for _ in 0..15 {
     clauses = draw_events(edit rng, 2 + rng.below(3))
       .map(event => Clause { event, start: few_starts[rng.below(few_starts.size)] })
-    (before, told) = (account, Statement { clauses, is_ordering: rng.chance(0.8) })
-    last = account.tell(told) catch e {
+    (before, typed) = (account, Statement { clauses, is_ordering: rng.chance(0.8) })
+    last = account.tell(typed) catch e {
       expect account == before and e is not :moves_pause(_, _)
       continue
     }
 
-    check_revision(before.events, steps_of(before.events), told, account.events, last)
+    check_revision(before.events, steps_of(before.events), typed, account.events, last)
   }
 }
 
@@ -83,10 +83,10 @@ test "every pair of typed clauses is acted out in order and loses nothing, on ev
     "f p at log",
     "h w l",
   ]
-  told = statement.parse("{each(phrases)} {each("then", "before")} {each(phrases)}")
+  typed = statement.parse("{each(phrases)} {each("then", "before")} {each(phrases)}")
   for events in all_stories(events_in("f r l then f r o then f p then h w l"), 4) {
-    check_telling(events, told)
-    for at in 0..events.size { check_rewording(events, at, told) }
+    check_telling(events, typed)
+    for at in 0..events.size { check_rewording(events, at, typed) }
   }
 }
 
@@ -143,13 +143,13 @@ test "a missed pause or journey can be put in wherever the animal has been" (
       and not steps.any(step => step.event.animal == animal and step.end == place)
   )
   for action in unvisited.map(place => story.Action.went(:ran, place)) + [story.Action.paused] {
-    told = Statement {
+    typed = Statement {
       clauses: [Clause { event: Event { animal, action }, start }],
       is_ordering: false,
     }
 
     var account = account_with(events)
-    last = account.tell(told)
-    check_revision(events, steps, told, account.events, last)
+    last = account.tell(typed)
+    check_revision(events, steps, typed, account.events, last)
   }
 }

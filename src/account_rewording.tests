@@ -60,9 +60,9 @@ test "any journey can be reworded to another gait, and nothing else changes" (
   for at, step in steps_of(events) {
     if step.start == step.end { continue }
     event = Event { ..step.event, action: :went(gait, step.end) }
-    told = Statement { clauses: [Clause { event, start: step.start }], is_ordering: false }
+    typed = Statement { clauses: [Clause { event, start: step.start }], is_ordering: false }
     var account = account_with(events)
-    expect account.reword(at, told) == at
+    expect account.reword(at, typed) == at
     expect account.events == events[..at] + [event] + events[at + 1..]
   }
 }

@@ -130,12 +130,12 @@ test "missed pauses are accepted wherever the animals are, in the statement's or
     }
 
     if clauses.is_empty() { continue }
-    told = Statement { clauses, is_ordering }
+    typed = Statement { clauses, is_ordering }
     var account = account_with(events)
     if not named.is_empty() and (not is_ordering or rng.chance(0.5)) {
-      _ = account.reword(named[rng.below(named.size)], told)
+      _ = account.reword(named[rng.below(named.size)], typed)
     } else {
-      _ = account.tell(told)
+      _ = account.tell(typed)
     }
 
     expect is_true_of(clauses, account.events)
@@ -150,12 +150,12 @@ test "a missed stretch can be put in, whichever of its events says where it star
   link = each(" then ", " before ")
   lead = each("", "f p{link}", "f p{link}f p{link}", "f p{link}v p{link}")
   anchor = each("f p at {place}", "f r from {place} to reeds")
-  told = statement.parse("{lead}{anchor}{each("", "{link}f p", "{link}f r n")}")
+  typed = statement.parse("{lead}{anchor}{each("", "{link}f p", "{link}f r n")}")
 
   var account = account_with(events)
-  last = account.tell(told)
-  check_revision(events, steps_of(events), told, account.events, last)
-  expected = events[..at] + told.clauses.map(clause => clause.event) + events[at..]
+  last = account.tell(typed)
+  check_revision(events, steps_of(events), typed, account.events, last)
+  expected = events[..at] + typed.clauses.map(clause => clause.event) + events[at..]
   expect account.events.filter(event => event.animal == :fox)
     == expected.filter(event => event.animal == :fox)
 }

@@ -290,9 +290,9 @@ test "any two prints are told apart in words that fit the screen" {
   stances = ground.Heading.all.map(heading => mud.Stance.moving(heading)) + [mud.Stance.standing]
   prints = Animal.all.flat_map(animal => stances.map(stance => some(Print { animal, stance })))
   for real in prints + [none] {
-    for told in (prints + [none]).filter(print => print != real) {
-      expect compare_prints(real, told).size < 80
-      expect compare_prints(real, told) != compare_prints(told, real)
+    for mine in (prints + [none]).filter(print => print != real) {
+      expect compare_prints(real, mine).size < 80
+      expect compare_prints(real, mine) != compare_prints(mine, real)
     }
   }
 }
