@@ -17,9 +17,11 @@ test "gathering brings an animal's events toward the selected one, from both sid
 test "a gathered event stops short of changing a print, and the rest close up behind it" {
   lines = ["v p", "h p", "v w o", "f p", "o w s", "h p", "v w l", "f p", "v p"]
   expect after_gathering(lines, 6)
-    == "h p at nest, f p at den, v p at reeds, v w o, o w s, h p at nest, v w l, v p at log, f p at den"
+    == "h p at nest, f p at den, v p at reeds, v w o, o w s, h p at nest, v w l, "
+      + "v p at log, f p at den"
   expect after_gathering(lines, 0)
-    == "v p at reeds, v w o, h p at nest, f p at den, o w s, v w l, v p at log, h p at nest, f p at den"
+    == "v p at reeds, v w o, h p at nest, f p at den, o w s, v w l, "
+      + "v p at log, h p at nest, f p at den"
 }
 
 test "a gathered event stops short of a told order, though no print would change" {

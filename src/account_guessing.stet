@@ -108,6 +108,7 @@ fn Search.window(self, is_choosing: Bool) -> Window {
       undisturbed = start + distance
     }
 
+    // The reworded entry is its clause's already, so there's none to look for.
     if reworded is some(at) and @entries[at].clause == later {
       if at >= start and clause.fits(@outings[at]) { due = at }
     } else {
@@ -215,7 +216,7 @@ fn next_journey(entries: [Entry], start: Size, animal: Animal) -> Size {
   start + distance
 }
 
-// Returns the position of the latest entry in this span that fits the clause, and has no other.
+// Returns the position of the latest entry in this span that fits the clause and isn't named yet.
 fn Search.find_unnamed(self, clause: Clause, span: Span) -> Size? {
   for at in reverse span.start..span.end {
     if clause.fits(@outings[at]) and @entries[at].clause is none { return at }

@@ -154,7 +154,8 @@ fn Player.ways_to_fit(self, clauses: [Clause]) -> List<List<Event>> {
 
 // These are all different, but an animal can come back to a place, or be sent where it already is.
 const mixed_events: List<Event> = events_in(
-  "f w l then r l then w o then w d then p then h w l then w o then r o then p then v w l then w d then p"
+  "f w l then r l then w o then w d then p then h w l then w o then r o then p "
+    + "then v w l then w d then p"
 )
 
 // Draws an account of up to six of those events, with some orders that are true of it.

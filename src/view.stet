@@ -231,13 +231,11 @@ fn message_line(app: App) {
   } else if app.is_draft_offered() {
     ui.label(" Here's a step. Press Enter to take it, or edit it first.")
   } else if app.offered_step() is some(:remove(at)) and at == app.selected and app.can_remove() {
-    ui.label(
-      " Try it without \"{story.trails(app.progress.account.events)[at].words()}\". Delete removes it."
-    )
+    unwanted = story.trails(app.progress.account.events)[at]
+    ui.label(" Try it without \"{unwanted.words()}\". Delete removes it.")
   } else if app.marked_cell() is some(cell) {
-    ui.label(
-      " {compare_prints(app.tide.real.at(cell), story.act_out(app.progress.account.events).at(cell))}"
-    )
+    mine = story.act_out(app.progress.account.events)
+    ui.label(" {compare_prints(app.tide.real.at(cell), mine.at(cell))}")
   } else if app.needs_only_reordering() {
     ui.label(` Nearly. Whose print lies on top? Say what came "before" or "after" what.`)
   } else if not app.is_solved() {
