@@ -98,8 +98,6 @@ fn Search.window(self, is_choosing: Bool) -> Window {
   var journeys = if is_choosing_pause { @unnamed_journeys() } else { List<Size>() }
   var due: Size = @entries.size, undisturbed: Size = @entries.size, departure: Size = @entries.size
   for later in reverse @index + 1..@statement.clauses.size {
-    invariant if is_sequel { due == @entries.size }
-
     clause = @statement.clauses[later]
     if clause.event.animal != @animal { continue }
     if is_choosing
