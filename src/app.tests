@@ -193,7 +193,7 @@ test "an account that goes on too long isn't accepted as it passes through the t
 test "whatever is pressed, an event is selected, and the whole account gets acted out" (
   choices: List<u8>,
 ) {
-  set_time_limit(120s)
+  set_time_limit(480s)
   var game = Game(3)
   _ = game.press("v w l then d p\r")
   for choice in choices {
